@@ -1,0 +1,35 @@
+// Sets of labels, in the one form in which they're stored and compared.
+import json
+
+pub data Label { name: Text, value: Text }
+
+Label is Ordered
+
+// The value is quoted, since it may come from outside and hold commas or line breaks.
+Label is Shown {
+  fn text(self) -> Text { "{@name}={json.quote(@value)}" }
+}
+
+// Sorted by name, with no name twice, so that equal sets are equal lists.
+pub type Labels = List<Label>
+
+// One amount was given two different values for the same label.
+pub data ConflictingLabel { name: Text }
+
+ConflictingLabel is Shown {
+  fn text(self) -> Text { "the label {@name} was given two different values" }
+}
+
+// Accepts names and values in any order. A pair that's repeated counts once.
+pub fn from_pairs(pairs: [(Str, Str)]) -> Labels fails ConflictingLabel {
+  var labels = pairs.map(((name, value)) => Label { name, value })
+  labels.sort()
+  labels.dedup()
+
+  // Keeping either value would file the amount under something that the caller didn't choose.
+  for at in 1..labels.size {
+    if labels[at - 1].name == labels[at].name { fail ConflictingLabel { name: labels[at].name } }
+  }
+
+  labels
+}

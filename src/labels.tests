@@ -1,0 +1,14 @@
+test "the order of labels doesn't matter, and nor does a repeated pair" {
+  expected = [Label { name: "a", value: "2" }, Label { name: "b", value: "1" }]
+  expect from_pairs([("b", "1"), ("a", "2")]) == expected
+  expect from_pairs([("a", "2"), ("b", "1"), ("a", "2")]) == expected
+}
+
+test "a label can't have two values" {
+  expect from_pairs([("a", "1"), ("b", "1"), ("a", "2")]) fails ConflictingLabel { name: "a" }
+}
+
+test "a value can't pass for more labels when it's printed" {
+  label = Label { name: "path", value: "/\", admin=\"yes\n" }
+  expect "{label}" == `path="/\", admin=\"yes\n"`
+}

@@ -1,0 +1,17 @@
+// The sum of some amounts, and how many there were. The count tells amounts that cancel out from no
+// amounts at all. The sum is twice as wide as an amount, so it can't overflow before the count
+// does.
+pub data Tally { amount: i128 = 0, count: Int = 0 }
+
+Tally is Shown {
+  fn text(self) -> Text { "{@amount} in {@count.with_noun("record", "records")}" }
+}
+
+pub fn Tally.of(amount: Int) -> Tally { Tally { amount, count: 1 } }
+
+pub fn Tally.add(edit self, other: Tally) {
+  @amount += other.amount
+  @count += other.count
+}
+
+pub fn Tally.is_empty(self) -> Bool { @count == 0 }
