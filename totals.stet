@@ -2,9 +2,67 @@
 
 pub module
 
-import ./src/labels
+import ./src/family { Entry, Family }
+import ./src/labels { Labels }
+import ./src/series
 import ./src/tally
 
 pub type ConflictingLabel = labels.ConflictingLabel
 pub type Label = labels.Label
+pub type Series = series.Series
+pub type SeriesKey = series.SeriesKey
 pub type Tally = tally.Tally
+
+// The most series that there may be. One of them is set aside for overflow.
+pub type Limit = Int where it >= 1
+
+pub type Totals {
+  pub readonly limit: Limit,
+  pub readonly grand_total: Tally = Tally {},
+  pub readonly overflow: Tally = Tally {},
+  protected: Set<Text>,
+  families: Map<Labels, Family> = Map(),  // Each key is a combination of protected labels.
+  labeled_count: Int = 0,                 // The series in all of the families.
+}
+
+// The labels that are named in `protect` are never folded.
+pub fn Totals.new(limit: Limit, protect: [Str] = []) -> Totals {
+  Totals { limit, protected: Set.of(protect.map(name => Text(name))) }
+}
+
+// Adds an amount under some labels, which are names and values in any order. A call that fails
+// changes nothing.
+pub fn Totals.record(edit self, amount: Int, pairs: [(Str, Str)]) fails ConflictingLabel {
+  given = labels.from_pairs(pairs)
+  kept = given.filter(label => @protected.has(label.name))
+  others = given.filter(label => not @protected.has(label.name))
+  is_new = not (@families.get(kept) is some(found) and found.series.has(others))
+
+  @grand_total.add(Tally.of(amount))
+  if is_new and @labeled_count >= @capacity() {
+    @overflow.add(Tally.of(amount))
+    return
+  }
+
+  @families.get_or_insert(kept, Family.new()).add(others, Entry { tally: Tally.of(amount) })
+  if is_new { @labeled_count += 1 }
+}
+
+// How many series there may be, apart from the overflow series.
+fn Totals.capacity(self) -> Int { @limit - 1 }
+
+// The overflow series counts once something has gone to it.
+pub fn Totals.series_count(self) -> Int { @labeled_count + Int(not @overflow.is_empty()) }
+
+// Returns every series in order of its labels, and then the overflow series if it's in use.
+pub fn Totals.series(self) -> List<Series> {
+  var labeled = List<(Labels, Entry)>()
+  for kept, members in @families {
+    for others, entry in members.series { labeled.push(((kept + others).sorted(), entry)) }
+  }
+
+  labeled.sort_with((a, b) => a.0 < b.0)
+  var all = labeled.map(((names, entry)) => Series { key: :labels(names), tally: entry.tally })
+  if not @overflow.is_empty() { all.push(Series { key: :overflow, tally: @overflow }) }
+  all
+}
