@@ -2,6 +2,7 @@
 
 pub module
 
+import ./src/choice
 import ./src/family { Entry, Family }
 import ./src/labels { Labels }
 import ./src/series
@@ -21,6 +22,7 @@ pub type Totals {
   pub readonly grand_total: Tally = Tally {},
   pub readonly overflow: Tally = Tally {},
   protected: Set<Text>,
+  folded: Set<Text> = Set(),
   families: Map<Labels, Family> = Map(),  // Each key is a combination of protected labels.
   labeled_count: Int = 0,                 // The series in all of the families.
 }
@@ -35,17 +37,44 @@ pub fn Totals.new(limit: Limit, protect: [Str] = []) -> Totals {
 pub fn Totals.record(edit self, amount: Int, pairs: [(Str, Str)]) fails ConflictingLabel {
   given = labels.from_pairs(pairs)
   kept = given.filter(label => @protected.has(label.name))
-  others = given.filter(label => not @protected.has(label.name))
-  is_new = not (@families.get(kept) is some(found) and found.series.has(others))
-
-  @grand_total.add(Tally.of(amount))
-  if is_new and @labeled_count >= @capacity() {
-    @overflow.add(Tally.of(amount))
+  var entry = Entry { tally: Tally.of(amount) }
+  @grand_total.add(entry.tally)
+  if not @can_hold(kept) {
+    @overflow.add(entry.tally)
     return
   }
 
-  @families.get_or_insert(kept, Family.new()).add(others, Entry { tally: Tally.of(amount) })
-  if is_new { @labeled_count += 1 }
+  var others = Labels()
+  for label in take given {
+    if @folded.has(label.name) {
+      entry.folded.add(label.name)
+    } else if not @protected.has(label.name) {
+      others.push(label)
+    }
+  }
+
+  // The new series goes in first, so that it counts when the label to fold is chosen.
+  edit members = @families.get_or_insert(kept, Family.new())
+  size_before = members.series.size
+  members.add(others, entry)
+  @labeled_count += members.series.size - size_before
+  while @labeled_count > @capacity() { @fold(choice.label_to_fold(@families)) }
+}
+
+// Folding can bring a family down to one series but no further, so it can make room for anything
+// but one family too many.
+fn Totals.can_hold(self, kept: Labels) -> Bool {
+  @families.size < @capacity() or @families.has(kept)
+}
+
+// Gives up a label for good, in the series that there are and in all later records.
+fn Totals.fold(edit self, name: Str) {
+  @folded.add(name)
+  @labeled_count = 0
+  for _, edit members in @families {
+    members.fold(name)
+    @labeled_count += members.series.size
+  }
 }
 
 // How many series there may be, apart from the overflow series.
@@ -62,7 +91,10 @@ pub fn Totals.series(self) -> List<Series> {
   }
 
   labeled.sort_with((a, b) => a.0 < b.0)
-  var all = labeled.map(((names, entry)) => Series { key: :labels(names), tally: entry.tally })
+  var all = labeled.map(((key, entry)) => {
+    Series { key: :labels(key), tally: entry.tally, folded: entry.folded.keys().sorted() }
+  })
+
   if not @overflow.is_empty() { all.push(Series { key: :overflow, tally: @overflow }) }
   all
 }

@@ -33,3 +33,5 @@ pub fn from_pairs(pairs: [(Str, Str)]) -> Labels fails ConflictingLabel {
 
   labels
 }
+
+pub fn without(labels: [Label], name: Str) -> Labels { labels.filter(label => label.name != name) }

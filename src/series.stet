@@ -5,13 +5,14 @@ import ./tally { Tally }
 // The overflow series has a case of its own, so no labels that are recorded can be mistaken for it.
 pub type SeriesKey = labels(List<Label>) | overflow
 
-pub data Series { key: SeriesKey, tally: Tally }
+// `folded` names the labels that were removed from some of its amounts.
+pub data Series { key: SeriesKey, tally: Tally, folded: List<Text> = [] }
 
+// A folded label is shown as `name=*`.
 Series is Shown {
   fn text(self) -> Text {
-    match @key {
-      :labels(labels) => "\{{labels.map(label => "{label}").join(", ")}} {@tally}"
-      :overflow => "(overflow) {@tally}"
-    }
+    :labels(labels) = @key else return "(overflow) {@tally}"
+    parts = labels.map(label => "{label}") + @folded.map(name => "{name}=*")
+    "\{{parts.join(", ")}} {@tally}"
   }
 }

@@ -1,0 +1,51 @@
+import ./helpers { listed, pairs, recorded }
+
+test "nothing is folded while the series fit" {
+  table = recorded(3, [], ["id=1", "id=2", "id=1"])
+  expect listed(table) == [`{id="1"} 5 in 2 records`, `{id="2"} 2 in 1 record`]
+}
+
+test "the exploding label is folded, and stays folded in later records" {
+  var table = recorded(4, [], ["id=1 ok=y", "id=2 ok=n", "id=3 ok=y", "id=4 ok=y"])
+  expect listed(table) == [`{ok="n", id=*} 2 in 1 record`, `{ok="y", id=*} 13 in 3 records`]
+  table.record(16, pairs("id=5 ok=n"))
+  expect listed(table) == [`{ok="n", id=*} 18 in 2 records`, `{ok="y", id=*} 13 in 3 records`]
+}
+
+test "the label that combines the most is chosen over the one with the most values" {
+  table = recorded(5, [], ["id=1 a=x", "id=1 a=y", "id=2 a=z", "id=3 a=x b=1", "id=4 a=z b=2"])
+  expect table.series().all(series => series.folded == ["a"])
+}
+
+test "a tie goes to the label with more values" {
+  table = recorded(5, [], ["a=1 id=1", "a=1 id=2", "a=2 id=3", "a=3 id=3", "a=3 b=1 id=4"])
+  expect table.series().all(series => series.folded == ["id"])
+}
+
+test "a full tie goes to the first label by name" {
+  table = recorded(4, [], ["b=1 a=1", "b=1 a=2", "b=2 a=1", "b=2 a=2"])
+  expect listed(table) == [`{b="1", a=*} 3 in 2 records`, `{b="2", a=*} 12 in 2 records`]
+}
+
+test "a series can be combined with one that never had the label" {
+  expect listed(recorded(2, [], ["a=1", "a=1 debug=y"])) == [`{a="1", debug=*} 3 in 2 records`]
+}
+
+test "a protected label is kept even if it would combine more" {
+  table = recorded(4, ["team"], ["team=a x=1", "team=b x=1", "team=c x=1", "team=a x=2"])
+  expect listed(table) == [
+    `{team="a", x=*} 9 in 2 records`,
+    `{team="b", x=*} 2 in 1 record`,
+    `{team="c", x=*} 4 in 1 record`,
+  ]
+}
+
+test "a label is folded to make room for a new protected value" {
+  table = recorded(3, ["team"], ["team=a x=1", "team=a x=2", "team=b"])
+  expect listed(table) == [`{team="a", x=*} 3 in 2 records`, `{team="b"} 4 in 1 record`]
+}
+
+test "no label is given up for an amount that would overflow anyway" {
+  table = recorded(2, ["team"], ["team=a x=1", "team=b x=2"])
+  expect listed(table) == [`{team="a", x="1"} 1 in 1 record`, "(overflow) 2 in 1 record"]
+}
