@@ -58,7 +58,9 @@ pub fn Totals.record(edit self, amount: Int, pairs: [(Str, Str)]) fails Conflict
   size_before = members.series.size
   members.add(others, entry)
   @labeled_count += members.series.size - size_before
-  while @labeled_count > @capacity() { @fold(choice.label_to_fold(@families)) }
+  while @labeled_count > @capacity() {
+    for name in choice.labels_to_fold(@families) { @fold(name) }
+  }
 }
 
 // Folding can bring a family down to one series but no further, so it can make room for anything

@@ -49,3 +49,33 @@ test "no label is given up for an amount that would overflow anyway" {
   table = recorded(2, ["team"], ["team=a x=1", "team=b x=2"])
   expect listed(table) == [`{team="a", x="1"} 1 in 1 record`, "(overflow) 2 in 1 record"]
 }
+
+test "labels that explode together are folded together" {
+  table = recorded(3, [], ["id=1 trace=a ok=y", "id=2 trace=b ok=n", "id=3 trace=c ok=y"])
+  expect listed(table)
+    == [`{ok="n", id=*, trace=*} 2 in 1 record`, `{ok="y", id=*, trace=*} 5 in 2 records`]
+}
+
+test "a label that has many values but isn't in the way is spared" {
+  table = recorded(
+    4,
+    ["team"],
+    [
+      "team=a owner=ann id=1 trace=1",
+      "team=b owner=bob",
+      "team=c owner=cy",
+      "team=a owner=ann id=2 trace=2",
+    ],
+  )
+
+  expect listed(table)[0] == `{owner="ann", team="a", id=*, trace=*} 9 in 2 records`
+}
+
+test "labels whose names explode are folded before an ordinary one that combines nothing" {
+  var table = recorded(6, [], [])
+  for n in 0..6 { table.record(1, pairs("user_{n}=y status={n % 3}")) }
+  expect listed(table).has(`{status="2", user_2=*, user_5=*} 2 in 2 records`)
+
+  for n in 6..40 { table.record(1, pairs("user_{n}=y status={n % 3}")) }
+  expect table.series_count() <= 5 and table.series().sum(series => series.tally.count) == 40
+}
