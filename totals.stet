@@ -4,12 +4,20 @@ pub module
 
 import ./src/choice
 import ./src/family { Entry, Family }
+import ./src/filter
 import ./src/labels { Labels }
+import ./src/query { Query }
 import ./src/series
 import ./src/tally
 
+pub type Answer = query.Answer
+pub type Breakdown = query.Breakdown
+pub type Cell = filter.Cell
+pub type Condition = filter.Condition
 pub type ConflictingLabel = labels.ConflictingLabel
+pub type Gaps = query.Gaps
 pub type Label = labels.Label
+pub type Row = query.Row
 pub type Series = series.Series
 pub type SeriesKey = series.SeriesKey
 pub type Tally = tally.Tally
@@ -99,4 +107,28 @@ pub fn Totals.series(self) -> List<Series> {
 
   if not @overflow.is_empty() { all.push(Series { key: :overflow, tally: @overflow }) }
   all
+}
+
+// Adds up the amounts that meet all of the conditions, with a row for each combination of the
+// labels in `group_by`.
+pub fn Totals.query(self, conditions: [Condition] = [], group_by: [Str] = []) -> Answer {
+  var pending = Query.new(conditions, group_by)
+  for kept, members in @families {
+    for others, entry in members.series {
+      pending.offer(entry.tally, name => cell_of(name, kept, others, entry))
+    }
+  }
+
+  if not @overflow.is_empty() { pending.offer(@overflow, _ => :overflow) }
+  pending.answer()
+}
+
+fn cell_of(name: Str, kept: Labels, others: Labels, entry: Entry) -> Cell {
+  if (labels.value_of(kept, name) else labels.value_of(others, name)) is some(value) {
+    :value(value)
+  } else if entry.folded.has(name) {
+    :folded
+  } else {
+    :absent
+  }
 }

@@ -35,3 +35,11 @@ pub fn from_pairs(pairs: [(Str, Str)]) -> Labels fails ConflictingLabel {
 }
 
 pub fn without(labels: [Label], name: Str) -> Labels { labels.filter(label => label.name != name) }
+
+pub fn value_of(labels: [Label], name: Str) -> Str? {
+  for label in labels {
+    if label.name == name { return label.value }
+  }
+
+  none
+}

@@ -1,0 +1,52 @@
+// Conditions on labels, which have a third answer for when the label is no longer known.
+import json
+
+// What is known of one label, for all of the amounts in a series or a row.
+pub type Cell = value(Text) | absent | folded | overflow
+
+Cell is Shown {
+  fn text(self) -> Text {
+    match self {
+      :value(value) => json.quote(value)
+      :absent => "(absent)"
+      :folded => "(folded)"
+      :overflow => "(overflow)"
+    }
+  }
+}
+
+pub fn Cell.is_known(self) -> Bool { self is :value(_) | :absent }
+
+// The first Text is a label's name. An amount that lacks the label passes `differs`.
+pub type Condition =
+  | equals(Text, Text)
+  | differs(Text, Text)
+  | one_of(Text, List<Text>)
+  | present(Text)
+  | absent(Text)
+
+pub type Verdict = passes | rejected | undecided
+
+pub fn Condition.label(self) -> Str {
+  match self {
+    :equals(name, _) | :differs(name, _) | :one_of(name, _) | :present(name) | :absent(name) => name
+  }
+}
+
+pub fn judge(condition: Condition, cell: Cell) -> Verdict {
+  match cell {
+    :value(value) => if condition.accepts(value) { :passes } else { :rejected }
+    :absent => if condition.accepts(none) { :passes } else { :rejected }
+    :folded | :overflow => :undecided
+  }
+}
+
+fn Condition.accepts(self, value: Str?) -> Bool {
+  match self {
+    :equals(_, wanted) => value == wanted
+    :differs(_, unwanted) => value != unwanted
+    :one_of(_, wanted) => wanted.any(each => value == each)
+    :present(_) => value is not none
+    :absent(_) => value is none
+  }
+}
