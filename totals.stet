@@ -119,8 +119,29 @@ pub fn Totals.query(self, conditions: [Condition] = [], group_by: [Str] = []) ->
     }
   }
 
-  if not @overflow.is_empty() { pending.offer(@overflow, _ => :overflow) }
+  if not @overflow.is_empty() and not @rules_out_overflow(conditions) {
+    pending.offer(@overflow, _ => :overflow)
+  }
+
   pending.answer()
+}
+
+// A family is never removed, and none is added once something has overflowed, so no amount of a
+// family is in the overflow series. A filter therefore can't reach that series if every combination
+// of protected labels that it allows has a family.
+fn Totals.rules_out_overflow(self, conditions: [Condition]) -> Bool {
+  var allowed = 1
+  for name in @protected {
+    choices = filter.passing_count(conditions, name) else return false
+    allowed = allowed.checked_mul(choices) else return false  // There can't be that many families.
+  }
+
+  on_protected = conditions.filter(condition => @protected.has(condition.label()))
+  allowed == @families.count((kept, _) => {
+    on_protected.all(condition => {
+      filter.judge(condition, cell_of(condition.label(), kept, [], Entry {})) is :passes
+    })
+  })
 }
 
 fn cell_of(name: Str, kept: Labels, others: Labels, entry: Entry) -> Cell {

@@ -50,3 +50,19 @@ fn Condition.accepts(self, value: Str?) -> Bool {
     :absent(_) => value is none
   }
 }
+
+// Returns how many different cells of a label would pass, or none if there's no end to them.
+pub fn passing_count(conditions: [Condition], name: Str) -> Int? {
+  relevant = conditions.filter(condition => condition.label() == name)
+  candidates = try relevant.filter_map(listed_cells).first()
+  Set.of(candidates).count(cell => relevant.all(condition => judge(condition, cell) is :passes))
+}
+
+fn listed_cells(condition: Condition) -> List<Cell>? {
+  match condition {
+    :equals(_, value) => [:value(value)]
+    :one_of(_, values) => values.map(value => Cell.value(value))
+    :absent(_) => [:absent]
+    :differs(_, _) | :present(_) => none
+  }
+}

@@ -88,3 +88,17 @@ test "lost amounts that cancel out still make an answer incomplete" {
   table.record(-5, [("id", "2")])
   expect not table.query([:equals("id", "1")]).is_complete()
 }
+
+test "protected values that have their own series are complete despite overflow" {
+  expect complete_amount(with_overflow(), [:equals("team", "a")]) == 1
+  expect complete_amount(with_overflow(), [:one_of("team", ["a", "b", "a"])]) == 3
+  expect complete_amount(with_overflow(), [:one_of("team", ["b", "c"]), :differs("team", "c")]) == 2
+  expect complete_amount(with_overflow(), [:one_of("team", ["a", "c"])]) is none
+  expect complete_amount(with_overflow(), [:absent("team")]) is none
+}
+
+test "only a filter on every protected label can rule out overflow" {
+  table = recorded(2, ["team", "zone"], ["team=a", "team=a zone=1"])
+  expect complete_amount(table, [:equals("team", "a")]) is none
+  expect complete_amount(table, [:equals("team", "a"), :absent("zone")]) == 1
+}
