@@ -7,6 +7,7 @@ import ./src/family { Entry, Family }
 import ./src/filter
 import ./src/labels { Labels }
 import ./src/query { Query }
+import ./src/report
 import ./src/series
 import ./src/tally
 
@@ -15,8 +16,12 @@ pub type Breakdown = query.Breakdown
 pub type Cell = filter.Cell
 pub type Condition = filter.Condition
 pub type ConflictingLabel = labels.ConflictingLabel
+pub type Fold = report.Fold
+pub type FoldedLabel = report.FoldedLabel
 pub type Gaps = query.Gaps
 pub type Label = labels.Label
+pub type ProtectedLabel = report.ProtectedLabel
+pub type Report = report.Report
 pub type Row = query.Row
 pub type Series = series.Series
 pub type SeriesKey = series.SeriesKey
@@ -30,10 +35,14 @@ pub type Totals {
   pub readonly grand_total: Tally = Tally {},
   pub readonly overflow: Tally = Tally {},
   protected: Set<Text>,
-  folded: Set<Text> = Set(),
+  folded: Map<Text, FoldedLabel> = Map(),
+  history: List<PastFold> = [],
   families: Map<Labels, Family> = Map(),  // Each key is a combination of protected labels.
   labeled_count: Int = 0,                 // The series in all of the families.
 }
+
+// The figures for each label are in `Totals.folded`, where later records add to them.
+data PastFold { at_record: Int, series_saved: Int, names: List<Text> }
 
 // The labels that are named in `protect` are never folded.
 pub fn Totals.new(limit: Limit, protect: [Str] = []) -> Totals {
@@ -54,7 +63,8 @@ pub fn Totals.record(edit self, amount: Int, pairs: [(Str, Str)]) fails Conflict
 
   var others = Labels()
   for label in take given {
-    if @folded.has(label.name) {
+    if edit @folded.get(label.name) is some(loss) {
+      loss.lost_by.add(entry.tally)
       entry.folded.add(label.name)
     } else if not @protected.has(label.name) {
       others.push(label)
@@ -66,9 +76,29 @@ pub fn Totals.record(edit self, amount: Int, pairs: [(Str, Str)]) fails Conflict
   size_before = members.series.size
   members.add(others, entry)
   @labeled_count += members.series.size - size_before
-  while @labeled_count > @capacity() {
-    for name in choice.labels_to_fold(@families) { @fold(name) }
+  while @labeled_count > @capacity() { @make_room() }
+}
+
+fn Totals.make_room(edit self) {
+  names = choice.labels_to_fold(@families)
+  count_before = @labeled_count
+  for name in names { @fold(name) }
+  series_saved = count_before - @labeled_count
+  @history.push(PastFold { at_record: @grand_total.count, series_saved, names })
+}
+
+// What folding a label would give up.
+fn Totals.loss_of(self, name: Str) -> FoldedLabel {
+  var values = Set<Text>(), lost_by = Tally {}
+  for _, members in @families {
+    for others, entry in members.series {
+      value = labels.value_of(others, name) else continue
+      values.add(value)
+      lost_by.add(entry.tally)
+    }
   }
+
+  FoldedLabel { name, values: values.size, lost_by }
 }
 
 // Folding can bring a family down to one series but no further, so it can make room for anything
@@ -79,7 +109,7 @@ fn Totals.can_hold(self, kept: Labels) -> Bool {
 
 // Gives up a label for good, in the series that there are and in all later records.
 fn Totals.fold(edit self, name: Str) {
-  @folded.add(name)
+  @folded[name] = @loss_of(name)
   @labeled_count = 0
   for _, edit members in @families {
     members.fold(name)
@@ -151,5 +181,30 @@ fn cell_of(name: Str, kept: Labels, others: Labels, entry: Entry) -> Cell {
     :folded
   } else {
     :absent
+  }
+}
+
+// Says which labels were folded and when, and what overflowed. It prints as a few lines of English.
+pub fn Totals.report(self) -> Report {
+  folds = @history.map(past => Fold {
+    at_record: past.at_record,
+    series_saved: past.series_saved,
+    labels: past.names.map(name => @folded[name]),
+  })
+
+  protected = @protected.keys().sorted().map(name => {
+    values = Set.of(
+      @families.filter_map((kept, _) => labels.value_of(kept, name).map(value => Text(value)))
+    )
+    ProtectedLabel { name, values: values.size }
+  })
+
+  Report {
+    limit: @limit,
+    series_count: @series_count(),
+    grand_total: @grand_total,
+    folds,
+    overflow: @overflow,
+    protected,
   }
 }

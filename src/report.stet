@@ -1,0 +1,57 @@
+// Explains which detail was given up.
+import ./tally { Tally }
+
+pub data FoldedLabel {
+  name: Text,
+  values: Int,     // How many different values it had when it was folded.
+  lost_by: Tally,  // The amounts that were recorded with it, before the fold and since.
+}
+
+// One time that room was made. It has several labels only if none would have made room by itself.
+pub data Fold {
+  at_record: Int,  // The first record is number 1.
+  series_saved: Int,
+  labels: List<FoldedLabel>,
+}
+
+// `values` is how many different values have series of their own. If amounts overflow, the label
+// with the most is the likely cause.
+pub data ProtectedLabel { name: Text, values: Int }
+
+pub data Report {
+  limit: Int,
+  series_count: Int,
+  grand_total: Tally,
+  folds: List<Fold>,  // The oldest is first.
+  overflow: Tally,
+  protected: List<ProtectedLabel>,
+}
+
+Report is Shown {
+  fn text(self) -> Text {
+    var lines: List<Text> = ["Total {@grand_total}, using {@series_count} of {@limit} series."]
+    for label in @protected {
+      lines.push("Protected {label.name}, with {values(label.values)}.")
+    }
+
+    for fold in @folds { lines.append(fold_lines(fold)) }
+    if not @overflow.is_empty() {
+      lines.push("Overflowed {@overflow}, losing all labels, as no folding could make room.")
+    } else if @folds.is_empty() {
+      lines.push("No detail was given up.")
+    }
+
+    lines.join("\n")
+  }
+}
+
+fn fold_lines(fold: Fold) -> List<Text> {
+  names = fold.labels.map(label => label.name).join(" and ")
+  details = fold.labels.map(label => {
+    "  {label.name} had {values(label.values)} then, and is missing from {label.lost_by}."
+  })
+
+  ["Folded {names} at record {fold.at_record}, which saved {fold.series_saved} series."] + details
+}
+
+fn values(count: Int) -> Text { count.with_noun("value", "values") }
