@@ -1,0 +1,200 @@
+// Compares the package with a model that keeps every record, and works everything out from those.
+import arrays
+import random
+import totals { Breakdown, Cell, Condition, Label, Series, Tally, Totals }
+
+type Name = a | b | c | d
+type Digit = Int where 0 <= it <= 2
+type SmallLimit = Int where 1 <= it <= 9
+
+// The values are those of the labels a to d.
+data Step { amount: Int, values: [Digit?; 4] }
+data Record { amount: Int, labels: List<(Text, Text)> }
+
+data Model {
+  limit: Int,
+  protected: List<Text>,
+  held: List<Record> = [],
+  overflowed: List<Record> = [],
+  folded: List<Text> = [],
+}
+
+fn tally_of(records: [Record]) -> Tally {
+  Tally { amount: records.sum(record => i128(record.amount)), count: records.size }
+}
+
+fn Record.get(self, name: Str) -> Text? { @labels.first_where(pair => pair.0 == name)?.1 }
+
+fn Record.without(self, names: [Text]) -> List<(Text, Text)> {
+  @labels.filter(pair => not names.has(pair.0))
+}
+
+fn count_without(records: [Record], names: [Text]) -> Int {
+  Set.of(records.map(record => record.without(names))).size
+}
+
+fn Model.unprotected(self) -> List<Text> {
+  Name.all.map(name => Text(name.name)).filter(name => not @protected.has(name))
+}
+
+// The spec leaves ties open, so the model is told what the package folded, and judges that.
+fn Model.record(edit self, record: Record, chosen: [Text]) {
+  if count_without(@held + [record], @unprotected()) >= @limit {
+    @overflowed.push(record)
+    expect chosen.is_empty()
+    return
+  }
+
+  @held.push(record)
+  before = count_without(@held, @folded)
+  after = count_without(@held, @folded + chosen)
+  expect after < @limit and chosen.is_empty() == (before < @limit)
+  expect chosen.all(name => @unprotected().has(name) and not @folded.has(name))
+  if chosen.is_empty() { return }
+
+  best = @unprotected().map(name => count_without(@held, @folded + [name])).min() else before
+  if best < before { expect chosen.size == 1 and after == best }
+  for spared in chosen {
+    expect count_without(@held, @folded + chosen.filter(name => name != spared)) == before
+  }
+
+  @folded.extend(chosen)
+}
+
+fn Model.series(self) -> List<Series> {
+  keys = Set.of(@held.map(record => record.without(@folded))).keys().sorted()
+  var all = keys.map(key => {
+    records = @held.filter(record => record.without(@folded) == key)
+    Series {
+      key: :labels(key.map(((name, value)) => Label { name, value })),
+      tally: tally_of(records),
+      folded: @folded.filter(name => records.any(record => record.get(name) is not none)).sorted(),
+    }
+  })
+
+  if @overflowed.size > 0 {
+    all.push(Series { key: :overflow, tally: tally_of(@overflowed) })
+  }
+
+  all
+}
+
+// Records the steps in both, and compares them after each.
+fn run(limit: SmallLimit, protect: [Name], steps: [Step]) -> (Totals, Model) {
+  var table = Totals.new(limit, protect.map(name => name.name))
+  var model = Model { limit, protected: protect.map(name => Text(name.name)) }
+  for at, step in steps {
+    labels = Name.all.filter_map(name => (Text(name.name), "{try step.values[Int(name)]}"))
+    table.record(step.amount, labels.reversed().map(pair => (pair.0[..], pair.1[..])))
+
+    report = table.report()
+    losses = report.folds.flat_map(fold => fold.labels)
+    newest = report.folds.filter(fold => fold.at_record == at + 1).flat_map(fold => fold.labels)
+    model.record(Record { amount: step.amount, labels }, newest.map(label => label.name))
+
+    expect table.series() == model.series()
+    expect table.series_count() == model.series().size and table.series_count() <= limit
+    expect table.grand_total == tally_of(model.held + model.overflowed)
+    expect report.overflow == tally_of(model.overflowed)
+    expect losses.map(label => label.name) == model.folded
+    for label in losses {
+      expect label.lost_by == tally_of(model.held.filter(each => each.get(label.name) is not none))
+    }
+  }
+
+  (table, model)
+}
+
+fn Record.meets(self, condition: Condition) -> Bool {
+  match condition {
+    :equals(name, value) => @labels.has((name, value))
+    :differs(name, value) => not @labels.has((name, value))
+    :one_of(name, values) => values.any(value => @labels.has((name, value)))
+    :present(name) => @get(name) is not none
+    :absent(name) => @get(name) is none
+  }
+}
+
+// The rows that there would be with no limit.
+fn true_rows(records: [Record], group_by: [Str]) -> Map<List<Cell>, Tally> {
+  var groups = Map<List<Cell>, List<Record>>()
+  for record in records {
+    key = group_by.map(name => if record.get(name) is some(v) {
+      Cell.value(v)
+    } else {
+      Cell.absent
+    })
+
+    groups.get_or_insert(key, []).push(record)
+  }
+
+  Map.of_pairs(groups.map((key, members) => (copy key, tally_of(members))))
+}
+
+fn check_query(table: Totals, model: Model, conditions: [Condition], group_by: [Str]) {
+  passing = (model.held + model.overflowed).filter(each => conditions.all(c => each.meets(c)))
+  truth = true_rows(passing, group_by)
+  match table.query(conditions, group_by) {
+    :complete(found) => {
+      expect_rows_add_up(found)
+      expect Map.of(found.rows, row => (row.key, row.tally)) == truth
+    }
+    :incomplete(found, gaps) => {
+      expect_rows_add_up(found)
+      expect found.total.count <= passing.size <= found.total.count + gaps.undecided.count
+      if gaps.undecided.count == 0 { expect found.total == tally_of(passing) }
+      for row in found.rows.filter(row => row.key.all(cell => cell is :value(_) | :absent)) {
+        expect row.tally.count <= truth[row.key].count
+      }
+
+      // The mark has a real cause.
+      used = conditions.map(condition => condition.label()) + group_by
+      expect gaps.needs_overflow or gaps.folded.size > 0
+      expect gaps.folded.all(name => model.folded.has(name) and used.has(name))
+      if gaps.needs_overflow { expect model.overflowed.size > 0 and used.size > 0 }
+    }
+  }
+}
+
+fn expect_rows_add_up(found: Breakdown) {
+  expect found.total.amount == found.rows.sum(row => row.tally.amount)
+  expect found.total.count == found.rows.sum(row => row.tally.count)
+}
+
+test "any records give the model's series" (limit: SmallLimit, protect: [Name], steps: [Step]) {
+  (table, model) = run(limit, protect, steps)
+  for name in Name.all { check_query(table, model, [], [name.name]) }
+}
+
+fn any_name(edit rng: random.Rng) -> Name { Name.all[rng.below(4)] }
+
+fn any_condition(edit rng: random.Rng) -> Condition {
+  name = any_name(edit rng).name
+  match rng.below(6) {
+    0 | 1 => :equals(name, "{rng.below(3)}")
+    2 => :differs(name, "{rng.below(3)}")
+    3 => :one_of(name, List.filled_by(rng.below(4), _ => "{rng.below(3)}"))
+    4 => :present(name)
+    else => :absent(name)
+  }
+}
+
+// Generated lists tend to be short and alike, so this draws runs that are sure to fill the table.
+test "busy runs give the model's series and answers" {
+  var rng = random.new(each(0..300))
+  protect = List.filled_by(rng.below(3), _ => any_name(edit rng))
+  steps = List.filled_by(rng.below(25), _ => {
+    Step { amount: rng.below(2000) - 1000, values: arrays.map([0; 4], _ => Digit.of(rng.below(4))) }
+  })
+
+  (table, model) = run(rng.below(9) + 1, protect, steps)
+  for _ in 0..40 {
+    conditions = List.filled_by(rng.below(4), _ => any_condition(edit rng))
+    check_query(
+      table,
+      model,
+      conditions,
+      List.filled_by(rng.below(3), _ => any_name(edit rng).name),
+    )
+  }
+}
