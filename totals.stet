@@ -2,13 +2,13 @@
 
 pub module
 
-import ./src/choice
-import ./src/family { Entry, Family }
+import ./src/family { Entry }
 import ./src/filter
 import ./src/labels { Labels }
 import ./src/query { Query }
 import ./src/report
 import ./src/series
+import ./src/store { Store }
 import ./src/tally
 
 pub type Answer = query.Answer
@@ -35,14 +35,8 @@ pub type Totals {
   pub readonly grand_total: Tally = Tally {},
   pub readonly overflow: Tally = Tally {},
   protected: Set<Text>,
-  folded: Map<Text, FoldedLabel> = Map(),
-  history: List<PastFold> = [],
-  families: Map<Labels, Family> = Map(),  // Each key is a combination of protected labels.
-  labeled_count: Int = 0,                 // The series in all of the families.
+  store: Store = Store.new(),
 }
-
-// The figures for each label are in `Totals.folded`, where later records add to them.
-data PastFold { at_record: Int, series_saved: Int, names: List<Text> }
 
 // The labels that are named in `protect` are never folded.
 pub fn Totals.new(limit: Limit, protect: [Str] = []) -> Totals {
@@ -54,79 +48,34 @@ pub fn Totals.new(limit: Limit, protect: [Str] = []) -> Totals {
 pub fn Totals.record(edit self, amount: Int, pairs: [(Str, Str)]) fails ConflictingLabel {
   given = labels.from_pairs(pairs)
   kept = given.filter(label => @protected.has(label.name))
-  var entry = Entry { tally: Tally.of(amount) }
-  @grand_total.add(entry.tally)
+  @grand_total.add(Tally.of(amount))
   if not @can_hold(kept) {
-    @overflow.add(entry.tally)
+    @overflow.add(Tally.of(amount))
     return
   }
 
-  var others = Labels()
-  for label in take given {
-    if edit @folded.get(label.name) is some(loss) {
-      loss.lost_by.add(entry.tally)
-      entry.folded.add(label.name)
-    } else if not @protected.has(label.name) {
-      others.push(label)
-    }
-  }
-
   // The new series goes in first, so that it counts when the label to fold is chosen.
-  edit members = @families.get_or_insert(kept, Family.new())
-  size_before = members.series.size
-  members.add(others, entry)
-  @labeled_count += members.series.size - size_before
-  while @labeled_count > @capacity() { @make_room() }
-}
-
-fn Totals.make_room(edit self) {
-  names = choice.labels_to_fold(@families)
-  count_before = @labeled_count
-  for name in names { @fold(name) }
-  series_saved = count_before - @labeled_count
-  @history.push(PastFold { at_record: @grand_total.count, series_saved, names })
-}
-
-// What folding a label would give up.
-fn Totals.loss_of(self, name: Str) -> FoldedLabel {
-  var values = Set<Text>(), lost_by = Tally {}
-  for _, members in @families {
-    for others, entry in members.series {
-      value = labels.value_of(others, name) else continue
-      values.add(value)
-      lost_by.add(entry.tally)
-    }
-  }
-
-  FoldedLabel { name, values: values.size, lost_by }
+  capacity = @capacity()
+  @store.add(kept, given.into_filtered(label => not @protected.has(label.name)), Tally.of(amount))
+  @store.shrink_to(capacity, at_record: @grand_total.count)
 }
 
 // Folding can bring a family down to one series but no further, so it can make room for anything
 // but one family too many.
 fn Totals.can_hold(self, kept: Labels) -> Bool {
-  @families.size < @capacity() or @families.has(kept)
-}
-
-// Gives up a label for good, in the series that there are and in all later records.
-fn Totals.fold(edit self, name: Str) {
-  @folded[name] = @loss_of(name)
-  @labeled_count = 0
-  for _, edit members in @families {
-    members.fold(name)
-    @labeled_count += members.series.size
-  }
+  @store.families.size < @capacity() or @store.families.has(kept)
 }
 
 // How many series there may be, apart from the overflow series.
 fn Totals.capacity(self) -> Int { @limit - 1 }
 
 // The overflow series counts once something has gone to it.
-pub fn Totals.series_count(self) -> Int { @labeled_count + Int(not @overflow.is_empty()) }
+pub fn Totals.series_count(self) -> Int { @store.size + Int(not @overflow.is_empty()) }
 
 // Returns every series in order of its labels, and then the overflow series if it's in use.
 pub fn Totals.series(self) -> List<Series> {
   var labeled = List<(Labels, Entry)>()
-  for kept, members in @families {
+  for kept, members in @store.families {
     for others, entry in members.series { labeled.push(((kept + others).sorted(), entry)) }
   }
 
@@ -143,7 +92,7 @@ pub fn Totals.series(self) -> List<Series> {
 // labels in `group_by`.
 pub fn Totals.query(self, conditions: [Condition] = [], group_by: [Str] = []) -> Answer {
   var pending = Query.new(conditions, group_by)
-  for kept, members in @families {
+  for kept, members in @store.families {
     for others, entry in members.series {
       pending.offer(entry.tally, name => cell_of(name, kept, others, entry))
     }
@@ -167,7 +116,7 @@ fn Totals.rules_out_overflow(self, conditions: [Condition]) -> Bool {
   }
 
   on_protected = conditions.filter(condition => @protected.has(condition.label()))
-  allowed == @families.count((kept, _) => {
+  allowed == @store.families.count((kept, _) => {
     on_protected.all(condition => {
       filter.judge(condition, cell_of(condition.label(), kept, [], Entry {})) is :passes
     })
@@ -186,15 +135,9 @@ fn cell_of(name: Str, kept: Labels, others: Labels, entry: Entry) -> Cell {
 
 // Says which labels were folded and when, and what overflowed. It prints as a few lines of English.
 pub fn Totals.report(self) -> Report {
-  folds = @history.map(past => Fold {
-    at_record: past.at_record,
-    series_saved: past.series_saved,
-    labels: past.names.map(name => @folded[name]),
-  })
-
   protected = @protected.keys().sorted().map(name => {
     values = Set.of(
-      @families.filter_map((kept, _) => labels.value_of(kept, name).map(value => Text(value)))
+      @store.families.filter_map((kept, _) => labels.value_of(kept, name).map(value => Text(value)))
     )
     ProtectedLabel { name, values: values.size }
   })
@@ -203,7 +146,7 @@ pub fn Totals.report(self) -> Report {
     limit: @limit,
     series_count: @series_count(),
     grand_total: @grand_total,
-    folds,
+    folds: @store.folds(),
     overflow: @overflow,
     protected,
   }

@@ -1,0 +1,76 @@
+// Holds the labeled series, and folds labels away when it's told to shrink.
+import ./choice
+import ./family { Entry, Family }
+import ./labels { Labels }
+import ./report { Fold, FoldedLabel }
+import ./tally { Tally }
+
+pub type Store {
+  pub readonly families: Map<Labels, Family> = Map(),  // By their protected labels.
+  pub readonly size: Int = 0,                          // The series in all of the families.
+  folded: Map<Text, FoldedLabel> = Map(),
+  history: List<PastFold> = [],
+}
+
+// The figures for each label are in `Store.folded`, where later records add to them.
+data PastFold { at_record: Int, series_saved: Int, names: List<Text> }
+
+pub fn Store.new() -> Store { Store {} }
+
+// Adds to the series with these protected and other labels, less any that have been folded.
+pub fn Store.add(edit self, kept: Labels, take others: Labels, tally: Tally) {
+  var entry = Entry { tally }
+  others.retain(label => {
+    edit loss = @folded.get(label.name) else return true
+    loss.lost_by.add(tally)
+    entry.folded.add(label.name)
+    false
+  })
+
+  edit members = @families.get_or_insert(kept, Family.new())
+  size_before = members.series.size
+  members.add(others, entry)
+  @size += members.series.size - size_before
+}
+
+// Folds labels until the series fit. There must be room for one series in each family.
+pub fn Store.shrink_to(edit self, capacity: Int, at_record: Int) {
+  while @size > capacity {
+    names = choice.labels_to_fold(@families)
+    size_before = @size
+    for name in names { @fold(name) }
+    @history.push(PastFold { at_record, series_saved: size_before - @size, names })
+  }
+}
+
+// Gives up a label for good, in the series that there are and in all later records.
+fn Store.fold(edit self, name: Str) {
+  @folded[name] = @loss_of(name)
+  @size = 0
+  for _, edit members in @families {
+    members.fold(name)
+    @size += members.series.size
+  }
+}
+
+// What folding a label would give up.
+fn Store.loss_of(self, name: Str) -> FoldedLabel {
+  var values = Set<Text>(), lost_by = Tally {}
+  for _, members in @families {
+    for others, entry in members.series {
+      value = labels.value_of(others, name) else continue
+      values.add(value)
+      lost_by.add(entry.tally)
+    }
+  }
+
+  FoldedLabel { name, values: values.size, lost_by }
+}
+
+pub fn Store.folds(self) -> List<Fold> {
+  @history.map(past => Fold {
+    at_record: past.at_record,
+    series_saved: past.series_saved,
+    labels: past.names.map(name => @folded[name]),
+  })
+}
