@@ -1,0 +1,37 @@
+// Runs the package at the size that it's for: ten million request ids, and a large table that's
+// full.
+import totals { Totals }
+
+const routes = ["/", "/a", "/b", "/c", "/d", "/e", "/f", "/g", "/h", "/i"]
+
+fn ten_million_request_ids() {
+  var table = Totals.new(1000, protect: ["service"])
+  for n in 0..10_000_000 {
+    table.record(n, [("service", "web"), ("route", routes[n % 10]), ("request_id", "{n}")])
+  }
+
+  if table.grand_total.amount != 49_999_995_000_000 { panic("the grand total is wrong") }
+  :complete(by_route) = table.query(group_by: ["route"]) else panic("the routes were lost")
+  if by_route.rows.size != 10 or by_route.total != table.grand_total { panic("the rows are wrong") }
+}
+
+// An amount that overflows mustn't set off a search for a label to fold, or this would take hours.
+fn overflow_from_a_large_table() {
+  var table = Totals.new(200_001, protect: ["customer"])
+  for n in 0..2_000_000 {
+    table.record(1, [("customer", "{n / 2}"), ("request_id", "{n}"), ("trace_id", "t{n}")])
+  }
+
+  if table.overflow.amount != 1_600_000 { panic("the overflow is wrong") }
+  if table.series().size != 200_001 { panic("the table isn't full") }
+  if table.query(group_by: ["customer"]).is_complete() { panic("the overflow wasn't marked") }
+  if table.report().folds.size != 1 { panic("the two ids weren't folded together") }
+}
+
+fn main() {
+  start = Clock.monotonic()
+  ten_million_request_ids()
+  middle = Clock.monotonic()
+  overflow_from_a_large_table()
+  Console.print("request ids: {middle - start}, overflow: {Clock.monotonic() - middle}")
+}
