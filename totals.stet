@@ -37,6 +37,9 @@ pub type Totals {
   protected: Set<Text>,
   store: Store = Store.new(),
 }
+  claim @grand_total.amount == @store.amount() + @overflow.amount
+  claim @store.size < @limit
+  claim @overflow.count > 0 or @overflow == Tally {}
 
 // The labels that are named in `protect` are never folded.
 pub fn Totals.new(limit: Limit, protect: [Str] = []) -> Totals {
@@ -46,18 +49,42 @@ pub fn Totals.new(limit: Limit, protect: [Str] = []) -> Totals {
 // Adds an amount under some labels, which are names and values in any order. A call that fails
 // changes nothing.
 pub fn Totals.record(edit self, amount: Int, pairs: [(Str, Str)]) fails ConflictingLabel {
-  given = labels.from_pairs(pairs)
-  kept = given.filter(label => @protected.has(label.name))
-  @grand_total.add(Tally.of(amount))
-  if not @can_hold(kept) {
-    @overflow.add(Tally.of(amount))
-    return
+  claim if succeeds { @grand_total.amount == old @grand_total.amount + amount }
+  claim if fails { identical(self, old self) }
+
+  @add(amount, labels.from_pairs(pairs))
+}
+
+fn Totals.add(edit self, amount: Int, take given: Labels) {
+  spec own = (old given).filter(label => (old @protected).has(label.name))
+  spec overflows = not (old @store.families).has(own) and old @store.families.size >= old @limit - 1
+
+  claim @grand_total.amount == old @grand_total.amount + amount
+  claim @overflow.amount == old @overflow.amount + if overflows { amount } else { 0 }
+
+  // Whatever is folded, the amount is credited to its own protected labels, and no other moves.
+  claim every key: Labels {
+    @store.amount_under(key)
+      == (old @store).amount_under(key) + if key == own and not overflows { amount } else { 0 }
   }
 
-  // The new series goes in first, so that it counts when the label to fold is chosen.
-  capacity = @capacity()
-  @store.add(kept, given.into_filtered(label => not @protected.has(label.name)), Tally.of(amount))
-  @store.shrink_to(capacity, at_record: @grand_total.count)
+  // No detail is given up for an amount that overflows anyway.
+  claim if overflows { identical(@store, old @store) }
+
+  tally = Tally.of(amount)
+  kept = given.filter(label => @protected.has(label.name))
+  if @can_hold(kept) {
+    capacity = @capacity()
+    others = given.into_filtered(label => not @protected.has(label.name))
+
+    // The new series goes in first, so that it counts when the label to fold is chosen.
+    @store.add(kept, others, tally)
+    @store.shrink_to(capacity, at_record: @grand_total.count + 1)
+  } else {
+    @overflow.add(tally)
+  }
+
+  @grand_total.add(tally)
 }
 
 // Folding can bring a family down to one series but no further, so it can make room for anything
@@ -70,20 +97,18 @@ fn Totals.can_hold(self, kept: Labels) -> Bool {
 fn Totals.capacity(self) -> Int { @limit - 1 }
 
 // The overflow series counts once something has gone to it.
-pub fn Totals.series_count(self) -> Int { @store.size + Int(not @overflow.is_empty()) }
+pub fn Totals.series_count(self) -> Int {
+  claim result <= @limit
+
+  @store.size + Int(not @overflow.is_empty())
+}
 
 // Returns every series in order of its labels, and then the overflow series if it's in use.
 pub fn Totals.series(self) -> List<Series> {
-  var labeled = List<(Labels, Entry)>()
-  for kept, members in @store.families {
-    for others, entry in members.series { labeled.push(((kept + others).sorted(), entry)) }
-  }
+  claim result.size == @series_count() and result.size <= @limit
+  claim result.sum(each => each.tally.amount) == @grand_total.amount
 
-  labeled.sort_with((a, b) => a.0 < b.0)
-  var all = labeled.map(((key, entry)) => {
-    Series { key: :labels(key), tally: entry.tally, folded: entry.folded.keys().sorted() }
-  })
-
+  var all = @store.series()
   if not @overflow.is_empty() { all.push(Series { key: :overflow, tally: @overflow }) }
   all
 }

@@ -3,6 +3,7 @@ import ./choice
 import ./family { Entry, Family }
 import ./labels { Labels }
 import ./report { Fold, FoldedLabel }
+import ./series { Series }
 import ./tally { Tally }
 
 pub type Store {
@@ -11,14 +12,27 @@ pub type Store {
   folded: Map<Text, FoldedLabel> = Map(),
   history: List<PastFold> = [],
 }
+  claim @size == @families.values().sum(members => members.series.size)
 
 // The figures for each label are in `Store.folded`, where later records add to them.
 data PastFold { at_record: Int, series_saved: Int, names: List<Text> }
 
 pub fn Store.new() -> Store { Store {} }
 
+pub spec fn Store.amount(self) -> Int { @families.values().sum(members => members.amount()) }
+
+// The total for one combination of protected labels.
+pub spec fn Store.amount_under(self, kept: Labels) -> Int {
+  if @families.get(kept) is some(members) { members.amount() } else { 0 }
+}
+
 // Adds to the series with these protected and other labels, less any that have been folded.
 pub fn Store.add(edit self, kept: Labels, take others: Labels, tally: Tally) {
+  claim @amount() == (old self).amount() + tally.amount
+  claim every key: Labels {
+    @amount_under(key) == (old self).amount_under(key) + if key == kept { tally.amount } else { 0 }
+  }
+
   var entry = Entry { tally }
   others.retain(label => {
     edit loss = @folded.get(label.name) else return true
@@ -35,6 +49,11 @@ pub fn Store.add(edit self, kept: Labels, take others: Labels, tally: Tally) {
 
 // Folds labels until the series fit. There must be room for one series in each family.
 pub fn Store.shrink_to(edit self, capacity: Int, at_record: Int) {
+  claim @size <= capacity
+  claim if old @size <= capacity { identical(self, old self) }
+  claim @amount() == (old self).amount()
+  claim every key: Labels { @amount_under(key) == (old self).amount_under(key) }
+
   while @size > capacity {
     names = choice.labels_to_fold(@families)
     size_before = @size
@@ -45,11 +64,19 @@ pub fn Store.shrink_to(edit self, capacity: Int, at_record: Int) {
 
 // Gives up a label for good, in the series that there are and in all later records.
 fn Store.fold(edit self, name: Str) {
+  claim @amount() == (old self).amount()
+  claim every key: Labels { @amount_under(key) == (old self).amount_under(key) }
+
   @folded[name] = @loss_of(name)
-  @size = 0
-  for _, edit members in @families {
+  for position in 0..@families.size {
+    invariant @size == @families.values().sum(members => members.series.size)
+    invariant @amount() == (old self).amount()
+    invariant every key: Labels { @amount_under(key) == (old self).amount_under(key) }
+
+    edit members = @families.value_at(position)
+    size_before = members.series.size
     members.fold(name)
-    @size += members.series.size
+    @size += members.series.size - size_before
   }
 }
 
@@ -73,4 +100,21 @@ pub fn Store.folds(self) -> List<Fold> {
     series_saved: past.series_saved,
     labels: past.names.map(name => @folded[name]),
   })
+}
+
+// Returns the series in order of their labels.
+pub fn Store.series(self) -> List<Series> {
+  claim result.size == @size and result.sum(each => each.tally.amount) == @amount()
+
+  var all = List<Series>()
+  for position in 0..@families.size {
+    invariant all.size == @families.values()[..position].sum(members => members.series.size)
+    invariant all.sum(each => each.tally.amount)
+      == @families.values()[..position].sum(members => members.amount())
+
+    all.append(@families.value_at(position).listed(@families.key_at(position)))
+  }
+
+  all.sort_with((a, b) => a.key is :labels(left) and b.key is :labels(right) and left < right)
+  all
 }
