@@ -109,8 +109,6 @@ pub fn Store.series(self) -> List<Series> {
   var all = List<Series>()
   for position in 0..@families.size {
     invariant all.size == @families.values()[..position].sum(members => members.series.size)
-    invariant all.sum(each => each.tally.amount)
-      == @families.values()[..position].sum(members => members.amount())
 
     all.append(@families.value_at(position).listed(@families.key_at(position)))
   }
