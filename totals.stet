@@ -43,6 +43,8 @@ pub type Totals {
 
 // The labels that are named in `protect` are never folded.
 pub fn Totals.new(limit: Limit, protect: [Str] = []) -> Totals {
+  claim result.limit == limit and result.grand_total == Tally {} and result.series_count() == 0
+
   Totals { limit, protected: Set.of(protect.map(name => Text(name))) }
 }
 
@@ -51,6 +53,7 @@ pub fn Totals.new(limit: Limit, protect: [Str] = []) -> Totals {
 pub fn Totals.record(edit self, amount: Int, pairs: [(Str, Str)]) fails ConflictingLabel {
   claim if succeeds { @grand_total.amount == old @grand_total.amount + amount }
   claim if fails { identical(self, old self) }
+  claim @limit == old @limit
 
   @add(amount, labels.from_pairs(pairs))
 }
@@ -161,10 +164,8 @@ fn cell_of(name: Str, kept: Labels, others: Labels, entry: Entry) -> Cell {
 // Says which labels were folded and when, and what overflowed. It prints as a few lines of English.
 pub fn Totals.report(self) -> Report {
   protected = @protected.keys().sorted().map(name => {
-    values = Set.of(
-      @store.families.filter_map((kept, _) => labels.value_of(kept, name).map(value => Text(value)))
-    )
-    ProtectedLabel { name, values: values.size }
+    values = @store.families.filter_map((kept, _) => Text(try labels.value_of(kept, name)))
+    ProtectedLabel { name, values: Set.of(values).size }
   })
 
   Report {
