@@ -29,7 +29,8 @@ pub data Report {
 
 Report is Shown {
   fn text(self) -> Text {
-    var lines: List<Text> = ["Total {@grand_total}, using {@series_count} of {@limit} series."]
+    usage = "{@series_count.with_commas()} of {@limit.with_commas()}"
+    var lines: List<Text> = ["Total {@grand_total}, using {usage} series."]
     for label in @protected {
       lines.push("Protected {label.name}, with {values(label.values)}.")
     }
@@ -47,11 +48,12 @@ Report is Shown {
 
 fn fold_lines(fold: Fold) -> List<Text> {
   names = fold.labels.map(label => label.name).join(" and ")
+  at = fold.at_record.with_commas()
   details = fold.labels.map(label => {
     "  {label.name} had {values(label.values)} then, and is missing from {label.lost_by}."
   })
 
-  ["Folded {names} at record {fold.at_record}, which saved {fold.series_saved} series."] + details
+  ["Folded {names} at record {at}, which saved {fold.series_saved.with_commas()} series."] + details
 }
 
 fn values(count: Int) -> Text { count.with_noun("value", "values") }

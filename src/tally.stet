@@ -4,7 +4,9 @@
 pub data Tally { amount: i128 = 0, count: Int = 0 }
 
 Tally is Shown {
-  fn text(self) -> Text { "{@amount} in {@count.with_noun("record", "records")}" }
+  fn text(self) -> Text {
+    "{@amount.text().with_commas()} in {@count.with_noun("record", "records")}"
+  }
 }
 
 pub fn Tally.of(amount: Int) -> Tally { Tally { amount, count: 1 } }

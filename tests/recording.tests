@@ -33,7 +33,7 @@ test "totals are exact beyond the range of an amount" {
   var table = Totals.new(2)
   for _ in 0..3 { table.record(Int.min_value(), []) }
   expect table.grand_total.amount == i128(Int.min_value()) * 3
-  expect listed(table) == [`{} -27670116110564327424 in 3 records`]
+  expect listed(table) == [`{} -27,670,116,110,564,327,424 in 3 records`]
 }
 
 test "a record with conflicting labels changes nothing" {
