@@ -13,19 +13,12 @@ fn serve(edit sent: Totals, requests: Int, customers: [Str]) {
 }
 
 fn show(title: Str, answer: Answer) {
+  Console.print("{title}:")
   match answer {
-    :complete(found) => {
-      Console.print("{title}:")
-      for row in found.rows { Console.print("  {row}") }
-    }
+    :complete(found) => for row in found.rows { Console.print("  {row}") }
     :incomplete(found, gaps) => {
-      Console.print("{title} (incomplete):")
       for row in found.rows { Console.print("  {row}") }
-      for name in gaps.folded { Console.print("  It needs {name}, which was folded.") }
-      if gaps.needs_overflow { Console.print("  It needs labels that overflowed.") }
-      if gaps.undecided.count > 0 {
-        Console.print("  It may or may not include {gaps.undecided}.")
-      }
+      Console.print("  Incomplete: {gaps}.")
     }
   }
 }

@@ -8,16 +8,15 @@ test "the demo keeps its customers apart, and says what it gave up" {
     Errors by customer:
       ["acme"] 10,000 in 100 records
       ["birch"] 10,000 in 100 records
-    Request 7 (incomplete):
-      It needs request_id, which was folded.
-      It may or may not include 100,000 in 1,000 records.
-    By customer (incomplete):
+    Request 7:
+      Incomplete: it needs the folded label request_id, so it may or may not include 100,000 in 1,000 records.
+    By customer:
       ["acme"] 50,000 in 500 records
       ["birch"] 50,000 in 500 records
       ["cedar"] 1,000 in 10 records
       ["delta"] 1,000 in 10 records
       [(overflow)] 1,000 in 10 records
-      It needs labels that overflowed.
+      Incomplete: it needs labels that overflowed.
     Just acme:
       [] 50,000 in 500 records
 

@@ -20,6 +20,15 @@ pub data Gaps {
   undecided: Tally,  // Amounts that may or may not pass the filter. They're in none of the rows.
 }
 
+Gaps is Shown {
+  fn text(self) -> Text {
+    var needed = @folded.map(name => "the folded label {name}")
+    if @needs_overflow { needed.push("labels that overflowed") }
+    doubt = if @undecided.is_empty() { "" } else { ", so it may or may not include {@undecided}" }
+    "it needs {needed.join(" and ")}{doubt}"
+  }
+}
+
 // This is a variant, and not a flag, so that a caller can't overlook a gap.
 pub type Answer = complete(Breakdown) | incomplete(Breakdown, Gaps)
 

@@ -102,3 +102,11 @@ test "only a filter on every protected label can rule out overflow" {
   expect complete_amount(table, [:equals("team", "a")]) is none
   expect complete_amount(table, [:equals("team", "a"), :absent("zone")]) == 1
 }
+
+test "gaps explain themselves" {
+  table = recorded(2, ["team"], ["team=a id=1", "team=a id=2", "team=b"])
+  :incomplete(_, found) = table.query([:present("id")]) else panic("it was complete")
+  expect "{found}"
+    == "it needs the folded label id and labels that overflowed, "
+      + "so it may or may not include 7 in 3 records"
+}
