@@ -3,7 +3,7 @@
 ## Open questions about the spec
 - **Does the overflow series count toward the limit?** Here it does, so that the limit is one that an exporter can rely on. Its place is always set aside, so a limit of 100 holds 99 labeled series.
 - **What if no single label would combine any series?** That happens when two labels explode together, such as a request id and a trace id. Here they're folded one after the other, since otherwise everything from then on would overflow.
-- **What if the names of labels explode, and not their values?** The series stay within the limit, but each folded name is remembered, for the report and to mark queries. The spec gives no limit on names, so there is none.
+- **What if the names of labels explode, and not their values?** The series stay within the limit, but each folded name is remembered, for the report and to mark queries. Each such record can cost a fold too, which is about 0.3 ms at 1,000 series. The spec gives no limit on names, so there is none.
 
 ## Rules that must always hold
 1. The grand total is exactly the sum of what I recorded, and the series add up to it.
@@ -13,3 +13,15 @@
 5. An amount only goes to the overflow series if no folding could make room for it.
 6. An answer that isn't marked incomplete is the one that I'd have got with no limit at all.
 7. The report names every label that was given up, and all that overflowed.
+
+## Other rules
+- Names and values are compared byte for byte. An empty value differs from a missing label, and a pair that's given twice counts once.
+- The protected labels are fixed when a table is made. A record needn't have them, and lacking one counts as a combination of its own.
+- The record that doesn't fit is counted when the label to fold is chosen.
+- If labels would combine equally many series, the one with more values is folded, and then the first by name.
+- When several labels are folded together, none of them could have been spared. Labels whose values repeat most are spared first.
+- Labels are folded to make room for a new combination of protected labels, so a protected label that explodes costs the unprotected detail before anything overflows.
+- An amount that lacks a label passes `:differs`.
+- A folded label only makes an answer incomplete if a series that lost it isn't ruled out by another condition. It does so even if the lost amounts add up to zero.
+- Overflow makes any filtered or grouped answer incomplete, unless the filter lists the choices for every protected label, and each combination of those has its own series.
+- Rows are in order of their keys: values first, then absent, folded and overflow.
