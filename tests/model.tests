@@ -1,5 +1,4 @@
 // Compares the package with a model that keeps every record, and works everything out from those.
-import arrays
 import random
 import totals { Breakdown, Cell, Condition, Label, Series, Tally, Totals }
 
@@ -184,7 +183,9 @@ test "busy runs give the model's series and answers" {
   var rng = random.new(each(0..300))
   protect = List.filled_by(rng.below(3), _ => any_name(edit rng))
   steps = List.filled_by(rng.below(25), _ => {
-    Step { amount: rng.below(2000) - 1000, values: arrays.map([0; 4], _ => Digit.of(rng.below(4))) }
+    var step = Step { amount: rng.below(2000) - 1000, values: [none; 4] }
+    for edit value in step.values { value = Digit.of(rng.below(4)) }
+    step
   })
 
   (table, model) = run(rng.below(9) + 1, protect, steps)
