@@ -1,6 +1,6 @@
 // Compares the package with a model that keeps every record, and works everything out from those.
 import random
-import totals { Breakdown, Cell, Condition, Label, Series, Tally, Totals }
+import totals { Answer, Breakdown, Cell, Condition, Gaps, Label, Row, Series, Tally, Totals }
 
 type Name = a | b | c | d
 type Digit = Int where 0 <= it <= 2
@@ -114,23 +114,87 @@ fn Record.meets(self, condition: Condition) -> Bool {
   }
 }
 
+fn Record.cell(self, name: Str) -> Cell {
+  if @get(name) is some(value) { :value(value) } else { :absent }
+}
+
 // The rows that there would be with no limit.
 fn true_rows(records: [Record], group_by: [Str]) -> Map<List<Cell>, Tally> {
   var groups = Map<List<Cell>, List<Record>>()
   for record in records {
-    key = group_by.map(name => if record.get(name) is some(v) {
-      Cell.value(v)
-    } else {
-      Cell.absent
-    })
-
-    groups.get_or_insert(key, []).push(record)
+    groups.get_or_insert(group_by.map(name => record.cell(name)), []).push(record)
   }
 
   Map.of_pairs(groups.map((key, members) => (copy key, tally_of(members))))
 }
 
+// Whether a held record is in a series of which some amount had this label and lost it.
+fn Model.has_lost(self, record: Record, name: Str) -> Bool {
+  @folded.has(name) and @held.any(other => {
+    other.get(name) is not none and other.without(@folded) == record.without(@folded)
+  })
+}
+
+// Writes out every combination of protected labels that the filter allows, and looks for each.
+fn Model.rules_out_overflow(self, conditions: [Condition]) -> Bool {
+  var combinations: List<List<(Text, Text)>> = [[]]
+  for name in Set.of(@protected).keys().sorted() {
+    relevant = conditions.filter(condition => condition.label() == name)
+    if relevant.all(condition => condition is :differs(_, _) | :present(_)) { return false }
+
+    var choices: List<List<(Text, Text)>> = [[]]
+    for digit in 0..3 { choices.push([(name, "{digit}")]) }
+    choices.retain(labels => relevant.all(c => Record { amount: 0, labels }.meets(c)))
+    combinations = combinations.flat_map(earlier => choices.map(choice => earlier + choice))
+  }
+
+  combinations.all(labels => @held.any(record => record.without(@unprotected()) == labels))
+}
+
+// Every cell that there can be, in the order that rows have.
+const cell_order: List<Cell> = [:value("0"), :value("1"), :value("2"), :absent, :folded, :overflow]
+
+// The exact answer, with its mark and its gaps.
+fn Model.answer(self, conditions: [Condition], group_by: [Str]) -> Answer {
+  used = conditions.map(condition => condition.label()) + group_by
+  var placed = List<(List<Cell>, Record)>(), undecided = List<Record>(), needed = Set<Text>()
+  for record in @held {
+    lost = @folded.filter(name => used.has(name) and @has_lost(record, name))
+    if conditions.any(c => not lost.has(c.label()) and not record.meets(c)) { continue }
+
+    needed.extend(lost)
+    if conditions.any(condition => lost.has(condition.label())) {
+      undecided.push(record)
+    } else {
+      key = group_by.map(name => if lost.has(name) { Cell.folded } else { record.cell(name) })
+      placed.push((key, record))
+    }
+  }
+
+  overflowed = @overflowed.filter(_ => not @rules_out_overflow(conditions))
+  if conditions.is_empty() {
+    for record in overflowed { placed.push((group_by.map(_ => Cell.overflow), record)) }
+  } else {
+    undecided.extend(overflowed)
+  }
+
+  keys = Set.of(placed.map(pair => pair.0)).keys()
+  rows = keys
+    .sorted_by(key => key.map(cell => cell_order.find(cell) else panic("it's not listed")))
+    .map(key => Row { key, tally: tally_of(placed.filter(p => p.0 == key).map(p => p.1)) })
+
+  found = Breakdown { total: tally_of(placed.map(pair => pair.1)), rows }
+  needs_overflow = overflowed.size > 0 and used.size > 0
+  if needed.is_empty() and not needs_overflow { return :complete(found) }
+
+  folded = needed.keys().sorted()
+  :incomplete(found, Gaps { folded, needs_overflow, undecided: tally_of(undecided) })
+}
+
 fn check_query(table: Totals, model: Model, conditions: [Condition], group_by: [Str]) {
+  expect table.query(conditions, group_by) == model.answer(conditions, group_by)
+
+  // Whatever the rules for marks are, no answer may mislead.
   passing = (model.held + model.overflowed).filter(each => conditions.all(c => each.meets(c)))
   truth = true_rows(passing, group_by)
   match table.query(conditions, group_by) {
@@ -197,5 +261,30 @@ test "busy runs give the model's series and answers" {
       conditions,
       List.filled_by(rng.below(3), _ => any_name(edit rng).name),
     )
+  }
+}
+
+// The positions of the bits that are set.
+fn members(bits: Int) -> List<Int> {
+  List.filled_by(6, at => at).filter(at => (bits >> at) % 2 == 1)
+}
+
+// Drawn filters seldom list several choices for two protected labels, so this tries them all. Any
+// of six combinations have series, and the others overflow.
+test "overflow is ruled out just when every allowed combination has a series" {
+  held = members(each(0..64))
+  steps = (held + members(63)).map(n => {
+    Step { amount: 1 << n, values: [Digit(n / 3), Digit(n % 3), none, none] }
+  })
+
+  (table, model) = run(held.size + 1, [:a, :b], steps)
+  for a in 0..8 {
+    for b in 0..8 {
+      listed = [("a", a), ("b", b)].map(((name, bits)) => {
+        Condition.one_of(name, members(bits).map(digit => "{digit}"))
+      })
+
+      check_query(table, model, listed, [])
+    }
   }
 }

@@ -103,6 +103,34 @@ test "only a filter on every protected label can rule out overflow" {
   expect complete_amount(table, [:equals("team", "a"), :absent("zone")]) == 1
 }
 
+test "a filter that allows four combinations is incomplete if only three have series" {
+  table = recorded(4, ["a", "b"], ["a=0 b=0", "a=0 b=1", "a=1 b=0", "a=1 b=1"])
+  answer = table.query([:one_of("a", ["0", "1"]), :one_of("b", ["0", "1"])])
+  expect gaps(answer) == Gaps { folded: [], needs_overflow: true, undecided: Tally.of(8) }
+  expect complete_amount(table, [:equals("a", "0"), :one_of("b", ["0", "1"])]) == 3
+}
+
+test "a filter that allows more combinations than an Int can count is incomplete" {
+  names = List.filled_by(64, n => "label_{n}")
+  table = recorded(1, names.map(name => name[..]), [""])
+  expect complete_amount(table, names.map(name => Condition.one_of(name, ["0", "1"]))) is none
+}
+
+test "gaps name every folded label that was needed, once and in order" {
+  table = recorded(2, [], ["z=1 m=1 a=1 k=1", "z=2 m=2 a=2 k=2"])
+  expect gaps(table.query([:present("z")], ["m", "z", "a"]))?.folded == ["a", "m", "z"]
+}
+
+test "rows have values first, then absent, folded and overflow" {
+  records = ["team=b id=1", "team=b id=2", "team=a", "", "team=c"]
+  expect rows(recorded(4, ["team"], records).query(group_by: ["id", "team"])) == [
+    `[(absent), "a"] 4 in 1 record`,
+    `[(absent), (absent)] 8 in 1 record`,
+    `[(folded), "b"] 3 in 2 records`,
+    `[(overflow), (overflow)] 16 in 1 record`,
+  ]
+}
+
 test "gaps explain themselves" {
   table = recorded(2, ["team"], ["team=a id=1", "team=a id=2", "team=b"])
   :incomplete(_, found) = table.query([:present("id")]) else panic("it was complete")
