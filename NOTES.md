@@ -19,9 +19,10 @@
 - The protected labels are fixed when a table is made. A record needn't have them, and lacking one counts as a combination of its own.
 - The record that doesn't fit is counted when the label to fold is chosen.
 - If labels would combine equally many series, the one with more values is folded, and then the first by name.
-- When several labels are folded together, none of them could have been spared. Labels whose values repeat most are spared first.
+- When several labels are folded together, none of them could have been spared. Labels whose values repeat most are spared first, then those with fewer values, and then the first by name.
 - Labels are folded to make room for a new combination of protected labels, so a protected label that explodes costs the unprotected detail before anything overflows.
 - An amount that lacks a label passes `:differs`.
 - A folded label only makes an answer incomplete if a series that lost it isn't ruled out by another condition. It does so even if the lost amounts add up to zero.
 - Overflow makes any filtered or grouped answer incomplete, unless the filter lists the choices for every protected label, and each combination of those has its own series.
 - Rows are in order of their keys: values first, then absent, folded and overflow.
+- An answer's gaps name every folded label that it needed, in order of their names. The report lists the protected labels in that order too.

@@ -71,6 +71,12 @@ test "a label that has many values but isn't in the way is spared" {
   expect listed(table)[0] == `{owner="ann", team="a", id=*, trace=*} 9 in 2 records`
 }
 
+test "of two labels that repeat equally often, the one with fewer values is spared" {
+  // Either a or z could be kept, but not both. Each repeats once, and a has more values.
+  table = recorded(3, [], ["a=1 id=1", "a=1 id=2 z=1", "a=2 id=3 z=1"])
+  expect listed(table) == [`{a=*, id=*} 1 in 1 record`, `{z="1", a=*, id=*} 6 in 2 records`]
+}
+
 test "labels whose names explode are folded before an ordinary one that combines nothing" {
   var table = recorded(6, [], [])
   for n in 0..6 { table.record(1, pairs("user_{n}=y status={n % 3}")) }

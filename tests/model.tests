@@ -16,6 +16,7 @@ data Model {
   held: List<Record> = [],
   overflowed: List<Record> = [],
   folded: List<Text> = [],
+  folds: List<totals.Fold> = [],  // Their `lost_by` is left empty, and worked out for each report.
 }
 
 fn tally_of(records: [Record]) -> Tally {
@@ -36,7 +37,34 @@ fn Model.unprotected(self) -> List<Text> {
   Name.all.map(name => Text(name.name)).filter(name => not @protected.has(name))
 }
 
-// The spec leaves ties open, so the model is told what the package folded, and judges that.
+// The value that each series has for a label, if it has one.
+fn Model.values_in_series(self, name: Str) -> List<Text> {
+  keys = Set.of(@held.map(record => record.without(@folded))).keys()
+  keys.filter_map(labels => Record { amount: 0, labels }.get(name))
+}
+
+fn Model.value_count(self, name: Str) -> Int { Set.of(@values_in_series(name)).size }
+
+// The labels to fold, with ties broken as NOTES.md says.
+fn Model.choice(self) -> List<Text> {
+  names = @unprotected().filter(name => @value_count(name) > 0)
+  best = names.min_by(name => (count_without(@held, @folded + [name]), -@value_count(name), name))
+    else panic("there is nothing to fold")
+
+  if count_without(@held, @folded + [best]) < @limit { return [best] }
+
+  repeats = names.map(name => (name, @values_in_series(name).size - @value_count(name)))
+  var needed = copy names
+  for (name, _) in repeats.sorted_by(((name, count)) => (-count, @value_count(name), name)) {
+    rest = needed.filter(other => other != name)
+    if count_without(@held, @folded + rest) < @limit { needed = rest }
+  }
+
+  needed
+}
+
+// The model is told what the package folded. It judges that by the spec, and then by its own
+// choice.
 fn Model.record(edit self, record: Record, chosen: [Text]) {
   if count_without(@held + [record], @unprotected()) >= @limit {
     @overflowed.push(record)
@@ -57,7 +85,37 @@ fn Model.record(edit self, record: Record, chosen: [Text]) {
     expect count_without(@held, @folded + chosen.filter(name => name != spared)) == before
   }
 
+  expect chosen == @choice()
+  @folds.push(totals.Fold {
+    at_record: @held.size + @overflowed.size,
+    series_saved: before - after,
+    labels: chosen.map(name => {
+      totals.FoldedLabel { name, values: @value_count(name), lost_by: Tally {} }
+    }),
+  })
+
   @folded.extend(chosen)
+}
+
+fn Model.report(self) -> totals.Report {
+  var folds = @folds
+  for edit fold in folds {
+    for edit label in fold.labels {
+      label.lost_by = tally_of(@held.filter(record => record.get(label.name) is not none))
+    }
+  }
+
+  totals.Report {
+    limit: @limit,
+    series_count: @series().size,
+    grand_total: tally_of(@held + @overflowed),
+    folds,
+    overflow: tally_of(@overflowed),
+    protected: Set.of(@protected)
+      .keys()
+      .sorted()
+      .map(name => { totals.ProtectedLabel { name, values: @value_count(name) } }),
+  }
 }
 
 fn Model.series(self) -> List<Series> {
@@ -87,18 +145,13 @@ fn run(limit: SmallLimit, protect: [Name], steps: [Step]) -> (Totals, Model) {
     table.record(step.amount, labels.reversed().map(pair => (pair.0[..], pair.1[..])))
 
     report = table.report()
-    losses = report.folds.flat_map(fold => fold.labels)
     newest = report.folds.filter(fold => fold.at_record == at + 1).flat_map(fold => fold.labels)
     model.record(Record { amount: step.amount, labels }, newest.map(label => label.name))
 
     expect table.series() == model.series()
     expect table.series_count() == model.series().size and table.series_count() <= limit
     expect table.grand_total == tally_of(model.held + model.overflowed)
-    expect report.overflow == tally_of(model.overflowed)
-    expect losses.map(label => label.name) == model.folded
-    for label in losses {
-      expect label.lost_by == tally_of(model.held.filter(each => each.get(label.name) is not none))
-    }
+    expect report == model.report()
   }
 
   (table, model)

@@ -28,3 +28,14 @@ test "folds are reported in order, with labels that went together as one" {
       trace had 1 value then, and is missing from 4 in 1 record.
     """
 }
+
+test "protected labels are in order of their names, each with its own number of values" {
+  records = ["zone=1 team=a", "zone=1 team=b", "zone=2 team=c", "zone=2 team=a", "zone=1"]
+  expect "{recorded(9, ["zone", "team", "unused", "zone"], records).report()}" == """
+    Total 31 in 5 records, using 5 of 9 series.
+    Protected team, with 3 values.
+    Protected unused, with 0 values.
+    Protected zone, with 2 values.
+    No detail was given up.
+    """
+}
