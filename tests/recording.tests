@@ -1,4 +1,4 @@
-import totals { ConflictingLabel, Tally, Totals }
+import totals { ConflictingLabel, Label, Tally, Totals }
 import ./helpers { listed, pairs, recorded }
 
 test "amounts with the same labels share a series" {
@@ -40,4 +40,32 @@ test "a record with conflicting labels changes nothing" {
   var table = recorded(10, [], ["a=1"])
   expect table.record(5, pairs("a=1 a=2")) fails ConflictingLabel { name: "a" }
   expect table.grand_total.amount == 1 and listed(table) == [`{a="1"} 1 in 1 record`]
+}
+
+test "every label of a wide record is kept, wherever the protected one comes" {
+  names = List.filled_by(100, n => "label_{n.zero_pad(2)}")
+  protected = names[each(0, 8, 99)]
+  var table = Totals.new(2, protect: [protected])
+  table.record(1, names.map(name => (name[..], "1")))
+  expect table.series()[0].key == :labels(names.map(name => Label { name, value: "1" }))
+
+  table.record(2, names.map(name => (name[..], if name == protected { "2" } else { "1" })))
+  expect table.overflow == Tally.of(2)
+}
+
+test "names and values are compared byte for byte" {
+  long = "x".repeat(1000)
+  texts = ["", " ", "a", "A", "a ", "\u{e9}", "e\u{301}", long + "1", long + "2"].map(t => Text(t))
+  var table = Totals.new(100, protect: ["a"])
+  for name in texts {
+    for value in texts { table.record(1, [(name, value)]) }
+  }
+
+  for name in texts {
+    for value in texts {
+      expect table.query([:equals(name, value)]) is :complete(found) and found.total == Tally.of(1)
+    }
+  }
+
+  expect table.report().protected[0].values == texts.size
 }
