@@ -51,28 +51,31 @@ pub fn Totals.new(limit: Limit, protect: [Str] = []) -> Totals {
 // Adds an amount under some labels, which are names and values in any order. A call that fails
 // changes nothing.
 pub fn Totals.record(edit self, amount: Int, pairs: [(Str, Str)]) fails ConflictingLabel {
+  claim fails == labels.has_conflict(pairs)
   claim if succeeds { @grand_total.amount == old @grand_total.amount + amount }
   claim if fails { identical(self, old self) }
-  claim @limit == old @limit
+  claim @limit == old @limit and identical(@protected, old @protected)
+  claim if labels.from_pairs(pairs) returns given { @credits(old self, amount, given) }
 
   @add(amount, labels.from_pairs(pairs))
 }
 
-fn Totals.add(edit self, amount: Int, take given: Labels) {
-  spec own = (old given).filter(label => (old @protected).has(label.name))
-  spec overflows = not (old @store.families).has(own) and old @store.families.size >= old @limit - 1
-
-  claim @grand_total.amount == old @grand_total.amount + amount
-  claim @overflow.amount == old @overflow.amount + if overflows { amount } else { 0 }
-
-  // Whatever is folded, the amount is credited to its own protected labels, and no other moves.
-  claim every key: Labels {
-    @store.amount_under(key)
-      == (old @store).amount_under(key) + if key == own and not overflows { amount } else { 0 }
+// Whatever is folded, the amount goes to its own protected labels, and no other amount moves. It
+// overflows just if those are one combination too many, and then no detail is given up for it.
+spec fn Totals.credits(self, before: Totals, amount: Int, given: Labels) -> Bool {
+  own = given.filter(label => before.protected.has(label.name))
+  if not before.store.families.has(own) and before.store.families.size >= before.limit - 1 {
+    return @overflow.amount == before.overflow.amount + amount and identical(@store, before.store)
   }
 
-  // No detail is given up for an amount that overflows anyway.
-  claim if overflows { identical(@store, old @store) }
+  @overflow == before.overflow and every key: Labels {
+    @store.amount_under(key) == before.store.amount_under(key) + if key == own { amount } else { 0 }
+  }
+}
+
+fn Totals.add(edit self, amount: Int, take given: Labels) {
+  claim @grand_total.amount == old @grand_total.amount + amount
+  claim @credits(old self, amount, old given)
 
   tally = Tally.of(amount)
   kept = given.filter(label => @protected.has(label.name))

@@ -13,6 +13,12 @@ Label is Shown {
 // Sorted by name, with no name twice, so that equal sets are equal lists.
 pub type Labels = List<Label>
 
+pub spec fn in_order(labels: [Label]) -> Bool {
+  every i in 0..labels.size {
+    every j in 0..i { labels[j].name < labels[i].name }
+  }
+}
+
 // One amount was given two different values for the same label.
 pub data ConflictingLabel { name: Text }
 
@@ -20,8 +26,26 @@ ConflictingLabel is Shown {
   fn text(self) -> Text { "the label {@name} was given two different values" }
 }
 
+pub spec fn has_conflict(pairs: [(Str, Str)]) -> Bool {
+  any a in pairs {
+    any b in pairs { a.0 == b.0 and a.1 != b.1 }
+  }
+}
+
 // Accepts names and values in any order. A pair that's repeated counts once.
 pub fn from_pairs(pairs: [(Str, Str)]) -> Labels fails ConflictingLabel {
+  claim fails == has_conflict(pairs)
+  claim if succeeds { in_order(result) }
+
+  // No pair is dropped, and none is made up.
+  claim if succeeds {
+    every pair in pairs { result.has(Label { name: pair.0, value: pair.1 }) }
+  }
+
+  claim if succeeds {
+    every label in result { pairs.has((label.name, label.value)) }
+  }
+
   var labels = pairs.map(((name, value)) => Label { name, value })
   labels.sort()
   labels.dedup()
@@ -31,6 +55,14 @@ pub fn from_pairs(pairs: [(Str, Str)]) -> Labels fails ConflictingLabel {
     if labels[at - 1].name == labels[at].name { fail ConflictingLabel { name: labels[at].name } }
   }
 
+  prove in_order(labels)
+  prove every a in labels {
+    every b in labels {
+      if a.name == b.name { a.value == b.value }
+    }
+  }
+
+  prove every pair in pairs { labels.has(Label { name: pair.0, value: pair.1 }) }
   labels
 }
 
