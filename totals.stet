@@ -10,6 +10,7 @@ import ./src/report
 import ./src/series
 import ./src/store { Store }
 import ./src/tally
+import ./src/truth { Figure, Record }
 
 pub type Answer = query.Answer
 pub type Breakdown = query.Breakdown
@@ -36,14 +37,24 @@ pub type Totals {
   pub readonly overflow: Tally = Tally {},
   protected: Set<Text>,
   store: Store = Store.new(),
+  recorded: ProofOnly<List<Record>> = proof_only([]),  // Every amount so far, with all its labels.
+  overflowed: ProofOnly<List<Record>> = proof_only([]),
 }
   claim @grand_total.amount == @store.amount() + @overflow.amount
   claim @store.size < @limit
   claim @overflow.count > 0 or @overflow == Tally {}
+  claim truth.adds_up_to(@recorded, @grand_total) and truth.adds_up_to(@overflowed, @overflow)
+
+  // However you pick them out, each record is in one series or has overflowed.
+  claim every figure: Figure {
+    figure.over(@recorded) == @store.measure(figure) + figure.over(@overflowed)
+  }
 
 // The labels that are named in `protect` are never folded.
 pub fn Totals.new(limit: Limit, protect: [Str] = []) -> Totals {
   claim result.limit == limit and result.grand_total == Tally {} and result.series_count() == 0
+  claim result.recorded.size == 0
+  claim every name: Text { result.protected.has(name) == protect.has(name) }
 
   Totals { limit, protected: Set.of(protect.map(name => Text(name))) }
 }
@@ -55,7 +66,10 @@ pub fn Totals.record(edit self, amount: Int, pairs: [(Str, Str)]) fails Conflict
   claim if succeeds { @grand_total.amount == old @grand_total.amount + amount }
   claim if fails { identical(self, old self) }
   claim @limit == old @limit and identical(@protected, old @protected)
-  claim if labels.from_pairs(pairs) returns given { @credits(old self, amount, given) }
+  claim if labels.from_pairs(pairs) returns given {
+    @recorded == old @recorded + [Record { amount, labels: given }]
+      and @credits(old self, amount, given)
+  }
 
   @add(amount, labels.from_pairs(pairs))
 }
@@ -74,9 +88,12 @@ spec fn Totals.credits(self, before: Totals, amount: Int, given: Labels) -> Bool
 }
 
 fn Totals.add(edit self, amount: Int, take given: Labels) {
+  proved require labels.in_order(given)
   claim @grand_total.amount == old @grand_total.amount + amount
   claim @credits(old self, amount, old given)
+  claim @recorded == old @recorded + [Record { amount, labels: old given }]
 
+  spec record = Record { amount, labels: given }
   tally = Tally.of(amount)
   kept = given.filter(label => @protected.has(label.name))
   if @can_hold(kept) {
@@ -84,13 +101,15 @@ fn Totals.add(edit self, amount: Int, take given: Labels) {
     others = given.into_filtered(label => not @protected.has(label.name))
 
     // The new series goes in first, so that it counts when the label to fold is chosen.
-    @store.add(kept, others, tally)
+    @store.add(kept, others, Entry { tally, records: proof_only([record]) })
     @store.shrink_to(capacity, at_record: @grand_total.count + 1)
   } else {
     @overflow.add(tally)
+    @overflowed = proof_only(@overflowed + [record])
   }
 
   @grand_total.add(tally)
+  @recorded = proof_only(@recorded + [record])
 }
 
 // Folding can bring a family down to one series but no further, so it can make room for anything

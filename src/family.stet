@@ -3,24 +3,60 @@
 import ./labels { Labels }
 import ./series { Series }
 import ./tally { Tally }
+import ./truth { Figure, Record }
 
 // What's kept for one series. `folded` names the labels that any of its amounts had and lost.
-pub data Entry { tally: Tally = Tally {}, folded: Set<Text> = Set() }
+pub data Entry {
+  tally: Tally = Tally {},
+  folded: Set<Text> = Set(),
+  records: ProofOnly<List<Record>> = proof_only([]),
+}
+
+// The series shows only labels that its records had, and any that it doesn't show is marked as
+// folded.
+pub spec fn Entry.is_faithful(self, kept: Labels, others: Labels) -> Bool {
+  @records.size > 0
+    and truth.adds_up_to(@records, @tally)
+    and every record in @records { describes(kept, others, @folded, record.labels) }
+}
+
+pub spec fn describes(kept: Labels, others: Labels, folded: Set<Text>, given: Labels) -> Bool {
+  labels.in_order(given)
+    and (every label in kept { given.has(label) })
+    and (every label in others { given.has(label) })
+    and every label in given {
+      kept.has(label) or others.has(label) or folded.has(label.name)
+    }
+}
 
 // Each key is a series' unprotected labels.
-pub type Family { pub readonly series: Map<Labels, Entry> = Map() }
+pub type Family {
+  pub readonly series: Map<Labels, Entry> = Map(),
+  pub readonly kept: ProofOnly<Labels>,
+}
+  claim every others, entry in @series { entry.is_faithful(@kept, others) }
 
-pub fn Family.new() -> Family { Family {} }
+pub fn Family.new(kept: Labels) -> Family { Family { kept: proof_only(kept) } }
+
+pub spec fn Family.measure(self, figure: Figure) -> Int {
+  @series.values().sum(entry => figure.over(entry.records))
+}
 
 pub spec fn Family.amount(self) -> Int { @series.values().sum(entry => entry.tally.amount) }
 
 // Adds to the series that has these labels, and starts it if there is none.
 pub fn Family.add(edit self, key: Labels, take entry: Entry) {
+  proved require entry.is_faithful(@kept, key)
+  claim @kept == old @kept
   claim @amount() == (old self).amount() + old entry.tally.amount
+  claim every figure: Figure {
+    @measure(figure) == (old self).measure(figure) + figure.over(old entry.records)
+  }
 
   if edit @series.get(key) is some(found) {
     found.tally.add(entry.tally)
     found.folded.add_all(entry.folded)
+    found.records = proof_only(found.records + entry.records)
   } else {
     @series[key] = entry
   }
@@ -28,9 +64,19 @@ pub fn Family.add(edit self, key: Labels, take entry: Entry) {
 
 // Removes a label from every series, and combines those that are then alike.
 pub fn Family.fold(edit self, name: Str) {
+  claim @kept == old @kept
   claim @amount() == (old self).amount()
+  claim every figure: Figure { @measure(figure) == (old self).measure(figure) }
 
-  for (key, entry) in take replace(edit @series, Map()).into_list() {
+  before = replace(edit @series, Map()).into_list()
+  spec all = before
+  for at, (key, entry) in take before {
+    invariant @kept == old @kept
+    invariant @amount() == all[..at].sum(pair => pair.1.tally.amount)
+    invariant every figure: Figure {
+      @measure(figure) == all[..at].sum(pair => figure.over(pair.1.records))
+    }
+
     remaining = labels.without(key, name)
     var moved = entry
     if remaining.size < key.size { moved.folded.add(name) }

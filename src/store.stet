@@ -5,6 +5,7 @@ import ./labels { Labels }
 import ./report { Fold, FoldedLabel }
 import ./series { Series }
 import ./tally { Tally }
+import ./truth { Figure }
 
 pub type Store {
   pub readonly families: Map<Labels, Family> = Map(),  // By their protected labels.
@@ -13,6 +14,7 @@ pub type Store {
   history: List<PastFold> = [],
 }
   claim @size == @families.values().sum(members => members.series.size)
+  claim every kept, members in @families { members.kept == kept }
 
 // The figures for each label are in `Store.folded`, where later records add to them.
 data PastFold { at_record: Int, series_saved: Int, names: List<Text> }
@@ -21,27 +23,39 @@ pub fn Store.new() -> Store { Store {} }
 
 pub spec fn Store.amount(self) -> Int { @families.values().sum(members => members.amount()) }
 
+pub spec fn Store.measure(self, figure: Figure) -> Int {
+  @families.values().sum(members => members.measure(figure))
+}
+
 // The total for one combination of protected labels.
 pub spec fn Store.amount_under(self, kept: Labels) -> Int {
   if @families.get(kept) is some(members) { members.amount() } else { 0 }
 }
 
 // Adds to the series with these protected and other labels, less any that have been folded.
-pub fn Store.add(edit self, kept: Labels, take others: Labels, tally: Tally) {
-  claim @amount() == (old self).amount() + tally.amount
+pub fn Store.add(edit self, kept: Labels, take others: Labels, take entry: Entry) {
+  spec amount = old entry.tally.amount
+
+  proved require entry.is_faithful(kept, others)
+  claim @amount() == (old self).amount() + amount
   claim every key: Labels {
-    @amount_under(key) == (old self).amount_under(key) + if key == kept { tally.amount } else { 0 }
+    @amount_under(key) == (old self).amount_under(key) + if key == kept { amount } else { 0 }
   }
 
-  var entry = Entry { tally }
-  others.retain(label => {
-    edit loss = @folded.get(label.name) else return true
-    loss.lost_by.add(tally)
-    entry.folded.add(label.name)
-    false
-  })
+  claim every figure: Figure {
+    @measure(figure) == (old self).measure(figure) + figure.over(old entry.records)
+  }
 
-  edit members = @families.get_or_insert(kept, Family.new())
+  for label in others {
+    invariant every name in old entry.folded { entry.folded.has(name) }
+
+    edit loss = @folded.get(label.name) else continue
+    loss.lost_by.add(entry.tally)
+    entry.folded.add(label.name)
+  }
+
+  others.retain(label => not entry.folded.has(label.name))
+  edit members = @families.get_or_insert(kept, Family.new(kept))
   size_before = members.series.size
   members.add(others, entry)
   @size += members.series.size - size_before
@@ -53,6 +67,7 @@ pub fn Store.shrink_to(edit self, capacity: Int, at_record: Int) {
   claim if old @size <= capacity { identical(self, old self) }
   claim @amount() == (old self).amount()
   claim every key: Labels { @amount_under(key) == (old self).amount_under(key) }
+  claim every figure: Figure { @measure(figure) == (old self).measure(figure) }
 
   while @size > capacity {
     names = choice.labels_to_fold(@families)
@@ -66,12 +81,15 @@ pub fn Store.shrink_to(edit self, capacity: Int, at_record: Int) {
 fn Store.fold(edit self, name: Str) {
   claim @amount() == (old self).amount()
   claim every key: Labels { @amount_under(key) == (old self).amount_under(key) }
+  claim every figure: Figure { @measure(figure) == (old self).measure(figure) }
 
   @folded[name] = @loss_of(name)
   for position in 0..@families.size {
     invariant @size == @families.values().sum(members => members.series.size)
     invariant @amount() == (old self).amount()
     invariant every key: Labels { @amount_under(key) == (old self).amount_under(key) }
+    invariant every figure: Figure { @measure(figure) == (old self).measure(figure) }
+    invariant every kept, members in @families { members.kept == kept }
 
     edit members = @families.value_at(position)
     size_before = members.series.size

@@ -1,0 +1,47 @@
+// What a table with no limit would know, for claims to measure the real one by. None of it is
+// built, and it shares no function with the code that answers queries.
+import ./filter { Cell, Condition }
+import ./labels { Label }
+import ./tally { Tally }
+
+// One amount, with all of the labels that it was recorded under.
+pub data Record { amount: Int, labels: List<Label> }
+
+pub spec fn adds_up_to(records: [Record], tally: Tally) -> Bool {
+  tally.amount == records.sum(record => record.amount) and tally.count == records.size
+}
+
+pub spec fn Record.cell(self, name: Str) -> Cell {
+  if @labels.first_where(label => label.name == name) is some(label) {
+    :value(label.value)
+  } else {
+    :absent
+  }
+}
+
+pub spec fn Record.meets(self, condition: Condition) -> Bool {
+  match condition {
+    :equals(name, wanted) => @cell(name) is :value(value) and value == wanted
+    :differs(name, unwanted) => not (@cell(name) is :value(value) and value == unwanted)
+    :one_of(name, wanted) => @cell(name) is :value(value) and wanted.has(value)
+    :present(name) => @cell(name) is :value(_)
+    :absent(name) => @cell(name) is :absent
+  }
+}
+
+// One number that an answer could hold. It's the amount or the count, of the total or of one row.
+pub spec data Figure { conditions: [Condition], group_by: [Str], row: [Cell]?, is_count: Bool }
+
+pub spec fn Figure.includes(self, record: Record) -> Bool {
+  @conditions.all(condition => record.meets(condition))
+    and (@row is none or @row == @group_by.map(name => record.cell(name)))
+}
+
+pub spec fn Figure.share_of(self, record: Record) -> Int {
+  opaque
+
+  if not @includes(record) { 0 } else if @is_count { 1 } else { record.amount }
+}
+
+// What the figure really is, for these records.
+pub spec fn Figure.over(self, records: [Record]) -> Int { records.sum(record => @share_of(record)) }
