@@ -2,6 +2,7 @@
 
 pub module
 
+import ./src/combinations
 import ./src/family { Entry }
 import ./src/filter
 import ./src/labels { Labels }
@@ -50,6 +51,22 @@ pub type Totals {
     figure.over(@recorded) == @store.measure(figure) + figure.over(@overflowed)
   }
 
+  // A family is never removed, and none is added once something has overflowed, so no amount of a
+  // family is in the overflow series.
+  claim @overflowed.size == 0 or @store.families.size >= @limit - 1
+  claim every record in @overflowed {
+    labels.in_order(record.labels)
+      and not @store.families.has(protected_of(record.labels, @protected))
+  }
+
+  claim every kept, _ in @store.families {
+    labels.in_order(kept) and every label in kept { @protected.has(label.name) }
+  }
+
+spec fn protected_of(given: Labels, protected: Set<Text>) -> Labels {
+  given.filter(label => protected.has(label.name))
+}
+
 // The labels that are named in `protect` are never folded.
 pub fn Totals.new(limit: Limit, protect: [Str] = []) -> Totals {
   claim result.limit == limit and result.grand_total == Tally {} and result.series_count() == 0
@@ -77,7 +94,7 @@ pub fn Totals.record(edit self, amount: Int, pairs: [(Str, Str)]) fails Conflict
 // Whatever is folded, the amount goes to its own protected labels, and no other amount moves. It
 // overflows just if those are one combination too many, and then no detail is given up for it.
 spec fn Totals.credits(self, before: Totals, amount: Int, given: Labels) -> Bool {
-  own = given.filter(label => before.protected.has(label.name))
+  own = protected_of(given, before.protected)
   if not before.store.families.has(own) and before.store.families.size >= before.limit - 1 {
     return @overflow.amount == before.overflow.amount + amount and identical(@store, before.store)
   }
@@ -155,21 +172,75 @@ pub fn Totals.query(self, conditions: [Condition] = [], group_by: [Str] = []) ->
   pending.answer()
 }
 
-// A family is never removed, and none is added once something has overflowed, so no amount of a
-// family is in the overflow series. A filter therefore can't reach that series if every combination
-// of protected labels that it allows has a family.
+// No amount of a family is in the overflow series. A filter therefore can't reach that series if
+// every combination of protected labels that it allows has a family.
 fn Totals.rules_out_overflow(self, conditions: [Condition]) -> Bool {
-  var allowed = 1
-  for name in @protected {
-    choices = filter.passing_count(conditions, name) else return false
-    allowed = allowed.checked_mul(choices) else return false  // There can't be that many families.
+  claim if result {
+    every record in @overflowed { not truth.meets_all(record.labels, conditions) }
   }
 
   on_protected = conditions.filter(condition => @protected.has(condition.label()))
-  allowed == @store.families.count((kept, _) => {
-    on_protected.all(condition => {
-      filter.judge(condition, cell_of(condition.label(), kept, [], Entry {})) is :passes
-    })
+  names = @protected.keys()
+  prove every name in @protected { names.has(name) }
+  prove every name in names { @protected.has(name) }
+  prove every kept in @store.families.keys() { combinations.uses_only(kept, names) }
+  var allowed = 1
+  spec var listed: [[Cell]] = [[]]
+  for at, name in names {
+    invariant listed.size == allowed
+    invariant every given: Labels {
+      if truth.meets_all(given, on_protected) { listed.has(combinations.of(given, names[..at])) }
+    }
+
+    choices = filter.passing_cells(on_protected, name) else return false
+
+    // There can't be that many families.
+    allowed = allowed.checked_mul(choices.size) else return false
+    prove every given: Labels {
+      combinations.of(given, names[..at + 1])
+        == combinations.of(given, names[..at]) + [truth.cell_in(given, name)]
+    }
+
+    spec listed = combinations.extended(listed, choices)
+  }
+
+  present = @store.families.count((kept, _) => passes(kept, on_protected))
+  spec keys = @store.families.keys().filter(kept => truth.meets_all(kept, on_protected))
+  prove present == keys.size
+  prove keys.all_distinct(key => key)
+  prove every key in keys {
+    combinations.uses_only(key, names) and listed.has(combinations.of(key, names))
+  }
+
+  prove every record in @overflowed {
+    if present == allowed { not truth.meets_all(record.labels, conditions) }
+  } by {
+    if truth.meets_all(record.labels, conditions) {
+      own = protected_of(record.labels, @protected)
+      keeps_protected(record.labels, @protected)
+      prove truth.meets_all(own, on_protected)
+      prove combinations.uses_only(own, names)
+      prove listed.has(combinations.of(own, names))
+      combinations.leave_none_over(keys, own, names, listed)
+    }
+  }
+
+  present == allowed
+}
+
+proof fn keeps_protected(given: Labels, protected: Set<Text>) {
+  require labels.in_order(given)
+  claim labels.in_order(protected_of(given, protected))
+  claim every name in protected {
+    truth.cell_in(protected_of(given, protected), name) == truth.cell_in(given, name)
+  }
+}
+
+fn passes(kept: Labels, conditions: [Condition]) -> Bool {
+  claim result == truth.meets_all(kept, conditions)
+
+  conditions.all(condition => {
+    filter.judge(condition, cell_of(condition.label(), kept, [], Entry {})) is :passes
   })
 }
 

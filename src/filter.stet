@@ -1,5 +1,7 @@
 // Conditions on labels, which have a third answer for when the label is no longer known.
 import json
+import ./labels { Labels }
+import ./truth
 
 // What is known of one label, for all of the amounts in a series or a row.
 pub type Cell = value(Text) | absent | folded | overflow
@@ -34,6 +36,13 @@ pub fn Condition.label(self) -> Str {
 }
 
 pub fn judge(condition: Condition, cell: Cell) -> Verdict {
+  claim (result is :undecided) == not cell.is_known()
+  claim every given: Labels {
+    if truth.cell_in(given, condition.label()) == cell {
+      (result is :passes) == truth.meets(given, condition)
+    }
+  }
+
   match cell {
     :value(value) => if condition.accepts(value) { :passes } else { :rejected }
     :absent => if condition.accepts(none) { :passes } else { :rejected }
@@ -51,14 +60,32 @@ fn Condition.accepts(self, value: Str?) -> Bool {
   }
 }
 
-// Returns how many different cells of a label would pass, or none if there's no end to them.
-pub fn passing_count(conditions: [Condition], name: Str) -> Int? {
+// Returns the different cells of a label that would pass, or none if there's no end to them.
+pub fn passing_cells(conditions: [Condition], name: Str) -> List<Cell>? {
+  claim if result is some(cells) {
+    every given: Labels {
+      if truth.meets_all(given, conditions) { cells.has(truth.cell_in(given, name)) }
+    }
+  }
+
   relevant = conditions.filter(condition => condition.label() == name)
   candidates = try relevant.filter_map(listed_cells).first()
-  Set.of(candidates).count(cell => relevant.all(condition => judge(condition, cell) is :passes))
+  prove every given: Labels {
+    if truth.meets_all(given, relevant) { candidates.has(truth.cell_in(given, name)) }
+  }
+
+  different = Set.of(candidates).keys()
+  prove every cell in candidates { different.has(cell) }
+  different.filter(cell => relevant.all(condition => judge(condition, cell) is :passes))
 }
 
 fn listed_cells(condition: Condition) -> List<Cell>? {
+  claim if result is some(cells) {
+    every given: Labels {
+      if truth.meets(given, condition) { cells.has(truth.cell_in(given, condition.label())) }
+    }
+  }
+
   match condition {
     :equals(_, value) => [:value(value)]
     :one_of(_, values) => values.map(value => Cell.value(value))

@@ -69,6 +69,8 @@ pub fn from_pairs(pairs: [(Str, Str)]) -> Labels fails ConflictingLabel {
 pub fn without(labels: [Label], name: Str) -> Labels { labels.filter(label => label.name != name) }
 
 pub fn value_of(labels: [Label], name: Str) -> Str? {
+  claim result == labels.first_where(label => label.name == name)?.value
+
   for label in labels {
     if label.name == name { return label.value }
   }

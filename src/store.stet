@@ -37,6 +37,8 @@ pub fn Store.add(edit self, kept: Labels, take others: Labels, take entry: Entry
   spec amount = old entry.tally.amount
 
   proved require entry.is_faithful(kept, others)
+  claim @families.keys()
+    == (old @families).keys() + if (old @families).has(kept) { [] } else { [kept] }
   claim @amount() == (old self).amount() + amount
   claim every key: Labels {
     @amount_under(key) == (old self).amount_under(key) + if key == kept { amount } else { 0 }
@@ -64,6 +66,7 @@ pub fn Store.add(edit self, kept: Labels, take others: Labels, take entry: Entry
 // Folds labels until the series fit. There must be room for one series in each family.
 pub fn Store.shrink_to(edit self, capacity: Int, at_record: Int) {
   claim @size <= capacity
+  claim @families.keys() == (old @families).keys()
   claim if old @size <= capacity { identical(self, old self) }
   claim @amount() == (old self).amount()
   claim every key: Labels { @amount_under(key) == (old self).amount_under(key) }
@@ -79,6 +82,7 @@ pub fn Store.shrink_to(edit self, capacity: Int, at_record: Int) {
 
 // Gives up a label for good, in the series that there are and in all later records.
 fn Store.fold(edit self, name: Str) {
+  claim @families.keys() == (old @families).keys()
   claim @amount() == (old self).amount()
   claim every key: Labels { @amount_under(key) == (old self).amount_under(key) }
   claim every figure: Figure { @measure(figure) == (old self).measure(figure) }
@@ -86,6 +90,7 @@ fn Store.fold(edit self, name: Str) {
   @folded[name] = @loss_of(name)
   for position in 0..@families.size {
     invariant @size == @families.values().sum(members => members.series.size)
+    invariant @families.keys() == (old @families).keys()
     invariant @amount() == (old self).amount()
     invariant every key: Labels { @amount_under(key) == (old self).amount_under(key) }
     invariant every figure: Figure { @measure(figure) == (old self).measure(figure) }

@@ -11,30 +11,34 @@ pub spec fn adds_up_to(records: [Record], tally: Tally) -> Bool {
   tally.amount == records.sum(record => record.amount) and tally.count == records.size
 }
 
-pub spec fn Record.cell(self, name: Str) -> Cell {
-  if @labels.first_where(label => label.name == name) is some(label) {
+pub spec fn cell_in(labels: [Label], name: Str) -> Cell {
+  if labels.first_where(label => label.name == name) is some(label) {
     :value(label.value)
   } else {
     :absent
   }
 }
 
-pub spec fn Record.meets(self, condition: Condition) -> Bool {
+pub spec fn meets(labels: [Label], condition: Condition) -> Bool {
   match condition {
-    :equals(name, wanted) => @cell(name) is :value(value) and value == wanted
-    :differs(name, unwanted) => not (@cell(name) is :value(value) and value == unwanted)
-    :one_of(name, wanted) => @cell(name) is :value(value) and wanted.has(value)
-    :present(name) => @cell(name) is :value(_)
-    :absent(name) => @cell(name) is :absent
+    :equals(name, wanted) => cell_in(labels, name) is :value(value) and value == wanted
+    :differs(name, unwanted) => not (cell_in(labels, name) is :value(value) and value == unwanted)
+    :one_of(name, wanted) => cell_in(labels, name) is :value(value) and wanted.has(value)
+    :present(name) => cell_in(labels, name) is :value(_)
+    :absent(name) => cell_in(labels, name) is :absent
   }
+}
+
+pub spec fn meets_all(labels: [Label], conditions: [Condition]) -> Bool {
+  every condition in conditions { meets(labels, condition) }
 }
 
 // One number that an answer could hold. It's the amount or the count, of the total or of one row.
 pub spec data Figure { conditions: [Condition], group_by: [Str], row: [Cell]?, is_count: Bool }
 
 pub spec fn Figure.includes(self, record: Record) -> Bool {
-  @conditions.all(condition => record.meets(condition))
-    and (@row is none or @row == @group_by.map(name => record.cell(name)))
+  meets_all(record.labels, @conditions)
+    and (@row is none or @row == @group_by.map(name => cell_in(record.labels, name)))
 }
 
 pub spec fn Figure.share_of(self, record: Record) -> Int {
