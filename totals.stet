@@ -3,7 +3,8 @@
 pub module
 
 import ./src/combinations
-import ./src/family { Entry }
+import ./src/exact
+import ./src/family { Entry, Family }
 import ./src/filter
 import ./src/labels { Labels }
 import ./src/query { Query }
@@ -158,18 +159,62 @@ pub fn Totals.series(self) -> List<Series> {
 // Adds up the amounts that meet all of the conditions, with a row for each combination of the
 // labels in `group_by`.
 pub fn Totals.query(self, conditions: [Condition] = [], group_by: [Str] = []) -> Answer {
+  // An answer that isn't marked is the one that you'd get from all of the records, with no limit.
+  claim if result is :complete(found) { exact.is_exact(found, @recorded, conditions, group_by) }
+
   var pending = Query.new(conditions, group_by)
-  for kept, members in @store.families {
-    for others, entry in members.series {
-      pending.offer(entry.tally, name => cell_of(name, kept, others, entry))
+  for at in 0..@store.families.size {
+    invariant pending.conditions == conditions and pending.group_by == group_by
+    invariant every figure: Figure {
+      figure.over(pending.offered)
+        == @store.families.values()[..at].sum(members => members.measure(figure))
     }
+
+    offer_family(edit pending, @store.families.key_at(at), @store.families.value_at(at))
   }
 
   if not @overflow.is_empty() and not @rules_out_overflow(conditions) {
-    pending.offer(@overflow, _ => :overflow)
+    pending.offer(@overflow, @overflowed, _ => :overflow)
+  } else {
+    prove every figure: Figure {
+      if figure.is_of(conditions, group_by) { figure.over(@overflowed) == 0 }
+    } by {
+      truth.all_or_none(figure, @overflowed, @overflow, false)
+    }
   }
 
-  pending.answer()
+  prove every figure: Figure {
+    if figure.is_of(conditions, group_by) { figure.over(pending.offered) == figure.over(@recorded) }
+  }
+
+  answer = pending.answer()
+  if answer is :complete(found) {
+    proof exact.figures_suffice(found, @recorded, conditions, group_by)
+  }
+
+  answer
+}
+
+fn offer_family(edit pending: Query, kept: Labels, members: Family) {
+  proved require members.kept == kept
+  claim pending.conditions == old pending.conditions and pending.group_by == old pending.group_by
+  claim every figure: Figure {
+    figure.over(pending.offered) == figure.over(old pending.offered) + members.measure(figure)
+  }
+
+  for at in 0..members.series.size {
+    invariant pending.conditions == old pending.conditions
+      and pending.group_by == old pending.group_by
+    invariant every figure: Figure {
+      figure.over(pending.offered)
+        == figure.over(old pending.offered)
+          + members.series.values()[..at].sum(each => figure.over(each.records))
+    }
+
+    others = members.series.key_at(at)
+    entry = members.series.value_at(at)
+    pending.offer(entry.tally, entry.records, name => cell_of(name, kept, others, entry))
+  }
 }
 
 // No amount of a family is in the overflow series. A filter therefore can't reach that series if
@@ -189,7 +234,7 @@ fn Totals.rules_out_overflow(self, conditions: [Condition]) -> Bool {
   for at, name in names {
     invariant listed.size == allowed
     invariant every given: Labels {
-      if truth.meets_all(given, on_protected) { listed.has(combinations.of(given, names[..at])) }
+      if truth.meets_all(given, on_protected) { listed.has(truth.cells_in(given, names[..at])) }
     }
 
     choices = filter.passing_cells(on_protected, name) else return false
@@ -197,8 +242,8 @@ fn Totals.rules_out_overflow(self, conditions: [Condition]) -> Bool {
     // There can't be that many families.
     allowed = allowed.checked_mul(choices.size) else return false
     prove every given: Labels {
-      combinations.of(given, names[..at + 1])
-        == combinations.of(given, names[..at]) + [truth.cell_in(given, name)]
+      truth.cells_in(given, names[..at + 1])
+        == truth.cells_in(given, names[..at]) + [truth.cell_in(given, name)]
     }
 
     spec listed = combinations.extended(listed, choices)
@@ -209,7 +254,7 @@ fn Totals.rules_out_overflow(self, conditions: [Condition]) -> Bool {
   prove present == keys.size
   prove keys.all_distinct(key => key)
   prove every key in keys {
-    combinations.uses_only(key, names) and listed.has(combinations.of(key, names))
+    combinations.uses_only(key, names) and listed.has(truth.cells_in(key, names))
   }
 
   prove every record in @overflowed {
@@ -220,7 +265,7 @@ fn Totals.rules_out_overflow(self, conditions: [Condition]) -> Bool {
       keeps_protected(record.labels, @protected)
       prove truth.meets_all(own, on_protected)
       prove combinations.uses_only(own, names)
-      prove listed.has(combinations.of(own, names))
+      prove listed.has(truth.cells_in(own, names))
       combinations.leave_none_over(keys, own, names, listed)
     }
   }
@@ -245,6 +290,12 @@ fn passes(kept: Labels, conditions: [Condition]) -> Bool {
 }
 
 fn cell_of(name: Str, kept: Labels, others: Labels, entry: Entry) -> Cell {
+  claim every given: Labels {
+    if family.describes(kept, others, entry.folded, given) {
+      result is :folded or result == truth.cell_in(given, name)
+    }
+  }
+
   if (labels.value_of(kept, name) else labels.value_of(others, name)) is some(value) {
     :value(value)
   } else if entry.folded.has(name) {

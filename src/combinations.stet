@@ -1,12 +1,7 @@
 // The counting argument by which a filter rules out the overflow series. It's only for proofs.
 import ./filter { Cell }
 import ./labels { Label, Labels }
-import ./truth
-
-// What some labels say for each of the names.
-pub spec fn of(given: [Label], names: [Str]) -> [Cell] {
-  names.map(name => truth.cell_in(given, name))
-}
+import ./truth { cells_in }
 
 // Every way to add one of the cells to one of the combinations.
 pub spec fn extended(combinations: [[Cell]], cells: [Cell]) -> [[Cell]] {
@@ -24,7 +19,7 @@ pub spec fn uses_only(given: [Label], names: [Str]) -> Bool {
 }
 
 proof fn tells_apart(a: [Label], b: [Label], names: [Str]) {
-  require uses_only(a, names), uses_only(b, names), of(a, names) == of(b, names)
+  require uses_only(a, names), uses_only(b, names), cells_in(a, names) == cells_in(b, names)
   claim a == b
 
   prove every name in names { truth.cell_in(a, name) == truth.cell_in(b, name) }
@@ -42,21 +37,24 @@ proof fn tells_apart(a: [Label], b: [Label], names: [Str]) {
 // If there are as many different keys as combinations, there's no combination left for another.
 pub proof fn leave_none_over(keys: [Labels], other: Labels, names: [Str], combinations: [[Cell]]) {
   require keys.all_distinct(key => key), keys.size == combinations.size
-  require every key in keys { uses_only(key, names) and combinations.has(of(key, names)) }
-  require uses_only(other, names), combinations.has(of(other, names))
+  require every key in keys {
+    uses_only(key, names) and combinations.has(cells_in(key, names))
+  }
+
+  require uses_only(other, names), combinations.has(cells_in(other, names))
   claim keys.has(other)
 
   prove every a in keys {
     every b in keys {
-      if of(a, names) == of(b, names) { a == b }
+      if cells_in(a, names) == cells_in(b, names) { a == b }
     }
   } by {
     tells_apart(a, b, names)
   }
 
-  pigeonhole(keys, key => of(key, names), combinations)
+  pigeonhole(keys, key => cells_in(key, names), combinations)
   prove every key in keys {
-    if of(key, names) == of(other, names) { key == other }
+    if cells_in(key, names) == cells_in(other, names) { key == other }
   } by {
     tells_apart(key, other, names)
   }

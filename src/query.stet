@@ -1,6 +1,8 @@
 // Filters and groups series, and keeps track of what the answer couldn't know.
+import ./exact
 import ./filter { Cell, Condition }
 import ./tally { Tally }
+import ./truth { Figure, Record }
 
 // `key` has a cell for each label that the query groups by.
 pub data Row { key: List<Cell>, tally: Tally }
@@ -36,12 +38,26 @@ pub fn Answer.is_complete(self) -> Bool { self is :complete(_) }
 
 // Builds an answer from the series, which are offered to it one at a time.
 pub type Query {
-  conditions: [Condition],
-  group_by: [Str],
+  pub readonly conditions: [Condition],
+  pub readonly group_by: [Str],
   rows: Map<List<Cell>, Tally> = Map(),
   total: Tally = Tally {},
   undecided: Tally = Tally {},
   unknown: Set<(Text, Cell)> = Set(),  // Each label that was needed, and what stood in its place.
+  pub readonly offered: ProofOnly<List<Record>> = proof_only([]),
+}
+  claim every _, tally in @rows { tally.count > 0 }
+  claim if @unknown.is_empty() {
+    every figure: Figure {
+      if figure.is_of(@conditions, @group_by) {
+        held(@total, @rows, figure) == figure.over(@offered)
+      }
+    }
+  }
+
+spec fn held(total: Tally, rows: Map<List<Cell>, Tally>, figure: Figure) -> Int {
+  key = figure.row else return figure.read(total)
+  if rows.get(key) is some(tally) { figure.read(tally) } else { 0 }
 }
 
 pub fn Query.new(conditions: [Condition], group_by: [Str]) -> Query {
@@ -49,24 +65,83 @@ pub fn Query.new(conditions: [Condition], group_by: [Str]) -> Query {
 }
 
 // `cell_of` says what the series knows of a label.
-pub fn Query.offer(edit self, tally: Tally, cell_of: fn(Str) -> Cell) {
+pub fn Query.offer(
+  edit self,
+  tally: Tally,
+  records: ProofOnly<List<Record>>,
+  cell_of: fn(Str) -> Cell,
+) {
+  proved require records.size > 0 and truth.adds_up_to(records, tally)
+  proved require every record in records {
+    every name: Text {
+      not cell_of(name).is_known() or cell_of(name) == truth.cell_in(record.labels, name)
+    }
+  }
+
+  claim @offered == old @offered + records
+  claim @conditions == old @conditions and @group_by == old @group_by
+
+  @offered = proof_only(@offered + records)
+
   // If one condition rules the series out, it doesn't matter what else the series has lost.
   var is_decided = true
-  for condition in @conditions {
+  for at, condition in @conditions {
+    invariant is_decided
+      == every earlier in @conditions[..at] { cell_of(earlier.label()).is_known() }
+    invariant if is_decided {
+      every record in records { truth.meets_all(record.labels, @conditions[..at]) }
+    }
+
     match filter.judge(condition, cell_of(condition.label())) {
-      :rejected => return
+      :rejected => {
+        prove every record in records { not truth.meets(record.labels, condition) }
+        prove every figure: Figure {
+          if figure.is_of(@conditions, @group_by) { figure.over(records) == 0 }
+        } by {
+          truth.all_or_none(figure, records, tally, false)
+        }
+
+        return
+      }
       :undecided => is_decided = false
       :passes => {}
     }
   }
 
-  for name in @conditions.map(condition => condition.label()) + @group_by {
+  used = @conditions.map(condition => condition.label()) + @group_by
+  for at, name in used {
+    invariant if @unknown.is_empty() {
+      (old @unknown).is_empty() and every earlier in used[..at] { cell_of(earlier).is_known() }
+    }
+
     cell = cell_of(name)
     if not cell.is_known() { @unknown.put((name, cell)) }
   }
 
+  prove if @unknown.is_empty() { is_decided } by {
+    prove every i, condition in @conditions { used[i] == condition.label() }
+  }
+
   if is_decided {
-    @rows.get_or_insert(@group_by.map(cell_of), Tally {}).add(tally)
+    key = @group_by.map(cell_of)
+    prove if @unknown.is_empty() {
+      every name in @group_by { cell_of(name).is_known() }
+    }
+
+    prove every record in records {
+      if @unknown.is_empty() { truth.cells_in(record.labels, @group_by) == key }
+    }
+
+    prove every figure: Figure {
+      if @unknown.is_empty() and figure.is_of(@conditions, @group_by) {
+        figure.over(records)
+          == if figure.row is none or figure.row == key { figure.read(tally) } else { 0 }
+      }
+    } by {
+      truth.all_or_none(figure, records, tally, figure.row is none or figure.row == key)
+    }
+
+    @rows.get_or_insert(key, Tally {}).add(tally)
     @total.add(tally)
   } else {
     @undecided.add(tally)
@@ -74,6 +149,8 @@ pub fn Query.offer(edit self, tally: Tally, cell_of: fn(Str) -> Cell) {
 }
 
 pub fn Query.answer(self) -> Answer {
+  claim if result is :complete(found) { exact.has_figures(found, @offered, @conditions, @group_by) }
+
   var rows = @rows.map((key, tally) => Row { key, tally })
   rows.sort_by(row => row.key.map(sort_key))
   breakdown = Breakdown { total: @total, rows }

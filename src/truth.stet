@@ -33,12 +33,16 @@ pub spec fn meets_all(labels: [Label], conditions: [Condition]) -> Bool {
   every condition in conditions { meets(labels, condition) }
 }
 
+pub spec fn cells_in(labels: [Label], names: [Str]) -> [Cell] {
+  names.map(name => cell_in(labels, name))
+}
+
 // One number that an answer could hold. It's the amount or the count, of the total or of one row.
 pub spec data Figure { conditions: [Condition], group_by: [Str], row: [Cell]?, is_count: Bool }
 
 pub spec fn Figure.includes(self, record: Record) -> Bool {
   meets_all(record.labels, @conditions)
-    and (@row is none or @row == @group_by.map(name => cell_in(record.labels, name)))
+    and (@row is none or @row == cells_in(record.labels, @group_by))
 }
 
 pub spec fn Figure.share_of(self, record: Record) -> Int {
@@ -49,3 +53,18 @@ pub spec fn Figure.share_of(self, record: Record) -> Int {
 
 // What the figure really is, for these records.
 pub spec fn Figure.over(self, records: [Record]) -> Int { records.sum(record => @share_of(record)) }
+
+pub spec fn Figure.is_of(self, conditions: [Condition], group_by: [Str]) -> Bool {
+  @conditions == conditions and @group_by == group_by
+}
+
+pub spec fn Figure.read(self, tally: Tally) -> Int {
+  if @is_count { tally.count } else { tally.amount }
+}
+
+// A figure includes all of a series' records or none of them, unless it needs a label that's lost.
+pub proof fn all_or_none(figure: Figure, records: [Record], tally: Tally, is_included: Bool) {
+  require adds_up_to(records, tally)
+  require every record in records { figure.includes(record) == is_included }
+  claim figure.over(records) == if is_included { figure.read(tally) } else { 0 }
+}
