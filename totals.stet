@@ -162,8 +162,27 @@ pub fn Totals.query(self, conditions: [Condition] = [], group_by: [Str] = []) ->
   // An answer that isn't marked is the one that you'd get from all of the records, with no limit.
   claim if result is :complete(found) { exact.is_exact(found, @recorded, conditions, group_by) }
 
+  // The gaps name just the folded labels that it needed, in order, and no mark is without a cause.
+  claim every name: Text {
+    query.names_folded(result, name)
+      == (query.asks_about(conditions, group_by, name)
+        and any _, members in @store.families { members.hides(conditions, name) })
+  }
+
+  claim if result is :incomplete(_, gaps) {
+    gaps.folded.strictly_sorted((a, b) => a < b)
+      and if gaps.needs_overflow { @overflow.count > 0 } else { gaps.folded.size > 0 }
+  }
+
   var pending = Query.new(conditions, group_by)
   for at in 0..@store.families.size {
+    invariant not pending.needs_overflow()
+    invariant every name: Text {
+      pending.needs_folded(name)
+        == (query.asks_about(conditions, group_by, name)
+          and any i in 0..at { @store.families.value_at(i).hides(conditions, name) })
+    }
+
     invariant pending.conditions == conditions and pending.group_by == group_by
     invariant every figure: Figure {
       figure.over(pending.offered)
@@ -197,12 +216,31 @@ pub fn Totals.query(self, conditions: [Condition] = [], group_by: [Str] = []) ->
 
 fn offer_family(edit pending: Query, kept: Labels, members: Family) {
   proved require members.kept == kept
+  claim pending.needs_overflow() == (old pending).needs_overflow()
+  claim every name: Text {
+    pending.needs_folded(name)
+      == ((old pending).needs_folded(name)
+        or query.asks_about(pending.conditions, pending.group_by, name)
+          and members.hides(pending.conditions, name))
+  }
+
   claim pending.conditions == old pending.conditions and pending.group_by == old pending.group_by
   claim every figure: Figure {
     figure.over(pending.offered) == figure.over(old pending.offered) + members.measure(figure)
   }
 
   for at in 0..members.series.size {
+    invariant pending.needs_overflow() == (old pending).needs_overflow()
+    invariant every name: Text {
+      pending.needs_folded(name)
+        == ((old pending).needs_folded(name)
+          or query.asks_about(pending.conditions, pending.group_by, name) and any i in 0..at {
+            members.series.value_at(i).hides(kept, members.series.key_at(i), name)
+              and not members.series.value_at(i)
+                .is_ruled_out(kept, members.series.key_at(i), pending.conditions)
+          })
+    }
+
     invariant pending.conditions == old pending.conditions
       and pending.group_by == old pending.group_by
     invariant every figure: Figure {
@@ -290,6 +328,8 @@ fn passes(kept: Labels, conditions: [Condition]) -> Bool {
 }
 
 fn cell_of(name: Str, kept: Labels, others: Labels, entry: Entry) -> Cell {
+  claim result
+    == if entry.hides(kept, others, name) { :folded } else { truth.cell_in(kept + others, name) }
   claim every given: Labels {
     if family.describes(kept, others, entry.folded, given) {
       result is :folded or result == truth.cell_in(given, name)

@@ -1,5 +1,6 @@
 // A family is the series that have the same protected labels. It doesn't hold those labels itself,
 // so nothing that's done to it can touch them.
+import ./filter { Condition }
 import ./labels { Labels }
 import ./series { Series }
 import ./tally { Tally }
@@ -18,6 +19,23 @@ pub spec fn Entry.is_faithful(self, kept: Labels, others: Labels) -> Bool {
   @records.size > 0
     and truth.adds_up_to(@records, @tally)
     and every record in @records { describes(kept, others, @folded, record.labels) }
+}
+
+// Whether the series has lost this label.
+pub spec fn Entry.hides(self, kept: Labels, others: Labels, name: Str) -> Bool {
+  @folded.has(name) and truth.cell_in(kept + others, name) is :absent
+}
+
+// Whether the labels that the series still has are enough to fail a filter.
+pub spec fn Entry.is_ruled_out(
+  self,
+  kept: Labels,
+  others: Labels,
+  conditions: [Condition],
+) -> Bool {
+  any condition in conditions {
+    not @hides(kept, others, condition.label()) and not truth.meets(kept + others, condition)
+  }
 }
 
 pub spec fn describes(kept: Labels, others: Labels, folded: Set<Text>, given: Labels) -> Bool {
@@ -43,6 +61,13 @@ pub spec fn Family.measure(self, figure: Figure) -> Int {
 }
 
 pub spec fn Family.amount(self) -> Int { @series.values().sum(entry => entry.tally.amount) }
+
+// Whether a series that could pass the filter has lost this label.
+pub spec fn Family.hides(self, conditions: [Condition], name: Str) -> Bool {
+  any others, entry in @series {
+    entry.hides(@kept, others, name) and not entry.is_ruled_out(@kept, others, conditions)
+  }
+}
 
 // Adds to the series that has these labels, and starts it if there is none.
 pub fn Family.add(edit self, key: Labels, take entry: Entry) {

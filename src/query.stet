@@ -36,6 +36,10 @@ pub type Answer = complete(Breakdown) | incomplete(Breakdown, Gaps)
 
 pub fn Answer.is_complete(self) -> Bool { self is :complete(_) }
 
+pub spec fn names_folded(answer: Answer, name: Str) -> Bool {
+  answer is :incomplete(_, gaps) and gaps.folded.has(name)
+}
+
 // Builds an answer from the series, which are offered to it one at a time.
 pub type Query {
   pub readonly conditions: [Condition],
@@ -43,10 +47,12 @@ pub type Query {
   rows: Map<List<Cell>, Tally> = Map(),
   total: Tally = Tally {},
   undecided: Tally = Tally {},
-  unknown: Set<(Text, Cell)> = Set(),  // Each label that was needed, and what stood in its place.
+  // Each label that was needed, and what stood in its place.
+  pub readonly unknown: Set<(Text, Cell)> = Set(),
   pub readonly offered: ProofOnly<List<Record>> = proof_only([]),
 }
   claim every _, tally in @rows { tally.count > 0 }
+  claim every gap in @unknown { not gap.1.is_known() }
   claim if @unknown.is_empty() {
     every figure: Figure {
       if figure.is_of(@conditions, @group_by) {
@@ -58,6 +64,16 @@ pub type Query {
 spec fn held(total: Tally, rows: Map<List<Cell>, Tally>, figure: Figure) -> Int {
   key = figure.row else return figure.read(total)
   if rows.get(key) is some(tally) { figure.read(tally) } else { 0 }
+}
+
+pub spec fn Query.needs_folded(self, name: Str) -> Bool { @unknown.has((name, :folded)) }
+
+pub spec fn Query.needs_overflow(self) -> Bool {
+  any gap in @unknown { gap.1 is :overflow }
+}
+
+pub spec fn asks_about(conditions: [Condition], group_by: [Str], name: Str) -> Bool {
+  group_by.has(name) or any condition in conditions { condition.label() == name }
 }
 
 pub fn Query.new(conditions: [Condition], group_by: [Str]) -> Query {
@@ -78,6 +94,19 @@ pub fn Query.offer(
     }
   }
 
+  spec is_ruled_out = any condition in old @conditions {
+    filter.judge(condition, cell_of(condition.label())) is :rejected
+  }
+
+  claim every gap: (Text, Cell) {
+    @unknown.has(gap)
+      == ((old @unknown).has(gap)
+        or not is_ruled_out
+          and asks_about(@conditions, @group_by, gap.0)
+          and gap.1 == cell_of(gap.0)
+          and not gap.1.is_known())
+  }
+
   claim @offered == old @offered + records
   claim @conditions == old @conditions and @group_by == old @group_by
 
@@ -86,6 +115,10 @@ pub fn Query.offer(
   // If one condition rules the series out, it doesn't matter what else the series has lost.
   var is_decided = true
   for at, condition in @conditions {
+    invariant every earlier in @conditions[..at] {
+      filter.judge(earlier, cell_of(earlier.label())) is not :rejected
+    }
+
     invariant is_decided
       == every earlier in @conditions[..at] { cell_of(earlier.label()).is_known() }
     invariant if is_decided {
@@ -109,7 +142,14 @@ pub fn Query.offer(
   }
 
   used = @conditions.map(condition => condition.label()) + @group_by
+  prove every name: Text { used.has(name) == asks_about(@conditions, @group_by, name) }
   for at, name in used {
+    invariant every gap: (Text, Cell) {
+      @unknown.has(gap)
+        == ((old @unknown).has(gap)
+          or used[..at].has(gap.0) and gap.1 == cell_of(gap.0) and not gap.1.is_known())
+    }
+
     invariant if @unknown.is_empty() {
       (old @unknown).is_empty() and every earlier in used[..at] { cell_of(earlier).is_known() }
     }
@@ -149,6 +189,12 @@ pub fn Query.offer(
 }
 
 pub fn Query.answer(self) -> Answer {
+  claim every name: Text { names_folded(result, name) == @needs_folded(name) }
+  claim if result is :incomplete(_, gaps) {
+    gaps.needs_overflow == @needs_overflow() and (gaps.needs_overflow or gaps.folded.size > 0)
+  }
+
+  claim if result is :incomplete(_, gaps) { gaps.folded.strictly_sorted((a, b) => a < b) }
   claim if result is :complete(found) { exact.has_figures(found, @offered, @conditions, @group_by) }
 
   var rows = @rows.map((key, tally) => Row { key, tally })
