@@ -47,6 +47,11 @@ pub type Totals {
   claim @overflow.count > 0 or @overflow == Tally {}
   claim truth.adds_up_to(@recorded, @grand_total) and truth.adds_up_to(@overflowed, @overflow)
 
+  claim @store.history_is_whole()
+
+  // No series has lost a protected label, or holds one where folding could reach it.
+  claim every name in @protected { not @store.puts_at_risk(name) }
+
   // However you pick them out, each record is in one series or has overflowed.
   claim every figure: Figure {
     figure.over(@recorded) == @store.measure(figure) + figure.over(@overflowed)
@@ -84,6 +89,10 @@ pub fn Totals.record(edit self, amount: Int, pairs: [(Str, Str)]) fails Conflict
   claim if succeeds { @grand_total.amount == old @grand_total.amount + amount }
   claim if fails { identical(self, old self) }
   claim @limit == old @limit and identical(@protected, old @protected)
+  claim if old @store.size < @limit - 1 {
+    every name: Text { @store.is_folded(name) == (old @store).is_folded(name) }
+  }
+
   claim if labels.from_pairs(pairs) returns given {
     @recorded == old @recorded + [Record { amount, labels: given }]
       and @credits(old self, amount, given)
@@ -109,6 +118,10 @@ fn Totals.add(edit self, amount: Int, take given: Labels) {
   proved require labels.in_order(given)
   claim @grand_total.amount == old @grand_total.amount + amount
   claim @credits(old self, amount, old given)
+  claim if old @store.size < @limit - 1 {
+    every name: Text { @store.is_folded(name) == (old @store).is_folded(name) }
+  }
+
   claim @recorded == old @recorded + [Record { amount, labels: old given }]
 
   spec record = Record { amount, labels: given }
@@ -347,6 +360,13 @@ fn cell_of(name: Str, kept: Labels, others: Labels, entry: Entry) -> Cell {
 
 // Says which labels were folded and when, and what overflowed. It prints as a few lines of English.
 pub fn Totals.report(self) -> Report {
+  claim every name: Text {
+    if @store.has_lost(name) { report.names_label(result.folds, name) }
+  }
+
+  claim truth.adds_up_to(@overflowed, result.overflow)
+    and truth.adds_up_to(@recorded, result.grand_total)
+
   protected = @protected.keys().sorted().map(name => {
     values = @store.families.filter_map((kept, _) => Text(try labels.value_of(kept, name)))
     ProtectedLabel { name, values: Set.of(values).size }

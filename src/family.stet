@@ -62,6 +62,14 @@ pub spec fn Family.measure(self, figure: Figure) -> Int {
 
 pub spec fn Family.amount(self) -> Int { @series.values().sum(entry => entry.tally.amount) }
 
+pub spec fn Family.shows(self, name: Str) -> Bool {
+  any others, _ in @series { labels.has_name(others, name) }
+}
+
+pub spec fn Family.has_lost(self, name: Str) -> Bool {
+  any _, entry in @series { entry.folded.has(name) }
+}
+
 // Whether a series that could pass the filter has lost this label.
 pub spec fn Family.hides(self, conditions: [Condition], name: Str) -> Bool {
   any others, entry in @series {
@@ -73,6 +81,14 @@ pub spec fn Family.hides(self, conditions: [Condition], name: Str) -> Bool {
 pub fn Family.add(edit self, key: Labels, take entry: Entry) {
   proved require entry.is_faithful(@kept, key)
   claim @kept == old @kept
+  claim every name: Text {
+    if @shows(name) { (old self).shows(name) or labels.has_name(key, name) }
+  }
+
+  claim every name: Text {
+    if @has_lost(name) { (old self).has_lost(name) or (old entry.folded).has(name) }
+  }
+
   claim @amount() == (old self).amount() + old entry.tally.amount
   claim every figure: Figure {
     @measure(figure) == (old self).measure(figure) + figure.over(old entry.records)
@@ -90,6 +106,16 @@ pub fn Family.add(edit self, key: Labels, take entry: Entry) {
 // Removes a label from every series, and combines those that are then alike.
 pub fn Family.fold(edit self, name: Str) {
   claim @kept == old @kept
+  claim every each: Text {
+    if @shows(each) { (old self).shows(each) }
+  }
+
+  claim every each: Text {
+    if @has_lost(each) {
+      (old self).has_lost(each) or each == name and (old self).shows(each)
+    }
+  }
+
   claim @amount() == (old self).amount()
   claim every figure: Figure { @measure(figure) == (old self).measure(figure) }
 
@@ -97,6 +123,16 @@ pub fn Family.fold(edit self, name: Str) {
   spec all = before
   for at, (key, entry) in take before {
     invariant @kept == old @kept
+    invariant every each: Text {
+      if @shows(each) { (old self).shows(each) }
+    }
+
+    invariant every each: Text {
+      if @has_lost(each) {
+        (old self).has_lost(each) or each == name and (old self).shows(each)
+      }
+    }
+
     invariant @amount() == all[..at].sum(pair => pair.1.tally.amount)
     invariant every figure: Figure {
       @measure(figure) == all[..at].sum(pair => figure.over(pair.1.records))
@@ -105,8 +141,18 @@ pub fn Family.fold(edit self, name: Str) {
     remaining = labels.without(key, name)
     var moved = entry
     if remaining.size < key.size { moved.folded.add(name) }
+    proof stays_faithful(all[at].1, moved, @kept, key, name)
     @add(remaining, moved)
   }
+}
+
+proof fn stays_faithful(before: Entry, after: Entry, kept: Labels, key: Labels, name: Str) {
+  require before.is_faithful(kept, key),
+    after.tally == before.tally,
+    after.records == before.records
+  require after.folded.has_all(before.folded),
+    after.folded.has(name) or not labels.has_name(key, name)
+  claim after.is_faithful(kept, key.filter(label => label.name != name))
 }
 
 // Returns the series as callers see them, given the family's protected labels.

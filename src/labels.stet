@@ -19,6 +19,10 @@ pub spec fn in_order(labels: [Label]) -> Bool {
   }
 }
 
+pub spec fn has_name(labels: [Label], name: Str) -> Bool {
+  any label in labels { label.name == name }
+}
+
 // One amount was given two different values for the same label.
 pub data ConflictingLabel { name: Text }
 
@@ -66,7 +70,11 @@ pub fn from_pairs(pairs: [(Str, Str)]) -> Labels fails ConflictingLabel {
   labels
 }
 
-pub fn without(labels: [Label], name: Str) -> Labels { labels.filter(label => label.name != name) }
+pub fn without(labels: [Label], name: Str) -> Labels {
+  claim (result.size < labels.size) == has_name(labels, name)
+
+  labels.filter(label => label.name != name)
+}
 
 pub fn value_of(labels: [Label], name: Str) -> Str? {
   claim result == labels.first_where(label => label.name == name)?.value

@@ -14,6 +14,12 @@ pub data Fold {
   labels: List<FoldedLabel>,
 }
 
+pub spec fn names_label(folds: [Fold], name: Str) -> Bool {
+  any fold in folds {
+    any label in fold.labels { label.name == name }
+  }
+}
+
 // `values` is how many different values have series of their own. If amounts overflow, the label
 // with the most is the likely cause.
 pub data ProtectedLabel { name: Text, values: Int }

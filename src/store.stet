@@ -15,6 +15,10 @@ pub type Store {
 }
   claim @size == @families.values().sum(members => members.series.size)
   claim every kept, members in @families { members.kept == kept }
+  claim every name, label in @folded { label.name == name }
+  claim every name: Text {
+    if @has_lost(name) { @folded.has(name) }
+  }
 
 // The figures for each label are in `Store.folded`, where later records add to them.
 data PastFold { at_record: Int, series_saved: Int, names: List<Text> }
@@ -27,6 +31,24 @@ pub spec fn Store.measure(self, figure: Figure) -> Int {
   @families.values().sum(members => members.measure(figure))
 }
 
+pub spec fn Store.has_lost(self, name: Str) -> Bool {
+  any _, members in @families { members.has_lost(name) }
+}
+
+// Whether some series treats the label as one that can be folded.
+pub spec fn Store.puts_at_risk(self, name: Str) -> Bool {
+  any _, members in @families { members.shows(name) or members.has_lost(name) }
+}
+
+pub spec fn Store.is_folded(self, name: Str) -> Bool { @folded.has(name) }
+
+// This is broken between folding a label and noting it, so it can't be a claim of the type.
+pub spec fn Store.history_is_whole(self) -> Bool {
+  every name, _ in @folded {
+    any past in @history { past.names.has(name) }
+  }
+}
+
 // The total for one combination of protected labels.
 pub spec fn Store.amount_under(self, kept: Labels) -> Int {
   if @families.get(kept) is some(members) { members.amount() } else { 0 }
@@ -36,7 +58,16 @@ pub spec fn Store.amount_under(self, kept: Labels) -> Int {
 pub fn Store.add(edit self, kept: Labels, take others: Labels, take entry: Entry) {
   spec amount = old entry.tally.amount
 
-  proved require entry.is_faithful(kept, others)
+  proved require entry.is_faithful(kept, others) and entry.folded.is_empty()
+  claim @size <= old @size + 1
+  claim if (old self).history_is_whole() { @history_is_whole() }
+  claim every name: Text { @is_folded(name) == (old self).is_folded(name) }
+  claim every name: Text {
+    if @puts_at_risk(name) {
+      (old self).puts_at_risk(name) or labels.has_name(old others, name)
+    }
+  }
+
   claim @families.keys()
     == (old @families).keys() + if (old @families).has(kept) { [] } else { [kept] }
   claim @amount() == (old self).amount() + amount
@@ -49,7 +80,9 @@ pub fn Store.add(edit self, kept: Labels, take others: Labels, take entry: Entry
   }
 
   for label in others {
-    invariant every name in old entry.folded { entry.folded.has(name) }
+    invariant every name in entry.folded { @folded.has(name) and labels.has_name(others, name) }
+    invariant every name: Text { @folded.has(name) == (old @folded).has(name) }
+    invariant every name, each in @folded { each.name == name }
 
     edit loss = @folded.get(label.name) else continue
     loss.lost_by.add(entry.tally)
@@ -66,6 +99,11 @@ pub fn Store.add(edit self, kept: Labels, take others: Labels, take entry: Entry
 // Folds labels until the series fit. There must be room for one series in each family.
 pub fn Store.shrink_to(edit self, capacity: Int, at_record: Int) {
   claim @size <= capacity
+  claim if (old self).history_is_whole() { @history_is_whole() }
+  claim every name: Text {
+    if @puts_at_risk(name) { (old self).puts_at_risk(name) }
+  }
+
   claim @families.keys() == (old @families).keys()
   claim if old @size <= capacity { identical(self, old self) }
   claim @amount() == (old self).amount()
@@ -82,6 +120,15 @@ pub fn Store.shrink_to(edit self, capacity: Int, at_record: Int) {
 
 // Gives up a label for good, in the series that there are and in all later records.
 fn Store.fold(edit self, name: Str) {
+  claim identical(@history, old @history)
+  claim every each: Text {
+    @folded.has(each) == ((old @folded).has(each) or each == name)
+  }
+
+  claim every each: Text {
+    if @puts_at_risk(each) { (old self).puts_at_risk(each) }
+  }
+
   claim @families.keys() == (old @families).keys()
   claim @amount() == (old self).amount()
   claim every key: Labels { @amount_under(key) == (old self).amount_under(key) }
@@ -90,6 +137,14 @@ fn Store.fold(edit self, name: Str) {
   @folded[name] = @loss_of(name)
   for position in 0..@families.size {
     invariant @size == @families.values().sum(members => members.series.size)
+    invariant every each: Text {
+      if @puts_at_risk(each) { (old self).puts_at_risk(each) }
+    }
+
+    invariant every each: Text {
+      if @has_lost(each) { @folded.has(each) }
+    }
+
     invariant @families.keys() == (old @families).keys()
     invariant @amount() == (old self).amount()
     invariant every key: Labels { @amount_under(key) == (old self).amount_under(key) }
@@ -118,6 +173,12 @@ fn Store.loss_of(self, name: Str) -> FoldedLabel {
 }
 
 pub fn Store.folds(self) -> List<Fold> {
+  claim if @history_is_whole() {
+    every name: Text {
+      if @is_folded(name) { report.names_label(result, name) }
+    }
+  }
+
   @history.map(past => Fold {
     at_record: past.at_record,
     series_saved: past.series_saved,
