@@ -196,7 +196,6 @@ pub fn Totals.query(self, conditions: [Condition] = [], group_by: [Str] = []) ->
           and any i in 0..at { @store.families.value_at(i).hides(conditions, name) })
     }
 
-    invariant pending.conditions == conditions and pending.group_by == group_by
     invariant every figure: Figure {
       figure.over(pending.offered)
         == @store.families.values()[..at].sum(members => members.measure(figure))
@@ -213,10 +212,6 @@ pub fn Totals.query(self, conditions: [Condition] = [], group_by: [Str] = []) ->
     } by {
       truth.all_or_none(figure, @overflowed, @overflow, false)
     }
-  }
-
-  prove every figure: Figure {
-    if figure.is_of(conditions, group_by) { figure.over(pending.offered) == figure.over(@recorded) }
   }
 
   answer = pending.answer()

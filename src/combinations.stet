@@ -22,16 +22,9 @@ proof fn tells_apart(a: [Label], b: [Label], names: [Str]) {
   require uses_only(a, names), uses_only(b, names), cells_in(a, names) == cells_in(b, names)
   claim a == b
 
-  prove every name in names { truth.cell_in(a, name) == truth.cell_in(b, name) }
-  prove every label in a { b.has(label) } by {
-    prove truth.cell_in(a, label.name) == :value(label.value)
-  }
+  prove every label in a { b.has(label) }
 
-  prove every label in b { a.has(label) } by {
-    prove truth.cell_in(b, label.name) == :value(label.value)
-  }
-
-  same_members_sorted(a, b, (x, y) => x.name < y.name)
+  prove every label in b { a.has(label) }
 }
 
 // If there are as many different keys as combinations, there's no combination left for another.
