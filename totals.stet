@@ -4,7 +4,7 @@ pub module
 
 import ./src/combinations
 import ./src/exact
-import ./src/family { Entry, Family }
+import ./src/family { Entry }
 import ./src/filter
 import ./src/labels { Labels }
 import ./src/query { Query }
@@ -46,7 +46,6 @@ pub type Totals {
   claim @store.size < @limit
   claim @overflow.count > 0 or @overflow == Tally {}
   claim truth.adds_up_to(@recorded, @grand_total) and truth.adds_up_to(@overflowed, @overflow)
-
   claim @store.history_is_whole()
 
   // No series has lost a protected label, or holds one where folding could reach it.
@@ -89,10 +88,13 @@ pub fn Totals.record(edit self, amount: Int, pairs: [(Str, Str)]) fails Conflict
   claim if succeeds { @grand_total.amount == old @grand_total.amount + amount }
   claim if fails { identical(self, old self) }
   claim @limit == old @limit and identical(@protected, old @protected)
+
+  // Nothing is folded while there's a series to spare.
   claim if old @store.size < @limit - 1 {
     every name: Text { @store.is_folded(name) == (old @store).is_folded(name) }
   }
 
+  // The amount is filed under all of its labels.
   claim if labels.from_pairs(pairs) returns given {
     @recorded == old @recorded + [Record { amount, labels: given }]
       and @credits(old self, amount, given)
@@ -139,6 +141,8 @@ fn Totals.add(edit self, amount: Int, take given: Labels) {
     @overflowed = proof_only(@overflowed + [record])
   }
 
+  // This step saves a long search.
+  prove @store.amount() + @overflow.amount == old @grand_total.amount + amount
   @grand_total.add(tally)
   @recorded = proof_only(@recorded + [record])
 }
@@ -201,7 +205,7 @@ pub fn Totals.query(self, conditions: [Condition] = [], group_by: [Str] = []) ->
         == @store.families.values()[..at].sum(members => members.measure(figure))
     }
 
-    offer_family(edit pending, @store.families.key_at(at), @store.families.value_at(at))
+    pending.offer_family(@store.families.key_at(at), @store.families.value_at(at))
   }
 
   if not @overflow.is_empty() and not @rules_out_overflow(conditions) {
@@ -222,47 +226,6 @@ pub fn Totals.query(self, conditions: [Condition] = [], group_by: [Str] = []) ->
   answer
 }
 
-fn offer_family(edit pending: Query, kept: Labels, members: Family) {
-  proved require members.kept == kept
-  claim pending.needs_overflow() == (old pending).needs_overflow()
-  claim every name: Text {
-    pending.needs_folded(name)
-      == ((old pending).needs_folded(name)
-        or query.asks_about(pending.conditions, pending.group_by, name)
-          and members.hides(pending.conditions, name))
-  }
-
-  claim pending.conditions == old pending.conditions and pending.group_by == old pending.group_by
-  claim every figure: Figure {
-    figure.over(pending.offered) == figure.over(old pending.offered) + members.measure(figure)
-  }
-
-  for at in 0..members.series.size {
-    invariant pending.needs_overflow() == (old pending).needs_overflow()
-    invariant every name: Text {
-      pending.needs_folded(name)
-        == ((old pending).needs_folded(name)
-          or query.asks_about(pending.conditions, pending.group_by, name) and any i in 0..at {
-            members.series.value_at(i).hides(kept, members.series.key_at(i), name)
-              and not members.series.value_at(i)
-                .is_ruled_out(kept, members.series.key_at(i), pending.conditions)
-          })
-    }
-
-    invariant pending.conditions == old pending.conditions
-      and pending.group_by == old pending.group_by
-    invariant every figure: Figure {
-      figure.over(pending.offered)
-        == figure.over(old pending.offered)
-          + members.series.values()[..at].sum(each => figure.over(each.records))
-    }
-
-    others = members.series.key_at(at)
-    entry = members.series.value_at(at)
-    pending.offer(entry.tally, entry.records, name => cell_of(name, kept, others, entry))
-  }
-}
-
 // No amount of a family is in the overflow series. A filter therefore can't reach that series if
 // every combination of protected labels that it allows has a family.
 fn Totals.rules_out_overflow(self, conditions: [Condition]) -> Bool {
@@ -275,6 +238,8 @@ fn Totals.rules_out_overflow(self, conditions: [Condition]) -> Bool {
   prove every name in @protected { names.has(name) }
   prove every name in names { @protected.has(name) }
   prove every kept in @store.families.keys() { combinations.uses_only(kept, names) }
+
+  // The code only counts the combinations that the filter allows, and the proof lists them.
   var allowed = 1
   spec var listed: [[Cell]] = [[]]
   for at, name in names {
@@ -285,7 +250,7 @@ fn Totals.rules_out_overflow(self, conditions: [Condition]) -> Bool {
 
     choices = filter.passing_cells(on_protected, name) else return false
 
-    // There can't be that many families.
+    // If the product doesn't fit, there can't be that many families.
     allowed = allowed.checked_mul(choices.size) else return false
     prove every given: Labels {
       truth.cells_in(given, names[..at + 1])
@@ -295,7 +260,7 @@ fn Totals.rules_out_overflow(self, conditions: [Condition]) -> Bool {
     spec listed = combinations.extended(listed, choices)
   }
 
-  present = @store.families.count((kept, _) => passes(kept, on_protected))
+  present = @store.families.count((kept, _) => query.passes(kept, on_protected))
   spec keys = @store.families.keys().filter(kept => truth.meets_all(kept, on_protected))
   prove present == keys.size
   prove keys.all_distinct(key => key)
@@ -324,32 +289,6 @@ proof fn keeps_protected(given: Labels, protected: Set<Text>) {
   claim labels.in_order(protected_of(given, protected))
   claim every name in protected {
     truth.cell_in(protected_of(given, protected), name) == truth.cell_in(given, name)
-  }
-}
-
-fn passes(kept: Labels, conditions: [Condition]) -> Bool {
-  claim result == truth.meets_all(kept, conditions)
-
-  conditions.all(condition => {
-    filter.judge(condition, cell_of(condition.label(), kept, [], Entry {})) is :passes
-  })
-}
-
-fn cell_of(name: Str, kept: Labels, others: Labels, entry: Entry) -> Cell {
-  claim result
-    == if entry.hides(kept, others, name) { :folded } else { truth.cell_in(kept + others, name) }
-  claim every given: Labels {
-    if family.describes(kept, others, entry.folded, given) {
-      result is :folded or result == truth.cell_in(given, name)
-    }
-  }
-
-  if (labels.value_of(kept, name) else labels.value_of(others, name)) is some(value) {
-    :value(value)
-  } else if entry.folded.has(name) {
-    :folded
-  } else {
-    :absent
   }
 }
 

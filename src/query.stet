@@ -1,6 +1,8 @@
 // Filters and groups series, and keeps track of what the answer couldn't know.
 import ./exact
+import ./family { Entry, Family }
 import ./filter { Cell, Condition }
+import ./labels { Labels }
 import ./tally { Tally }
 import ./truth { Figure, Record }
 
@@ -48,7 +50,7 @@ pub type Query {
   total: Tally = Tally {},
   undecided: Tally = Tally {},
   // Each label that was needed, and what stood in its place.
-  pub readonly unknown: Set<(Text, Cell)> = Set(),
+  unknown: Set<(Text, Cell)> = Set(),
   pub readonly offered: ProofOnly<List<Record>> = proof_only([]),
 }
   claim every _, tally in @rows { tally.count > 0 }
@@ -78,6 +80,72 @@ pub spec fn asks_about(conditions: [Condition], group_by: [Str], name: Str) -> B
 
 pub fn Query.new(conditions: [Condition], group_by: [Str]) -> Query {
   Query { conditions, group_by }
+}
+
+pub fn Query.offer_family(edit self, kept: Labels, members: Family) {
+  proved require members.kept == kept
+  claim @needs_overflow() == (old self).needs_overflow()
+  claim every name: Text {
+    @needs_folded(name)
+      == ((old self).needs_folded(name)
+        or asks_about(@conditions, @group_by, name) and members.hides(@conditions, name))
+  }
+
+  claim @conditions == old @conditions and @group_by == old @group_by
+  claim every figure: Figure {
+    figure.over(@offered) == figure.over(old @offered) + members.measure(figure)
+  }
+
+  for at in 0..members.series.size {
+    invariant @needs_overflow() == (old self).needs_overflow()
+    invariant every name: Text {
+      @needs_folded(name)
+        == ((old self).needs_folded(name)
+          or asks_about(@conditions, @group_by, name) and any i in 0..at {
+            members.series.value_at(i).hides(kept, members.series.key_at(i), name)
+              and not members.series.value_at(i)
+                .is_ruled_out(kept, members.series.key_at(i), @conditions)
+          })
+    }
+
+    invariant @conditions == old @conditions and @group_by == old @group_by
+    invariant every figure: Figure {
+      figure.over(@offered)
+        == figure.over(old @offered)
+          + members.series.values()[..at].sum(each => figure.over(each.records))
+    }
+
+    others = members.series.key_at(at)
+    entry = members.series.value_at(at)
+    @offer(entry.tally, entry.records, name => cell_in_series(name, kept, others, entry))
+  }
+}
+
+// Whether a family's protected labels meet all of the conditions.
+pub fn passes(kept: Labels, conditions: [Condition]) -> Bool {
+  claim result == truth.meets_all(kept, conditions)
+
+  conditions.all(condition => {
+    filter.judge(condition, cell_in_series(condition.label(), kept, [], Entry {})) is :passes
+  })
+}
+
+fn cell_in_series(name: Str, kept: Labels, others: Labels, entry: Entry) -> Cell {
+  claim result
+    == if entry.hides(kept, others, name) { :folded } else { truth.cell_in(kept + others, name) }
+  claim every given: Labels {
+    if family.describes(kept, others, entry.folded, given) {
+      result is :folded or result == truth.cell_in(given, name)
+    }
+  }
+
+  if (labels.value_of(kept, name) else labels.value_of(others, name)) is some(value) {
+    :value(value)
+  } else if entry.folded.has(name) {
+    :folded
+  } else {
+    :absent
+  }
 }
 
 // `cell_of` says what the series knows of a label.

@@ -25,9 +25,15 @@ data PastFold { at_record: Int, series_saved: Int, names: List<Text> }
 
 pub fn Store.new() -> Store { Store {} }
 
-pub spec fn Store.amount(self) -> Int { @families.values().sum(members => members.amount()) }
+pub spec fn Store.amount(self) -> Int {
+  opaque
+
+  @families.values().sum(members => members.amount())
+}
 
 pub spec fn Store.measure(self, figure: Figure) -> Int {
+  opaque
+
   @families.values().sum(members => members.measure(figure))
 }
 
@@ -37,6 +43,8 @@ pub spec fn Store.has_lost(self, name: Str) -> Bool {
 
 // Whether some series treats the label as one that can be folded.
 pub spec fn Store.puts_at_risk(self, name: Str) -> Bool {
+  opaque
+
   any _, members in @families { members.shows(name) or members.has_lost(name) }
 }
 
@@ -44,6 +52,8 @@ pub spec fn Store.is_folded(self, name: Str) -> Bool { @folded.has(name) }
 
 // This is broken between folding a label and noting it, so it can't be a claim of the type.
 pub spec fn Store.history_is_whole(self) -> Bool {
+  opaque
+
   every name, _ in @folded {
     any past in @history { past.names.has(name) }
   }
@@ -51,6 +61,8 @@ pub spec fn Store.history_is_whole(self) -> Bool {
 
 // The total for one combination of protected labels.
 pub spec fn Store.amount_under(self, kept: Labels) -> Int {
+  opaque
+
   if @families.get(kept) is some(members) { members.amount() } else { 0 }
 }
 

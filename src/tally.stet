@@ -12,6 +12,8 @@ Tally is Shown {
 pub fn Tally.of(amount: Int) -> Tally { Tally { amount, count: 1 } }
 
 pub fn Tally.add(edit self, other: Tally) {
+  claim @amount == old @amount + other.amount and @count == old @count + other.count
+
   @amount += other.amount
   @count += other.count
 }
