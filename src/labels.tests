@@ -6,6 +6,7 @@ test "the order of labels doesn't matter, and nor does a repeated pair" {
 
 test "a label can't have two values" {
   expect from_pairs([("a", "1"), ("b", "1"), ("a", "2")]) fails ConflictingLabel { name: "a" }
+  expect from_pairs([("b", "1"), ("a", "1"), ("b", "")]) fails ConflictingLabel { name: "b" }
 }
 
 test "a value can't pass for more labels when it's printed" {

@@ -85,3 +85,14 @@ test "labels whose names explode are folded before an ordinary one that combines
   for n in 6..40 { table.record(1, pairs("user_{n}=y status={n % 3}")) }
   expect table.series_count() <= 5 and table.series().sum(series => series.tally.count) == 40
 }
+
+test "the exploding label is found among many, wherever it comes" {
+  names = List.filled_by(100, n => "label_{n.zero_pad(2)}")
+  exploding = names[each(0, 8, 99)]
+  var table = recorded(3, [], [])
+  for value in ["1", "2", "3"] {
+    table.record(1, names.map(name => (name[..], if name == exploding { value } else { "1" })))
+  }
+
+  expect table.series().map(series => series.folded) == [[exploding]]
+}

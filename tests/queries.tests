@@ -86,7 +86,8 @@ test "lost amounts that cancel out still make an answer incomplete" {
   var table = Totals.new(2)
   table.record(5, [("id", "1")])
   table.record(-5, [("id", "2")])
-  expect not table.query([:equals("id", "1")]).is_complete()
+  :incomplete(_, found) = table.query([:equals("id", "1")]) else panic("it was complete")
+  expect "{found}" == "it needs the folded label id, so it may or may not include 0 in 2 records"
 }
 
 test "protected values that have their own series are complete despite overflow" {

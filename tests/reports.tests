@@ -1,3 +1,4 @@
+import totals { Totals }
 import ./helpers { recorded }
 
 test "the report says when nothing was given up" {
@@ -38,4 +39,22 @@ test "protected labels are in order of their names, each with its own number of 
     Protected zone, with 2 values.
     No detail was given up.
     """
+}
+
+test "overflow is reported even if its amounts cancel out" {
+  var table = Totals.new(1)
+  for amount in [7, -7] { table.record(amount, []) }
+  expect "{table.report()}" == """
+    Total 0 in 2 records, using 1 of 1 series.
+    Overflowed 0 in 2 records, losing all labels, as no folding could make room.
+    """
+}
+
+test "a long report prints every fold" {
+  var table = Totals.new(2)
+  table.record(1, [])
+  for n in 0..200 { table.record(1, [("label_{n}", "y")]) }
+  printed = "{table.report()}".lines().filter(line => line.starts_with("Folded")).map(l => Text(l))
+  expect printed
+    == List.filled_by(200, n => "Folded label_{n} at record {n + 2}, which saved 1 series.")
 }
