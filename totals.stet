@@ -4,7 +4,6 @@ pub module
 
 import ./src/combinations
 import ./src/exact
-import ./src/family { Entry }
 import ./src/filter
 import ./src/labels { Labels }
 import ./src/query { Query }
@@ -46,7 +45,7 @@ pub type Totals {
   claim @store.size < @limit
   claim @overflow.count > 0 or @overflow == Tally {}
   claim truth.adds_up_to(@recorded, @grand_total) and truth.adds_up_to(@overflowed, @overflow)
-  claim @store.history_is_whole()
+  claim @store.is_faithful() and @store.history_is_whole()
 
   // No series has lost a protected label, or holds one where folding could reach it.
   claim every name in @protected { not @store.puts_at_risk(name) }
@@ -134,7 +133,7 @@ fn Totals.add(edit self, amount: Int, take given: Labels) {
     others = given.into_filtered(label => not @protected.has(label.name))
 
     // The new series goes in first, so that it counts when the label to fold is chosen.
-    @store.add(kept, others, Entry { tally, records: proof_only([record]) })
+    @store.add(kept, others, tally, proof_only(record))
     @store.shrink_to(capacity, at_record: @grand_total.count + 1)
   } else {
     @overflow.add(tally)
@@ -183,7 +182,7 @@ pub fn Totals.query(self, conditions: [Condition] = [], group_by: [Str] = []) ->
   claim every name: Text {
     query.names_folded(result, name)
       == (query.asks_about(conditions, group_by, name)
-        and any _, members in @store.families { members.hides(conditions, name) })
+        and any kept, members in @store.families { members.hides(kept, conditions, name) })
   }
 
   claim if result is :incomplete(_, gaps) {
@@ -193,11 +192,12 @@ pub fn Totals.query(self, conditions: [Condition] = [], group_by: [Str] = []) ->
 
   var pending = Query.new(conditions, group_by)
   for at in 0..@store.families.size {
-    invariant not pending.needs_overflow()
+    invariant pending.is_sound() and not pending.needs_overflow()
     invariant every name: Text {
       pending.needs_folded(name)
-        == (query.asks_about(conditions, group_by, name)
-          and any i in 0..at { @store.families.value_at(i).hides(conditions, name) })
+        == (query.asks_about(conditions, group_by, name) and any i in 0..at {
+          @store.families.value_at(i).hides(@store.families.key_at(i), conditions, name)
+        })
     }
 
     invariant every figure: Figure {

@@ -50,9 +50,12 @@ pub spec fn describes(kept: Labels, others: Labels, folded: Set<Text>, given: La
 // Each key is a series' unprotected labels.
 pub type Family {
   pub readonly series: Map<Labels, Entry> = Map(),
-  pub readonly kept: ProofOnly<Labels>,
+  pub readonly kept: ProofOnly<Labels>,  // Its protected labels, which only proofs can see.
 }
-  claim every others, entry in @series { entry.is_faithful(@kept, others) }
+
+pub spec fn Family.is_faithful(self) -> Bool {
+  every others, entry in @series { entry.is_faithful(@kept, others) }
+}
 
 pub fn Family.new(kept: Labels) -> Family { Family { kept: proof_only(kept) } }
 
@@ -71,15 +74,15 @@ pub spec fn Family.has_lost(self, name: Str) -> Bool {
 }
 
 // Whether a series that could pass the filter has lost this label.
-pub spec fn Family.hides(self, conditions: [Condition], name: Str) -> Bool {
+pub spec fn Family.hides(self, kept: Labels, conditions: [Condition], name: Str) -> Bool {
   any others, entry in @series {
-    entry.hides(@kept, others, name) and not entry.is_ruled_out(@kept, others, conditions)
+    entry.hides(kept, others, name) and not entry.is_ruled_out(kept, others, conditions)
   }
 }
 
 // Adds to the series that has these labels, and starts it if there is none.
 pub fn Family.add(edit self, key: Labels, take entry: Entry) {
-  proved require entry.is_faithful(@kept, key)
+  claim if (old self).is_faithful() and (old entry).is_faithful(@kept, key) { @is_faithful() }
   claim @kept == old @kept
   claim every name: Text {
     if @shows(name) { (old self).shows(name) or labels.has_name(key, name) }
@@ -105,6 +108,7 @@ pub fn Family.add(edit self, key: Labels, take entry: Entry) {
 
 // Removes a label from every series, and combines those that are then alike.
 pub fn Family.fold(edit self, name: Str) {
+  claim if (old self).is_faithful() { @is_faithful() }
   claim @kept == old @kept
   claim every each: Text {
     if @shows(each) { (old self).shows(each) }
@@ -122,6 +126,7 @@ pub fn Family.fold(edit self, name: Str) {
   before = replace(edit @series, Map()).into_list()
   spec all = before
   for at, (key, entry) in take before {
+    invariant if (old self).is_faithful() { @is_faithful() }
     invariant @kept == old @kept
     invariant every each: Text {
       if @shows(each) { (old self).shows(each) }
@@ -141,7 +146,10 @@ pub fn Family.fold(edit self, name: Str) {
     remaining = labels.without(key, name)
     var moved = entry
     if remaining.size < key.size { moved.folded.add(name) }
-    proof stays_faithful(all[at].1, moved, @kept, key, name)
+    prove if (old self).is_faithful() { moved.is_faithful(@kept, remaining) } by {
+      stays_faithful(all[at].1, moved, @kept, key, name)
+    }
+
     @add(remaining, moved)
   }
 }

@@ -53,15 +53,18 @@ pub type Query {
   unknown: Set<(Text, Cell)> = Set(),
   pub readonly offered: ProofOnly<List<Record>> = proof_only([]),
 }
-  claim every _, tally in @rows { tally.count > 0 }
   claim every gap in @unknown { not gap.1.is_known() }
-  claim if @unknown.is_empty() {
-    every figure: Figure {
+
+// Until a label is found missing, its figures are the true ones for the records that it was
+// offered.
+pub spec fn Query.is_sound(self) -> Bool {
+  (every _, tally in @rows { tally.count > 0 })
+    and (not @unknown.is_empty() or every figure: Figure {
       if figure.is_of(@conditions, @group_by) {
         held(@total, @rows, figure) == figure.over(@offered)
       }
-    }
-  }
+    })
+}
 
 spec fn held(total: Tally, rows: Map<List<Cell>, Tally>, figure: Figure) -> Int {
   key = figure.row else return figure.read(total)
@@ -83,12 +86,12 @@ pub fn Query.new(conditions: [Condition], group_by: [Str]) -> Query {
 }
 
 pub fn Query.offer_family(edit self, kept: Labels, members: Family) {
-  proved require members.kept == kept
+  claim if (old self).is_sound() and members.kept == kept and members.is_faithful() { @is_sound() }
   claim @needs_overflow() == (old self).needs_overflow()
   claim every name: Text {
     @needs_folded(name)
       == ((old self).needs_folded(name)
-        or asks_about(@conditions, @group_by, name) and members.hides(@conditions, name))
+        or asks_about(@conditions, @group_by, name) and members.hides(kept, @conditions, name))
   }
 
   claim @conditions == old @conditions and @group_by == old @group_by
@@ -97,6 +100,10 @@ pub fn Query.offer_family(edit self, kept: Labels, members: Family) {
   }
 
   for at in 0..members.series.size {
+    invariant if (old self).is_sound() and members.kept == kept and members.is_faithful() {
+      @is_sound()
+    }
+
     invariant @needs_overflow() == (old self).needs_overflow()
     invariant every name: Text {
       @needs_folded(name)
@@ -155,8 +162,7 @@ pub fn Query.offer(
   records: ProofOnly<List<Record>>,
   cell_of: fn(Str) -> Cell,
 ) {
-  proved require records.size > 0 and truth.adds_up_to(records, tally)
-  proved require every record in records {
+  spec is_true = records.size > 0 and truth.adds_up_to(records, tally) and every record in records {
     every name: Text {
       not cell_of(name).is_known() or cell_of(name) == truth.cell_in(record.labels, name)
     }
@@ -175,6 +181,7 @@ pub fn Query.offer(
           and not gap.1.is_known())
   }
 
+  claim if (old self).is_sound() and is_true { @is_sound() }
   claim @offered == old @offered + records
   claim @conditions == old @conditions and @group_by == old @group_by
 
@@ -189,15 +196,18 @@ pub fn Query.offer(
 
     invariant is_decided
       == every earlier in @conditions[..at] { cell_of(earlier.label()).is_known() }
-    invariant if is_decided {
+    invariant if is_true and is_decided {
       every record in records { truth.meets_all(record.labels, @conditions[..at]) }
     }
 
     match filter.judge(condition, cell_of(condition.label())) {
       :rejected => {
-        prove every record in records { not truth.meets(record.labels, condition) }
+        prove if is_true {
+          every record in records { not truth.meets(record.labels, condition) }
+        }
+
         prove every figure: Figure {
-          if figure.is_of(@conditions, @group_by) { figure.over(records) == 0 }
+          if is_true and figure.is_of(@conditions, @group_by) { figure.over(records) == 0 }
         } by {
           truth.all_or_none(figure, records, tally, false)
         }
@@ -237,11 +247,11 @@ pub fn Query.offer(
     }
 
     prove every record in records {
-      if @unknown.is_empty() { truth.cells_in(record.labels, @group_by) == key }
+      if is_true and @unknown.is_empty() { truth.cells_in(record.labels, @group_by) == key }
     }
 
     prove every figure: Figure {
-      if @unknown.is_empty() and figure.is_of(@conditions, @group_by) {
+      if is_true and @unknown.is_empty() and figure.is_of(@conditions, @group_by) {
         figure.over(records)
           == if figure.row is none or figure.row == key { figure.read(tally) } else { 0 }
       }
@@ -263,7 +273,9 @@ pub fn Query.answer(self) -> Answer {
   }
 
   claim if result is :incomplete(_, gaps) { gaps.folded.strictly_sorted((a, b) => a < b) }
-  claim if result is :complete(found) { exact.has_figures(found, @offered, @conditions, @group_by) }
+  claim if @is_sound() and result is :complete(found) {
+    exact.has_figures(found, @offered, @conditions, @group_by)
+  }
 
   var rows = @rows.map((key, tally) => Row { key, tally })
   rows.sort_by(row => row.key.map(sort_key))

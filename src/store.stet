@@ -1,11 +1,11 @@
 // Holds the labeled series, and folds labels away when it's told to shrink.
 import ./choice
 import ./family { Entry, Family }
-import ./labels { Labels }
+import ./labels { Label, Labels }
 import ./report { Fold, FoldedLabel }
 import ./series { Series }
 import ./tally { Tally }
-import ./truth { Figure }
+import ./truth { Figure, Record }
 
 pub type Store {
   pub readonly families: Map<Labels, Family> = Map(),  // By their protected labels.
@@ -35,6 +35,12 @@ pub spec fn Store.measure(self, figure: Figure) -> Int {
   opaque
 
   @families.values().sum(members => members.measure(figure))
+}
+
+pub spec fn Store.is_faithful(self) -> Bool {
+  opaque
+
+  every _, members in @families { members.is_faithful() }
 }
 
 pub spec fn Store.has_lost(self, name: Str) -> Bool {
@@ -67,10 +73,21 @@ pub spec fn Store.amount_under(self, kept: Labels) -> Int {
 }
 
 // Adds to the series with these protected and other labels, less any that have been folded.
-pub fn Store.add(edit self, kept: Labels, take others: Labels, take entry: Entry) {
-  spec amount = old entry.tally.amount
+pub fn Store.add(
+  edit self,
+  kept: Labels,
+  take others: Labels,
+  tally: Tally,
+  record: ProofOnly<Record>,
+) {
+  spec is_true = tally.amount == record.amount
+    and tally.count == 1
+    and labels.in_order(record.labels)
+    and every label: Label {
+      record.labels.has(label) == (kept.has(label) or (old others).has(label))
+    }
 
-  proved require entry.is_faithful(kept, others) and entry.folded.is_empty()
+  claim if (old self).is_faithful() and is_true { @is_faithful() }
   claim @size <= old @size + 1
   claim if (old self).history_is_whole() { @history_is_whole() }
   claim every name: Text { @is_folded(name) == (old self).is_folded(name) }
@@ -82,22 +99,23 @@ pub fn Store.add(edit self, kept: Labels, take others: Labels, take entry: Entry
 
   claim @families.keys()
     == (old @families).keys() + if (old @families).has(kept) { [] } else { [kept] }
-  claim @amount() == (old self).amount() + amount
+  claim @amount() == (old self).amount() + tally.amount
   claim every key: Labels {
-    @amount_under(key) == (old self).amount_under(key) + if key == kept { amount } else { 0 }
+    @amount_under(key) == (old self).amount_under(key) + if key == kept { tally.amount } else { 0 }
   }
 
   claim every figure: Figure {
-    @measure(figure) == (old self).measure(figure) + figure.over(old entry.records)
+    @measure(figure) == (old self).measure(figure) + figure.share_of(record)
   }
 
+  var entry = Entry { tally, records: proof_only([record]) }
   for label in others {
     invariant every name in entry.folded { @folded.has(name) and labels.has_name(others, name) }
     invariant every name: Text { @folded.has(name) == (old @folded).has(name) }
     invariant every name, each in @folded { each.name == name }
 
     edit loss = @folded.get(label.name) else continue
-    loss.lost_by.add(entry.tally)
+    loss.lost_by.add(tally)
     entry.folded.add(label.name)
   }
 
@@ -111,6 +129,7 @@ pub fn Store.add(edit self, kept: Labels, take others: Labels, take entry: Entry
 // Folds labels until the series fit. There must be room for one series in each family.
 pub fn Store.shrink_to(edit self, capacity: Int, at_record: Int) {
   claim @size <= capacity
+  claim if (old self).is_faithful() { @is_faithful() }
   claim if (old self).history_is_whole() { @history_is_whole() }
   claim every name: Text {
     if @puts_at_risk(name) { (old self).puts_at_risk(name) }
@@ -133,6 +152,7 @@ pub fn Store.shrink_to(edit self, capacity: Int, at_record: Int) {
 // Gives up a label for good, in the series that there are and in all later records.
 fn Store.fold(edit self, name: Str) {
   claim identical(@history, old @history)
+  claim if (old self).is_faithful() { @is_faithful() }
   claim every each: Text {
     @folded.has(each) == ((old @folded).has(each) or each == name)
   }
@@ -157,6 +177,7 @@ fn Store.fold(edit self, name: Str) {
       if @has_lost(each) { @folded.has(each) }
     }
 
+    invariant if (old self).is_faithful() { @is_faithful() }
     invariant @families.keys() == (old @families).keys()
     invariant @amount() == (old self).amount()
     invariant every key: Labels { @amount_under(key) == (old self).amount_under(key) }
