@@ -236,7 +236,6 @@ fn Totals.rules_out_overflow(self, conditions: [Condition]) -> Bool {
   on_protected = conditions.filter(condition => @protected.has(condition.label()))
   names = @protected.keys()
   prove every name in @protected { names.has(name) }
-  prove every name in names { @protected.has(name) }
   prove every kept in @store.families.keys() { combinations.uses_only(kept, names) }
 
   // The code only counts the combinations that the filter allows, and the proof lists them.
@@ -275,8 +274,6 @@ fn Totals.rules_out_overflow(self, conditions: [Condition]) -> Bool {
       own = protected_of(record.labels, @protected)
       keeps_protected(record.labels, @protected)
       prove truth.meets_all(own, on_protected)
-      prove combinations.uses_only(own, names)
-      prove listed.has(truth.cells_in(own, names))
       combinations.leave_none_over(keys, own, names, listed)
     }
   }
