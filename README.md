@@ -57,13 +57,22 @@ If each series already has a combination of protected labels to itself, no foldi
 An answer is `:complete(found)` or `:incomplete(found, gaps)`. `found` has the `rows` and the `total` of the amounts that are known to pass the filter. Each cell of a row's `key` is `:value(text)`, `:absent`, `:folded` or `:overflow`. `gaps` names the `folded` labels that the query needed, says whether it `needs_overflow`, and has the `undecided` amounts, which may or may not pass the filter and are in no row.
 
 ## What's proved
-These hold for every call that returns:
-- Each accepted amount adds exactly itself to the grand total, and a refused one changes nothing.
+These hold for every call that returns. The proofs keep every record with all of its labels, as src/truth.stet describes, and none of that is built.
+- `record` refuses an amount just when a label has two values, and then changes nothing. Otherwise it drops none of your labels before filing the amount, and adds exactly the amount to the grand total.
 - The series that are listed, with overflow, add up to the grand total, and there are never more of them than the limit.
-- The total that's stored for a combination of protected labels changes only by the amounts recorded under it, whatever is folded.
-- An amount overflows only if its combination of protected labels is new, and there are already `limit - 1` of those. Nothing is folded for such an amount.
+- No series ever loses a protected label. The total that's stored for a combination of protected labels changes only by the amounts recorded under it, whatever is folded.
+- An amount overflows just when its combination of protected labels is new, and there are already `limit - 1` of those. Nothing is folded for such an amount, or while there's a series to spare.
+- A complete answer has the total and the rows, with their amounts and counts, that you'd get from all of your records with no limit.
+- An answer's gaps name just the labels that the query uses and that are marked as folded in a series which its other labels don't rule out. They're in order, with none twice. An answer is only incomplete if there's such a label, or something has overflowed.
+- The report's `folds` name every label that a series has lost, and its `overflow` is exactly what overflowed.
 
 ## What's only tested
-A model that keeps every record checks the rest on generated runs: which labels are chosen, that folding ends, the labels that each series shows, the answers to queries and their marks, and the report's folded labels and amounts. Examples cover sorting and refusing the labels that you pass, and the report's other figures. Sums are checked for overflow at run time, which would take 2^63 records.
+A model that keeps every record works out the exact series, answers and report for generated runs of up to four labels. It checks what the proofs leave out:
+- Which labels are chosen, that folding ends, and that a record which fits an existing series folds nothing.
+- That a series is only marked as having lost labels that it had, and the labels and order in which `series()` lists them.
+- The order of an answer's rows, the rows and `undecided` of an incomplete answer, and that overflow doesn't mark an answer needlessly.
+- The report's other figures, and the order of its lists.
+
+Examples cover all that's printed, the name in a `ConflictingLabel`, and records with many labels. Sums are checked for overflow at run time, which would take 2^63 records. Indexes and lookups that aren't proved safe are checked at run time too, so it isn't proved that a call never panics.
 
 test/scale.stet records ten million request ids, which takes about 3 seconds, and overflows a table of 200,000 series. A fold or a query visits every series, but a record that causes no fold doesn't. Keep changing data in labels' values and not in their names: each new name can cost a fold, and is remembered for the report.
