@@ -108,21 +108,28 @@ pub fn Store.add(
     @measure(figure) == (old self).measure(figure) + figure.share_of(record)
   }
 
-  var entry = Entry { tally, records: proof_only([record]) }
-  for label in others {
-    invariant every name in entry.folded { @folded.has(name) and labels.has_name(others, name) }
+  var entry = Entry { tally, records: proof_only([record]) }, remaining = Labels()
+  for at, label in take others {
+    invariant every name in entry.folded { @folded.has(name) and labels.has_name(old others, name) }
+    invariant every each in remaining { (old others).has(each) }
+    invariant every each in (old others)[..at] {
+      remaining.has(each) or entry.folded.has(each.name)
+    }
+
     invariant every name: Text { @folded.has(name) == (old @folded).has(name) }
     invariant every name, each in @folded { each.name == name }
 
-    edit loss = @folded.get(label.name) else continue
-    loss.lost_by.add(tally)
-    entry.folded.add(label.name)
+    if edit @folded.get(label.name) is some(loss) {
+      loss.lost_by.add(tally)
+      _ = entry.folded.put(label.name)
+    } else {
+      remaining.push(label)
+    }
   }
 
-  others.retain(label => not entry.folded.has(label.name))
   edit members = @families.get_or_insert(kept, Family.new(kept))
   size_before = members.series.size
-  members.add(others, entry)
+  members.add(remaining, entry)
   @size += members.series.size - size_before
 }
 
