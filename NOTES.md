@@ -16,6 +16,7 @@
 
 ## Other rules
 - Names and values are compared byte for byte. An empty value differs from a missing label, and a pair that's given twice counts once.
+- A value prints as a JSON string, and so does a name unless it's all ASCII letters, digits and `_ - . : /`. Line breaks, control characters and text direction marks are escaped.
 - The protected labels are fixed when a table is made. A record needn't have them, and lacking one counts as a combination of its own.
 - The record that doesn't fit is counted when the label to fold is chosen.
 - If labels would combine equally many series, the one with more values is folded, and then the first by name.

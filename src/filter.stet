@@ -1,6 +1,6 @@
 // Conditions on labels, which have a third answer for when the label is no longer known.
-import json
 import ./labels { Labels }
+import ./printing
 import ./truth
 
 // What is known of one label, for all of the amounts in a series or a row.
@@ -9,7 +9,7 @@ pub type Cell = value(Text) | absent | folded | overflow
 Cell is Shown {
   fn text(self) -> Text {
     match self {
-      :value(value) => json.quote(value)
+      :value(value) => printing.quoted(value)
       :absent => "(absent)"
       :folded => "(folded)"
       :overflow => "(overflow)"

@@ -1,13 +1,12 @@
 // Sets of labels, in the one form in which they're stored and compared.
-import json
+import ./printing
 
 pub data Label { name: Text, value: Text }
 
 Label is Ordered
 
-// The value is quoted, since it may come from outside and hold commas or line breaks.
 Label is Shown {
-  fn text(self) -> Text { "{@name}={json.quote(@value)}" }
+  fn text(self) -> Text { "{printing.name(@name)}={printing.quoted(@value)}" }
 }
 
 // Sorted by name, with no name twice, so that equal sets are equal lists.
@@ -27,7 +26,9 @@ pub spec fn has_name(labels: [Label], name: Str) -> Bool {
 pub data ConflictingLabel { name: Text }
 
 ConflictingLabel is Shown {
-  fn text(self) -> Text { "the label {@name} was given two different values" }
+  fn text(self) -> Text {
+    "the label {printing.name(@name)} was given two different values"
+  }
 }
 
 pub spec fn has_conflict(pairs: [(Str, Str)]) -> Bool {

@@ -3,6 +3,7 @@ import ./exact
 import ./family { Entry, Family }
 import ./filter { Cell, Condition }
 import ./labels { Labels }
+import ./printing
 import ./tally { Tally }
 import ./truth { Figure, Record }
 
@@ -26,7 +27,7 @@ pub data Gaps {
 
 Gaps is Shown {
   fn text(self) -> Text {
-    var needed = @folded.map(name => "the folded label {name}")
+    var needed = @folded.map(name => "the folded label {printing.name(name)}")
     if @needs_overflow { needed.push("labels that overflowed") }
     doubt = if @undecided.is_empty() { "" } else { ", so it may or may not include {@undecided}" }
     "it needs {needed.join(" and ")}{doubt}"

@@ -1,4 +1,5 @@
 // Explains which detail was given up.
+import ./printing
 import ./tally { Tally }
 
 pub data FoldedLabel {
@@ -38,7 +39,7 @@ Report is Shown {
     usage = "{@series_count.with_commas()} of {@limit.with_commas()}"
     var lines: List<Text> = ["Total {@grand_total}, using {usage} series."]
     for label in @protected {
-      lines.push("Protected {label.name}, with {values(label.values)}.")
+      lines.push("Protected {printing.name(label.name)}, with {values(label.values)}.")
     }
 
     for fold in @folds { lines.append(fold_lines(fold)) }
@@ -53,10 +54,11 @@ Report is Shown {
 }
 
 fn fold_lines(fold: Fold) -> List<Text> {
-  names = fold.labels.map(label => label.name).join(" and ")
+  names = fold.labels.map(label => printing.name(label.name)).join(" and ")
   at = fold.at_record.with_commas()
   details = fold.labels.map(label => {
-    "  {label.name} had {values(label.values)} then, and is missing from {label.lost_by}."
+    name = printing.name(label.name)
+    "  {name} had {values(label.values)} then, and is missing from {label.lost_by}."
   })
 
   ["Folded {names} at record {at}, which saved {fold.series_saved.with_commas()} series."] + details

@@ -1,5 +1,6 @@
 // A series as callers see it.
 import ./labels { Label }
+import ./printing
 import ./tally { Tally }
 
 // The overflow series has a case of its own, so no labels that are recorded can be mistaken for it.
@@ -12,7 +13,7 @@ pub data Series { key: SeriesKey, tally: Tally, folded: List<Text> = [] }
 Series is Shown {
   fn text(self) -> Text {
     :labels(labels) = @key else return "(overflow) {@tally}"
-    parts = labels.map(label => "{label}") + @folded.map(name => "{name}=*")
+    parts = labels.map(label => "{label}") + @folded.map(name => "{printing.name(name)}=*")
     "\{{parts.join(", ")}} {@tally}"
   }
 }
