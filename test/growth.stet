@@ -40,7 +40,47 @@ fn list_every_customer(count: Int) {
   if found.total.count != count { panic("the total is wrong") }
 }
 
+fn group_by_customer(count: Int) {
+  :incomplete(found, _) =
+    with_customers(count).query(group_by: ["customer"]) else panic("a customer overflowed")
+
+  if found.rows.size != count + 1 { panic("the rows are wrong") }
+}
+
+fn list_and_report(count: Int) {
+  table = with_customers(count)
+  if table.series().size != count + 1 { panic("the series are wrong") }
+  if table.report().protected[0].values != count { panic("the report is wrong") }
+}
+
+// Fills a table until it folds. The first `ids` of each record's labels are identifiers.
+fn fold_ids(series: Int, width: Int, ids: Int) {
+  names = List.filled_by(width, at => "label_{at}")
+  var table = Totals.new(series + 1)
+  for n in 0..=series {
+    values = List.filled_by(width, at => "{if at < ids { n } else { 0 }}")
+    table.record(1, List.filled_by(width, at => (names[at][..], values[at][..])))
+  }
+
+  if table.series().map(each => each.folded) != [names[..ids]] { panic("the fold is wrong") }
+}
+
+fn fold_names(count: Int) {
+  var table = Totals.new(10)
+  for n in 0..count { table.record(1, [("user_{n}", "y")]) }
+  if table.report().folds.size < count - 10 { panic("the names weren't folded") }
+}
+
 fn main() {
-  results = [is_proportional("values in a filter", 500, list_every_customer)]
+  results = [
+    is_proportional("values in a filter", 500, list_every_customer),
+    is_proportional("rows in an answer", 2000, group_by_customer),
+    is_proportional("series in a listing", 2000, list_and_report),
+    is_proportional("series in a fold", 1000, series => fold_ids(series, width: 3, ids: 1)),
+    is_proportional("series in a joint fold", 1000, series => fold_ids(series, width: 3, ids: 2)),
+    is_proportional("labels in a record", 10, width => fold_ids(100, width, ids: 1)),
+    is_proportional("names that are folded", 500, fold_names),
+  ]
+
   if results.has(false) { panic("a large run was out of proportion") }
 }
