@@ -259,7 +259,12 @@ fn Totals.rules_out_overflow(self, conditions: [Condition]) -> Bool {
     spec listed = combinations.extended(listed, choices)
   }
 
-  present = @store.families.count((kept, _) => query.passes(kept, on_protected))
+  checks = on_protected.map(filter.Check.new)
+  prove every kept: Labels {
+    query.passes(kept, checks) == truth.meets_all(kept, on_protected)
+  }
+
+  present = @store.families.count((kept, _) => query.passes(kept, checks))
   spec keys = @store.families.keys().filter(kept => truth.meets_all(kept, on_protected))
   prove present == keys.size
   prove keys.all_distinct(key => key)

@@ -35,26 +35,41 @@ pub fn Condition.label(self) -> Str {
   }
 }
 
-pub fn judge(condition: Condition, cell: Cell) -> Verdict {
+// A condition that's ready to judge many series. A `one_of` may list as many values as there are
+// series, so they're looked up in a set.
+pub type Check { pub readonly condition: Condition, listed: Set<Text> }
+  claim if @condition is :one_of(_, values) {
+    every value: Text { @listed.has(value) == values.has(value) }
+  }
+
+pub fn Check.new(condition: Condition) -> Check {
+  claim result.condition == condition
+
+  Check { condition, listed: if condition is :one_of(_, values) { Set.of(values) } else { Set() } }
+}
+
+pub fn Check.label(self) -> Str { @condition.label() }
+
+pub fn Check.judge(self, cell: Cell) -> Verdict {
   claim (result is :undecided) == not cell.is_known()
   claim every given: Labels {
-    if truth.cell_in(given, condition.label()) == cell {
-      (result is :passes) == truth.meets(given, condition)
+    if truth.cell_in(given, @label()) == cell {
+      (result is :passes) == truth.meets(given, @condition)
     }
   }
 
   match cell {
-    :value(value) => if condition.accepts(value) { :passes } else { :rejected }
-    :absent => if condition.accepts(none) { :passes } else { :rejected }
+    :value(value) => if @accepts(value) { :passes } else { :rejected }
+    :absent => if @accepts(none) { :passes } else { :rejected }
     :folded | :overflow => :undecided
   }
 }
 
-fn Condition.accepts(self, value: Str?) -> Bool {
-  match self {
+fn Check.accepts(self, value: Str?) -> Bool {
+  match @condition {
     :equals(_, wanted) => value == wanted
     :differs(_, unwanted) => value != unwanted
-    :one_of(_, wanted) => wanted.any(each => value == each)
+    :one_of(_, _) => value is some(text) and @listed.has(text)
     :present(_) => value is not none
     :absent(_) => value is none
   }
@@ -76,7 +91,15 @@ pub fn passing_cells(conditions: [Condition], name: Str) -> List<Cell>? {
 
   different = Set.of(candidates).keys()
   prove every cell in candidates { different.has(cell) }
-  different.filter(cell => relevant.all(condition => judge(condition, cell) is :passes))
+  checks = relevant.map(Check.new)
+  prove every check in checks { relevant.has(check.condition) and check.label() == name }
+  prove every given: Labels {
+    if truth.meets_all(given, conditions) {
+      every check in checks { check.judge(truth.cell_in(given, name)) is :passes }
+    }
+  }
+
+  different.filter(cell => checks.all(check => check.judge(cell) is :passes))
 }
 
 fn listed_cells(condition: Condition) -> List<Cell>? {

@@ -1,7 +1,7 @@
 // Filters and groups series, and keeps track of what the answer couldn't know.
 import ./exact
 import ./family { Entry, Family }
-import ./filter { Cell, Condition }
+import ./filter { Cell, Check, Condition }
 import ./labels { Labels }
 import ./printing
 import ./tally { Tally }
@@ -47,6 +47,7 @@ pub spec fn names_folded(answer: Answer, name: Str) -> Bool {
 pub type Query {
   pub readonly conditions: [Condition],
   pub readonly group_by: [Str],
+  checks: List<Check>,
   rows: Map<List<Cell>, Tally> = Map(),
   total: Tally = Tally {},
   undecided: Tally = Tally {},
@@ -54,6 +55,8 @@ pub type Query {
   unknown: Set<(Text, Cell)> = Set(),
   pub readonly offered: ProofOnly<List<Record>> = proof_only([]),
 }
+  claim @checks.size == @conditions.size
+  claim every at, check in @checks { check.condition == @conditions[at] }
   claim every gap in @unknown { not gap.1.is_known() }
 
 // Until a label is found missing, its figures are the true ones for the records that it was
@@ -83,7 +86,7 @@ pub spec fn asks_about(conditions: [Condition], group_by: [Str], name: Str) -> B
 }
 
 pub fn Query.new(conditions: [Condition], group_by: [Str]) -> Query {
-  Query { conditions, group_by }
+  Query { conditions, group_by, checks: conditions.map(Check.new) }
 }
 
 pub fn Query.offer_family(edit self, kept: Labels, members: Family) {
@@ -129,13 +132,11 @@ pub fn Query.offer_family(edit self, kept: Labels, members: Family) {
   }
 }
 
-// Whether a family's protected labels meet all of the conditions.
-pub fn passes(kept: Labels, conditions: [Condition]) -> Bool {
-  claim result == truth.meets_all(kept, conditions)
+// Whether a family's protected labels pass all of the checks.
+pub fn passes(kept: Labels, checks: [Check]) -> Bool {
+  claim result == every check in checks { truth.meets(kept, check.condition) }
 
-  conditions.all(condition => {
-    filter.judge(condition, cell_in_series(condition.label(), kept, [], Entry {})) is :passes
-  })
+  checks.all(check => check.judge(cell_in_series(check.label(), kept, [], Entry {})) is :passes)
 }
 
 fn cell_in_series(name: Str, kept: Labels, others: Labels, entry: Entry) -> Cell {
@@ -169,9 +170,7 @@ pub fn Query.offer(
     }
   }
 
-  spec is_ruled_out = any condition in old @conditions {
-    filter.judge(condition, cell_of(condition.label())) is :rejected
-  }
+  spec is_ruled_out = any check in old @checks { check.judge(cell_of(check.label())) is :rejected }
 
   claim every gap: (Text, Cell) {
     @unknown.has(gap)
@@ -190,9 +189,9 @@ pub fn Query.offer(
 
   // If one condition rules the series out, it doesn't matter what else the series has lost.
   var is_decided = true
-  for at, condition in @conditions {
-    invariant every earlier in @conditions[..at] {
-      filter.judge(earlier, cell_of(earlier.label())) is not :rejected
+  for at, check in @checks {
+    invariant every earlier in @checks[..at] {
+      earlier.judge(cell_of(earlier.label())) is not :rejected
     }
 
     invariant is_decided
@@ -201,10 +200,10 @@ pub fn Query.offer(
       every record in records { truth.meets_all(record.labels, @conditions[..at]) }
     }
 
-    match filter.judge(condition, cell_of(condition.label())) {
+    match check.judge(cell_of(check.label())) {
       :rejected => {
         prove if is_true {
-          every record in records { not truth.meets(record.labels, condition) }
+          every record in records { not truth.meets(record.labels, check.condition) }
         }
 
         prove every figure: Figure {
