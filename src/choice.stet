@@ -1,10 +1,10 @@
 // Decides which labels to give up when there are too many series. It changes nothing itself.
 import ./family { Family }
-import ./labels { Labels }
+import ./labels { Label, Labels }
 import ./partition { Partition }
 
 // A series, as its family's position and its unprotected labels.
-data Member { family: Int, labels: Labels }
+data Member { family: Int, labels: [Label] }
 
 // For one label, the positions of the series that have each of its values.
 type Holders = Map<Text, List<Int>>
@@ -17,19 +17,20 @@ type Holders = Map<Text, List<Int>>
 pub fn labels_to_fold(families: Map<Labels, Family>) -> List<Text> {
   members = members_of(families)
   index = holders_by_name(members)
-  ranks = index.map((name, holders) => {
-    (-series_combined(members, name, holders), -holders.size, Text(name))
+  combined = series_combined(members, index)
+  ranks = List.filled_by(index.size, at => {
+    (-combined[at], -index.value_at(at).size, Text(index.key_at(at)))
   })
 
   best = ranks.min() else panic("series of one family differ in some unprotected label")
   if best.0 < 0 { [best.2] } else { exploding_together(members, index) }
 }
 
-fn members_of(families: Map<Labels, Family>) -> Set<Member> {
-  var members = Set<Member>()
+fn members_of(families: Map<Labels, Family>) -> List<Member> {
+  var members = List<Member>()
   for position in 0..families.size {
     for key, _ in families.value_at(position).series {
-      members.put(Member { family: position, labels: key })
+      members.push(Member { family: position, labels: key })
     }
   }
 
@@ -37,10 +38,10 @@ fn members_of(families: Map<Labels, Family>) -> Set<Member> {
 }
 
 // With this index, weighing a label only visits the series that have it.
-fn holders_by_name(members: Set<Member>) -> Map<Text, Holders> {
+fn holders_by_name(members: [Member]) -> Map<Text, Holders> {
   var index = Map<Text, Holders>()
-  for position in 0..members.size {
-    for label in members.key_at(position).labels {
+  for position, member in members {
+    for label in member.labels {
       index.get_or_insert(label.name, Map()).get_or_insert(label.value, []).push(position)
     }
   }
@@ -48,26 +49,66 @@ fn holders_by_name(members: Set<Member>) -> Map<Text, Holders> {
   index
 }
 
-// How many fewer series there would be without this label.
-fn series_combined(members: Set<Member>, name: Str, holders: Holders) -> Int {
-  var reduced = Set<Member>(), combined = 0
-  for _, positions in holders {
-    for position in positions {
-      member = members.key_at(position)
-      rest = Member { family: member.family, labels: labels.without(member.labels, name) }
+// For each label of the index in turn, how many fewer series there would be without it.
+//
+// What's left of a series without a label is a head, of its family and the labels before that one,
+// and a tail, of those after. Heads and tails are compared by numbers that stand for them, since
+// comparing their labels would take time by the square of how many there are.
+fn series_combined(members: [Member], index: Map<Text, Holders>) -> List<Int> {
+  uses = uses_in(index)
+  var runs = Map<(Int, Int), Int>()
+  var tails = List.filled(members.size, -1), tails_after = List.filled(uses.size, -1)
+  for at, each in reverse uses {
+    tails_after[at] = tails[each.member]
+    tails[each.member] = extended(edit runs, tails[each.member], each.label)
+  }
 
-      // It may meet a series that never had the label, or another that has just lost it.
-      if members.has(rest) or not reduced.put(rest) { combined += 1 }
+  // `whole` has each series, cut into a head and a tail at every place that has been reached.
+  var heads = members.map(member => -1 - member.family)
+  var whole = Set.of(List.filled_by(members.size, at => (heads[at], tails[at])))
+  var reduced = Set<(Int, Int, Int)>(), combined = List.filled(index.size, 0)
+  for at, each in uses {
+    (head, tail) = (heads[each.member], tails_after[at])
+
+    // It may meet a series that never had the label, or another that has just lost it.
+    if whole.has((head, tail)) or not reduced.put((each.name, head, tail)) {
+      combined[each.name] += 1
     }
+
+    heads[each.member] = extended(edit runs, head, each.label)
+    whole.put((heads[each.member], tail))
   }
 
   combined
 }
 
+// One label of one series. `name` is a position in the index, and `label` stands for the name and
+// the value together.
+data Use { member: Int, name: Int, label: Int }
+
+// Returns them name by name, so that every series meets its labels in the same order.
+fn uses_in(index: Map<Text, Holders>) -> List<Use> {
+  var uses = List<Use>()
+  for name in 0..index.size {
+    for _, positions in index.value_at(name) {
+      label = uses.size
+      for member in positions { uses.push(Use { member, name, label }) }
+    }
+  }
+
+  uses
+}
+
+// Returns the number for a run of labels with one more added. An empty run's number is negative.
+fn extended(edit runs: Map<(Int, Int), Int>, run: Int, label: Int) -> Int {
+  next = runs.size
+  runs.get_or_insert((run, label), next)
+}
+
 // Finds labels that make room when they're all removed, and of which none could be spared. Each
 // label in turn is kept if two series would still be alike with only the kept labels. Those that
 // look least like an identifier get the first turns.
-fn exploding_together(members: Set<Member>, index: Map<Text, Holders>) -> List<Text> {
+fn exploding_together(members: [Member], index: Map<Text, Holders>) -> List<Text> {
   turns = index.map((name, holders) => (-repeats(holders), holders.size, Text(name))).sorted()
   var alike = Partition.new(members.map(member => member.family)), needed = List<Text>()
   for (_, _, name) in turns {
