@@ -3,7 +3,8 @@
 ## Open questions about the spec
 - **Does the overflow series count toward the limit?** Here it does, so that the limit is one that an exporter can rely on. Its place is always set aside, so a limit of 100 holds 99 labeled series.
 - **What if no single label would combine any series?** That happens when two labels explode together, such as a request id and a trace id. Here they're folded one after the other, since otherwise everything from then on would overflow.
-- **What if the names of labels explode, and not their values?** The series stay within the limit, but each folded name is remembered, for the report and to mark queries. Each such record can cost a fold too, which is about 0.3 ms at 1,000 series. The spec gives no limit on names, so there is none.
+- **What if the names of labels explode, and not their values?** The series stay within the limit, but memory doesn't: each folded name is remembered, for the report and to mark queries, at about 400 bytes. The table also stays full, so each such record costs a fold, which is about 0.3 ms at 1,000 series and 0.1 s at 100,000. Ordinary labels can be folded along the way. The spec gives no limit on names, so there is none. The alternative is a limit on names, past which new ones are dropped and only counted, but then the report couldn't name them all.
+- **Should an ordinary label be folded when that saves just one series?** If a request id and a trace id explode together, neither combines anything by itself. So a `region` that combines two other series is folded first, for good, and the ids go at the next new record. That follows the spec's "combine the most series", but not its "whichever label is exploding". The alternative is to weigh labels that explode together against the best single one.
 
 ## Rules that must always hold
 1. The grand total is exactly the sum of what I recorded, and the series add up to it.
@@ -25,5 +26,6 @@
 - An amount that lacks a label passes `:differs`.
 - A folded label only makes an answer incomplete if a series that lost it isn't ruled out by another condition. It does so even if the lost amounts add up to zero.
 - Overflow makes any filtered or grouped answer incomplete, unless the filter lists the choices for every protected label, and each combination of those has its own series.
+- What the report says a folded label is missing from leaves out the amounts that overflowed, which have a line of their own.
 - Rows are in order of their keys: values first, then absent, folded and overflow.
 - An answer's gaps name every folded label that it needed, in order of their names. The report lists the protected labels in that order too.

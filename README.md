@@ -54,7 +54,7 @@ The unprotected label whose removal combines the most series is folded. It's rem
 If each series already has a combination of protected labels to itself, no folding can make room for a new combination. Its amounts go to the overflow series, which has no labels. So protect only labels that have a bounded number of values.
 
 ## Incomplete answers
-An answer is `:complete(found)` or `:incomplete(found, gaps)`. `found` has the `rows` and the `total` of the amounts that are known to pass the filter. Each cell of a row's `key` is `:value(text)`, `:absent`, `:folded` or `:overflow`. `gaps` names the `folded` labels that the query needed, says whether it `needs_overflow`, and has the `undecided` amounts, which may or may not pass the filter and are in no row.
+An answer is `:complete(found)` or `:incomplete(found, gaps)`. `found` has the `rows` and the `total` of the amounts that are known to pass the filter. Each cell of a row's `key` is `:value(text)`, `:absent`, `:folded` or `:overflow`. `gaps` names the `folded` labels that the query needed, says whether it `needs_overflow`, and has the `undecided` amounts, which may or may not pass the filter and are in no row. If amounts can be negative, those in `undecided` may cancel out, so its `amount` is no bound on the error.
 
 ## What's proved
 These hold for every call that returns. The proofs keep every record with all of its labels, as src/truth.stet describes, and none of that is built.
@@ -69,10 +69,10 @@ These hold for every call that returns. The proofs keep every record with all of
 ## What's only tested
 A model that keeps every record works out the exact series, answers and report for generated runs of up to four labels. It checks what the proofs leave out:
 - Which labels are chosen, that folding ends, and that a record which fits an existing series folds nothing.
-- That a series is only marked as having lost labels that it had, and the labels and order in which `series()` lists them.
-- The order of an answer's rows, the rows and `undecided` of an incomplete answer, and that overflow doesn't mark an answer needlessly.
-- The report's other figures, and the order of its lists.
+- That a series is only marked as having lost labels that it had, and the labels, figures and order with which `series()` lists each one.
+- The order of an answer's rows, the rows and `undecided` of an incomplete answer, and which filters stay complete despite overflow. NOTES.md has that rule, which errs toward marking an answer.
+- That the report names no label that wasn't folded, its other figures, and the order of its lists.
 
-Examples cover all that's printed, the name in a `ConflictingLabel`, and records with many labels. Sums are checked for overflow at run time, which would take 2^63 records. Indexes and lookups that aren't proved safe are checked at run time too, so it isn't proved that a call never panics.
+Examples cover all that's printed, the name in a `ConflictingLabel`, and records with many labels. Generated names and values check that none can add a line to what's printed, or pass for another label. Sums are checked for overflow at run time, which would take 2^63 records. Indexes and lookups that aren't proved safe are checked at run time too, so it isn't proved that a call never panics.
 
-test/scale.stet records ten million request ids, which takes about 3 seconds, and overflows a table of 200,000 series. A fold or a query visits every series, but a record that causes no fold doesn't. Keep changing data in labels' values and not in their names: each new name can cost a fold, and is remembered for the report.
+test/scale.stet records ten million request ids, which takes about 3 seconds, and overflows a table of 200,000 series. test/growth.stet checks that time grows in proportion to the series, the labels in a record and the values in a `:one_of`. Each label that's folded, and each condition of a query, visits every series, but a record that causes no fold doesn't. Keep changing data in labels' values and not in their names: each new name can cost a fold, and is remembered for the report.

@@ -5,7 +5,7 @@ import ./tally { Tally }
 pub data FoldedLabel {
   name: Text,
   values: Int,     // How many different values it had when it was folded.
-  lost_by: Tally,  // The amounts that were recorded with it, before the fold and since.
+  lost_by: Tally,  // The amounts that had it, before the fold and since, apart from overflow.
 }
 
 // One time that room was made. It has several labels only if none would have made room by itself.
