@@ -266,6 +266,7 @@ fn Totals.rules_out_overflow(self, conditions: [Condition]) -> Bool {
 
   present = @store.families.count((kept, _) => query.passes(kept, checks))
   spec keys = @store.families.keys().filter(kept => truth.meets_all(kept, on_protected))
+  prove keys == @store.families.keys().filter(kept => query.passes(kept, checks))
   prove present == keys.size
   prove keys.all_distinct(key => key)
   prove every key in keys {
