@@ -13,3 +13,14 @@ pub fn recorded(limit: totals.Limit, protect: [Str], records: [Str]) -> Totals {
 }
 
 pub fn listed(table: Totals) -> List<Text> { table.series().map(series => "{series}") }
+
+// Goes through 360 combinations in turn: 3 services, 20 routes, 3 statuses and 2 methods.
+pub fn ordinary(n: Int) -> Text {
+  "service={n % 3} route={n / 3 % 20} status={n / 60 % 3} method={n / 180 % 2}"
+}
+
+pub fn with_360_ordinary() -> Totals {
+  var table = Totals.new(1000, protect: ["service"])
+  for n in 0..360 { table.record(1, pairs(ordinary(n))) }
+  table
+}

@@ -1,0 +1,56 @@
+// Ids that explode together are weighed against the best single label.
+import totals { Tally, Totals }
+import ./helpers { listed, ordinary, pairs, recorded, with_360_ordinary }
+
+// Each fold's labels, the record that caused it, and the series that it saved.
+fn folds(table: Totals) -> List<(List<Text>, Int, Int)> {
+  table.report().folds.map(fold => {
+    (fold.labels.map(label => label.name), fold.at_record, fold.series_saved)
+  })
+}
+
+test "a request id and a trace id cost no ordinary label" {
+  var table = with_360_ordinary()
+  for n in 0..2000 {
+    table.record(1, pairs("{ordinary(n)} request_id={n} trace_id={n}"))
+  }
+
+  expect folds(table) == [(["request_id", "trace_id"], 1000, 640)]
+  expect table.series_count() == 360
+  :complete(found) = table.query(group_by: ["route"]) else panic("the routes were lost")
+  expect found.total == Tally { amount: 2360, count: 2360 }
+}
+
+test "two ids go together even if one of them would combine a series by itself" {
+  var table = recorded(9, [], ["region=east", "region=west", "region=north"])
+  for at, trace_id in [1, 1, 2, 3, 4, 5] { table.record(1, pairs("id={at + 1} trace={trace_id}")) }
+  expect folds(table) == [(["id", "trace"], 9, 5)]
+  expect listed(table) == [
+    `{id=*, trace=*} 6 in 6 records`,
+    `{region="east"} 1 in 1 record`,
+    `{region="north"} 4 in 1 record`,
+    `{region="west"} 2 in 1 record`,
+  ]
+}
+
+test "an ordinary label with more values than the best one is spared" {
+  var table = Totals.new(8)
+  for at, route in ["a", "b", "c", "a", "b", "c", "a"] {
+    table.record(1, pairs("id={at + 1} trace={at + 1} route={route} status=200"))
+  }
+
+  table.record(1, pairs("id=1 trace=1 route=a status=500"))
+  expect folds(table) == [(["id", "trace"], 8, 4)]
+  expect table.query(group_by: ["route", "status"]) is :complete(found) and found.rows.size == 4
+}
+
+test "a single label is folded if the ids together would combine no more" {
+  records = [
+    "id=1 trace=1 region=east",
+    "id=1 trace=1 region=west",
+    "id=2 trace=2 region=east",
+    "id=3 trace=3 region=east zone=x",
+  ]
+
+  expect folds(recorded(4, [], records)) == [(["region"], 4, 1)]
+}
