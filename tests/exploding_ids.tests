@@ -1,4 +1,5 @@
 // Ids that explode together are weighed against the best single label.
+import random
 import totals { Tally, Totals }
 import ./helpers { listed, ordinary, pairs, recorded, with_360_ordinary }
 
@@ -53,4 +54,28 @@ test "a single label is folded if the ids together would combine no more" {
   ]
 
   expect folds(recorded(4, [], records)) == [(["region"], 4, 1)]
+}
+
+// This doesn't look at the rule for choosing. Any label may be missing from an ordinary series, and
+// the ids come before or after the ordinary labels by name.
+test "with room for twice the ordinary series, only the ids are folded" (seed: Int) {
+  var rng = random.new(seed)
+  names: List<Str> = ["b", "d", "f", "h"]
+  usual = List.filled_by(1 + rng.below(30), _ => {
+    names
+      .filter_map(name => if rng.below(5) > 0 { "{name}={rng.below(4)}" } else { none })
+      .join(" ")
+  })
+
+  ids = ["a", "e", "z"][rng.below(3)..].map(name => Text(name))
+  limit = 2 * Set.of(usual).size + 1 + rng.below(10)
+  var table = Totals.new(limit, protect: names[..rng.below(3)])
+  for labels in usual { table.record(1, pairs(labels)) }
+  for n in 0..2 * limit {
+    identifiers = ids.map(id => "{id}={n}").join(" ")
+    table.record(1, pairs("{usual[rng.below(usual.size)]} {identifiers}"))
+  }
+
+  expect folds(table).map(fold => fold.0) == [ids]
+  expect table.query(group_by: names) is :complete(found) and found.rows.size == Set.of(usual).size
 }

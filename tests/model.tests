@@ -51,13 +51,14 @@ fn Model.choice(self) -> List<Text> {
   best = names.min_by(name => (count_without(@held, @folded + [name]), -@value_count(name), name))
     else panic("there is nothing to fold")
 
-  if count_without(@held, @folded + [best]) < @limit { return [best] }
+  to_beat = count_without(@held, @folded + [best])
+  var needed = names.filter(name => to_beat >= @limit or @value_count(name) > @value_count(best))
+  if count_without(@held, @folded + needed) >= to_beat { return [best] }
 
-  repeats = names.map(name => (name, @values_in_series(name).size - @value_count(name)))
-  var needed = copy names
+  repeats = needed.map(name => (name, @values_in_series(name).size - @value_count(name)))
   for (name, _) in repeats.sorted_by(((name, count)) => (-count, @value_count(name), name)) {
     rest = needed.filter(other => other != name)
-    if count_without(@held, @folded + rest) < @limit { needed = rest }
+    if count_without(@held, @folded + rest) < to_beat { needed = rest }
   }
 
   needed
@@ -80,9 +81,9 @@ fn Model.record(edit self, record: Record, chosen: [Text]) {
   if chosen.is_empty() { return }
 
   best = @unprotected().map(name => count_without(@held, @folded + [name])).min() else before
-  if best < before { expect chosen.size == 1 and after == best }
+  expect if chosen.size == 1 { after == best } else { after < best }
   for spared in chosen {
-    expect count_without(@held, @folded + chosen.filter(name => name != spared)) == before
+    expect count_without(@held, @folded + chosen.filter(name => name != spared)) >= best
   }
 
   expect chosen == @choice()
@@ -136,17 +137,21 @@ fn Model.series(self) -> List<Series> {
   all
 }
 
-// Records the steps in both, and compares them after each.
-fn run(limit: SmallLimit, protect: [Name], steps: [Step]) -> (Totals, Model) {
+fn Step.record(self) -> Record {
+  labels = Name.all.filter_map(name => (Text(name.name), "{try @values[Int(name)]}"))
+  Record { amount: @amount, labels }
+}
+
+// Adds the records to both, and compares them after each.
+fn run(limit: totals.Limit, protect: [Name], records: [Record]) -> (Totals, Model) {
   var table = Totals.new(limit, protect.map(name => name.name))
   var model = Model { limit, protected: protect.map(name => Text(name.name)) }
-  for at, step in steps {
-    labels = Name.all.filter_map(name => (Text(name.name), "{try step.values[Int(name)]}"))
-    table.record(step.amount, labels.reversed().map(pair => (pair.0[..], pair.1[..])))
+  for at, record in records {
+    table.record(record.amount, record.labels.reversed().map(pair => (pair.0[..], pair.1[..])))
 
     report = table.report()
     newest = report.folds.filter(fold => fold.at_record == at + 1).flat_map(fold => fold.labels)
-    model.record(Record { amount: step.amount, labels }, newest.map(label => label.name))
+    model.record(record, newest.map(label => label.name))
 
     expect table.series() == model.series()
     expect table.series_count() == model.series().size and table.series_count() <= limit
@@ -278,7 +283,7 @@ fn expect_rows_add_up(found: Breakdown) {
 }
 
 test "any records give the model's series" (limit: SmallLimit, protect: [Name], steps: [Step]) {
-  (table, model) = run(limit, protect, steps)
+  (table, model) = run(limit, protect, steps.map(Step.record))
   for name in Name.all { check_query(table, model, [], [name.name]) }
 }
 
@@ -305,7 +310,7 @@ test "busy runs give the model's series and answers" {
     step
   })
 
-  (table, model) = run(rng.below(9) + 1, protect, steps)
+  (table, model) = run(rng.below(9) + 1, protect, steps.map(Step.record))
   for _ in 0..40 {
     conditions = List.filled_by(rng.below(4), _ => any_condition(edit rng))
     check_query(
@@ -315,6 +320,25 @@ test "busy runs give the model's series and answers" {
       List.filled_by(rng.below(3), _ => any_name(edit rng).name),
     )
   }
+}
+
+// With only three values, several labels seldom have more than the best one. Here each label has
+// its own number of values, and some have so many that they explode.
+test "runs with ids give the model's folds" {
+  var rng = random.new(each(0..150))
+  spreads = Name.all.map(_ => [2, 3, 8, 1000][rng.below(4)])
+  records = List.filled_by(20, amount => {
+    is_plain = rng.below(3) == 0
+    labels = Name.all.filter_map(name => {
+      spread = spreads[Int(name)]
+      if rng.below(8) == 0 or is_plain and spread > 3 { return none }
+      (Text(name.name), "{rng.below(spread)}")
+    })
+
+    Record { amount, labels }
+  })
+
+  _ = run(4 + rng.below(12), List.filled_by(rng.below(2), _ => any_name(edit rng)), records)
 }
 
 // The positions of the bits that are set.
@@ -330,7 +354,7 @@ test "overflow is ruled out just when every allowed combination has a series" {
     Step { amount: 1 << n, values: [Digit(n / 3), Digit(n % 3), none, none] }
   })
 
-  (table, model) = run(held.size + 1, [:a, :b], steps)
+  (table, model) = run(held.size + 1, [:a, :b], steps.map(Step.record))
   for a in 0..8 {
     for b in 0..8 {
       listed = [("a", a), ("b", b)].map(((name, bits)) => {
