@@ -49,7 +49,11 @@ demo/main.stet is a longer program, which also runs into overflow.
 A condition is `:equals(name, value)`, `:differs(name, value)`, `:one_of(name, values)`, `:present(name)` or `:absent(name)`.
 
 ## When the series don't fit
-The unprotected label whose removal combines the most series is folded. It's removed from every series, and from all later records. If no label would combine any by itself, as with a request id beside a trace id, several are folded together.
+The unprotected label whose removal combines the most series is folded. It's removed from every series, and from all later records.
+
+Ids that explode together, such as a request id and a trace id, combine little or nothing one at a time. So if the labels that have more values than the best single one would combine more series between them, they're folded instead, apart from any that aren't needed to beat it. If no label would combine any series by itself, all of the unprotected labels are considered.
+
+That's a guess about which labels are exploding. An ordinary label can still go first when the limit leaves little room beyond the ordinary series, so allow more than twice as many series as you expect.
 
 If each series already has a combination of protected labels to itself, no folding can make room for a new combination. Its amounts go to the overflow series, which has no labels. So protect only labels that have a bounded number of values.
 

@@ -10,8 +10,9 @@ data Member { family: Int, labels: [Label] }
 type Holders = Map<Text, List<Int>>
 
 // Returns the label whose removal would combine the most series. A tie goes to the label with more
-// values, since it's likelier to be the one that's exploding, and then to the first by name. If no
-// label would combine any by itself, it returns several that do so together.
+// values, since it's likelier to be the one that's exploding, and then to the first by name. But
+// ids that explode together hide each other's effect, so it returns several labels if they have
+// more values than that one and would combine more. If it combines nothing, any labels will do.
 //
 // Some family has to have more than one series.
 pub fn labels_to_fold(families: Map<Labels, Family>) -> List<Text> {
@@ -23,7 +24,9 @@ pub fn labels_to_fold(families: Map<Labels, Family>) -> List<Text> {
   })
 
   best = ranks.min() else panic("series of one family differ in some unprotected label")
-  if best.0 < 0 { [best.2] } else { exploding_together(members, index) }
+  to_beat = -best.0
+  values = if to_beat > 0 { -best.1 } else { 0 }
+  exploding_together(members, index, to_beat, values) else [best.2]
 }
 
 fn members_of(families: Map<Labels, Family>) -> List<Member> {
@@ -105,14 +108,29 @@ fn extended(edit runs: Map<(Int, Int), Int>, run: Int, label: Int) -> Int {
   runs.get_or_insert((run, label), next)
 }
 
-// Finds labels that make room when they're all removed, and of which none could be spared. Each
-// label in turn is kept if two series would still be alike with only the kept labels. Those that
-// look least like an identifier get the first turns.
-fn exploding_together(members: [Member], index: Map<Text, Holders>) -> List<Text> {
-  turns = index.map((name, holders) => (-repeats(holders), holders.size, Text(name))).sorted()
+// Finds labels with more than `values` values that combine more than `to_beat` series when they're
+// all removed, and of which none could be spared. Each in turn is kept if enough series would still
+// be alike with only the kept labels. Those that look least like an identifier get the first turns.
+fn exploding_together(
+  members: [Member],
+  index: Map<Text, Holders>,
+  to_beat: Int,
+  values: Int,
+) -> List<Text>? {
+  turns = index.filter_map((name, holders) => {
+    if holders.size > values { (-repeats(holders), holders.size, Text(name)) } else { none }
+  })
+
+  // No label beats the best one by itself.
+  if turns.size < 2 { return none }
+
   var alike = Partition.new(members.map(member => member.family)), needed = List<Text>()
-  for (_, _, name) in turns {
-    if not alike.split_unless_all_apart(index[name].values()) { needed.push(name) }
+  for _, holders in index {
+    if holders.size <= values and not alike.try_split(holders.values(), to_beat) { return none }
+  }
+
+  for (_, _, name) in turns.sorted() {
+    if not alike.try_split(index[name].values(), to_beat) { needed.push(name) }
   }
 
   needed.sorted()

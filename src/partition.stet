@@ -18,9 +18,9 @@ pub fn Partition.new(take class_of: List<Int>) -> Partition {
   Partition { class_of, class_sizes, next_class }
 }
 
-// Separates the items of each set from all others, unless that would leave every item in a class of
-// its own. Returns whether it did. No item may be in two of the sets.
-pub fn Partition.split_unless_all_apart(edit self, sets: [List<Int>]) -> Bool {
+// Separates the items of each set from all others, if the items would still outnumber the classes
+// by more than `margin`. Returns whether it did. No item may be in two of the sets.
+pub fn Partition.try_split(edit self, sets: [List<Int>], margin: Int) -> Bool {
   var parts = Map<(Int, Int), List<Int>>(), leaving = Map<Int, Int>()
   for position, items in sets {
     for item in items {
@@ -30,7 +30,8 @@ pub fn Partition.split_unless_all_apart(edit self, sets: [List<Int>]) -> Bool {
   }
 
   emptied = leaving.count((class, count) => count == @class_sizes[class])
-  if @class_sizes.size - emptied + parts.size == @class_of.size { return false }
+  classes = @class_sizes.size - emptied + parts.size
+  if @class_of.size - classes <= margin { return false }
 
   for class, count in leaving {
     @class_sizes[class] -= count

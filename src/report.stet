@@ -8,7 +8,7 @@ pub data FoldedLabel {
   lost_by: Tally,  // The amounts that had it, before the fold and since, apart from overflow.
 }
 
-// One time that room was made. It has several labels only if none would have made room by itself.
+// One time that room was made. It has several labels only if they made more than any one would.
 pub data Fold {
   at_record: Int,  // The first record is number 1.
   series_saved: Int,

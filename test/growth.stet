@@ -65,6 +65,19 @@ fn fold_ids(series: Int, width: Int, ids: Int) {
   if table.series().map(each => each.folded) != [names[..ids]] { panic("the fold is wrong") }
 }
 
+// Two series differ only in their region, so two ids have to be weighed against that label.
+fn weigh_ids(series: Int, width: Int) {
+  names = List.filled_by(width, at => "label_{at}")
+  var table = Totals.new(series + 2)
+  for region in ["east", "west"] { table.record(1, [("region", region)]) }
+  for n in 0..series {
+    values = List.filled_by(width, at => "{if at < 2 { n } else { 0 }}")
+    table.record(1, List.filled_by(width, at => (names[at][..], values[at][..])))
+  }
+
+  if table.series_count() != 3 { panic("the fold is wrong") }
+}
+
 fn fold_names(count: Int) {
   var table = Totals.new(10)
   for n in 0..count { table.record(1, [("user_{n}", "y")]) }
@@ -79,6 +92,8 @@ fn main() {
     is_proportional("series in a fold", 1000, series => fold_ids(series, width: 3, ids: 1)),
     is_proportional("series in a joint fold", 1000, series => fold_ids(series, width: 3, ids: 2)),
     is_proportional("labels in a record", 10, width => fold_ids(100, width, ids: 1)),
+    is_proportional("series with ids to weigh", 1000, series => weigh_ids(series, width: 2)),
+    is_proportional("labels beside ids to weigh", 10, width => weigh_ids(100, width)),
     is_proportional("names that are folded", 500, fold_names),
   ]
 

@@ -56,6 +56,15 @@ test "a single label is folded if the ids together would combine no more" {
   expect folds(recorded(4, [], records)) == [(["region"], 4, 1)]
 }
 
+test "an ordinary label still goes first if the limit leaves the ids little room" {
+  var table = with_360_ordinary(limit: 500)
+  for n in 0..140 {
+    table.record(1, pairs("{ordinary(n)} request_id={n} trace_id={n}"))
+  }
+
+  expect folds(table) == [(["route"], 500, 342)]
+}
+
 // This doesn't look at the rule for choosing. Any label may be missing from an ordinary series, and
 // the ids come before or after the ordinary labels by name.
 test "with room for twice the ordinary series, only the ids are folded" (seed: Int) {

@@ -19,8 +19,8 @@ pub fn ordinary(n: Int) -> Text {
   "service={n % 3} route={n / 3 % 20} status={n / 60 % 3} method={n / 180 % 2}"
 }
 
-pub fn with_360_ordinary() -> Totals {
-  var table = Totals.new(1000, protect: ["service"])
+pub fn with_360_ordinary(limit: totals.Limit = 1000) -> Totals {
+  var table = Totals.new(limit, protect: ["service"])
   for n in 0..360 { table.record(1, pairs(ordinary(n))) }
   table
 }
