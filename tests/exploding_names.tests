@@ -1,5 +1,6 @@
 // A table keeps a limited number of names, and drops the labels that have any other.
-import totals { Cell, Row, Tally }
+import random
+import totals { Cell, Row, Tally, Totals }
 import ./helpers { ordinary, pairs, with_360_ordinary }
 
 fn ones(count: Int) -> Tally { Tally { amount: count, count } }
@@ -14,4 +15,30 @@ test "a new name in each record costs no ordinary label" {
     Row { key: [Cell.absent], tally: ones(97) },
     Row { key: [Cell.folded], tally: ones(10_263) },
   ]
+}
+
+// Every name that the table holds on to, in a series or for the report.
+fn remembered(table: Totals) -> Set<Text> {
+  var names = Set.of(table.report().folds.flat_map(fold => fold.labels.map(label => label.name)))
+  for series in table.series() {
+    names.extend(series.folded)
+    if series.key is :labels(labels) { names.extend(labels.map(label => label.name)) }
+  }
+
+  names
+}
+
+// The names may fit, be folded or overflow, and come alone, in bunches or beside an id.
+test "however names change, a table remembers at most 100 and folds each once" (seed: Int) {
+  var rng = random.new(seed)
+  var table = Totals.new([2, 5, 30, 1000][rng.below(4)], protect: ["shop"])
+  most_new = 1 + rng.below(4)
+  for n in 0..250 {
+    fresh = List.filled_by(rng.below(most_new + 1), at => "name_{n}_{at}={rng.below(2)}").join(" ")
+    table.record(1, pairs("shop={rng.below(3)} id={rng.below(n + 1)} {fresh}"))
+  }
+
+  expect remembered(table).count(name => name != "shop") <= 100
+  folded = table.report().folds.flat_map(fold => fold.labels.map(label => label.name))
+  expect folded.size == Set.of(folded).size and table.report().folds.size <= folded.size
 }
