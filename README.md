@@ -39,12 +39,12 @@ demo/main.stet is a longer program, which also runs into overflow.
 ## Calls
 | Call | What it does |
 |-|-|
-| `Totals.new(limit, protect: names)` | Starts an empty table. One of the `limit` series is set aside for overflow. |
+| `Totals.new(limit, protect: names, name_limit: 100)` | Starts an empty table. One of the `limit` series is set aside for overflow. `name_limit` is 0 or more. You can leave out all but `limit`. |
 | `record(amount, labels)` | Adds an Int, which may be negative. It fails with `ConflictingLabel` if a label is given two different values. |
 | `query(conditions, group_by: names)` | Adds up the amounts that meet every condition, with a row for each group. You can leave out either argument. |
 | `series()`, `series_count()` | List or count the series. The overflow series is last, once it's in use. |
 | `grand_total`, `overflow` | Each is a `Tally`, which has an exact i128 `amount` and a `count` of records. |
-| `report()` | Says which labels were folded and when, and what overflowed. Print it, or read its fields. |
+| `report()` | Says which labels were folded and when, and what was dropped or overflowed. Print it, or read its fields. |
 
 A condition is `:equals(name, value)`, `:differs(name, value)`, `:one_of(name, values)`, `:present(name)` or `:absent(name)`.
 
@@ -56,6 +56,15 @@ Ids that explode together, such as a request id and a trace id, combine little o
 That's a guess about which labels are exploding. An ordinary label can still go first when the limit leaves little room beyond the ordinary series, so allow more than twice as many series as you expect.
 
 If each series already has a combination of protected labels to itself, no folding can make room for a new combination. Its amounts go to the overflow series, which has no labels. So protect only labels that have a bounded number of values.
+
+## When the names don't fit
+A table has places for `name_limit` different unprotected names, so ever new names can't make its memory grow without bound. Names take the places as they first come, and within a record in order of name. A name keeps its place for good, even once it's folded. Protected names need none.
+
+A label whose name finds no place is dropped, and the amount is filed under its other labels. Its series then has `has_dropped` set, and prints `*=*` after its other labels. The report has the `name_limit`, the `first_dropped` name, and the tally of the records that had any label `dropped`.
+
+Dropped names aren't remembered. So to a query, such a series has lost every unprotected name that has no place, even one that was never recorded, just as if it had been folded there.
+
+An ordinary label that first comes after the places are gone is dropped too. So keep changing data in labels' values and not in their names, and protect the labels that you can't do without.
 
 ## Incomplete answers
 An answer is `:complete(found)` or `:incomplete(found, gaps)`. `found` has the `rows` and the `total` of the amounts that are known to pass the filter. Each cell of a row's `key` is `:value(text)`, `:absent`, `:folded` or `:overflow`. `gaps` names the `folded` labels that the query needed, says whether it `needs_overflow`, and has the `undecided` amounts, which may or may not pass the filter and are in no row. If amounts can be negative, those in `undecided` may cancel out, so its `amount` is no bound on the error.
@@ -79,4 +88,4 @@ A model that keeps every record works out the exact series, answers and report f
 
 Examples cover all that's printed, the name in a `ConflictingLabel`, and records with many labels. Generated names and values check that none can add a line to what's printed, or pass for another label. Sums are checked for overflow at run time, which would take 2^63 records. Indexes and lookups that aren't proved safe are checked at run time too, so it isn't proved that a call never panics.
 
-test/scale.stet records ten million request ids, which takes about 3 seconds, and overflows a table of 200,000 series. test/growth.stet checks that time grows in proportion to the series, the labels in a record and the values in a `:one_of`. Each label that's folded, and each condition of a query, visits every series, but a record that causes no fold doesn't. Keep changing data in labels' values and not in their names: each new name can cost a fold, and is remembered for the report.
+test/scale.stet records ten million request ids, which takes about 3 seconds, overflows a table of 200,000 series, and records a million different names. test/growth.stet checks that time grows in proportion to the series, the labels in a record and the values in a `:one_of`. Each label that's folded, and each condition of a query, visits every series, but a record that causes no fold doesn't.

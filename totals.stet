@@ -6,6 +6,7 @@ import ./src/combinations
 import ./src/exact
 import ./src/filter
 import ./src/labels { Labels }
+import ./src/places { Places }
 import ./src/query { Query }
 import ./src/report
 import ./src/series
@@ -22,6 +23,7 @@ pub type Fold = report.Fold
 pub type FoldedLabel = report.FoldedLabel
 pub type Gaps = query.Gaps
 pub type Label = labels.Label
+pub type NameLimit = places.NameLimit
 pub type ProtectedLabel = report.ProtectedLabel
 pub type Report = report.Report
 pub type Row = query.Row
@@ -34,10 +36,11 @@ pub type Limit = Int where it >= 1
 
 pub type Totals {
   pub readonly limit: Limit,
+  pub readonly name_limit: NameLimit,
   pub readonly grand_total: Tally = Tally {},
   pub readonly overflow: Tally = Tally {},
   protected: Set<Text>,
-  store: Store = Store.new(),
+  store: Store,
   recorded: ProofOnly<List<Record>> = proof_only([]),  // Every amount so far, with all its labels.
   overflowed: ProofOnly<List<Record>> = proof_only([]),
 }
@@ -71,13 +74,15 @@ spec fn protected_of(given: Labels, protected: Set<Text>) -> Labels {
   given.filter(label => protected.has(label.name))
 }
 
-// The labels that are named in `protect` are never folded.
-pub fn Totals.new(limit: Limit, protect: [Str] = []) -> Totals {
+// The labels that are named in `protect` are never folded or dropped. Of other names, the first
+// `name_limit` to be recorded are kept, and labels with any more are dropped.
+pub fn Totals.new(limit: Limit, protect: [Str] = [], name_limit: NameLimit = 100) -> Totals {
   claim result.limit == limit and result.grand_total == Tally {} and result.series_count() == 0
   claim result.recorded.size == 0
   claim every name: Text { result.protected.has(name) == protect.has(name) }
 
-  Totals { limit, protected: Set.of(protect.map(name => Text(name))) }
+  protected = Set.of(protect.map(name => Text(name)))
+  Totals { limit, name_limit, protected, store: Store.new(Places.new(name_limit, protected)) }
 }
 
 // Adds an amount under some labels, which are names and values in any order. A call that fails
@@ -181,8 +186,9 @@ pub fn Totals.query(self, conditions: [Condition] = [], group_by: [Str] = []) ->
   // The gaps name just the folded labels that it needed, in order, and no mark is without a cause.
   claim every name: Text {
     query.names_folded(result, name)
-      == (query.asks_about(conditions, group_by, name)
-        and any kept, members in @store.families { members.hides(kept, conditions, name) })
+      == (query.asks_about(conditions, group_by, name) and any kept, members in @store.families {
+        members.hides(kept, @store.places, conditions, name)
+      })
   }
 
   claim if result is :incomplete(_, gaps) {
@@ -196,7 +202,8 @@ pub fn Totals.query(self, conditions: [Condition] = [], group_by: [Str] = []) ->
     invariant every name: Text {
       pending.needs_folded(name)
         == (query.asks_about(conditions, group_by, name) and any i in 0..at {
-          @store.families.value_at(i).hides(@store.families.key_at(i), conditions, name)
+          @store.families.value_at(i)
+            .hides(@store.families.key_at(i), @store.places, conditions, name)
         })
     }
 
@@ -205,7 +212,7 @@ pub fn Totals.query(self, conditions: [Condition] = [], group_by: [Str] = []) ->
         == @store.families.values()[..at].sum(members => members.measure(figure))
     }
 
-    pending.offer_family(@store.families.key_at(at), @store.families.value_at(at))
+    pending.offer_family(@store.families.key_at(at), @store.families.value_at(at), @store.places)
   }
 
   if not @overflow.is_empty() and not @rules_out_overflow(conditions) {
@@ -295,7 +302,8 @@ proof fn keeps_protected(given: Labels, protected: Set<Text>) {
   }
 }
 
-// Says which labels were folded and when, and what overflowed. It prints as a few lines of English.
+// Says which labels were folded and when, and what was dropped or overflowed. It prints as a few
+// lines of English.
 pub fn Totals.report(self) -> Report {
   claim every name: Text {
     if @store.has_lost(name) { report.names_label(result.folds, name) }
@@ -316,5 +324,8 @@ pub fn Totals.report(self) -> Report {
     folds: @store.folds(),
     overflow: @overflow,
     protected,
+    name_limit: @name_limit,
+    first_dropped: @store.first_dropped,
+    dropped: @store.dropped,
   }
 }

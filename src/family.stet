@@ -2,28 +2,36 @@
 // so nothing that's done to it can touch them.
 import ./filter { Condition }
 import ./labels { Labels }
+import ./places { Places }
 import ./series { Series }
 import ./tally { Tally }
 import ./truth { Figure, Record }
 
 // What's kept for one series. `folded` names the labels that any of its amounts had and lost.
+// Dropped labels have no end of names, so `has_dropped` only says that there were some.
 pub data Entry {
   tally: Tally = Tally {},
   folded: Set<Text> = Set(),
+  has_dropped: Bool = false,
   records: ProofOnly<List<Record>> = proof_only([]),
 }
 
 // The series shows only labels that its records had, and any that it doesn't show is marked as
-// folded.
-pub spec fn Entry.is_faithful(self, kept: Labels, others: Labels) -> Bool {
+// lost.
+pub spec fn Entry.is_faithful(self, kept: Labels, others: Labels, places: Places) -> Bool {
   @records.size > 0
     and truth.adds_up_to(@records, @tally)
-    and every record in @records { describes(kept, others, @folded, record.labels) }
+    and every record in @records { @describes(kept, others, places, record.labels) }
+}
+
+// A series that has dropped any label counts as having lost every name that has no place.
+pub spec fn Entry.marks_lost(self, places: Places, name: Str) -> Bool {
+  @folded.has(name) or @has_dropped and places.excludes(name)
 }
 
 // Whether the series has lost this label.
-pub spec fn Entry.hides(self, kept: Labels, others: Labels, name: Str) -> Bool {
-  @folded.has(name) and truth.cell_in(kept + others, name) is :absent
+pub spec fn Entry.hides(self, kept: Labels, others: Labels, places: Places, name: Str) -> Bool {
+  @marks_lost(places, name) and truth.cell_in(kept + others, name) is :absent
 }
 
 // Whether the labels that the series still has are enough to fail a filter.
@@ -31,19 +39,27 @@ pub spec fn Entry.is_ruled_out(
   self,
   kept: Labels,
   others: Labels,
+  places: Places,
   conditions: [Condition],
 ) -> Bool {
   any condition in conditions {
-    not @hides(kept, others, condition.label()) and not truth.meets(kept + others, condition)
+    not @hides(kept, others, places, condition.label())
+      and not truth.meets(kept + others, condition)
   }
 }
 
-pub spec fn describes(kept: Labels, others: Labels, folded: Set<Text>, given: Labels) -> Bool {
+pub spec fn Entry.describes(
+  self,
+  kept: Labels,
+  others: Labels,
+  places: Places,
+  given: Labels,
+) -> Bool {
   labels.in_order(given)
     and (every label in kept { given.has(label) })
     and (every label in others { given.has(label) })
     and every label in given {
-      kept.has(label) or others.has(label) or folded.has(label.name)
+      kept.has(label) or others.has(label) or @marks_lost(places, label.name)
     }
 }
 
@@ -53,8 +69,8 @@ pub type Family {
   pub readonly kept: ProofOnly<Labels>,  // Its protected labels, which only proofs can see.
 }
 
-pub spec fn Family.is_faithful(self) -> Bool {
-  every others, entry in @series { entry.is_faithful(@kept, others) }
+pub spec fn Family.is_faithful(self, places: Places) -> Bool {
+  every others, entry in @series { entry.is_faithful(@kept, others, places) }
 }
 
 pub fn Family.new(kept: Labels) -> Family { Family { kept: proof_only(kept) } }
@@ -74,15 +90,27 @@ pub spec fn Family.has_lost(self, name: Str) -> Bool {
 }
 
 // Whether a series that could pass the filter has lost this label.
-pub spec fn Family.hides(self, kept: Labels, conditions: [Condition], name: Str) -> Bool {
+pub spec fn Family.hides(
+  self,
+  kept: Labels,
+  places: Places,
+  conditions: [Condition],
+  name: Str,
+) -> Bool {
   any others, entry in @series {
-    entry.hides(kept, others, name) and not entry.is_ruled_out(kept, others, conditions)
+    entry.hides(kept, others, places, name)
+      and not entry.is_ruled_out(kept, others, places, conditions)
   }
 }
 
 // Adds to the series that has these labels, and starts it if there is none.
 pub fn Family.add(edit self, key: Labels, take entry: Entry) {
-  claim if (old self).is_faithful() and (old entry).is_faithful(@kept, key) { @is_faithful() }
+  claim every places: Places {
+    if (old self).is_faithful(places) and (old entry).is_faithful(@kept, key, places) {
+      @is_faithful(places)
+    }
+  }
+
   claim @kept == old @kept
   claim every name: Text {
     if @shows(name) { (old self).shows(name) or labels.has_name(key, name) }
@@ -100,6 +128,7 @@ pub fn Family.add(edit self, key: Labels, take entry: Entry) {
   if edit @series.get(key) is some(found) {
     found.tally.add(entry.tally)
     found.folded.add_all(entry.folded)
+    found.has_dropped = found.has_dropped or entry.has_dropped
     found.records = proof_only(found.records + entry.records)
   } else {
     @series[key] = entry
@@ -108,7 +137,10 @@ pub fn Family.add(edit self, key: Labels, take entry: Entry) {
 
 // Removes a label from every series, and combines those that are then alike.
 pub fn Family.fold(edit self, name: Str) {
-  claim if (old self).is_faithful() { @is_faithful() }
+  claim every places: Places {
+    if (old self).is_faithful(places) { @is_faithful(places) }
+  }
+
   claim @kept == old @kept
   claim every each: Text {
     if @shows(each) { (old self).shows(each) }
@@ -126,7 +158,10 @@ pub fn Family.fold(edit self, name: Str) {
   before = replace(edit @series, Map()).into_list()
   spec all = before
   for at, (key, entry) in take before {
-    invariant if (old self).is_faithful() { @is_faithful() }
+    invariant every places: Places {
+      if (old self).is_faithful(places) { @is_faithful(places) }
+    }
+
     invariant @kept == old @kept
     invariant every each: Text {
       if @shows(each) { (old self).shows(each) }
@@ -146,21 +181,31 @@ pub fn Family.fold(edit self, name: Str) {
     remaining = labels.without(key, name)
     var moved = entry
     if remaining.size < key.size { moved.folded.add(name) }
-    prove if (old self).is_faithful() { moved.is_faithful(@kept, remaining) } by {
-      stays_faithful(all[at].1, moved, @kept, key, name)
+    prove every places: Places {
+      if (old self).is_faithful(places) { moved.is_faithful(@kept, remaining, places) }
+    } by {
+      stays_faithful(all[at].1, moved, @kept, key, places, name)
     }
 
     @add(remaining, moved)
   }
 }
 
-proof fn stays_faithful(before: Entry, after: Entry, kept: Labels, key: Labels, name: Str) {
-  require before.is_faithful(kept, key),
+proof fn stays_faithful(
+  before: Entry,
+  after: Entry,
+  kept: Labels,
+  key: Labels,
+  places: Places,
+  name: Str,
+) {
+  require before.is_faithful(kept, key, places),
+    after.has_dropped == before.has_dropped,
     after.tally == before.tally,
     after.records == before.records
   require after.folded.has_all(before.folded),
     after.folded.has(name) or not labels.has_name(key, name)
-  claim after.is_faithful(kept, key.filter(label => label.name != name))
+  claim after.is_faithful(kept, key.filter(label => label.name != name), places)
 }
 
 // Returns the series as callers see them, given the family's protected labels.
@@ -171,5 +216,6 @@ pub fn Family.listed(self, kept: Labels) -> List<Series> {
     key: :labels((kept + others).sorted()),
     tally: entry.tally,
     folded: entry.folded.keys().sorted(),
+    has_dropped: entry.has_dropped,
   })
 }

@@ -3,6 +3,7 @@ import ./exact
 import ./family { Entry, Family }
 import ./filter { Cell, Check, Condition }
 import ./labels { Labels }
+import ./places { Places }
 import ./printing
 import ./tally { Tally }
 import ./truth { Figure, Record }
@@ -20,7 +21,7 @@ pub data Breakdown { total: Tally, rows: List<Row> }
 
 // What an answer depends on and no longer has.
 pub data Gaps {
-  folded: List<Text>,  // The folded labels that it needed.
+  folded: List<Text>,  // The labels that it needed, and that were folded or may have been dropped.
   needs_overflow: Bool,  // Whether it needed the labels of amounts that overflowed.
   undecided: Tally,  // Amounts that may or may not pass the filter. They're in none of the rows.
 }
@@ -89,13 +90,17 @@ pub fn Query.new(conditions: [Condition], group_by: [Str]) -> Query {
   Query { conditions, group_by, checks: conditions.map(Check.new) }
 }
 
-pub fn Query.offer_family(edit self, kept: Labels, members: Family) {
-  claim if (old self).is_sound() and members.kept == kept and members.is_faithful() { @is_sound() }
+pub fn Query.offer_family(edit self, kept: Labels, members: Family, places: Places) {
+  claim if (old self).is_sound() and members.kept == kept and members.is_faithful(places) {
+    @is_sound()
+  }
+
   claim @needs_overflow() == (old self).needs_overflow()
   claim every name: Text {
     @needs_folded(name)
       == ((old self).needs_folded(name)
-        or asks_about(@conditions, @group_by, name) and members.hides(kept, @conditions, name))
+        or asks_about(@conditions, @group_by, name)
+          and members.hides(kept, places, @conditions, name))
   }
 
   claim @conditions == old @conditions and @group_by == old @group_by
@@ -104,7 +109,7 @@ pub fn Query.offer_family(edit self, kept: Labels, members: Family) {
   }
 
   for at in 0..members.series.size {
-    invariant if (old self).is_sound() and members.kept == kept and members.is_faithful() {
+    invariant if (old self).is_sound() and members.kept == kept and members.is_faithful(places) {
       @is_sound()
     }
 
@@ -113,9 +118,9 @@ pub fn Query.offer_family(edit self, kept: Labels, members: Family) {
       @needs_folded(name)
         == ((old self).needs_folded(name)
           or asks_about(@conditions, @group_by, name) and any i in 0..at {
-            members.series.value_at(i).hides(kept, members.series.key_at(i), name)
+            members.series.value_at(i).hides(kept, members.series.key_at(i), places, name)
               and not members.series.value_at(i)
-                .is_ruled_out(kept, members.series.key_at(i), @conditions)
+                .is_ruled_out(kept, members.series.key_at(i), places, @conditions)
           })
     }
 
@@ -128,7 +133,7 @@ pub fn Query.offer_family(edit self, kept: Labels, members: Family) {
 
     others = members.series.key_at(at)
     entry = members.series.value_at(at)
-    @offer(entry.tally, entry.records, name => cell_in_series(name, kept, others, entry))
+    @offer(entry.tally, entry.records, name => cell_in_series(name, kept, others, entry, places))
   }
 }
 
@@ -136,21 +141,34 @@ pub fn Query.offer_family(edit self, kept: Labels, members: Family) {
 pub fn passes(kept: Labels, checks: [Check]) -> Bool {
   claim result == every check in checks { truth.meets(kept, check.condition) }
 
-  checks.all(check => check.judge(cell_in_series(check.label(), kept, [], Entry {})) is :passes)
+  checks.all(check => {
+    cell: Cell = if labels.value_of(kept, check.label()) is some(value) {
+      :value(value)
+    } else {
+      :absent
+    }
+
+    check.judge(cell) is :passes
+  })
 }
 
-fn cell_in_series(name: Str, kept: Labels, others: Labels, entry: Entry) -> Cell {
+fn cell_in_series(name: Str, kept: Labels, others: Labels, entry: Entry, places: Places) -> Cell {
   claim result
-    == if entry.hides(kept, others, name) { :folded } else { truth.cell_in(kept + others, name) }
+    == if entry.hides(kept, others, places, name) {
+      :folded
+    } else {
+      truth.cell_in(kept + others, name)
+    }
+
   claim every given: Labels {
-    if family.describes(kept, others, entry.folded, given) {
+    if entry.describes(kept, others, places, given) {
       result is :folded or result == truth.cell_in(given, name)
     }
   }
 
   if (labels.value_of(kept, name) else labels.value_of(others, name)) is some(value) {
     :value(value)
-  } else if entry.folded.has(name) {
+  } else if entry.folded.has(name) or entry.has_dropped and places.excludes(name) {
     :folded
   } else {
     :absent

@@ -32,6 +32,9 @@ pub data Report {
   folds: List<Fold>,  // The oldest is first.
   overflow: Tally,
   protected: List<ProtectedLabel>,
+  name_limit: Int,
+  first_dropped: Text?,  // The first name that found no place.
+  dropped: Tally,        // The amounts that had any label dropped, each counted once.
 }
 
 Report is Shown {
@@ -43,9 +46,15 @@ Report is Shown {
     }
 
     for fold in @folds { lines.append(fold_lines(fold)) }
+    if @first_dropped is some(first) {
+      limit = @name_limit.with_noun("name", "names")
+      name = printing.name(first)
+      lines.push("Dropped labels past the limit of {limit}, starting with {name}, from {@dropped}.")
+    }
+
     if not @overflow.is_empty() {
       lines.push("Overflowed {@overflow}, losing all labels, as no folding could make room.")
-    } else if @folds.is_empty() {
+    } else if @folds.is_empty() and @first_dropped is none {
       lines.push("No detail was given up.")
     }
 

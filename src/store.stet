@@ -2,6 +2,7 @@
 import ./choice
 import ./family { Entry, Family }
 import ./labels { Label, Labels }
+import ./places { Places }
 import ./report { Fold, FoldedLabel }
 import ./series { Series }
 import ./tally { Tally }
@@ -10,6 +11,9 @@ import ./truth { Figure, Record }
 pub type Store {
   pub readonly families: Map<Labels, Family> = Map(),  // By their protected labels.
   pub readonly size: Int = 0,                          // The series in all of the families.
+  pub readonly places: Places,
+  pub readonly first_dropped: Text? = none,
+  pub readonly dropped: Tally = Tally {},  // The amounts that had any label dropped.
   folded: Map<Text, FoldedLabel> = Map(),
   history: List<PastFold> = [],
 }
@@ -23,7 +27,7 @@ pub type Store {
 // The figures for each label are in `Store.folded`, where later records add to them.
 data PastFold { at_record: Int, series_saved: Int, names: List<Text> }
 
-pub fn Store.new() -> Store { Store {} }
+pub fn Store.new(take places: Places) -> Store { Store { places } }
 
 pub spec fn Store.amount(self) -> Int {
   opaque
@@ -40,7 +44,7 @@ pub spec fn Store.measure(self, figure: Figure) -> Int {
 pub spec fn Store.is_faithful(self) -> Bool {
   opaque
 
-  every _, members in @families { members.is_faithful() }
+  every _, members in @families { members.is_faithful(@places) }
 }
 
 pub spec fn Store.has_lost(self, name: Str) -> Bool {
@@ -72,7 +76,8 @@ pub spec fn Store.amount_under(self, kept: Labels) -> Int {
   if @families.get(kept) is some(members) { members.amount() } else { 0 }
 }
 
-// Adds to the series with these protected and other labels, less any that have been folded.
+// Adds to the series with these protected and other labels, less any that have been folded or
+// whose names find no place.
 pub fn Store.add(
   edit self,
   kept: Labels,
@@ -113,7 +118,7 @@ pub fn Store.add(
     invariant every name in entry.folded { @folded.has(name) and labels.has_name(old others, name) }
     invariant every each in remaining { (old others).has(each) }
     invariant every each in (old others)[..at] {
-      remaining.has(each) or entry.folded.has(each.name)
+      remaining.has(each) or entry.marks_lost(@places, each.name)
     }
 
     invariant every name: Text { @folded.has(name) == (old @folded).has(name) }
@@ -122,10 +127,15 @@ pub fn Store.add(
     if edit @folded.get(label.name) is some(loss) {
       loss.lost_by.add(tally)
       _ = entry.folded.put(label.name)
-    } else {
+    } else if @places.admit(label.name) {
       remaining.push(label)
+    } else {
+      entry.has_dropped = true
+      if @first_dropped is none { @first_dropped = label.name }
     }
   }
+
+  if entry.has_dropped { @dropped.add(tally) }
 
   edit members = @families.get_or_insert(kept, Family.new(kept))
   size_before = members.series.size

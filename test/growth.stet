@@ -56,7 +56,7 @@ fn list_and_report(count: Int) {
 // Fills a table until it folds. The first `ids` of each record's labels are identifiers.
 fn fold_ids(series: Int, width: Int, ids: Int) {
   names = List.filled_by(width, at => "label_{at}")
-  var table = Totals.new(series + 1)
+  var table = Totals.new(series + 1, name_limit: width)
   for n in 0..=series {
     values = List.filled_by(width, at => "{if at < ids { n } else { 0 }}")
     table.record(1, List.filled_by(width, at => (names[at][..], values[at][..])))
@@ -68,7 +68,7 @@ fn fold_ids(series: Int, width: Int, ids: Int) {
 // Two series differ only in their region, so two ids have to be weighed against that label.
 fn weigh_ids(series: Int, width: Int) {
   names = List.filled_by(width, at => "label_{at}")
-  var table = Totals.new(series + 2)
+  var table = Totals.new(series + 2, name_limit: width + 1)
   for region in ["east", "west"] { table.record(1, [("region", region)]) }
   for n in 0..series {
     values = List.filled_by(width, at => "{if at < 2 { n } else { 0 }}")
@@ -79,7 +79,7 @@ fn weigh_ids(series: Int, width: Int) {
 }
 
 fn fold_names(count: Int) {
-  var table = Totals.new(10)
+  var table = Totals.new(10, name_limit: count)
   for n in 0..count { table.record(1, [("user_{n}", "y")]) }
   if table.report().folds.size < count - 10 { panic("the names weren't folded") }
 }

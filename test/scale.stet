@@ -1,5 +1,5 @@
-// Runs the package at the size that it's for: ten million request ids, and a large table that's
-// full.
+// Runs the package at the size that it's for: ten million request ids, a large table that's full,
+// and a million names.
 import totals { Totals }
 
 const routes = ["/", "/a", "/b", "/c", "/d", "/e", "/f", "/g", "/h", "/i"]
@@ -28,10 +28,22 @@ fn overflow_from_a_large_table() {
   if table.report().folds.size != 1 { panic("the two ids weren't folded together") }
 }
 
+// A name that finds no place mustn't cost a fold, or this would take hours.
+fn a_million_names() {
+  var table = Totals.new(100_000)
+  for n in 0..1_000_000 { table.record(1, [("name_{n}", "1")]) }
+  report = table.report()
+  if report.folds.size != 0 or report.series_count != 101 { panic("the series are wrong") }
+  if report.dropped.count != 999_900 { panic("the dropped records are wrong") }
+}
+
 fn main() {
   start = Clock.monotonic()
   ten_million_request_ids()
   middle = Clock.monotonic()
   overflow_from_a_large_table()
-  Console.print("request ids: {middle - start}, overflow: {Clock.monotonic() - middle}")
+  last = Clock.monotonic()
+  a_million_names()
+  Console.print("request ids: {middle - start}, overflow: {last - middle}")
+  Console.print("names: {Clock.monotonic() - last}")
 }

@@ -1,7 +1,7 @@
 // A table keeps a limited number of names, and drops the labels that have any other.
 import random
-import totals { Cell, Row, Tally, Totals }
-import ./helpers { ordinary, pairs, with_360_ordinary }
+import totals { Cell, ConflictingLabel, Gaps, Row, Tally, Totals }
+import ./helpers { listed, ordinary, pairs, with_360_ordinary }
 
 fn ones(count: Int) -> Tally { Tally { amount: count, count } }
 
@@ -9,12 +9,68 @@ test "a new name in each record costs no ordinary label" {
   var table = with_360_ordinary()
   for n in 0..10_000 { table.record(1, pairs("{ordinary(n)} k{n}=1")) }
   expect table.report().folds.size == 0 and table.series_count() == 457
+  expect table.report().first_dropped == "k97" and table.report().dropped == ones(9903)
   for name in ["route", "k96"] { expect table.query(group_by: [name]).is_complete() }
   :incomplete(found, _) = table.query(group_by: ["k97"]) else panic("it was complete")
   expect found.rows == [
     Row { key: [Cell.absent], tally: ones(97) },
     Row { key: [Cell.folded], tally: ones(10_263) },
   ]
+}
+
+test "a dropped label is marked in its series, in the report and in the answers that need it" {
+  var table = Totals.new(10, protect: ["shop"], name_limit: 2)
+  table.record(5, pairs("shop=n c=1 b=1 a=1"))
+  table.record(7, pairs("shop=s a=2"))
+  expect listed(table)
+    == [`{a="1", b="1", shop="n", *=*} 5 in 1 record`, `{a="2", shop="s"} 7 in 1 record`]
+  expect "{table.report()}" == """
+    Total 12 in 2 records, using 2 of 10 series.
+    Protected shop, with 2 values.
+    Dropped labels past the limit of 2 names, starting with c, from 5 in 1 record.
+    """
+
+  :incomplete(_, gaps) = table.query([:equals("c", "1")]) else panic("it was complete")
+  expect gaps == Gaps { folded: ["c"], needs_overflow: false, undecided: Tally.of(5) }
+  :incomplete(grouped, _) = table.query(group_by: ["zzz"]) else panic("it was complete")
+  expect grouped.rows.map(row => "{row}")
+    == ["[(absent)] 7 in 1 record", "[(folded)] 5 in 1 record"]
+  expect table.query([:equals("shop", "s"), :absent("c")]) is :complete(found)
+    and found.total == Tally.of(7)
+}
+
+test "a folded name keeps its place, and a record that's refused or overflows takes none" {
+  var table = Totals.new(2, protect: ["shop"], name_limit: 1)
+  table.record(1, pairs("shop=n"))
+  table.record(2, pairs("shop=s a=1"))
+  expect table.record(16, pairs("shop=n b=1 b=2")) fails ConflictingLabel { name: "b" }
+  table.record(4, pairs("shop=n c=1"))
+  table.record(8, pairs("shop=n d=1"))
+  expect table.record(32, pairs("shop=n e=1 e=2")) fails ConflictingLabel { name: "e" }
+  expect listed(table) == [`{shop="n", c=*, *=*} 13 in 3 records`, "(overflow) 2 in 1 record"]
+  expect "{table.report()}" == """
+    Total 15 in 4 records, using 2 of 2 series.
+    Protected shop, with 1 value.
+    Folded c at record 3, which saved 1 series.
+      c had 1 value then, and is missing from 4 in 1 record.
+    Dropped labels past the limit of 1 name, starting with d, from 8 in 1 record.
+    Overflowed 2 in 1 record, losing all labels, as no folding could make room.
+    """
+}
+
+test "with no places, a protected name is still known, even if it was never recorded" {
+  var table = Totals.new(3, protect: ["shop", "till"], name_limit: 0)
+  table.record(5, pairs("shop=n b=1 a=1"))
+  table.record(-5, pairs("shop=n c=1"))
+  expect listed(table) == [`{shop="n", *=*} 0 in 2 records`]
+  expect table.query([:absent("till")], ["shop"]).is_complete()
+  expect "{table.report()}".ends_with("limit of 0 names, starting with a, from 0 in 2 records.")
+}
+
+test "the limit on names may be as large as you like" {
+  var table = Totals.new(2, protect: ["shop"], name_limit: Int.max_value())
+  table.record(1, pairs("shop=n a=1"))
+  expect listed(table) == [`{a="1", shop="n"} 1 in 1 record`]
 }
 
 // Every name that the table holds on to, in a series or for the report.

@@ -116,6 +116,9 @@ fn Model.report(self) -> totals.Report {
       .keys()
       .sorted()
       .map(name => { totals.ProtectedLabel { name, values: @value_count(name) } }),
+    name_limit: 100,
+    first_dropped: none,
+    dropped: Tally {},
   }
 }
 

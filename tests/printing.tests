@@ -19,6 +19,10 @@ test "a name can't pass for two labels" {
   expect listed(table) == [`{a="1", b="2"} 1 in 1 record`, `{"a=\"1\", b"="2"} 1 in 1 record`]
 }
 
+test "a folded name can't pass for dropped labels" {
+  expect listed(recorded(2, [], ["*=1", "*=2"])) == [`{"*"=*} 3 in 2 records`]
+}
+
 test "a value can't break a line or turn the figures around" {
   table = recorded(2, [], ["a=\u{2028}\u{202e}\u{9b}\u{e9}"])
   expect listed(table) == [`{a="\u2028\u202e\u009bé"} 1 in 1 record`]
@@ -40,6 +44,10 @@ fn expect_harmless(text: Str) {
   expect_lines("{folding.series()}", 1)
   :incomplete(_, gaps) = folding.query(group_by: [text]) else panic("the label was folded")
   expect_lines("{gaps}", 1)
+
+  var dropping = Totals.new(2, name_limit: 0)
+  dropping.record(1, [(text, text)])
+  expect_lines("{dropping.report()}", 2)
 
   // A name is a bare word or a JSON string, and a value is a JSON string, so each reads back.
   value = "{Cell.value(text)}"

@@ -51,7 +51,7 @@ test "overflow is reported even if its amounts cancel out" {
 }
 
 test "a long report prints every fold" {
-  var table = Totals.new(2)
+  var table = Totals.new(2, name_limit: 200)
   table.record(1, [])
   for n in 0..200 { table.record(1, [("label_{n}", "y")]) }
   printed = "{table.report()}".lines().filter(line => line.starts_with("Folded")).map(l => Text(l))
