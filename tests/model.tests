@@ -5,6 +5,7 @@ import totals { Answer, Breakdown, Cell, Condition, Gaps, Label, Row, Series, Ta
 type Name = a | b | c | d
 type Digit = Int where 0 <= it <= 2
 type SmallLimit = Int where 1 <= it <= 9
+type FewNames = Int where 0 <= it <= 4  // With four, nothing is dropped.
 
 // The values are those of the labels a to d.
 data Step { amount: Int, values: [Digit?; 4] }
@@ -13,6 +14,7 @@ data Record { amount: Int, labels: List<(Text, Text)> }
 data Model {
   limit: Int,
   protected: List<Text>,
+  name_limit: Int,
   held: List<Record> = [],
   overflowed: List<Record> = [],
   folded: List<Text> = [],
@@ -37,9 +39,27 @@ fn Model.unprotected(self) -> List<Text> {
   Name.all.map(name => Text(name.name)).filter(name => not @protected.has(name))
 }
 
+// The unprotected names of the held records, in the order that they first came.
+fn Model.names_seen(self) -> List<Text> {
+  names = @held.flat_map(record => record.labels.map(pair => pair.0).sorted())
+  Set.of(names.filter(name => not @protected.has(name))).keys()
+}
+
+// The unprotected names that have no place, whether or not they were recorded.
+fn Model.unplaced(self) -> List<Text> {
+  seen = @names_seen()
+  @unprotected().filter(name => not seen.first_items(@name_limit).has(name))
+}
+
+// The names that no series shows.
+fn Model.gone(self) -> List<Text> { @folded + @unplaced() }
+
+fn Record.has_any(self, names: [Text]) -> Bool { @labels.any(pair => names.has(pair.0)) }
+
 // The value that each series has for a label, if it has one.
 fn Model.values_in_series(self, name: Str) -> List<Text> {
-  keys = Set.of(@held.map(record => record.without(@folded))).keys()
+  gone = @gone()
+  keys = Set.of(@held.map(record => record.without(gone))).keys()
   keys.filter_map(labels => Record { amount: 0, labels }.get(name))
 }
 
@@ -48,17 +68,17 @@ fn Model.value_count(self, name: Str) -> Int { Set.of(@values_in_series(name)).s
 // The labels to fold, with ties broken as NOTES.md says.
 fn Model.choice(self) -> List<Text> {
   names = @unprotected().filter(name => @value_count(name) > 0)
-  best = names.min_by(name => (count_without(@held, @folded + [name]), -@value_count(name), name))
+  best = names.min_by(name => (count_without(@held, @gone() + [name]), -@value_count(name), name))
     else panic("there is nothing to fold")
 
-  to_beat = count_without(@held, @folded + [best])
+  to_beat = count_without(@held, @gone() + [best])
   var needed = names.filter(name => to_beat >= @limit or @value_count(name) > @value_count(best))
-  if count_without(@held, @folded + needed) >= to_beat { return [best] }
+  if count_without(@held, @gone() + needed) >= to_beat { return [best] }
 
   repeats = needed.map(name => (name, @values_in_series(name).size - @value_count(name)))
   for (name, _) in repeats.sorted_by(((name, count)) => (-count, @value_count(name), name)) {
     rest = needed.filter(other => other != name)
-    if count_without(@held, @folded + rest) < to_beat { needed = rest }
+    if count_without(@held, @gone() + rest) < to_beat { needed = rest }
   }
 
   needed
@@ -74,16 +94,16 @@ fn Model.record(edit self, record: Record, chosen: [Text]) {
   }
 
   @held.push(record)
-  before = count_without(@held, @folded)
-  after = count_without(@held, @folded + chosen)
+  before = count_without(@held, @gone())
+  after = count_without(@held, @gone() + chosen)
   expect after < @limit and chosen.is_empty() == (before < @limit)
-  expect chosen.all(name => @unprotected().has(name) and not @folded.has(name))
+  expect chosen.all(name => @unprotected().has(name) and not @gone().has(name))
   if chosen.is_empty() { return }
 
-  best = @unprotected().map(name => count_without(@held, @folded + [name])).min() else before
+  best = @unprotected().map(name => count_without(@held, @gone() + [name])).min() else before
   expect if chosen.size == 1 { after == best } else { after < best }
   for spared in chosen {
-    expect count_without(@held, @folded + chosen.filter(name => name != spared)) >= best
+    expect count_without(@held, @gone() + chosen.filter(name => name != spared)) >= best
   }
 
   expect chosen == @choice()
@@ -106,6 +126,7 @@ fn Model.report(self) -> totals.Report {
     }
   }
 
+  unplaced = @unplaced()
   totals.Report {
     limit: @limit,
     series_count: @series().size,
@@ -116,20 +137,23 @@ fn Model.report(self) -> totals.Report {
       .keys()
       .sorted()
       .map(name => { totals.ProtectedLabel { name, values: @value_count(name) } }),
-    name_limit: 100,
-    first_dropped: none,
-    dropped: Tally {},
+    name_limit: @name_limit,
+    first_dropped: @names_seen().get(@name_limit),
+    dropped: tally_of(@held.filter(record => record.has_any(unplaced))),
   }
 }
 
 fn Model.series(self) -> List<Series> {
-  keys = Set.of(@held.map(record => record.without(@folded))).keys().sorted()
+  gone = @gone()
+  keys = Set.of(@held.map(record => record.without(gone))).keys().sorted()
+  unplaced = @unplaced()
   var all = keys.map(key => {
-    records = @held.filter(record => record.without(@folded) == key)
+    records = @held.filter(record => record.without(gone) == key)
     Series {
       key: :labels(key.map(((name, value)) => Label { name, value })),
       tally: tally_of(records),
       folded: @folded.filter(name => records.any(record => record.get(name) is not none)).sorted(),
+      has_dropped: records.any(record => record.has_any(unplaced)),
     }
   })
 
@@ -146,9 +170,14 @@ fn Step.record(self) -> Record {
 }
 
 // Adds the records to both, and compares them after each.
-fn run(limit: totals.Limit, protect: [Name], records: [Record]) -> (Totals, Model) {
-  var table = Totals.new(limit, protect.map(name => name.name))
-  var model = Model { limit, protected: protect.map(name => Text(name.name)) }
+fn run(
+  limit: totals.Limit,
+  protect: [Name],
+  records: [Record],
+  name_limit: FewNames = 4,
+) -> (Totals, Model) {
+  var table = Totals.new(limit, protect.map(name => name.name), name_limit)
+  var model = Model { limit, protected: protect.map(name => Text(name.name)), name_limit }
   for at, record in records {
     table.record(record.amount, record.labels.reversed().map(pair => (pair.0[..], pair.1[..])))
 
@@ -189,11 +218,13 @@ fn true_rows(records: [Record], group_by: [Str]) -> Map<List<Cell>, Tally> {
   Map.of_pairs(groups.map((key, members) => (copy key, tally_of(members))))
 }
 
-// Whether a held record is in a series of which some amount had this label and lost it.
-fn Model.has_lost(self, record: Record, name: Str) -> Bool {
-  @folded.has(name) and @held.any(other => {
-    other.get(name) is not none and other.without(@folded) == record.without(@folded)
-  })
+// The names that a held record's series has lost. Those are the folded ones that any of its amounts
+// had, and all that have no place if any of its amounts had one of them.
+fn Model.lost_names(self, record: Record) -> List<Text> {
+  (gone, unplaced) = (@gone(), @unplaced())
+  alike = @held.filter(other => other.without(gone) == record.without(gone))
+  @folded.filter(name => alike.any(other => other.get(name) is not none))
+    + unplaced.filter(_ => alike.any(other => other.has_any(unplaced)))
 }
 
 // Writes out every combination of protected labels that the filter allows, and looks for each.
@@ -220,7 +251,7 @@ fn Model.answer(self, conditions: [Condition], group_by: [Str]) -> Answer {
   used = conditions.map(condition => condition.label()) + group_by
   var placed = List<(List<Cell>, Record)>(), undecided = List<Record>(), needed = Set<Text>()
   for record in @held {
-    lost = @folded.filter(name => used.has(name) and @has_lost(record, name))
+    lost = @lost_names(record).filter(name => used.has(name))
     if conditions.any(c => not lost.has(c.label()) and not record.meets(c)) { continue }
 
     needed.extend(lost)
@@ -274,7 +305,9 @@ fn check_query(table: Totals, model: Model, conditions: [Condition], group_by: [
       // The mark has a real cause.
       used = conditions.map(condition => condition.label()) + group_by
       expect gaps.needs_overflow or gaps.folded.size > 0
-      expect gaps.folded.all(name => model.folded.has(name) and used.has(name))
+      causes =
+        model.folded + model.unplaced().filter(_ => model.names_seen().size > model.name_limit)
+      expect gaps.folded.all(name => causes.has(name) and used.has(name))
       if gaps.needs_overflow { expect model.overflowed.size > 0 and used.size > 0 }
     }
   }
@@ -287,6 +320,16 @@ fn expect_rows_add_up(found: Breakdown) {
 
 test "any records give the model's series" (limit: SmallLimit, protect: [Name], steps: [Step]) {
   (table, model) = run(limit, protect, steps.map(Step.record))
+  for name in Name.all { check_query(table, model, [], [name.name]) }
+}
+
+test "any records give the model's series under a limit on names" (
+  limit: SmallLimit,
+  name_limit: FewNames,
+  protect: [Name],
+  steps: [Step],
+) {
+  (table, model) = run(limit, protect, steps.map(Step.record), name_limit)
   for name in Name.all { check_query(table, model, [], [name.name]) }
 }
 
@@ -304,8 +347,8 @@ fn any_condition(edit rng: random.Rng) -> Condition {
 }
 
 // Generated lists tend to be short and alike, so this draws runs that are sure to fill the table.
-test "busy runs give the model's series and answers" {
-  var rng = random.new(each(0..300))
+fn check_busy_run(seed: Int, name_limit: FewNames) {
+  var rng = random.new(seed)
   protect = List.filled_by(rng.below(3), _ => any_name(edit rng))
   steps = List.filled_by(rng.below(25), _ => {
     var step = Step { amount: rng.below(2000) - 1000, values: [none; 4] }
@@ -313,7 +356,7 @@ test "busy runs give the model's series and answers" {
     step
   })
 
-  (table, model) = run(rng.below(9) + 1, protect, steps.map(Step.record))
+  (table, model) = run(rng.below(9) + 1, protect, steps.map(Step.record), name_limit)
   for _ in 0..40 {
     conditions = List.filled_by(rng.below(4), _ => any_condition(edit rng))
     check_query(
@@ -323,6 +366,13 @@ test "busy runs give the model's series and answers" {
       List.filled_by(rng.below(3), _ => any_name(edit rng).name),
     )
   }
+}
+
+test "busy runs give the model's series and answers" { check_busy_run(each(0..300), name_limit: 4) }
+
+test "busy runs that drop labels give the model's series and answers" {
+  seed = each(300..500)
+  check_busy_run(seed, name_limit: seed % 4)
 }
 
 // With only three values, several labels seldom have more than the best one. Here each label has
