@@ -71,20 +71,25 @@ An answer is `:complete(found)` or `:incomplete(found, gaps)`. `found` has the `
 
 ## What's proved
 These hold for every call that returns. The proofs keep every record with all of its labels, as src/truth.stet describes, and none of that is built.
-- `record` refuses an amount just when a label has two values, and then changes nothing. Otherwise it drops none of your labels before filing the amount, and adds exactly the amount to the grand total.
+- `record` refuses an amount just when a label has two values, and then changes nothing. Otherwise it adds exactly the amount to the grand total.
 - The series that are listed, with overflow, add up to the grand total, and there are never more of them than the limit.
-- No series ever loses a protected label. The total that's stored for a combination of protected labels changes only by the amounts recorded under it, whatever is folded.
+- No series ever loses a protected label, by folding or dropping. The total that's stored for a combination of protected labels changes only by the amounts recorded under it, whatever is folded.
 - An amount overflows just when its combination of protected labels is new, and there are already `limit - 1` of those. Nothing is folded for such an amount, or while there's a series to spare.
-- A complete answer has the total and the rows, with their amounts and counts, that you'd get from all of your records with no limit.
-- An answer's gaps name just the labels that the query uses and that are marked as folded in a series which its other labels don't rule out. They're in order, with none twice. An answer is only incomplete if there's such a label, or something has overflowed.
-- The report's `folds` name every label that a series has lost, and its `overflow` is exactly what overflowed.
+- At most `name_limit` unprotected names have places. Only a name that was recorded takes one, and it never gives it up. A record that's refused or that overflows takes none. Every unprotected name that a series shows, and every name that was folded, has a place.
+- A label is only dropped when its name has no place and none is free.
+- A complete answer has the total and the rows, with their amounts and counts, that you'd get from all of your records with no limit on series or names.
+- An answer's gaps name just the labels that the query uses and that are lost in a series which its other labels don't rule out. A label is lost there if it's marked as folded, or if it has no place and the series is marked as having dropped one. They're in order, with none twice. An answer is only incomplete if there's such a label, or something has overflowed.
+- The report's `folds` name every label that was folded out of a series, and its `overflow` is exactly what overflowed. Its `dropped` counts each amount that had a label dropped, once, and no other. An amount that overflows isn't among those.
 
 ## What's only tested
-A model that keeps every record works out the exact series, answers and report for generated runs of up to four labels. It checks what the proofs leave out:
+A model that keeps every record works out the exact series, answers and report for generated runs of up to four labels, with places for 0 to 4 names. It checks what the proofs leave out:
 - Which labels are chosen, that folding ends, and that a record which fits an existing series folds nothing.
-- That a series is only marked as having lost labels that it had, and the labels, figures and order with which `series()` lists each one.
+- The order in which a record's names take places, and that a dropped label makes no new series.
+- That a series is only marked as having folded or dropped labels if it had them, and the labels, figures and order with which `series()` lists each one.
 - The order of an answer's rows, the rows and `undecided` of an incomplete answer, and which filters stay complete despite overflow. NOTES.md has that rule, which errs toward marking an answer.
-- That the report names no label that wasn't folded, its other figures, and the order of its lists.
+- That the report names no label that wasn't folded, its `first_dropped` and other figures, and the order of its lists.
+
+Other generated runs check that with room for more than twice the ordinary series, only ids are folded, and that no name is folded twice, so the list of folds is bounded too. Memory itself was only measured by hand.
 
 Examples cover all that's printed, the name in a `ConflictingLabel`, and records with many labels. Generated names and values check that none can add a line to what's printed, or pass for another label. Sums are checked for overflow at run time, which would take 2^63 records. Indexes and lookups that aren't proved safe are checked at run time too, so it isn't proved that a call never panics.
 

@@ -53,6 +53,10 @@ pub type Totals {
   // No series has lost a protected label, or holds one where folding could reach it.
   claim every name in @protected { not @store.puts_at_risk(name) }
 
+  // Every protected name has a place, and no more than `name_limit` others do.
+  claim every name in @protected { @store.places.names.has(name) }
+  claim @store.places.names.size + @store.places.free == @protected.size + @name_limit
+
   // However you pick them out, each record is in one series or has overflowed.
   claim every figure: Figure {
     figure.over(@recorded) == @store.measure(figure) + figure.over(@overflowed)
@@ -79,6 +83,7 @@ spec fn protected_of(given: Labels, protected: Set<Text>) -> Labels {
 pub fn Totals.new(limit: Limit, protect: [Str] = [], name_limit: NameLimit = 100) -> Totals {
   claim result.limit == limit and result.grand_total == Tally {} and result.series_count() == 0
   claim result.recorded.size == 0
+  claim result.name_limit == name_limit and result.store.dropped == Tally {}
   claim every name: Text { result.protected.has(name) == protect.has(name) }
 
   protected = Set.of(protect.map(name => Text(name)))
@@ -92,16 +97,18 @@ pub fn Totals.record(edit self, amount: Int, pairs: [(Str, Str)]) fails Conflict
   claim if succeeds { @grand_total.amount == old @grand_total.amount + amount }
   claim if fails { identical(self, old self) }
   claim @limit == old @limit and identical(@protected, old @protected)
+  claim @name_limit == old @name_limit
 
   // Nothing is folded while there's a series to spare.
   claim if old @store.size < @limit - 1 {
     every name: Text { @store.is_folded(name) == (old @store).is_folded(name) }
   }
 
-  // The amount is filed under all of its labels.
+  // The amount is filed under all of its labels that aren't counted as dropped.
   claim if labels.from_pairs(pairs) returns given {
     @recorded == old @recorded + [Record { amount, labels: given }]
       and @credits(old self, amount, given)
+      and @places_names(old self, amount, given)
   }
 
   @add(amount, labels.from_pairs(pairs))
@@ -120,10 +127,21 @@ spec fn Totals.credits(self, before: Totals, amount: Int, given: Labels) -> Bool
   }
 }
 
+// Only a record's own names take places. Unless it overflows, which changes nothing in the store,
+// it counts as having had a label dropped just if one of them is left without a place.
+spec fn Totals.places_names(self, before: Totals, amount: Int, given: Labels) -> Bool {
+  @store.places.follows(before.store.places)
+    and (every name in @store.places.names {
+      before.store.places.names.has(name) or labels.has_name(given, name)
+    })
+    and (@overflow != before.overflow or @store.counts_drops(before.store, Tally.of(amount), given))
+}
+
 fn Totals.add(edit self, amount: Int, take given: Labels) {
   proved require labels.in_order(given)
   claim @grand_total.amount == old @grand_total.amount + amount
   claim @credits(old self, amount, old given)
+  claim @places_names(old self, amount, old given)
   claim if old @store.size < @limit - 1 {
     every name: Text { @store.is_folded(name) == (old @store).is_folded(name) }
   }
@@ -311,6 +329,7 @@ pub fn Totals.report(self) -> Report {
 
   claim truth.adds_up_to(@overflowed, result.overflow)
     and truth.adds_up_to(@recorded, result.grand_total)
+  claim result.dropped == @store.dropped
 
   protected = @protected.keys().sorted().map(name => {
     values = @store.families.filter_map((kept, _) => Text(try labels.value_of(kept, name)))

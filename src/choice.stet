@@ -16,6 +16,10 @@ type Holders = Map<Text, List<Int>>
 //
 // Some family has to have more than one series.
 pub fn labels_to_fold(families: Map<Labels, Family>) -> List<Text> {
+  claim every name in result {
+    any _, members in families { members.shows(name) }
+  }
+
   members = members_of(families)
   index = holders_by_name(members)
   combined = series_combined(members, index)
@@ -30,6 +34,12 @@ pub fn labels_to_fold(families: Map<Labels, Family>) -> List<Text> {
 }
 
 fn members_of(families: Map<Labels, Family>) -> List<Member> {
+  claim every member in result {
+    every label in member.labels {
+      any _, each in families { each.shows(label.name) }
+    }
+  }
+
   var members = List<Member>()
   for position in 0..families.size {
     for key, _ in families.value_at(position).series {
@@ -42,6 +52,10 @@ fn members_of(families: Map<Labels, Family>) -> List<Member> {
 
 // With this index, weighing a label only visits the series that have it.
 fn holders_by_name(members: [Member]) -> Map<Text, Holders> {
+  claim every name, _ in result {
+    any member in members { labels.has_name(member.labels, name) }
+  }
+
   var index = Map<Text, Holders>()
   for position, member in members {
     for label in member.labels {
@@ -117,6 +131,10 @@ fn exploding_together(
   to_beat: Int,
   values: Int,
 ) -> List<Text>? {
+  claim if result is some(names) {
+    every name in names { index.has(name) }
+  }
+
   turns = index.filter_map((name, holders) => {
     if holders.size > values { (-repeats(holders), holders.size, Text(name)) } else { none }
   })

@@ -9,6 +9,14 @@ pub type Places {
   pub readonly free: NameLimit,
 }
 
+// No name has lost its place, and each new one has used up a free place.
+pub spec fn Places.follows(self, before: Places) -> Bool {
+  @names.size + @free == before.names.size + before.free
+    and @free <= before.free
+    and (every name in before.names { @names.has(name) })
+    and (before.free > 0 or identical(@names, before.names))
+}
+
 pub fn Places.new(limit: NameLimit, protected: Set<Text>) -> Places {
   Places { names: protected, free: limit }
 }

@@ -24,6 +24,11 @@ pub type Store {
     if @has_lost(name) { @folded.has(name) }
   }
 
+  // Only a name that has a place is remembered, in a series or as a folded label.
+  claim every name: Text {
+    if @puts_at_risk(name) or @folded.has(name) { @places.names.has(name) }
+  }
+
 // The figures for each label are in `Store.folded`, where later records add to them.
 data PastFold { at_record: Int, series_saved: Int, names: List<Text> }
 
@@ -76,6 +81,15 @@ pub spec fn Store.amount_under(self, kept: Labels) -> Int {
   if @families.get(kept) is some(members) { members.amount() } else { 0 }
 }
 
+// The amount is counted, once, just if one of its labels found no place.
+pub spec fn Store.counts_drops(self, before: Store, tally: Tally, given: Labels) -> Bool {
+  if every label in given { @places.names.has(label.name) } { return @dropped == before.dropped }
+
+  @places.free == 0
+    and @dropped.amount == before.dropped.amount + tally.amount
+    and @dropped.count == before.dropped.count + tally.count
+}
+
 // Adds to the series with these protected and other labels, less any that have been folded or
 // whose names find no place.
 pub fn Store.add(
@@ -94,6 +108,11 @@ pub fn Store.add(
 
   claim if (old self).is_faithful() and is_true { @is_faithful() }
   claim @size <= old @size + 1
+  claim @places.follows(old @places) and @counts_drops(old self, tally, old others)
+  claim every name in @places.names {
+    (old @places).names.has(name) or labels.has_name(old others, name)
+  }
+
   claim if (old self).history_is_whole() { @history_is_whole() }
   claim every name: Text { @is_folded(name) == (old self).is_folded(name) }
   claim every name: Text {
@@ -123,6 +142,15 @@ pub fn Store.add(
 
     invariant every name: Text { @folded.has(name) == (old @folded).has(name) }
     invariant every name, each in @folded { each.name == name }
+    invariant @places.follows(old @places)
+    invariant every name in @places.names {
+      (old @places).names.has(name) or labels.has_name(old others, name)
+    }
+
+    invariant every each in remaining { @places.names.has(each.name) }
+    invariant entry.has_dropped
+      == any each in (old others)[..at] { not @places.names.has(each.name) }
+    invariant not entry.has_dropped or @places.free == 0
 
     if edit @folded.get(label.name) is some(loss) {
       loss.lost_by.add(tally)
@@ -146,6 +174,7 @@ pub fn Store.add(
 // Folds labels until the series fit. There must be room for one series in each family.
 pub fn Store.shrink_to(edit self, capacity: Int, at_record: Int) {
   claim @size <= capacity
+  claim identical(@places, old @places) and @dropped == old @dropped
   claim if (old self).is_faithful() { @is_faithful() }
   claim if (old self).history_is_whole() { @history_is_whole() }
   claim every name: Text {
@@ -168,6 +197,7 @@ pub fn Store.shrink_to(edit self, capacity: Int, at_record: Int) {
 
 // Gives up a label for good, in the series that there are and in all later records.
 fn Store.fold(edit self, name: Str) {
+  proved require @places.names.has(name)
   claim identical(@history, old @history)
   claim if (old self).is_faithful() { @is_faithful() }
   claim every each: Text {
