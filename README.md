@@ -93,4 +93,4 @@ Other generated runs check that with room for more than twice the ordinary serie
 
 Examples cover all that's printed, the name in a `ConflictingLabel`, and records with many labels. Generated names and values check that none can add a line to what's printed, or pass for another label. Sums are checked for overflow at run time, which would take 2^63 records. Indexes and lookups that aren't proved safe are checked at run time too, so it isn't proved that a call never panics.
 
-test/scale.stet records ten million request ids, which takes about 3 seconds, overflows a table of 200,000 series, and records a million different names. test/growth.stet checks that time grows in proportion to the series, the labels in a record and the values in a `:one_of`. Each label that's folded, and each condition of a query, visits every series, but a record that causes no fold doesn't.
+test/scale.stet records ten million request ids, which takes about 3 seconds, overflows a table of 200,000 series, and records a million different names. test/growth.stet checks that time grows in proportion to the series, the labels in a record and the values in a `:one_of`. Each label that's folded, and each condition of a query, visits every series, but a record that causes no fold doesn't. So folding hundreds of labels together takes time by the square of their number.
