@@ -188,9 +188,20 @@ pub fn Store.shrink_to(edit self, capacity: Int, at_record: Int) {
   claim every figure: Figure { @measure(figure) == (old self).measure(figure) }
 
   while @size > capacity {
+    invariant if (old self).history_is_whole() { @history_is_whole() }
+
+    spec before = self
     names = choice.labels_to_fold(@families)
     size_before = @size
-    for name in names { @fold(name) }
+    for name in names {
+      invariant identical(@history, before.history)
+      invariant every each: Text {
+        if @folded.has(each) { before.folded.has(each) or names.has(each) }
+      }
+
+      @fold(name)
+    }
+
     @history.push(PastFold { at_record, series_saved: size_before - @size, names })
   }
 }
