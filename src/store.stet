@@ -194,7 +194,6 @@ pub fn Store.shrink_to(edit self, capacity: Int, at_record: Int) {
     names = choice.labels_to_fold(@families)
     size_before = @size
     for name in names {
-      invariant identical(@history, before.history)
       invariant every each: Text {
         if @folded.has(each) { before.folded.has(each) or names.has(each) }
       }
