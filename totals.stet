@@ -23,7 +23,6 @@ pub type Fold = report.Fold
 pub type FoldedLabel = report.FoldedLabel
 pub type Gaps = query.Gaps
 pub type Label = labels.Label
-pub type NameLimit = places.NameLimit
 pub type ProtectedLabel = report.ProtectedLabel
 pub type Report = report.Report
 pub type Row = query.Row
@@ -33,6 +32,9 @@ pub type Tally = tally.Tally
 
 // The most series that there may be. One of them is set aside for overflow.
 pub type Limit = Int where it >= 1
+
+// The most names that there may be, apart from the protected ones.
+pub type NameLimit = places.PlaceCount
 
 pub type Totals {
   pub readonly limit: Limit,
@@ -54,8 +56,8 @@ pub type Totals {
   claim every name in @protected { not @store.puts_at_risk(name) }
 
   // Every protected name has a place, and no more than `name_limit` others do.
-  claim every name in @protected { @store.places.names.has(name) }
-  claim @store.places.names.size + @store.places.free == @protected.size + @name_limit
+  claim every name in @protected { @store.places.holders.has(name) }
+  claim @store.places.holders.size + @store.places.free == @protected.size + @name_limit
 
   // However you pick them out, each record is in one series or has overflowed.
   claim every figure: Figure {
@@ -131,8 +133,8 @@ spec fn Totals.credits(self, before: Totals, amount: Int, given: Labels) -> Bool
 // it counts as having had a label dropped just if one of them is left without a place.
 spec fn Totals.places_names(self, before: Totals, amount: Int, given: Labels) -> Bool {
   @store.places.follows(before.store.places)
-    and (every name in @store.places.names {
-      before.store.places.names.has(name) or labels.has_name(given, name)
+    and (every name in @store.places.holders {
+      before.store.places.holders.has(name) or labels.has_name(given, name)
     })
     and (@overflow != before.overflow or @store.counts_drops(before.store, Tally.of(amount), given))
 }

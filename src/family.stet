@@ -26,7 +26,7 @@ pub spec fn Entry.is_faithful(self, kept: Labels, others: Labels, places: Places
 
 // A series that has dropped any label counts as having lost every name that has no place.
 pub spec fn Entry.marks_lost(self, places: Places, name: Str) -> Bool {
-  @folded.has(name) or @has_dropped and places.free == 0 and not places.names.has(name)
+  @folded.has(name) or @has_dropped and places.free == 0 and not places.holders.has(name)
 }
 
 // Whether the series has lost this label.

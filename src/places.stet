@@ -1,32 +1,32 @@
-// Limits how many label names a table keeps. A name never gives up its place, so one that finds no
-// place never will, and needn't be remembered.
+// Limits how many different texts are kept, such as a table's label names. A text never gives up
+// its place, so one that finds no place never will, and needn't be remembered.
 
-// The most names that there may be, apart from the protected ones.
-pub type NameLimit = Int where it >= 0
+pub type PlaceCount = Int where it >= 0
 
 pub type Places {
-  pub readonly names: Set<Text>,  // The protected names, and those that have taken a place.
-  pub readonly free: NameLimit,
+  pub readonly holders: Set<Text>,  // The texts that need no place, and those that have taken one.
+  pub readonly free: PlaceCount,
 }
 
-// No name has lost its place, and each new one has used up a free place.
+// No text has lost its place, and each new one has used up a free place.
 pub spec fn Places.follows(self, before: Places) -> Bool {
-  @names.size + @free == before.names.size + before.free
+  @holders.size + @free == before.holders.size + before.free
     and @free <= before.free
-    and (every name in before.names { @names.has(name) })
-    and (before.free > 0 or identical(@names, before.names))
+    and (every text in before.holders { @holders.has(text) })
+    and (before.free > 0 or identical(@holders, before.holders))
 }
 
-pub fn Places.new(limit: NameLimit, protected: Set<Text>) -> Places {
-  Places { names: protected, free: limit }
+// The `reserved` texts are always kept, and `count` others can be.
+pub fn Places.new(count: PlaceCount, reserved: Set<Text>) -> Places {
+  Places { holders: reserved, free: count }
 }
 
-// Gives the name a place if it needs one and one is free. Returns whether its labels are kept.
-pub fn Places.admit(edit self, name: Str) -> Bool {
-  if @free == 0 { return @names.has(name) }
-  if @names.add(name) { @free -= 1 }
+// Gives the text a place if it needs one and one is free. Returns whether it's kept.
+pub fn Places.admit(edit self, text: Str) -> Bool {
+  if @free == 0 { return @holders.has(text) }
+  if @holders.add(text) { @free -= 1 }
   true
 }
 
-// Whether labels with this name are dropped, now and from now on.
-pub fn Places.excludes(self, name: Str) -> Bool { @free == 0 and not @names.has(name) }
+// Whether the text is turned away, now and from now on.
+pub fn Places.excludes(self, text: Str) -> Bool { @free == 0 and not @holders.has(text) }

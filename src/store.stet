@@ -26,7 +26,7 @@ pub type Store {
 
   // Only a name that has a place is remembered, in a series or as a folded label.
   claim every name: Text {
-    if @puts_at_risk(name) or @folded.has(name) { @places.names.has(name) }
+    if @puts_at_risk(name) or @folded.has(name) { @places.holders.has(name) }
   }
 
 // The figures for each label are in `Store.folded`, where later records add to them.
@@ -83,7 +83,7 @@ pub spec fn Store.amount_under(self, kept: Labels) -> Int {
 
 // The amount is counted, once, just if one of its labels found no place.
 pub spec fn Store.counts_drops(self, before: Store, tally: Tally, given: Labels) -> Bool {
-  if every label in given { @places.names.has(label.name) } { return @dropped == before.dropped }
+  if every label in given { @places.holders.has(label.name) } { return @dropped == before.dropped }
 
   @places.free == 0
     and @dropped.amount == before.dropped.amount + tally.amount
@@ -109,8 +109,8 @@ pub fn Store.add(
   claim if (old self).is_faithful() and is_true { @is_faithful() }
   claim @size <= old @size + 1
   claim @places.follows(old @places) and @counts_drops(old self, tally, old others)
-  claim every name in @places.names {
-    (old @places).names.has(name) or labels.has_name(old others, name)
+  claim every name in @places.holders {
+    (old @places).holders.has(name) or labels.has_name(old others, name)
   }
 
   claim if (old self).history_is_whole() { @history_is_whole() }
@@ -143,13 +143,13 @@ pub fn Store.add(
     invariant every name: Text { @folded.has(name) == (old @folded).has(name) }
     invariant every name, each in @folded { each.name == name }
     invariant @places.follows(old @places)
-    invariant every name in @places.names {
-      (old @places).names.has(name) or labels.has_name(old others, name)
+    invariant every name in @places.holders {
+      (old @places).holders.has(name) or labels.has_name(old others, name)
     }
 
-    invariant every each in remaining { @places.names.has(each.name) }
+    invariant every each in remaining { @places.holders.has(each.name) }
     invariant entry.has_dropped
-      == any each in (old others)[..at] { not @places.names.has(each.name) }
+      == any each in (old others)[..at] { not @places.holders.has(each.name) }
     invariant not entry.has_dropped or @places.free == 0
 
     if edit @folded.get(label.name) is some(loss) {
@@ -207,7 +207,7 @@ pub fn Store.shrink_to(edit self, capacity: Int, at_record: Int) {
 
 // Gives up a label for good, in the series that there are and in all later records.
 fn Store.fold(edit self, name: Str) {
-  proved require @places.names.has(name)
+  proved require @places.holders.has(name)
   claim identical(@history, old @history)
   claim if (old self).is_faithful() { @is_faithful() }
   claim every each: Text {
