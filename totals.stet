@@ -2,6 +2,7 @@
 
 pub module
 
+import ./src/caps { Caps }
 import ./src/combinations
 import ./src/exact
 import ./src/filter
@@ -16,8 +17,10 @@ import ./src/truth { Figure, Record }
 
 pub type Answer = query.Answer
 pub type Breakdown = query.Breakdown
+pub type Cap = caps.Cap
 pub type Cell = filter.Cell
 pub type Condition = filter.Condition
+pub type ConflictingCap = caps.ConflictingCap
 pub type ConflictingLabel = labels.ConflictingLabel
 pub type Fold = report.Fold
 pub type FoldedLabel = report.FoldedLabel
@@ -35,6 +38,11 @@ pub type Limit = Int where it >= 1
 
 // The most names that there may be, apart from the protected ones.
 pub type NameLimit = places.PlaceCount
+
+// How many values a label may keep, apart from any that are listed.
+pub type ValueLimit = places.PlaceCount
+
+const default_name_limit = 100
 
 pub type Totals {
   pub readonly limit: Limit,
@@ -82,14 +90,43 @@ spec fn protected_of(given: Labels, protected: Set<Text>) -> Labels {
 
 // The labels that are named in `protect` are never folded or dropped. Of other names, the first
 // `name_limit` to be recorded are kept, and labels with any more are dropped.
-pub fn Totals.new(limit: Limit, protect: [Str] = [], name_limit: NameLimit = 100) -> Totals {
+pub fn Totals.new(
+  limit: Limit,
+  protect: [Str] = [],
+  name_limit: NameLimit = default_name_limit,
+) -> Totals {
   claim result.limit == limit and result.grand_total == Tally {} and result.series_count() == 0
   claim result.recorded.size == 0
   claim result.name_limit == name_limit and result.store.dropped == Tally {}
   claim every name: Text { result.protected.has(name) == protect.has(name) }
 
+  empty_table(limit, protect, name_limit, none, [])
+}
+
+// Starts a table that trims a label from an amount if its value isn't kept. Each unprotected label
+// keeps its first `general_cap` values, unless it has a cap of its own. This is apart from `new`
+// so that a program with no caps has no failure to handle.
+pub fn Totals.with_caps(
+  limit: Limit,
+  protect: [Str] = [],
+  name_limit: NameLimit = default_name_limit,
+  general_cap: ValueLimit? = none,
+  own_caps: [Cap] = [],
+) -> Totals fails ConflictingCap {
+  caps.refuse_conflicts(own_caps, protect)
+  empty_table(limit, protect, name_limit, general_cap, own_caps)
+}
+
+fn empty_table(
+  limit: Limit,
+  protect: [Str],
+  name_limit: NameLimit,
+  general_cap: ValueLimit?,
+  own_caps: [Cap],
+) -> Totals {
   protected = Set.of(protect.map(name => Text(name)))
-  Totals { limit, name_limit, protected, store: Store.new(Places.new(name_limit, protected)) }
+  names = Places.new(name_limit, protected.union(Set.of(own_caps.map(cap => cap.name))))
+  Totals { limit, name_limit, protected, store: Store.new(names, Caps.new(general_cap, own_caps)) }
 }
 
 // Adds an amount under some labels, which are names and values in any order. A call that fails

@@ -7,8 +7,9 @@ import ./series { Series }
 import ./tally { Tally }
 import ./truth { Figure, Record }
 
-// What's kept for one series. `folded` names the labels that any of its amounts had and lost.
-// Dropped labels have no end of names, so `has_dropped` only says that there were some.
+// What's kept for one series. `folded` names the labels that any of its amounts had and lost,
+// by folding or trimming. Dropped labels have no end of names, so `has_dropped` only says that
+// there were some.
 pub data Entry {
   tally: Tally = Tally {},
   folded: Set<Text> = Set(),

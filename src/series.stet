@@ -6,8 +6,8 @@ import ./tally { Tally }
 // The overflow series has a case of its own, so no labels that are recorded can be mistaken for it.
 pub type SeriesKey = labels(List<Label>) | overflow
 
-// `folded` names the labels that were removed from some of its amounts. `has_dropped` says whether
-// any of them had a label dropped for the limit on names.
+// `folded` names the labels that were folded or trimmed from some of its amounts. `has_dropped`
+// says whether any of them had a label dropped for the limit on names.
 pub data Series { key: SeriesKey, tally: Tally, folded: List<Text> = [], has_dropped: Bool = false }
 
 // A folded label is shown as `name=*`, and any dropped ones as `*=*`.

@@ -1,4 +1,5 @@
 // Holds the labeled series, and folds labels away when it's told to shrink.
+import ./caps { Caps }
 import ./choice
 import ./family { Entry, Family }
 import ./labels { Label, Labels }
@@ -11,7 +12,8 @@ import ./truth { Figure, Record }
 pub type Store {
   pub readonly families: Map<Labels, Family> = Map(),  // By their protected labels.
   pub readonly size: Int = 0,                          // The series in all of the families.
-  pub readonly places: Places,
+  pub readonly places: Places,                         // For names.
+  pub readonly caps: Caps,
   pub readonly first_dropped: Text? = none,
   pub readonly dropped: Tally = Tally {},  // The amounts that had any label dropped.
   folded: Map<Text, FoldedLabel> = Map(),
@@ -32,7 +34,7 @@ pub type Store {
 // The figures for each label are in `Store.folded`, where later records add to them.
 data PastFold { at_record: Int, series_saved: Int, names: List<Text> }
 
-pub fn Store.new(take places: Places) -> Store { Store { places } }
+pub fn Store.new(take places: Places, take caps: Caps) -> Store { Store { places, caps } }
 
 pub spec fn Store.amount(self) -> Int {
   opaque
@@ -91,7 +93,7 @@ pub spec fn Store.counts_drops(self, before: Store, tally: Tally, given: Labels)
 }
 
 // Adds to the series with these protected and other labels, less any that have been folded or
-// whose names find no place.
+// whose names or values find no place.
 pub fn Store.add(
   edit self,
   kept: Labels,
@@ -155,11 +157,13 @@ pub fn Store.add(
     if edit @folded.get(label.name) is some(loss) {
       loss.lost_by.add(tally)
       _ = entry.folded.put(label.name)
-    } else if @places.admit(label.name) {
-      remaining.push(label)
-    } else {
+    } else if not @places.admit(label.name) {
       entry.has_dropped = true
       if @first_dropped is none { @first_dropped = label.name }
+    } else if not @caps.admit(label) {
+      _ = entry.folded.put(label.name)
+    } else {
+      remaining.push(label)
     }
   }
 
@@ -224,6 +228,7 @@ fn Store.fold(edit self, name: Str) {
   claim every figure: Figure { @measure(figure) == (old self).measure(figure) }
 
   @folded[name] = @loss_of(name)
+  @caps.remove(name)
   for position in 0..@families.size {
     invariant @size == @families.values().sum(members => members.series.size)
     invariant every each: Text {

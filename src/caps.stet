@@ -1,0 +1,44 @@
+// Limits how many values each label keeps.
+import ./labels { Label }
+import ./places { PlaceCount, Places }
+import ./printing
+
+// One label's own cap. It keeps the values in `keep`, and the first `places` others.
+pub data Cap { name: Text, keep: List<Text> = [], places: PlaceCount = 0 }
+
+// A label was given a cap of its own, though it's protected or has another.
+pub data ConflictingCap { name: Text }
+
+ConflictingCap is Shown {
+  fn text(self) -> Text {
+    "the label {printing.name(@name)} was given a cap, but is protected or already has one"
+  }
+}
+
+// Fails with the first label by name that can't have its cap.
+pub fn refuse_conflicts(own: [Cap], protect: [Str]) fails ConflictingCap {
+  var taken = Set.of(protect.map(name => Text(name)))
+  for name in own.map(cap => cap.name).sorted() {
+    if not taken.add(name) { fail ConflictingCap { name } }
+  }
+}
+
+pub type Caps {
+  pub readonly general: PlaceCount?,
+  // By the label's name. A label under the general cap is added when it first comes.
+  pub readonly values: Map<Text, Places>,
+}
+
+pub fn Caps.new(general: PlaceCount?, own: [Cap]) -> Caps {
+  Caps { general, values: Map.of(own, cap => (cap.name, Places.new(cap.places, Set.of(cap.keep)))) }
+}
+
+// Gives the label's value a place if it needs one and one is free. Returns whether it's kept.
+pub fn Caps.admit(edit self, label: Label) -> Bool {
+  if edit @values.get(label.name) is some(found) { return found.admit(label.value) }
+  count = @general else return true
+  @values.get_or_insert(label.name, Places.new(count, Set())).admit(label.value)
+}
+
+// Forgets a label that has been folded, and so keeps no values.
+pub fn Caps.remove(edit self, name: Str) { @values.swap_remove(name) }

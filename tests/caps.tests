@@ -1,0 +1,97 @@
+// A capped label keeps some of its values, and is trimmed from the amounts that have any other.
+import totals { Cap, ConflictingCap, ConflictingLabel, Tally, Totals }
+import ./helpers { listed, ordinary, pairs }
+
+// Records amounts of 1, 2, 4 and so on, going on from those that the table has.
+fn record_all(edit table: Totals, records: [Str]) {
+  for labels in records { table.record(1 << table.grand_total.count, pairs(labels)) }
+}
+
+// The 360 ordinary series, and then a crawler's 2,000 routes at the first service.
+fn crawled() -> Totals {
+  var table = Totals.with_caps(1000, protect: ["service"], general_cap: 50)
+  for n in 0..360 { table.record(1, pairs(ordinary(n))) }
+  for n in 0..2000 {
+    table.record(1, pairs("service=0 status=0 method=0 route=/junk{n}"))
+  }
+
+  table
+}
+
+// The label `route` keeps /home and /a, and is trimmed from 2 and 32.
+fn with_home_listed() -> Totals {
+  var table = Totals.with_caps(10, own_caps: [Cap { name: "route", keep: ["/home"], places: 1 }])
+  record_all(edit table, ["route=/a", "route=/b", "route=/home", "", "route=/a", "route=/c"])
+  table
+}
+
+test "a crawler's junk costs no ordinary route" {
+  table = crawled()
+  expect table.report().folds.size == 0 and table.series_count() == 391
+  :complete(second) = table.query([:equals("service", "1")], ["route"]) else panic("it has gaps")
+  expect second.rows.map(row => row.tally.amount) == List.filled(20, i128(6))
+  :incomplete(all, _) = table.query(group_by: ["route"]) else panic("it was complete")
+  expect all.rows.filter(row => row.key == [:folded]).map(row => row.tally.amount) == [1970]
+}
+
+test "an id with no places makes no series" {
+  var table = Totals.with_caps(500, protect: ["service"], own_caps: [Cap { name: "request_id" }])
+  for n in 0..360 { table.record(1, pairs(ordinary(n))) }
+  for n in 0..2000 { table.record(1, pairs("{ordinary(n)} request_id={n}")) }
+  expect table.report().folds.size == 0 and table.series_count() == 360
+  expect table.query(group_by: ["route"]) is :complete(found) and found.total.amount == 2360
+}
+
+test "a listed value is kept though it comes after the places are gone" {
+  table = with_home_listed()
+  expect listed(table) == [
+    `{route=*} 42 in 3 records`,
+    `{route="/a"} 17 in 2 records`,
+    `{route="/home"} 4 in 1 record`,
+  ]
+}
+
+test "a label's own cap replaces the general one, and takes no place for its name" {
+  var table = Totals.with_caps(10, ["shop"], name_limit: 1, general_cap: 1, own_caps: [
+    Cap { name: "till", keep: ["t1"] },
+  ])
+
+  expect table.record(1, pairs("shop=n a=9 a=8")) fails ConflictingLabel { name: "a" }
+  table.record(2, pairs("shop=n a=1 b=1 till=t1"))
+  table.record(4, pairs("shop=s a=2 b=2 till=t2"))
+  expect listed(table) == [
+    `{a="1", shop="n", till="t1", *=*} 2 in 1 record`,
+    `{shop="s", a=*, till=*, *=*} 4 in 1 record`,
+  ]
+}
+
+test "a record that overflows takes no place for its value" {
+  var table = Totals.with_caps(3, protect: ["shop"], general_cap: 1)
+  record_all(edit table, ["shop=n", "shop=s", "shop=w a=1", "shop=n a=2"])
+  expect "{table.report()}" == """
+    Total 15 in 4 records, using 3 of 3 series.
+    Protected shop, with 2 values.
+    Folded a at record 4, which saved 1 series.
+      a had 1 value then, and is missing from 8 in 1 record.
+    Overflowed 4 in 1 record, losing all labels, as no folding could make room.
+    """
+}
+
+test "a cap may be as large as you like" {
+  most = Int.max_value()
+  var table = Totals.with_caps(9, [], most, most, [Cap { name: "a", keep: ["1"], places: most }])
+  record_all(edit table, ["a=1 b=1", "a=2 b=2"])
+  expect listed(table) == [`{a="1", b="1"} 1 in 1 record`, `{a="2", b="2"} 2 in 1 record`]
+}
+
+fn with_own_caps(names: [Str]) -> Totals {
+  Totals.with_caps(10, protect: ["shop"], own_caps: names.map(name => Cap { name }))
+}
+
+test "a cap is refused for a protected or repeated name, and the first by name is given" {
+  expect with_own_caps(["till", "till", "shop"]) fails ConflictingCap { name: "shop" }
+  expect with_own_caps(["till", "till"]) fails ConflictingCap { name: "till" }
+  expect with_own_caps(["shop", "bay", "aisle", "bay"]) fails ConflictingCap { name: "bay" }
+  expect "{ConflictingCap { name: "shop" }}"
+    == "the label shop was given a cap, but is protected or already has one"
+}
