@@ -32,6 +32,7 @@ pub type Row = query.Row
 pub type Series = series.Series
 pub type SeriesKey = series.SeriesKey
 pub type Tally = tally.Tally
+pub type TrimmedLabel = report.TrimmedLabel
 
 // The most series that there may be. One of them is set aside for overflow.
 pub type Limit = Int where it >= 1
@@ -359,8 +360,8 @@ proof fn keeps_protected(given: Labels, protected: Set<Text>) {
   }
 }
 
-// Says which labels were folded and when, and what was dropped or overflowed. It prints as a few
-// lines of English.
+// Says which labels were folded and when, and what was trimmed, dropped or overflowed. It prints as
+// a few lines of English.
 pub fn Totals.report(self) -> Report {
   claim every name: Text {
     if @store.has_lost(name) { report.names_label(result.folds, name) }
@@ -385,5 +386,6 @@ pub fn Totals.report(self) -> Report {
     name_limit: @name_limit,
     first_dropped: @store.first_dropped,
     dropped: @store.dropped,
+    trimmed: @store.trimmed.values().sorted_by(label => label.name),
   }
 }

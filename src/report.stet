@@ -21,6 +21,14 @@ pub spec fn names_label(folds: [Fold], name: Str) -> Bool {
   }
 }
 
+// A capped label that had a value which it didn't keep. A fold leaves these figures as they are.
+pub data TrimmedLabel {
+  name: Text,
+  values: Int,  // How many values are kept, with any that are listed and were never recorded.
+  first_value: Text,  // The first that was trimmed.
+  lost_by: Tally = Tally {},  // The amounts that it was trimmed from.
+}
+
 // `values` is how many different values have series of their own. If amounts overflow, the label
 // with the most is the likely cause.
 pub data ProtectedLabel { name: Text, values: Int }
@@ -33,8 +41,9 @@ pub data Report {
   overflow: Tally,
   protected: List<ProtectedLabel>,
   name_limit: Int,
-  first_dropped: Text?,  // The first name that found no place.
-  dropped: Tally,        // The amounts that had any label dropped, each counted once.
+  first_dropped: Text?,              // The first name that found no place.
+  dropped: Tally,                    // The amounts that had any label dropped, each counted once.
+  trimmed: List<TrimmedLabel> = [],  // In order of their names.
 }
 
 Report is Shown {
@@ -46,6 +55,7 @@ Report is Shown {
     }
 
     for fold in @folds { lines.append(fold_lines(fold)) }
+    lines.append(@trimmed.map(trimmed_line))
     if @first_dropped is some(first) {
       limit = @name_limit.with_noun("name", "names")
       name = printing.name(first)
@@ -54,7 +64,7 @@ Report is Shown {
 
     if not @overflow.is_empty() {
       lines.push("Overflowed {@overflow}, losing all labels, as no folding could make room.")
-    } else if @folds.is_empty() and @first_dropped is none {
+    } else if @folds.is_empty() and @trimmed.is_empty() and @first_dropped is none {
       lines.push("No detail was given up.")
     }
 
@@ -71,6 +81,11 @@ fn fold_lines(fold: Fold) -> List<Text> {
   })
 
   ["Folded {names} at record {at}, which saved {fold.series_saved.with_commas()} series."] + details
+}
+
+fn trimmed_line(label: TrimmedLabel) -> Text {
+  (name, first) = (printing.name(label.name), printing.quoted(label.first_value))
+  "Trimmed {name} past {values(label.values)}, starting with {first}, from {label.lost_by}."
 }
 
 fn values(count: Int) -> Text { count.with_noun("value", "values") }

@@ -4,7 +4,7 @@ import ./choice
 import ./family { Entry, Family }
 import ./labels { Label, Labels }
 import ./places { Places }
-import ./report { Fold, FoldedLabel }
+import ./report { Fold, FoldedLabel, TrimmedLabel }
 import ./series { Series }
 import ./tally { Tally }
 import ./truth { Figure, Record }
@@ -16,6 +16,7 @@ pub type Store {
   pub readonly caps: Caps,
   pub readonly first_dropped: Text? = none,
   pub readonly dropped: Tally = Tally {},  // The amounts that had any label dropped.
+  pub readonly trimmed: Map<Text, TrimmedLabel> = Map(),
   folded: Map<Text, FoldedLabel> = Map(),
   history: List<PastFold> = [],
 }
@@ -161,6 +162,7 @@ pub fn Store.add(
       entry.has_dropped = true
       if @first_dropped is none { @first_dropped = label.name }
     } else if not @caps.admit(label) {
+      @count_trimmed(label, tally)
       _ = entry.folded.put(label.name)
     } else {
       remaining.push(label)
@@ -173,6 +175,17 @@ pub fn Store.add(
   size_before = members.series.size
   members.add(remaining, entry)
   @size += members.series.size - size_before
+}
+
+// A label is only trimmed once its places are gone, so it never keeps more values than it does now.
+fn Store.count_trimmed(edit self, label: Label, tally: Tally) {
+  edit loss = @trimmed.get_or_insert_by(label.name, () => TrimmedLabel {
+    name: label.name,
+    values: @caps.values[label.name].holders.size,
+    first_value: label.value,
+  })
+
+  loss.lost_by.add(tally)
 }
 
 // Folds labels until the series fit. There must be room for one series in each family.
@@ -253,9 +266,9 @@ fn Store.fold(edit self, name: Str) {
   }
 }
 
-// What folding a label would give up.
+// What folding a label would give up, with what it has been trimmed from already.
 fn Store.loss_of(self, name: Str) -> FoldedLabel {
-  var values = Set<Text>(), lost_by = Tally {}
+  var values = Set<Text>(), lost_by = @trimmed.get(name)?.lost_by else Tally {}
   for _, members in @families {
     for others, entry in members.series {
       value = labels.value_of(others, name) else continue

@@ -1,10 +1,14 @@
 // A capped label keeps some of its values, and is trimmed from the amounts that have any other.
-import totals { Cap, ConflictingCap, ConflictingLabel, Tally, Totals }
+import totals { Cap, ConflictingCap, ConflictingLabel, Tally, Totals, TrimmedLabel }
 import ./helpers { listed, ordinary, pairs }
 
 // Records amounts of 1, 2, 4 and so on, going on from those that the table has.
 fn record_all(edit table: Totals, records: [Str]) {
   for labels in records { table.record(1 << table.grand_total.count, pairs(labels)) }
+}
+
+fn last_lines(table: Totals, count: Size) -> Text {
+  "{table.report()}".lines().last_items(count).join("\n")
 }
 
 // The 360 ordinary series, and then a crawler's 2,000 routes at the first service.
@@ -28,6 +32,9 @@ fn with_home_listed() -> Totals {
 test "a crawler's junk costs no ordinary route" {
   table = crawled()
   expect table.report().folds.size == 0 and table.series_count() == 391
+  lost_by = Tally { amount: 1970, count: 1970 }
+  expect table.report().trimmed
+    == [TrimmedLabel { name: "route", values: 50, first_value: "/junk30", lost_by }]
   :complete(second) = table.query([:equals("service", "1")], ["route"]) else panic("it has gaps")
   expect second.rows.map(row => row.tally.amount) == List.filled(20, i128(6))
   :incomplete(all, _) = table.query(group_by: ["route"]) else panic("it was complete")
@@ -40,6 +47,8 @@ test "an id with no places makes no series" {
   for n in 0..2000 { table.record(1, pairs("{ordinary(n)} request_id={n}")) }
   expect table.report().folds.size == 0 and table.series_count() == 360
   expect table.query(group_by: ["route"]) is :complete(found) and found.total.amount == 2360
+  expect last_lines(table, 1)
+    == `Trimmed request_id past 0 values, starting with "0", from 2,000 in 2,000 records.`
 }
 
 test "a listed value is kept though it comes after the places are gone" {
@@ -49,6 +58,31 @@ test "a listed value is kept though it comes after the places are gone" {
     `{route="/a"} 17 in 2 records`,
     `{route="/home"} 4 in 1 record`,
   ]
+  expect "{table.report()}" == """
+    Total 63 in 6 records, using 3 of 10 series.
+    Trimmed route past 2 values, starting with "/b", from 34 in 2 records.
+    """
+}
+
+test "a listed value counts once as kept, even if it was never recorded" {
+  var table = Totals.with_caps(10, own_caps: [Cap { name: "a", keep: ["x", "y", "x"], places: 1 }])
+  record_all(edit table, ["a=1"])
+  expect last_lines(table, 1) == "No detail was given up."
+  for amount in [5, -5] { table.record(amount, pairs("a=")) }
+  expect last_lines(table, 1) == `Trimmed a past 3 values, starting with "", from 0 in 2 records.`
+}
+
+test "a capped label can still be folded, and then nothing more is trimmed from it" {
+  var table = Totals.with_caps(4, general_cap: 2)
+  record_all(edit table, ["route=/a zone=x", "route=/b zone=x", "route=/c zone=x"])
+  record_all(edit table, ["route=/a zone=y", "route=/d zone=y", "zone=z"])
+  expect "{table.report()}" == """
+    Total 63 in 6 records, using 3 of 4 series.
+    Folded route at record 4, which saved 2 series.
+      route had 2 values then, and is missing from 31 in 5 records.
+    Trimmed route past 2 values, starting with "/c", from 4 in 1 record.
+    Trimmed zone past 2 values, starting with "z", from 32 in 1 record.
+    """
 }
 
 test "a label's own cap replaces the general one, and takes no place for its name" {
@@ -63,6 +97,12 @@ test "a label's own cap replaces the general one, and takes no place for its nam
     `{a="1", shop="n", till="t1", *=*} 2 in 1 record`,
     `{shop="s", a=*, till=*, *=*} 4 in 1 record`,
   ]
+
+  expect last_lines(table, 3) == """
+    Trimmed a past 1 value, starting with "2", from 4 in 1 record.
+    Trimmed till past 1 value, starting with "t2", from 4 in 1 record.
+    Dropped labels past the limit of 1 name, starting with b, from 6 in 2 records.
+    """
 }
 
 test "a record that overflows takes no place for its value" {

@@ -1,6 +1,6 @@
 // Names and values may come from outside, so nothing in them may pass for the package's own words.
 import json
-import totals { Cell, ConflictingLabel, Label, Totals }
+import totals { Cell, ConflictingCap, ConflictingLabel, Label, Totals }
 import ./helpers { listed, recorded }
 
 test "a name can't add lines to the report" {
@@ -48,6 +48,11 @@ fn expect_harmless(text: Str) {
   var dropping = Totals.new(2, name_limit: 0)
   dropping.record(1, [(text, text)])
   expect_lines("{dropping.report()}", 2)
+
+  var trimming = Totals.with_caps(2, general_cap: 0)
+  trimming.record(1, [(text, text)])
+  expect_lines("{trimming.report()}", 2)
+  expect_lines("{ConflictingCap { name: text }}", 1)
 
   // A name is a bare word or a JSON string, and a value is a JSON string, so each reads back.
   value = "{Cell.value(text)}"
