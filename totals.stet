@@ -254,7 +254,7 @@ pub fn Totals.query(self, conditions: [Condition] = [], group_by: [Str] = []) ->
       and if gaps.needs_overflow { @overflow.count > 0 } else { gaps.folded.size > 0 }
   }
 
-  var pending = Query.new(conditions, group_by)
+  var pending = Query.new(conditions, group_by, @store.caps)
   for at in 0..@store.families.size {
     invariant pending.is_sound() and not pending.needs_overflow()
     invariant every name: Text {

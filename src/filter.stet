@@ -1,4 +1,5 @@
 // Conditions on labels, which have a third answer for when the label is no longer known.
+import ./caps { Caps }
 import ./labels { Labels }
 import ./printing
 import ./truth
@@ -37,7 +38,11 @@ pub fn Condition.label(self) -> Str {
 
 // A condition that's ready to judge many series. A `one_of` may list as many values as there are
 // series, so they're looked up in a set.
-pub type Check { pub readonly condition: Condition, listed: Set<Text> }
+pub type Check {
+  pub readonly condition: Condition,
+  listed: Set<Text>,
+  pub readonly if_lost: Verdict = :undecided,  // For a series that has lost the label.
+}
   claim if @condition is :one_of(_, values) {
     every value: Text { @listed.has(value) == values.has(value) }
   }
@@ -46,6 +51,21 @@ pub fn Check.new(condition: Condition) -> Check {
   claim result.condition == condition
 
   Check { condition, listed: if condition is :one_of(_, values) { Set.of(values) } else { Set() } }
+}
+
+pub fn Check.with_caps(condition: Condition, caps: Caps) -> Check {
+  Check { ..Check.new(condition), if_lost: judge_lost(condition, caps) }
+}
+
+// A label that still has its cap can only have been lost by trimming, which spares its kept values.
+fn judge_lost(condition: Condition, caps: Caps) -> Verdict {
+  kept = caps.values.get(condition.label()) else return :undecided
+  match condition {
+    :equals(_, value) if kept.holders.has(value) => :rejected
+    :differs(_, value) if kept.holders.has(value) => :passes
+    :one_of(_, values) if values.all(value => kept.holders.has(value)) => :rejected
+    else => :undecided
+  }
 }
 
 pub fn Check.label(self) -> Str { @condition.label() }
@@ -61,7 +81,8 @@ pub fn Check.judge(self, cell: Cell) -> Verdict {
   match cell {
     :value(value) => if @accepts(value) { :passes } else { :rejected }
     :absent => if @accepts(none) { :passes } else { :rejected }
-    :folded | :overflow => :undecided
+    :folded => @if_lost
+    :overflow => :undecided
   }
 }
 

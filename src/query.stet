@@ -1,4 +1,5 @@
 // Filters and groups series, and keeps track of what the answer couldn't know.
+import ./caps { Caps }
 import ./exact
 import ./family { Entry, Family }
 import ./filter { Cell, Check, Condition }
@@ -21,7 +22,7 @@ pub data Breakdown { total: Tally, rows: List<Row> }
 
 // What an answer depends on and no longer has.
 pub data Gaps {
-  folded: List<Text>,  // The labels that it needed, and that were folded or may have been dropped.
+  folded: List<Text>,  // The labels that it needed, and that were folded, trimmed or maybe dropped.
   needs_overflow: Bool,  // Whether it needed the labels of amounts that overflowed.
   undecided: Tally,  // Amounts that may or may not pass the filter. They're in none of the rows.
 }
@@ -86,8 +87,9 @@ pub spec fn asks_about(conditions: [Condition], group_by: [Str], name: Str) -> B
   group_by.has(name) or any condition in conditions { condition.label() == name }
 }
 
-pub fn Query.new(conditions: [Condition], group_by: [Str]) -> Query {
-  Query { conditions, group_by, checks: conditions.map(Check.new) }
+pub fn Query.new(conditions: [Condition], group_by: [Str], caps: Caps) -> Query {
+  checks = conditions.map(condition => Check.with_caps(condition, caps))
+  Query { conditions, group_by, checks }
 }
 
 pub fn Query.offer_family(edit self, kept: Labels, members: Family, places: Places) {
@@ -206,15 +208,13 @@ pub fn Query.offer(
   @offered = proof_only(@offered + records)
 
   // If one condition rules the series out, it doesn't matter what else the series has lost.
-  var is_decided = true
+  var unsettled = List<Str>()
   for at, check in @checks {
     invariant every earlier in @checks[..at] {
       earlier.judge(cell_of(earlier.label())) is not :rejected
     }
 
-    invariant is_decided
-      == every earlier in @conditions[..at] { cell_of(earlier.label()).is_known() }
-    invariant if is_true and is_decided {
+    invariant if is_true and unsettled.is_empty() {
       every record in records { truth.meets_all(record.labels, @conditions[..at]) }
     }
 
@@ -232,12 +232,13 @@ pub fn Query.offer(
 
         return
       }
-      :undecided => is_decided = false
+      :undecided => unsettled.push(check.label())
       :passes => {}
     }
   }
 
-  used = @conditions.map(condition => condition.label()) + @group_by
+  is_decided = unsettled.is_empty()
+  used = unsettled + @group_by
   prove every name: Text { used.has(name) == asks_about(@conditions, @group_by, name) }
   for at, name in used {
     invariant every gap: (Text, Cell) {

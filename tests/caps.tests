@@ -1,5 +1,7 @@
 // A capped label keeps some of its values, and is trimmed from the amounts that have any other.
-import totals { Cap, ConflictingCap, ConflictingLabel, Tally, Totals, TrimmedLabel }
+import totals {
+  Cap, Condition, ConflictingCap, ConflictingLabel, Gaps, Tally, Totals, TrimmedLabel,
+}
 import ./helpers { listed, ordinary, pairs }
 
 // Records amounts of 1, 2, 4 and so on, going on from those that the table has.
@@ -37,6 +39,7 @@ test "a crawler's junk costs no ordinary route" {
     == [TrimmedLabel { name: "route", values: 50, first_value: "/junk30", lost_by }]
   :complete(second) = table.query([:equals("service", "1")], ["route"]) else panic("it has gaps")
   expect second.rows.map(row => row.tally.amount) == List.filled(20, i128(6))
+  expect table.query([:equals("route", "7")]) is :complete(one) and one.total.amount == 18
   :incomplete(all, _) = table.query(group_by: ["route"]) else panic("it was complete")
   expect all.rows.filter(row => row.key == [:folded]).map(row => row.tally.amount) == [1970]
 }
@@ -64,6 +67,51 @@ test "a listed value is kept though it comes after the places are gone" {
     """
 }
 
+test "a condition on kept values is settled where the label was trimmed" {
+  table = with_home_listed()
+  expect table.query([:equals("route", "/a")]) is :complete(equal) and equal.total.amount == 17
+  expect table.query([:differs("route", "/home")]) is :complete(rest) and rest.total.amount == 59
+  expect table.query([:one_of("route", ["/a", "/home"])], ["route"]) is :complete(both)
+    and both.rows.map(row => row.tally.amount) == [17, 4]
+  expect table.query([:one_of("route", [])]) is :complete(neither) and neither.total == Tally {}
+}
+
+const needs_route = Gaps {
+  folded: ["route"],
+  needs_overflow: false,
+  undecided: Tally { amount: 42, count: 3 },
+}
+
+test "any other condition goes as if the trimmed label had been folded" {
+  cases: List<(List<Condition>, Int)> = [
+    ([:equals("route", "/b")], 0),
+    ([:absent("route")], 0),
+    ([:present("route")], 21),
+    ([:one_of("route", ["/a", "/b"])], 17),
+    ([:differs("route", "/b")], 21),
+    ([:differs("route", "/a"), :present("route")], 4),
+  ]
+
+  for (conditions, total) in cases {
+    :incomplete(found, gaps) = with_home_listed().query(conditions) else panic("it was complete")
+    expect found.total.amount == total and gaps == needs_route
+  }
+}
+
+test "a series that passes by a kept value still can't be grouped by its trimmed label" {
+  answer = with_home_listed().query([:differs("route", "/a")], ["route"])
+  :incomplete(found, gaps) = answer else panic("it was complete")
+  expect found.rows.map(row => "{row}") == [`["/home"] 4 in 1 record`, "[(folded)] 42 in 3 records"]
+  expect gaps == Gaps { ..needs_route, undecided: Tally {} }
+}
+
+test "a kept value may still be in the overflow series" {
+  var table = Totals.with_caps(2, ["shop"], own_caps: [Cap { name: "a", keep: ["1"] }])
+  record_all(edit table, ["shop=n a=2", "shop=s a=1"])
+  expect table.query([:equals("a", "1")]) is :incomplete(_, gaps)
+    and gaps == Gaps { folded: [], needs_overflow: true, undecided: Tally.of(2) }
+}
+
 test "a listed value counts once as kept, even if it was never recorded" {
   var table = Totals.with_caps(10, own_caps: [Cap { name: "a", keep: ["x", "y", "x"], places: 1 }])
   record_all(edit table, ["a=1"])
@@ -75,7 +123,10 @@ test "a listed value counts once as kept, even if it was never recorded" {
 test "a capped label can still be folded, and then nothing more is trimmed from it" {
   var table = Totals.with_caps(4, general_cap: 2)
   record_all(edit table, ["route=/a zone=x", "route=/b zone=x", "route=/c zone=x"])
+  expect table.query([:equals("route", "/a")]) is :complete(found) and found.total.amount == 1
   record_all(edit table, ["route=/a zone=y", "route=/d zone=y", "zone=z"])
+  expect table.query([:equals("route", "/a")]) is :incomplete(_, gaps)
+    and gaps.undecided.amount == 31
   expect "{table.report()}" == """
     Total 63 in 6 records, using 3 of 4 series.
     Folded route at record 4, which saved 2 series.
