@@ -1,6 +1,6 @@
 // Compares the package with a model that keeps every record, and works everything out from those.
 import random
-import totals { Answer, Breakdown, Cell, Condition, Gaps, Label, Row, Series, Tally, Totals }
+import totals { Answer, Breakdown, Cap, Cell, Condition, Gaps, Label, Row, Series, Tally, Totals }
 
 type Name = a | b | c | d
 type Digit = Int where 0 <= it <= 2
@@ -11,13 +11,17 @@ type FewNames = Int where 0 <= it <= 4  // With four, nothing is dropped.
 data Step { amount: Int, values: [Digit?; 4] }
 data Record { amount: Int, labels: List<(Text, Text)> }
 
+data Caps { general: totals.ValueLimit? = none, own: List<Cap> = [] }
+
 data Model {
   limit: Int,
   protected: List<Text>,
   name_limit: Int,
+  caps: Caps,
   held: List<Record> = [],
   overflowed: List<Record> = [],
   folded: List<Text> = [],
+  held_at_fold: Map<Text, Int> = Map(),  // How many records were held when a label was folded.
   folds: List<totals.Fold> = [],  // Their `lost_by` is left empty, and worked out for each report.
 }
 
@@ -39,16 +43,20 @@ fn Model.unprotected(self) -> List<Text> {
   Name.all.map(name => Text(name.name)).filter(name => not @protected.has(name))
 }
 
-// The unprotected names of the held records, in the order that they first came.
-fn Model.names_seen(self) -> List<Text> {
-  names = @held.flat_map(record => record.labels.map(pair => pair.0).sorted())
-  Set.of(names.filter(name => not @protected.has(name))).keys()
+fn Model.needs_place(self, name: Str) -> Bool {
+  not @protected.has(name) and @caps.own.all(cap => cap.name != name)
 }
 
-// The unprotected names that have no place, whether or not they were recorded.
+// The held records' names that need a place, in the order that they first came.
+fn Model.names_seen(self) -> List<Text> {
+  names = @held.flat_map(record => record.labels.map(pair => pair.0).sorted())
+  Set.of(names.filter(name => @needs_place(name))).keys()
+}
+
+// The names that need a place and have none, whether or not they were recorded.
 fn Model.unplaced(self) -> List<Text> {
   seen = @names_seen()
-  @unprotected().filter(name => not seen.first_items(@name_limit).has(name))
+  @unprotected().filter(name => @needs_place(name) and not seen.first_items(@name_limit).has(name))
 }
 
 // The names that no series shows.
@@ -56,29 +64,69 @@ fn Model.gone(self) -> List<Text> { @folded + @unplaced() }
 
 fn Record.has_any(self, names: [Text]) -> Bool { @labels.any(pair => names.has(pair.0)) }
 
+// The held records that came no later than the label's fold.
+fn Model.until_fold(self, name: Str) -> List<Record> {
+  @held.first_items(@held_at_fold.get(name) else @held.size)
+}
+
+// Returns none if no cap applies to the label.
+fn Model.kept_values(self, name: Str) -> List<Text>? {
+  own = @caps.own.first_where(cap => cap.name == name)
+  places = try (own?.places else @caps.general)
+  if @protected.has(name) or @unplaced().has(name) { return none }
+  listed = Set.of(own?.keep else []).keys()
+  seen = Set.of(@until_fold(name).filter_map(record => record.get(name))).keys()
+  listed + seen.filter(value => not listed.has(value)).first_items(places)
+}
+
+// The held records, each without the values that aren't kept.
+fn Model.filed(self) -> List<Record> {
+  var records = @held
+  for name in @unprotected() {
+    kept = @kept_values(name) else continue
+    for edit record in records {
+      record.labels.retain(pair => pair.0 != name or kept.has(pair.1))
+    }
+  }
+
+  records
+}
+
+// For each held record, the labels of its series.
+fn Model.keys(self) -> List<List<(Text, Text)>> {
+  gone = @gone()
+  @filed().map(record => record.without(gone))
+}
+
+fn Model.trimmed(self, name: Str) -> totals.TrimmedLabel? {
+  kept = try @kept_values(name)
+  records = @until_fold(name).filter(each => each.get(name) is some(value) and not kept.has(value))
+  first_value = try records.first()?.get(name)
+  totals.TrimmedLabel { name, values: kept.size, first_value, lost_by: tally_of(records) }
+}
+
 // The value that each series has for a label, if it has one.
 fn Model.values_in_series(self, name: Str) -> List<Text> {
-  gone = @gone()
-  keys = Set.of(@held.map(record => record.without(gone))).keys()
-  keys.filter_map(labels => Record { amount: 0, labels }.get(name))
+  Set.of(@keys()).keys().filter_map(labels => Record { amount: 0, labels }.get(name))
 }
 
 fn Model.value_count(self, name: Str) -> Int { Set.of(@values_in_series(name)).size }
 
 // The labels to fold, with ties broken as NOTES.md says.
 fn Model.choice(self) -> List<Text> {
+  filed = @filed()
   names = @unprotected().filter(name => @value_count(name) > 0)
-  best = names.min_by(name => (count_without(@held, @gone() + [name]), -@value_count(name), name))
+  best = names.min_by(name => (count_without(filed, @gone() + [name]), -@value_count(name), name))
     else panic("there is nothing to fold")
 
-  to_beat = count_without(@held, @gone() + [best])
+  to_beat = count_without(filed, @gone() + [best])
   var needed = names.filter(name => to_beat >= @limit or @value_count(name) > @value_count(best))
-  if count_without(@held, @gone() + needed) >= to_beat { return [best] }
+  if count_without(filed, @gone() + needed) >= to_beat { return [best] }
 
   repeats = needed.map(name => (name, @values_in_series(name).size - @value_count(name)))
   for (name, _) in repeats.sorted_by(((name, count)) => (-count, @value_count(name), name)) {
     rest = needed.filter(other => other != name)
-    if count_without(@held, @gone() + rest) < to_beat { needed = rest }
+    if count_without(filed, @gone() + rest) < to_beat { needed = rest }
   }
 
   needed
@@ -94,16 +142,17 @@ fn Model.record(edit self, record: Record, chosen: [Text]) {
   }
 
   @held.push(record)
-  before = count_without(@held, @gone())
-  after = count_without(@held, @gone() + chosen)
+  filed = @filed()
+  before = count_without(filed, @gone())
+  after = count_without(filed, @gone() + chosen)
   expect after < @limit and chosen.is_empty() == (before < @limit)
   expect chosen.all(name => @unprotected().has(name) and not @gone().has(name))
   if chosen.is_empty() { return }
 
-  best = @unprotected().map(name => count_without(@held, @gone() + [name])).min() else before
+  best = @unprotected().map(name => count_without(filed, @gone() + [name])).min() else before
   expect if chosen.size == 1 { after == best } else { after < best }
   for spared in chosen {
-    expect count_without(@held, @gone() + chosen.filter(name => name != spared)) >= best
+    expect count_without(filed, @gone() + chosen.filter(name => name != spared)) >= best
   }
 
   expect chosen == @choice()
@@ -116,6 +165,7 @@ fn Model.record(edit self, record: Record, chosen: [Text]) {
   })
 
   @folded.extend(chosen)
+  for name in chosen { @held_at_fold[name] = @held.size }
 }
 
 fn Model.report(self) -> totals.Report {
@@ -140,19 +190,24 @@ fn Model.report(self) -> totals.Report {
     name_limit: @name_limit,
     first_dropped: @names_seen().get(@name_limit),
     dropped: tally_of(@held.filter(record => record.has_any(unplaced))),
+    trimmed: @unprotected().filter_map(name => @trimmed(name)),
   }
 }
 
+// The held records whose series has these labels. `keys` is what `Model.keys` returns.
+fn Model.held_under(self, keys: [List<(Text, Text)>], key: [(Text, Text)]) -> List<Record> {
+  List.filled_by(keys.size, at => at).filter(at => keys[at] == key).map(at => @held[at])
+}
+
 fn Model.series(self) -> List<Series> {
-  gone = @gone()
-  keys = Set.of(@held.map(record => record.without(gone))).keys().sorted()
-  unplaced = @unplaced()
-  var all = keys.map(key => {
-    records = @held.filter(record => record.without(gone) == key)
+  (keys, unplaced) = (@keys(), @unplaced())
+  var all = Set.of(keys).keys().sorted().map(key => {
+    records = @held_under(keys, key)
+    missing = @unprotected().filter(name => not unplaced.has(name) and key.all(p => p.0 != name))
     Series {
       key: :labels(key.map(((name, value)) => Label { name, value })),
       tally: tally_of(records),
-      folded: @folded.filter(name => records.any(record => record.get(name) is not none)).sorted(),
+      folded: missing.filter(name => records.any(record => record.get(name) is not none)),
       has_dropped: records.any(record => record.has_any(unplaced)),
     }
   })
@@ -175,9 +230,16 @@ fn run(
   protect: [Name],
   records: [Record],
   name_limit: FewNames = 4,
+  caps: Caps = Caps {},
 ) -> (Totals, Model) {
-  var table = Totals.new(limit, protect.map(name => name.name), name_limit)
-  var model = Model { limit, protected: protect.map(name => Text(name.name)), name_limit }
+  names = protect.map(name => name.name)
+  var table = if caps == Caps {} {
+    Totals.new(limit, names, name_limit)
+  } else {
+    Totals.with_caps(limit, names, name_limit, caps.general, caps.own)
+  }
+
+  var model = Model { limit, protected: names.map(name => Text(name)), name_limit, caps }
   for at, record in records {
     table.record(record.amount, record.labels.reversed().map(pair => (pair.0[..], pair.1[..])))
 
@@ -218,13 +280,25 @@ fn true_rows(records: [Record], group_by: [Str]) -> Map<List<Cell>, Tally> {
   Map.of_pairs(groups.map((key, members) => (copy key, tally_of(members))))
 }
 
-// The names that a held record's series has lost. Those are the folded ones that any of its amounts
+// The names that a series has lost. Those are the folded and trimmed ones that any of its amounts
 // had, and all that have no place if any of its amounts had one of them.
-fn Model.lost_names(self, record: Record) -> List<Text> {
-  (gone, unplaced) = (@gone(), @unplaced())
-  alike = @held.filter(other => other.without(gone) == record.without(gone))
-  @folded.filter(name => alike.any(other => other.get(name) is not none))
-    + unplaced.filter(_ => alike.any(other => other.has_any(unplaced)))
+fn Model.lost_names(self, keys: [List<(Text, Text)>], key: [(Text, Text)]) -> List<Text> {
+  (alike, unplaced) = (@held_under(keys, key), @unplaced())
+  @unprotected().filter(name => {
+    causes = if unplaced.has(name) { unplaced } else { [name] }
+    key.all(pair => pair.0 != name) and alike.any(other => other.has_any(causes))
+  })
+}
+
+// Whether the condition has an answer in a series that has lost its label.
+fn Model.settles(self, condition: Condition) -> Bool {
+  if @folded.has(condition.label()) { return false }
+  kept = @kept_values(condition.label()) else return false
+  match condition {
+    :equals(_, value) | :differs(_, value) => kept.has(value)
+    :one_of(_, values) => values.all(value => kept.has(value))
+    :present(_) | :absent(_) => false
+  }
 }
 
 // Writes out every combination of protected labels that the filter allows, and looks for each.
@@ -250,12 +324,14 @@ const cell_order: List<Cell> = [:value("0"), :value("1"), :value("2"), :absent, 
 fn Model.answer(self, conditions: [Condition], group_by: [Str]) -> Answer {
   used = conditions.map(condition => condition.label()) + group_by
   var placed = List<(List<Cell>, Record)>(), undecided = List<Record>(), needed = Set<Text>()
-  for record in @held {
-    lost = @lost_names(record).filter(name => used.has(name))
-    if conditions.any(c => not lost.has(c.label()) and not record.meets(c)) { continue }
+  (keys, unsettled) = (@keys(), conditions.filter(condition => not @settles(condition)))
+  for at, record in @held {
+    lost = @lost_names(keys, keys[at])
+    unknown = unsettled.filter(condition => lost.has(condition.label()))
+    if conditions.any(c => not unknown.has(c) and not record.meets(c)) { continue }
 
-    needed.extend(lost)
-    if conditions.any(condition => lost.has(condition.label())) {
+    needed.extend(lost.filter(name => group_by.has(name) or unknown.any(c => c.label() == name)))
+    if unknown.size > 0 {
       undecided.push(record)
     } else {
       key = group_by.map(name => if lost.has(name) { Cell.folded } else { record.cell(name) })
@@ -270,8 +346,8 @@ fn Model.answer(self, conditions: [Condition], group_by: [Str]) -> Answer {
     undecided.extend(overflowed)
   }
 
-  keys = Set.of(placed.map(pair => pair.0)).keys()
-  rows = keys
+  rows = Set.of(placed.map(pair => pair.0))
+    .keys()
     .sorted_by(key => key.map(cell => cell_order.find(cell) else panic("it's not listed")))
     .map(key => Row { key, tally: tally_of(placed.filter(p => p.0 == key).map(p => p.1)) })
 
@@ -305,8 +381,9 @@ fn check_query(table: Totals, model: Model, conditions: [Condition], group_by: [
       // The mark has a real cause.
       used = conditions.map(condition => condition.label()) + group_by
       expect gaps.needs_overflow or gaps.folded.size > 0
-      causes =
-        model.folded + model.unplaced().filter(_ => model.names_seen().size > model.name_limit)
+      causes = model.folded
+        + model.unprotected().filter(name => model.trimmed(name) is not none)
+        + model.unplaced().filter(_ => model.names_seen().size > model.name_limit)
       expect gaps.folded.all(name => causes.has(name) and used.has(name))
       if gaps.needs_overflow { expect model.overflowed.size > 0 and used.size > 0 }
     }
@@ -346,17 +423,30 @@ fn any_condition(edit rng: random.Rng) -> Condition {
   }
 }
 
+// A list may repeat a value, or have one that's never recorded.
+fn any_caps(edit rng: random.Rng, protect: [Name]) -> Caps {
+  general = if rng.below(4) == 0 { none } else { totals.ValueLimit.of(rng.below(3)) }
+  own = Name.all.filter(name => not protect.has(name) and rng.below(3) == 0).map(name => Cap {
+    name: name.name,
+    keep: List.filled_by(rng.below(3), _ => "{rng.below(4)}"),
+    places: rng.below(3),
+  })
+
+  Caps { general, own }
+}
+
 // Generated lists tend to be short and alike, so this draws runs that are sure to fill the table.
-fn check_busy_run(seed: Int, name_limit: FewNames) {
+fn check_busy_run(seed: Int, name_limit: FewNames, has_caps: Bool = false) {
   var rng = random.new(seed)
   protect = List.filled_by(rng.below(3), _ => any_name(edit rng))
+  caps = if has_caps { any_caps(edit rng, protect) } else { Caps {} }
   steps = List.filled_by(rng.below(25), _ => {
     var step = Step { amount: rng.below(2000) - 1000, values: [none; 4] }
     for edit value in step.values { value = Digit.of(rng.below(4)) }
     step
   })
 
-  (table, model) = run(rng.below(9) + 1, protect, steps.map(Step.record), name_limit)
+  (table, model) = run(rng.below(9) + 1, protect, steps.map(Step.record), name_limit, caps)
   for _ in 0..40 {
     conditions = List.filled_by(rng.below(4), _ => any_condition(edit rng))
     check_query(
@@ -375,10 +465,15 @@ test "busy runs that drop labels give the model's series and answers" {
   check_busy_run(seed, name_limit: seed % 4)
 }
 
+test "busy runs with caps give the model's series and answers" {
+  seed = each(500..900)
+  check_busy_run(seed, name_limit: seed % 5, has_caps: true)
+}
+
 // With only three values, several labels seldom have more than the best one. Here each label has
 // its own number of values, and some have so many that they explode.
-test "runs with ids give the model's folds" {
-  var rng = random.new(each(0..150))
+fn check_run_with_ids(seed: Int, caps: Caps) {
+  var rng = random.new(seed)
   spreads = Name.all.map(_ => [2, 3, 8, 1000][rng.below(4)])
   records = List.filled_by(20, amount => {
     is_plain = rng.below(3) == 0
@@ -391,7 +486,15 @@ test "runs with ids give the model's folds" {
     Record { amount, labels }
   })
 
-  _ = run(4 + rng.below(12), List.filled_by(rng.below(2), _ => any_name(edit rng)), records)
+  limit = 4 + rng.below(12)
+  _ = run(limit, List.filled_by(rng.below(2), _ => any_name(edit rng)), records, caps: caps)
+}
+
+test "runs with ids give the model's folds" { check_run_with_ids(each(0..150), Caps {}) }
+
+test "runs with capped ids give the model's folds" {
+  seed = each(150..250)
+  check_run_with_ids(seed, Caps { general: 2 + seed % 6 })
 }
 
 // The positions of the bits that are set.
