@@ -1,6 +1,6 @@
 // Checks that time grows in proportion to the input. It compares runs with each other, so it
 // doesn't depend on how fast the machine is.
-import totals { ConflictingLabel, Totals }
+import totals { Cap, ConflictingCap, ConflictingLabel, Totals }
 
 // One large run is compared with this many small ones, which have as much input between them.
 const factor = 100
@@ -9,13 +9,17 @@ const factor = 100
 // less.
 const most_slowdown = 10
 
-fn time_of(work: fn() fails ConflictingLabel) -> Duration {
+fn time_of(work: fn() fails ConflictingCap | ConflictingLabel) -> Duration {
   start = Clock.monotonic()
   work()
   Clock.monotonic() - start
 }
 
-fn is_proportional(title: Str, small: Int, work: fn(Int) fails ConflictingLabel) -> Bool {
+fn is_proportional(
+  title: Str,
+  small: Int,
+  work: fn(Int) fails ConflictingCap | ConflictingLabel,
+) -> Bool {
   smalls = time_of(() => {
     for _ in 0..factor { work(small) }
   })
@@ -84,6 +88,24 @@ fn fold_names(count: Int) {
   if table.report().folds.size < count - 10 { panic("the names weren't folded") }
 }
 
+// Every series has had its route trimmed, and the filter lists every route that's kept.
+fn list_every_kept_value(count: Int) {
+  keep = List.filled_by(count, n => "/page{n}")
+  var table = Totals.with_caps(count + 1, ["customer"], own_caps: [Cap { name: "route", keep }])
+  for n in 0..count {
+    table.record(1, [("customer", customer(n)), ("route", "/junk")])
+  }
+
+  if not table.query([:one_of("route", keep)]).is_complete() { panic("the filter wasn't settled") }
+}
+
+fn trim_names(count: Int) {
+  own_caps = List.filled_by(count, n => Cap { name: "user_{n}" })
+  var table = Totals.with_caps(2, own_caps: own_caps)
+  for cap in own_caps { table.record(1, [(cap.name, "y")]) }
+  if table.report().trimmed.size != count { panic("the names weren't trimmed") }
+}
+
 fn main() {
   results = [
     is_proportional("values in a filter", 500, list_every_customer),
@@ -95,6 +117,8 @@ fn main() {
     is_proportional("series with ids to weigh", 1000, series => weigh_ids(series, width: 2)),
     is_proportional("labels beside ids to weigh", 10, width => weigh_ids(100, width)),
     is_proportional("names that are folded", 500, fold_names),
+    is_proportional("kept values in a filter", 500, list_every_kept_value),
+    is_proportional("names with their own caps", 500, trim_names),
   ]
 
   if results.has(false) { panic("a large run was out of proportion") }

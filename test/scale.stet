@@ -1,5 +1,5 @@
 // Runs the package at the size that it's for: ten million request ids, a large table that's full,
-// and a million names.
+// a million names, and a million values under a cap.
 import totals { Totals }
 
 const routes = ["/", "/a", "/b", "/c", "/d", "/e", "/f", "/g", "/h", "/i"]
@@ -37,6 +37,15 @@ fn a_million_names() {
   if report.dropped.count != 999_900 { panic("the dropped records are wrong") }
 }
 
+fn a_million_capped_values() {
+  var table = Totals.with_caps(100_000, general_cap: 50_000)
+  for n in 0..1_000_000 { table.record(1, [("id", "{n}")]) }
+  report = table.report()
+  if report.folds.size != 0 or report.series_count != 50_001 { panic("the series are wrong") }
+  trimmed = report.trimmed.map(label => (label.name, label.lost_by.count))
+  if trimmed != [("id", 950_000)] { panic("the trimmed records are wrong") }
+}
+
 fn main() {
   start = Clock.monotonic()
   ten_million_request_ids()
@@ -45,5 +54,7 @@ fn main() {
   last = Clock.monotonic()
   a_million_names()
   Console.print("request ids: {middle - start}, overflow: {last - middle}")
-  Console.print("names: {Clock.monotonic() - last}")
+  after_names = Clock.monotonic()
+  a_million_capped_values()
+  Console.print("names: {after_names - last}, capped values: {Clock.monotonic() - after_names}")
 }
