@@ -41,7 +41,7 @@ pub fn Condition.label(self) -> Str {
 pub type Check {
   pub readonly condition: Condition,
   listed: Set<Text>,
-  pub readonly if_lost: Verdict = :undecided,  // For a series that has lost the label.
+  pub readonly is_settled: Bool = false,  // Whether it has an answer where the label is lost.
 }
   claim if @condition is :one_of(_, values) {
     every value: Text { @listed.has(value) == values.has(value) }
@@ -54,17 +54,17 @@ pub fn Check.new(condition: Condition) -> Check {
 }
 
 pub fn Check.with_caps(condition: Condition, caps: Caps) -> Check {
-  Check { ..Check.new(condition), if_lost: judge_lost(condition, caps) }
+  Check { ..Check.new(condition), is_settled: names_only_kept(condition, caps) }
 }
 
 // A label that still has its cap can only have been lost by trimming, which spares its kept values.
-fn judge_lost(condition: Condition, caps: Caps) -> Verdict {
-  kept = caps.values.get(condition.label()) else return :undecided
+// So to a condition that names no others, a lost value is the same as none.
+fn names_only_kept(condition: Condition, caps: Caps) -> Bool {
+  kept = caps.values.get(condition.label()) else return false
   match condition {
-    :equals(_, value) if kept.holders.has(value) => :rejected
-    :differs(_, value) if kept.holders.has(value) => :passes
-    :one_of(_, values) if values.all(value => kept.holders.has(value)) => :rejected
-    else => :undecided
+    :equals(_, value) | :differs(_, value) => kept.holders.has(value)
+    :one_of(_, values) => values.all(value => kept.holders.has(value))
+    :present(_) | :absent(_) => false
   }
 }
 
@@ -80,8 +80,8 @@ pub fn Check.judge(self, cell: Cell) -> Verdict {
 
   match cell {
     :value(value) => if @accepts(value) { :passes } else { :rejected }
-    :absent => if @accepts(none) { :passes } else { :rejected }
-    :folded => @if_lost
+    :folded if not @is_settled => :undecided
+    :absent | :folded => if @accepts(none) { :passes } else { :rejected }
     :overflow => :undecided
   }
 }
