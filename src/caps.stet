@@ -35,6 +35,8 @@ pub fn Caps.new(general: PlaceCount?, own: [Cap]) -> Caps {
 
 // Gives the label's value a place if it needs one and one is free. Returns whether it's kept.
 pub fn Caps.admit(edit self, label: Label) -> Bool {
+  // This spares a table with no caps a lookup for each label.
+  if @general is none and @values.is_empty() { return true }
   if edit @values.get(label.name) is some(found) { return found.admit(label.value) }
   count = @general else return true
   @values.get_or_insert(label.name, Places.new(count, Set())).admit(label.value)
