@@ -52,6 +52,8 @@ pub type Totals {
   pub readonly overflow: Tally = Tally {},
   protected: Set<Text>,
   store: Store,
+  own_caps: ProofOnly<List<Cap>>,
+  reserved: ProofOnly<Set<Text>>,                      // The names that need no place.
   recorded: ProofOnly<List<Record>> = proof_only([]),  // Every amount so far, with all its labels.
   overflowed: ProofOnly<List<Record>> = proof_only([]),
 }
@@ -59,14 +61,19 @@ pub type Totals {
   claim @store.size < @limit
   claim @overflow.count > 0 or @overflow == Tally {}
   claim truth.adds_up_to(@recorded, @grand_total) and truth.adds_up_to(@overflowed, @overflow)
-  claim @store.is_faithful() and @store.history_is_whole()
+  claim @store.is_faithful() and @store.history_is_whole() and @store.spares_the_rest()
 
   // No series has lost a protected label, or holds one where folding could reach it.
   claim every name in @protected { not @store.puts_at_risk(name) }
 
-  // Every protected name has a place, and no more than `name_limit` others do.
-  claim every name in @protected { @store.places.holders.has(name) }
-  claim @store.places.holders.size + @store.places.free == @protected.size + @name_limit
+  // Every name that's protected or has its own cap has a place, and no more than `name_limit`
+  // others do.
+  claim every name: Text {
+    @reserved.has(name) == (@protected.has(name) or @own_caps.any(cap => cap.name == name))
+  }
+
+  claim every name in @reserved { @store.places.holders.has(name) }
+  claim @store.places.holders.size + @store.places.free == @reserved.size + @name_limit
 
   // However you pick them out, each record is in one series or has overflowed.
   claim every figure: Figure {
@@ -126,8 +133,15 @@ fn empty_table(
   own_caps: [Cap],
 ) -> Totals {
   protected = Set.of(protect.map(name => Text(name)))
-  names = Places.new(name_limit, protected.union(Set.of(own_caps.map(cap => cap.name))))
-  Totals { limit, name_limit, protected, store: Store.new(names, Caps.new(general_cap, own_caps)) }
+  reserved = protected.union(Set.of(own_caps.map(cap => cap.name)))
+  Totals {
+    limit,
+    name_limit,
+    protected,
+    store: Store.new(Places.new(name_limit, reserved), Caps.new(general_cap, own_caps)),
+    own_caps: proof_only(own_caps),
+    reserved: proof_only(reserved),
+  }
 }
 
 // Adds an amount under some labels, which are names and values in any order. A call that fails
@@ -244,9 +258,10 @@ pub fn Totals.query(self, conditions: [Condition] = [], group_by: [Str] = []) ->
   // The gaps name just the folded labels that it needed, in order, and no mark is without a cause.
   claim every name: Text {
     query.names_folded(result, name)
-      == (query.asks_about(conditions, group_by, name) and any kept, members in @store.families {
-        members.hides(kept, @store.places, conditions, name)
-      })
+      == (query.asks_about(conditions, group_by, @store.caps, name, :folded)
+        and any kept, members in @store.families {
+          members.hides(kept, @store.places, @store.caps, conditions, name)
+        })
   }
 
   claim if result is :incomplete(_, gaps) {
@@ -257,11 +272,12 @@ pub fn Totals.query(self, conditions: [Condition] = [], group_by: [Str] = []) ->
   var pending = Query.new(conditions, group_by, @store.caps)
   for at in 0..@store.families.size {
     invariant pending.is_sound() and not pending.needs_overflow()
+    invariant identical(pending.caps, @store.caps)
     invariant every name: Text {
       pending.needs_folded(name)
-        == (query.asks_about(conditions, group_by, name) and any i in 0..at {
+        == (query.asks_about(conditions, group_by, @store.caps, name, :folded) and any i in 0..at {
           @store.families.value_at(i)
-            .hides(@store.families.key_at(i), @store.places, conditions, name)
+            .hides(@store.families.key_at(i), @store.places, @store.caps, conditions, name)
         })
     }
 
@@ -364,7 +380,13 @@ proof fn keeps_protected(given: Labels, protected: Set<Text>) {
 // a few lines of English.
 pub fn Totals.report(self) -> Report {
   claim every name: Text {
-    if @store.has_lost(name) { report.names_label(result.folds, name) }
+    if @store.is_folded(name) { report.names_label(result.folds, name) }
+  }
+
+  claim every name: Text {
+    if @store.has_lost(name) {
+      @store.is_folded(name) or any label in result.trimmed { label.name == name }
+    }
   }
 
   claim truth.adds_up_to(@overflowed, result.overflow)

@@ -1,7 +1,8 @@
 // A family is the series that have the same protected labels. It doesn't hold those labels itself,
 // so nothing that's done to it can touch them.
+import ./caps { Caps }
 import ./filter { Condition }
-import ./labels { Labels }
+import ./labels { Label, Labels }
 import ./places { Places }
 import ./series { Series }
 import ./tally { Tally }
@@ -35,16 +36,25 @@ pub spec fn Entry.hides(self, kept: Labels, others: Labels, places: Places, name
   @marks_lost(places, name) and truth.cell_in(kept + others, name) is :absent
 }
 
-// Whether the labels that the series still has are enough to fail a filter.
+// Whether one of its amounts had this label, and the series doesn't show it.
+pub spec fn Entry.lacks(self, kept: Labels, others: Labels, label: Label) -> Bool {
+  not kept.has(label)
+    and not others.has(label)
+    and any record in @records { record.labels.has(label) }
+}
+
+// Whether the labels that the series still has, and the values that it can't have had, are enough
+// to fail a filter.
 pub spec fn Entry.is_ruled_out(
   self,
   kept: Labels,
   others: Labels,
   places: Places,
+  caps: Caps,
   conditions: [Condition],
 ) -> Bool {
   any condition in conditions {
-    not @hides(kept, others, places, condition.label())
+    (not @hides(kept, others, places, condition.label()) or truth.is_settled(condition, caps))
       and not truth.meets(kept + others, condition)
   }
 }
@@ -90,17 +100,22 @@ pub spec fn Family.has_lost(self, name: Str) -> Bool {
   any _, entry in @series { entry.folded.has(name) }
 }
 
+pub spec fn Family.lacks(self, label: Label) -> Bool {
+  any others, entry in @series { entry.lacks(@kept, others, label) }
+}
+
 // Whether a series that could pass the filter has lost this label.
 pub spec fn Family.hides(
   self,
   kept: Labels,
   places: Places,
+  caps: Caps,
   conditions: [Condition],
   name: Str,
 ) -> Bool {
   any others, entry in @series {
     entry.hides(kept, others, places, name)
-      and not entry.is_ruled_out(kept, others, places, conditions)
+      and not entry.is_ruled_out(kept, others, places, caps, conditions)
   }
 }
 
@@ -119,6 +134,12 @@ pub fn Family.add(edit self, key: Labels, take entry: Entry) {
 
   claim every name: Text {
     if @has_lost(name) { (old self).has_lost(name) or (old entry.folded).has(name) }
+  }
+
+  claim every label: Label {
+    if @lacks(label) {
+      (old self).lacks(label) or (old entry).lacks(@kept, key, label)
+    }
   }
 
   claim @amount() == (old self).amount() + old entry.tally.amount
@@ -153,6 +174,10 @@ pub fn Family.fold(edit self, name: Str) {
     }
   }
 
+  claim every label: Label {
+    if @lacks(label) { (old self).lacks(label) or label.name == name }
+  }
+
   claim @amount() == (old self).amount()
   claim every figure: Figure { @measure(figure) == (old self).measure(figure) }
 
@@ -172,6 +197,10 @@ pub fn Family.fold(edit self, name: Str) {
       if @has_lost(each) {
         (old self).has_lost(each) or each == name and (old self).shows(each)
       }
+    }
+
+    invariant every label: Label {
+      if @lacks(label) { (old self).lacks(label) or label.name == name }
     }
 
     invariant @amount() == all[..at].sum(pair => pair.1.tally.amount)

@@ -48,12 +48,14 @@ pub type Check {
   }
 
 pub fn Check.new(condition: Condition) -> Check {
-  claim result.condition == condition
+  claim result.condition == condition and not result.is_settled
 
   Check { condition, listed: if condition is :one_of(_, values) { Set.of(values) } else { Set() } }
 }
 
 pub fn Check.with_caps(condition: Condition, caps: Caps) -> Check {
+  claim result.condition == condition and result.is_settled == truth.is_settled(condition, caps)
+
   Check { ..Check.new(condition), is_settled: names_only_kept(condition, caps) }
 }
 
@@ -71,7 +73,11 @@ fn names_only_kept(condition: Condition, caps: Caps) -> Bool {
 pub fn Check.label(self) -> Str { @condition.label() }
 
 pub fn Check.judge(self, cell: Cell) -> Verdict {
-  claim (result is :undecided) == not cell.is_known()
+  claim (result is :undecided) == not (cell.is_known() or cell is :folded and @is_settled)
+  claim if cell is :folded and @is_settled {
+    (result is :passes) == (@condition is :differs(_, _) | :absent(_))
+  }
+
   claim every given: Labels {
     if truth.cell_in(given, @label()) == cell {
       (result is :passes) == truth.meets(given, @condition)

@@ -3,7 +3,7 @@ import ./caps { Caps }
 import ./exact
 import ./family { Entry, Family }
 import ./filter { Cell, Check, Condition }
-import ./labels { Labels }
+import ./labels { Label, Labels }
 import ./places { Places }
 import ./printing
 import ./tally { Tally }
@@ -49,6 +49,7 @@ pub spec fn names_folded(answer: Answer, name: Str) -> Bool {
 pub type Query {
   pub readonly conditions: [Condition],
   pub readonly group_by: [Str],
+  pub readonly caps: ProofOnly<Caps>,
   checks: List<Check>,
   rows: Map<List<Cell>, Tally> = Map(),
   total: Tally = Tally {},
@@ -59,6 +60,7 @@ pub type Query {
 }
   claim @checks.size == @conditions.size
   claim every at, check in @checks { check.condition == @conditions[at] }
+  claim every check in @checks { check.is_settled == truth.is_settled(check.condition, @caps) }
   claim every gap in @unknown { not gap.1.is_known() }
 
 // Until a label is found missing, its figures are the true ones for the records that it was
@@ -83,50 +85,62 @@ pub spec fn Query.needs_overflow(self) -> Bool {
   any gap in @unknown { gap.1 is :overflow }
 }
 
-pub spec fn asks_about(conditions: [Condition], group_by: [Str], name: Str) -> Bool {
-  group_by.has(name) or any condition in conditions { condition.label() == name }
+// Whether the query needs to know the label, in a series that has `cell` in its place.
+pub spec fn asks_about(
+  conditions: [Condition],
+  group_by: [Str],
+  caps: Caps,
+  name: Str,
+  cell: Cell,
+) -> Bool {
+  group_by.has(name) or any condition in conditions {
+    condition.label() == name and not (cell is :folded and truth.is_settled(condition, caps))
+  }
 }
 
 pub fn Query.new(conditions: [Condition], group_by: [Str], caps: Caps) -> Query {
   checks = conditions.map(condition => Check.with_caps(condition, caps))
-  Query { conditions, group_by, checks }
+  Query { conditions, group_by, caps: proof_only(caps), checks }
 }
 
 pub fn Query.offer_family(edit self, kept: Labels, members: Family, places: Places) {
-  claim if (old self).is_sound() and members.kept == kept and members.is_faithful(places) {
-    @is_sound()
+  spec is_true = members.kept == kept and members.is_faithful(places) and every label: Label {
+    if members.lacks(label) { not (old @caps).keeps(label.name, label.value) }
   }
+
+  claim if (old self).is_sound() and is_true { @is_sound() }
 
   claim @needs_overflow() == (old self).needs_overflow()
   claim every name: Text {
     @needs_folded(name)
       == ((old self).needs_folded(name)
-        or asks_about(@conditions, @group_by, name)
-          and members.hides(kept, places, @conditions, name))
+        or asks_about(@conditions, @group_by, @caps, name, :folded)
+          and members.hides(kept, places, @caps, @conditions, name))
   }
 
-  claim @conditions == old @conditions and @group_by == old @group_by
+  claim @conditions == old @conditions
+    and @group_by == old @group_by
+    and identical(@caps, old @caps)
   claim every figure: Figure {
     figure.over(@offered) == figure.over(old @offered) + members.measure(figure)
   }
 
   for at in 0..members.series.size {
-    invariant if (old self).is_sound() and members.kept == kept and members.is_faithful(places) {
-      @is_sound()
-    }
-
+    invariant if (old self).is_sound() and is_true { @is_sound() }
     invariant @needs_overflow() == (old self).needs_overflow()
     invariant every name: Text {
       @needs_folded(name)
         == ((old self).needs_folded(name)
-          or asks_about(@conditions, @group_by, name) and any i in 0..at {
+          or asks_about(@conditions, @group_by, @caps, name, :folded) and any i in 0..at {
             members.series.value_at(i).hides(kept, members.series.key_at(i), places, name)
               and not members.series.value_at(i)
-                .is_ruled_out(kept, members.series.key_at(i), places, @conditions)
+                .is_ruled_out(kept, members.series.key_at(i), places, @caps, @conditions)
           })
     }
 
-    invariant @conditions == old @conditions and @group_by == old @group_by
+    invariant @conditions == old @conditions
+      and @group_by == old @group_by
+      and identical(@caps, old @caps)
     invariant every figure: Figure {
       figure.over(@offered)
         == figure.over(old @offered)
@@ -186,7 +200,11 @@ pub fn Query.offer(
 ) {
   spec is_true = records.size > 0 and truth.adds_up_to(records, tally) and every record in records {
     every name: Text {
-      not cell_of(name).is_known() or cell_of(name) == truth.cell_in(record.labels, name)
+      match cell_of(name) {
+        :value(_) | :absent => cell_of(name) == truth.cell_in(record.labels, name)
+        :folded => not truth.has_kept_value(record.labels, old @caps, name)
+        :overflow => true
+      }
     }
   }
 
@@ -196,14 +214,16 @@ pub fn Query.offer(
     @unknown.has(gap)
       == ((old @unknown).has(gap)
         or not is_ruled_out
-          and asks_about(@conditions, @group_by, gap.0)
+          and asks_about(@conditions, @group_by, @caps, gap.0, gap.1)
           and gap.1 == cell_of(gap.0)
           and not gap.1.is_known())
   }
 
   claim if (old self).is_sound() and is_true { @is_sound() }
   claim @offered == old @offered + records
-  claim @conditions == old @conditions and @group_by == old @group_by
+  claim @conditions == old @conditions
+    and @group_by == old @group_by
+    and identical(@caps, old @caps)
 
   @offered = proof_only(@offered + records)
 
@@ -214,6 +234,13 @@ pub fn Query.offer(
       earlier.judge(cell_of(earlier.label())) is not :rejected
     }
 
+    invariant every name: Text {
+      unsettled.has(name) == any earlier in @checks[..at] {
+        earlier.label() == name and earlier.judge(cell_of(name)) is :undecided
+      }
+    }
+
+    invariant every name in unsettled { not cell_of(name).is_known() }
     invariant if is_true and unsettled.is_empty() {
       every record in records { truth.meets_all(record.labels, @conditions[..at]) }
     }
@@ -239,7 +266,12 @@ pub fn Query.offer(
 
   is_decided = unsettled.is_empty()
   used = unsettled + @group_by
-  prove every name: Text { used.has(name) == asks_about(@conditions, @group_by, name) }
+  prove is_decided or not cell_of(used[0]).is_known()
+  prove every name: Text {
+    cell_of(name).is_known()
+      or used.has(name) == asks_about(@conditions, @group_by, @caps, name, cell_of(name))
+  }
+
   for at, name in used {
     invariant every gap: (Text, Cell) {
       @unknown.has(gap)
@@ -253,10 +285,6 @@ pub fn Query.offer(
 
     cell = cell_of(name)
     if not cell.is_known() { @unknown.put((name, cell)) }
-  }
-
-  prove if @unknown.is_empty() { is_decided } by {
-    prove every i, condition in @conditions { used[i] == condition.label() }
   }
 
   if is_decided {

@@ -23,19 +23,27 @@ pub type Store {
   claim @size == @families.values().sum(members => members.series.size)
   claim every kept, members in @families { members.kept == kept }
   claim every name, label in @folded { label.name == name }
+  claim every name, label in @trimmed { label.name == name }
   claim every name: Text {
-    if @has_lost(name) { @folded.has(name) }
+    if @has_lost(name) { @folded.has(name) or @trimmed.has(name) }
   }
 
-  // Only a name that has a place is remembered, in a series or as a folded label.
+  // Only a name that has a place is remembered, in a series or as a folded, trimmed or capped
+  // label.
   claim every name: Text {
-    if @puts_at_risk(name) or @folded.has(name) { @places.holders.has(name) }
+    if @puts_at_risk(name) or @folded.has(name) or @trimmed.has(name) { @places.holders.has(name) }
   }
+
+  claim every name, _ in @caps.values { @places.holders.has(name) and not @folded.has(name) }
 
 // The figures for each label are in `Store.folded`, where later records add to them.
 data PastFold { at_record: Int, series_saved: Int, names: List<Text> }
 
-pub fn Store.new(take places: Places, take caps: Caps) -> Store { Store { places, caps } }
+pub fn Store.new(take places: Places, take caps: Caps) -> Store {
+  proved require every name, _ in caps.values { places.holders.has(name) }
+
+  Store { places, caps }
+}
 
 pub spec fn Store.amount(self) -> Int {
   opaque
@@ -53,6 +61,26 @@ pub spec fn Store.is_faithful(self) -> Bool {
   opaque
 
   every _, members in @families { members.is_faithful(@places) }
+}
+
+pub spec fn Store.lacks(self, label: Label) -> Bool {
+  any _, members in @families { members.lacks(label) }
+}
+
+// Whether the label is folded, dropped or trimmed from any amount that has it, now and from now on.
+pub spec fn Store.gives_up(self, label: Label) -> Bool {
+  @folded.has(label.name)
+    or @places.free == 0 and not @places.holders.has(label.name)
+    or @caps.turns_away(label)
+}
+
+// No amount has lost any other label, so none has been trimmed of a value that's kept.
+pub spec fn Store.spares_the_rest(self) -> Bool {
+  opaque
+
+  every label: Label {
+    if @lacks(label) { @gives_up(label) }
+  }
 }
 
 pub spec fn Store.has_lost(self, name: Str) -> Bool {
@@ -110,6 +138,7 @@ pub fn Store.add(
     }
 
   claim if (old self).is_faithful() and is_true { @is_faithful() }
+  claim if (old self).spares_the_rest() and is_true { @spares_the_rest() }
   claim @size <= old @size + 1
   claim @places.follows(old @places) and @counts_drops(old self, tally, old others)
   claim every name in @places.holders {
@@ -137,11 +166,22 @@ pub fn Store.add(
 
   var entry = Entry { tally, records: proof_only([record]) }, remaining = Labels()
   for at, label in take others {
-    invariant every name in entry.folded { @folded.has(name) and labels.has_name(old others, name) }
+    invariant every name in entry.folded {
+      (@folded.has(name) or @trimmed.has(name)) and labels.has_name(old others, name)
+    }
+
     invariant every each in remaining { (old others).has(each) }
     invariant every each in (old others)[..at] {
-      remaining.has(each) or entry.marks_lost(@places, each.name)
+      remaining.has(each) or entry.marks_lost(@places, each.name) and @gives_up(each)
     }
+
+    invariant every each: Label {
+      if (old @caps).turns_away(each) { @caps.turns_away(each) }
+    }
+
+    invariant every name, _ in @caps.values { @places.holders.has(name) and not @folded.has(name) }
+    invariant every name, each in @trimmed { each.name == name and @places.holders.has(name) }
+    invariant every name, _ in old @trimmed { @trimmed.has(name) }
 
     invariant every name: Text { @folded.has(name) == (old @folded).has(name) }
     invariant every name, each in @folded { each.name == name }
@@ -162,7 +202,7 @@ pub fn Store.add(
       entry.has_dropped = true
       if @first_dropped is none { @first_dropped = label.name }
     } else if not @caps.admit(label) {
-      @count_trimmed(label, tally)
+      count_trimmed(edit @trimmed, @caps, label, tally)
       _ = entry.folded.put(label.name)
     } else {
       remaining.push(label)
@@ -178,10 +218,16 @@ pub fn Store.add(
 }
 
 // A label is only trimmed once its places are gone, so it never keeps more values than it does now.
-fn Store.count_trimmed(edit self, label: Label, tally: Tally) {
-  edit loss = @trimmed.get_or_insert_by(label.name, () => TrimmedLabel {
+fn count_trimmed(edit trimmed: Map<Text, TrimmedLabel>, caps: Caps, label: Label, tally: Tally) {
+  proved require every name, each in trimmed { each.name == name }
+  claim every name, each in trimmed { each.name == name }
+  claim every name: Text {
+    trimmed.has(name) == ((old trimmed).has(name) or name == label.name)
+  }
+
+  edit loss = trimmed.get_or_insert_by(label.name, () => TrimmedLabel {
     name: label.name,
-    values: @caps.values[label.name].holders.size,
+    values: caps.values[label.name].holders.size,
     first_value: label.value,
   })
 
@@ -193,6 +239,7 @@ pub fn Store.shrink_to(edit self, capacity: Int, at_record: Int) {
   claim @size <= capacity
   claim identical(@places, old @places) and @dropped == old @dropped
   claim if (old self).is_faithful() { @is_faithful() }
+  claim if (old self).spares_the_rest() { @spares_the_rest() }
   claim if (old self).history_is_whole() { @history_is_whole() }
   claim every name: Text {
     if @puts_at_risk(name) { (old self).puts_at_risk(name) }
@@ -227,6 +274,7 @@ fn Store.fold(edit self, name: Str) {
   proved require @places.holders.has(name)
   claim identical(@history, old @history)
   claim if (old self).is_faithful() { @is_faithful() }
+  claim if (old self).spares_the_rest() { @spares_the_rest() }
   claim every each: Text {
     @folded.has(each) == ((old @folded).has(each) or each == name)
   }
@@ -249,10 +297,14 @@ fn Store.fold(edit self, name: Str) {
     }
 
     invariant every each: Text {
-      if @has_lost(each) { @folded.has(each) }
+      if @has_lost(each) { @folded.has(each) or @trimmed.has(each) }
     }
 
     invariant if (old self).is_faithful() { @is_faithful() }
+    invariant every label: Label {
+      if @lacks(label) { (old self).lacks(label) or label.name == name }
+    }
+
     invariant @families.keys() == (old @families).keys()
     invariant @amount() == (old self).amount()
     invariant every key: Labels { @amount_under(key) == (old self).amount_under(key) }

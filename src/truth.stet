@@ -1,5 +1,6 @@
 // What a table with no limit would know, for claims to measure the real one by. None of it is
 // built, and it shares no function with the code that answers queries.
+import ./caps { Caps }
 import ./filter { Cell, Condition }
 import ./labels { Label }
 import ./tally { Tally }
@@ -31,6 +32,21 @@ pub spec fn meets(labels: [Label], condition: Condition) -> Bool {
 
 pub spec fn meets_all(labels: [Label], conditions: [Condition]) -> Bool {
   every condition in conditions { meets(labels, condition) }
+}
+
+// Whether one of the labels has this name, and a value that its cap keeps.
+pub spec fn has_kept_value(labels: [Label], caps: Caps, name: Str) -> Bool {
+  cell_in(labels, name) is :value(value) and caps.keeps(name, value)
+}
+
+// Whether the condition's label has a cap, and only values that it keeps are compared.
+pub spec fn is_settled(condition: Condition, caps: Caps) -> Bool {
+  match condition {
+    :equals(name, value) | :differs(name, value) => caps.keeps(name, value)
+    :one_of(name, values) => caps.values.has(name)
+      and every value in values { caps.keeps(name, value) }
+    :present(_) | :absent(_) => false
+  }
 }
 
 pub spec fn cells_in(labels: [Label], names: [Str]) -> [Cell] {
