@@ -52,7 +52,6 @@ pub type Totals {
   pub readonly overflow: Tally = Tally {},
   protected: Set<Text>,
   store: Store,
-  own_caps: ProofOnly<List<Cap>>,
   reserved: ProofOnly<Set<Text>>,                      // The names that need no place.
   recorded: ProofOnly<List<Record>> = proof_only([]),  // Every amount so far, with all its labels.
   overflowed: ProofOnly<List<Record>> = proof_only([]),
@@ -61,7 +60,8 @@ pub type Totals {
   claim @store.size < @limit
   claim @overflow.count > 0 or @overflow == Tally {}
   claim truth.adds_up_to(@recorded, @grand_total) and truth.adds_up_to(@overflowed, @overflow)
-  claim @store.is_faithful() and @store.history_is_whole() and @store.spares_the_rest()
+  claim @store.is_faithful() and @store.history_is_whole()
+  claim @store.spares_the_rest() and @store.is_within_caps()
 
   // No series has lost a protected label, or holds one where folding could reach it.
   claim every name in @protected { not @store.puts_at_risk(name) }
@@ -69,7 +69,7 @@ pub type Totals {
   // Every name that's protected or has its own cap has a place, and no more than `name_limit`
   // others do.
   claim every name: Text {
-    @reserved.has(name) == (@protected.has(name) or @own_caps.any(cap => cap.name == name))
+    @reserved.has(name) == (@protected.has(name) or @store.caps.own.any(cap => cap.name == name))
   }
 
   claim every name in @reserved { @store.places.holders.has(name) }
@@ -107,6 +107,7 @@ pub fn Totals.new(
   claim result.recorded.size == 0
   claim result.name_limit == name_limit and result.store.dropped == Tally {}
   claim every name: Text { result.protected.has(name) == protect.has(name) }
+  claim result.store.caps.general is none and result.store.caps.own.size == 0
 
   empty_table(limit, protect, name_limit, none, [])
 }
@@ -121,6 +122,17 @@ pub fn Totals.with_caps(
   general_cap: ValueLimit? = none,
   own_caps: [Cap] = [],
 ) -> Totals fails ConflictingCap {
+  claim fails == caps.has_conflict(own_caps, protect)
+  claim if succeeds {
+    result.limit == limit
+      and result.name_limit == name_limit
+      and result.recorded.size == 0
+      and result.store.dropped == Tally {}
+      and result.store.caps.general == general_cap
+      and result.store.caps.own == own_caps
+      and every name: Text { result.protected.has(name) == protect.has(name) }
+  }
+
   caps.refuse_conflicts(own_caps, protect)
   empty_table(limit, protect, name_limit, general_cap, own_caps)
 }
@@ -132,6 +144,8 @@ fn empty_table(
   general_cap: ValueLimit?,
   own_caps: [Cap],
 ) -> Totals {
+  proved require own_caps.all_distinct(cap => cap.name)
+
   protected = Set.of(protect.map(name => Text(name)))
   reserved = protected.union(Set.of(own_caps.map(cap => cap.name)))
   Totals {
@@ -139,7 +153,6 @@ fn empty_table(
     name_limit,
     protected,
     store: Store.new(Places.new(name_limit, reserved), Caps.new(general_cap, own_caps)),
-    own_caps: proof_only(own_caps),
     reserved: proof_only(reserved),
   }
 }
@@ -151,7 +164,7 @@ pub fn Totals.record(edit self, amount: Int, pairs: [(Str, Str)]) fails Conflict
   claim if succeeds { @grand_total.amount == old @grand_total.amount + amount }
   claim if fails { identical(self, old self) }
   claim @limit == old @limit and identical(@protected, old @protected)
-  claim @name_limit == old @name_limit
+  claim @name_limit == old @name_limit and @store.caps.follows(old @store.caps)
 
   // Nothing is folded while there's a series to spare.
   claim if old @store.size < @limit - 1 {
@@ -196,6 +209,7 @@ fn Totals.add(edit self, amount: Int, take given: Labels) {
   claim @grand_total.amount == old @grand_total.amount + amount
   claim @credits(old self, amount, old given)
   claim @places_names(old self, amount, old given)
+  claim @store.caps.follows(old @store.caps)
   claim if old @store.size < @limit - 1 {
     every name: Text { @store.is_folded(name) == (old @store).is_folded(name) }
   }

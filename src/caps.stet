@@ -15,10 +15,25 @@ ConflictingCap is Shown {
   }
 }
 
+pub spec fn has_conflict(own: [Cap], protect: [Str]) -> Bool {
+  not own.all_distinct(cap => cap.name) or any cap in own { protect.has(cap.name) }
+}
+
 // Fails with the first label by name that can't have its cap.
 pub fn refuse_conflicts(own: [Cap], protect: [Str]) fails ConflictingCap {
+  claim fails == has_conflict(own, protect)
+
   var taken = Set.of(protect.map(name => Text(name)))
-  for name in own.map(cap => cap.name).sorted() {
+  names = own.map(cap => cap.name).sorted()
+  proof permutation_distinct(own.map(cap => cap.name), names, name => name)
+  for at, name in names {
+    invariant every each: Text {
+      taken.has(each) == (protect.has(each) or names[..at].has(each))
+    }
+
+    invariant names[..at].all_distinct(each => each)
+    invariant every each in names[..at] { not protect.has(each) }
+
     if not taken.add(name) { fail ConflictingCap { name } }
   }
 }
@@ -27,11 +42,46 @@ pub type Caps {
   pub readonly general: PlaceCount?,
   // By the label's name. A label under the general cap is added when it first comes.
   pub readonly values: Map<Text, Places>,
+  pub readonly own: ProofOnly<List<Cap>>,
 }
+  // A label keeps every value that it lists, and its other values and free places add up to its
+  // cap.
+  claim every name, kept in @values {
+    every cap in @own {
+      if cap.name == name {
+        kept.holders.count(value => not cap.keep.has(value)) + kept.free == cap.places
+          and every value in cap.keep { kept.holders.has(value) }
+      }
+    }
+  }
+
+  claim every name, kept in @values {
+    @own.any(cap => cap.name == name)
+      or @general is some(count) and kept.holders.size + kept.free == count
+  }
 
 // Whether the value is listed for its label, or has a place.
 pub spec fn Caps.keeps(self, name: Str, value: Str) -> Bool {
   @values.get(name) is some(kept) and kept.holders.has(value)
+}
+
+// Whether the label's value is kept, or it has no cap.
+pub spec fn Caps.allows(self, label: Label) -> Bool {
+  @keeps(label.name, label.value) or @general is none and not @values.has(label.name)
+}
+
+// The caps are the same ones, and no label that still has its cap has given up a value.
+pub spec fn Caps.follows(self, before: Caps) -> Bool {
+  @general == before.general and @own == before.own and every name, kept in @values {
+    if before.values.get(name) is some(earlier) { kept.follows(earlier) }
+  }
+}
+
+// Nothing has changed, except that some labels may have been forgotten.
+pub spec fn Caps.is_part_of(self, before: Caps) -> Bool {
+  @general == before.general
+    and @own == before.own
+    and every name, _ in @values { identical(@values.get(name), before.values.get(name)) }
 }
 
 // Whether the label's value isn't kept, and would find no place.
@@ -41,15 +91,23 @@ pub spec fn Caps.turns_away(self, label: Label) -> Bool {
 }
 
 pub fn Caps.new(general: PlaceCount?, own: [Cap]) -> Caps {
-  claim result.general == general
+  proved require own.all_distinct(cap => cap.name)
+  claim result.general == general and result.own == own
   claim every name: Text { result.values.has(name) == own.any(cap => cap.name == name) }
 
-  Caps { general, values: Map.of(own, cap => (cap.name, Places.new(cap.places, Set.of(cap.keep)))) }
+  values = Map.of(own, cap => (cap.name, Places.new(cap.places, Set.of(cap.keep))))
+  Caps { general, values, own: proof_only(own) }
 }
 
 // Gives the label's value a place if it needs one and one is free. Returns whether it's kept.
 pub fn Caps.admit(edit self, label: Label) -> Bool {
-  claim result == not (old self).turns_away(label)
+  proved require @values.has(label.name) or every cap in @own { cap.name != label.name }
+  claim result == not (old self).turns_away(label) and result == @allows(label)
+  claim @follows(old self) and every name, _ in old @values { @values.has(name) }
+  claim every each: Label {
+    if (old self).allows(each) { @allows(each) }
+  }
+
   claim every each: Label {
     if (old self).turns_away(each) { @turns_away(each) }
   }
@@ -67,7 +125,7 @@ pub fn Caps.admit(edit self, label: Label) -> Bool {
 
 // Forgets a label that has been folded, and so keeps no values.
 pub fn Caps.remove(edit self, name: Str) {
-  claim not @values.has(name) and @general == old @general
+  claim not @values.has(name) and @general == old @general and @own == old @own
   claim every each: Text {
     each == name or identical(@values.get(each), (old @values).get(each))
   }

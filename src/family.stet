@@ -96,6 +96,10 @@ pub spec fn Family.shows(self, name: Str) -> Bool {
   any others, _ in @series { labels.has_name(others, name) }
 }
 
+pub spec fn Family.holds(self, label: Label) -> Bool {
+  any others, _ in @series { others.has(label) }
+}
+
 pub spec fn Family.has_lost(self, name: Str) -> Bool {
   any _, entry in @series { entry.folded.has(name) }
 }
@@ -142,6 +146,10 @@ pub fn Family.add(edit self, key: Labels, take entry: Entry) {
     }
   }
 
+  claim every label: Label {
+    if @holds(label) { (old self).holds(label) or key.has(label) }
+  }
+
   claim @amount() == (old self).amount() + old entry.tally.amount
   claim every figure: Figure {
     @measure(figure) == (old self).measure(figure) + figure.over(old entry.records)
@@ -178,6 +186,10 @@ pub fn Family.fold(edit self, name: Str) {
     if @lacks(label) { (old self).lacks(label) or label.name == name }
   }
 
+  claim every label: Label {
+    if @holds(label) { (old self).holds(label) }
+  }
+
   claim @amount() == (old self).amount()
   claim every figure: Figure { @measure(figure) == (old self).measure(figure) }
 
@@ -201,6 +213,10 @@ pub fn Family.fold(edit self, name: Str) {
 
     invariant every label: Label {
       if @lacks(label) { (old self).lacks(label) or label.name == name }
+    }
+
+    invariant every label: Label {
+      if @holds(label) { (old self).holds(label) }
     }
 
     invariant @amount() == all[..at].sum(pair => pair.1.tally.amount)

@@ -34,13 +34,16 @@ pub type Store {
     if @puts_at_risk(name) or @folded.has(name) or @trimmed.has(name) { @places.holders.has(name) }
   }
 
+  // A label has its cap until it's folded.
   claim every name, _ in @caps.values { @places.holders.has(name) and not @folded.has(name) }
+  claim every cap in @caps.own { @caps.values.has(cap.name) or @folded.has(cap.name) }
 
 // The figures for each label are in `Store.folded`, where later records add to them.
 data PastFold { at_record: Int, series_saved: Int, names: List<Text> }
 
 pub fn Store.new(take places: Places, take caps: Caps) -> Store {
   proved require every name, _ in caps.values { places.holders.has(name) }
+  proved require every cap in caps.own { caps.values.has(cap.name) }
 
   Store { places, caps }
 }
@@ -80,6 +83,19 @@ pub spec fn Store.spares_the_rest(self) -> Bool {
 
   every label: Label {
     if @lacks(label) { @gives_up(label) }
+  }
+}
+
+pub spec fn Store.holds(self, label: Label) -> Bool {
+  any _, members in @families { members.holds(label) }
+}
+
+// The series show only the values that a label's cap keeps, for as long as it has one.
+pub spec fn Store.is_within_caps(self) -> Bool {
+  opaque
+
+  every label: Label {
+    if @holds(label) { @folded.has(label.name) or @caps.allows(label) }
   }
 }
 
@@ -139,6 +155,8 @@ pub fn Store.add(
 
   claim if (old self).is_faithful() and is_true { @is_faithful() }
   claim if (old self).spares_the_rest() and is_true { @spares_the_rest() }
+  claim if (old self).is_within_caps() { @is_within_caps() }
+  claim @caps.follows(old @caps) and every name, _ in old @caps.values { @caps.values.has(name) }
   claim @size <= old @size + 1
   claim @places.follows(old @places) and @counts_drops(old self, tally, old others)
   claim every name in @places.holders {
@@ -181,6 +199,12 @@ pub fn Store.add(
 
     invariant every name, _ in @caps.values { @places.holders.has(name) and not @folded.has(name) }
     invariant every name, each in @trimmed { each.name == name and @places.holders.has(name) }
+    invariant @caps.follows(old @caps)
+      and every name, _ in old @caps.values { @caps.values.has(name) }
+    invariant every each: Label {
+      if (old @caps).allows(each) or remaining.has(each) { @caps.allows(each) }
+    }
+
     invariant every name, _ in old @trimmed { @trimmed.has(name) }
 
     invariant every name: Text { @folded.has(name) == (old @folded).has(name) }
@@ -240,6 +264,8 @@ pub fn Store.shrink_to(edit self, capacity: Int, at_record: Int) {
   claim identical(@places, old @places) and @dropped == old @dropped
   claim if (old self).is_faithful() { @is_faithful() }
   claim if (old self).spares_the_rest() { @spares_the_rest() }
+  claim if (old self).is_within_caps() { @is_within_caps() }
+  claim @caps.is_part_of(old @caps)
   claim if (old self).history_is_whole() { @history_is_whole() }
   claim every name: Text {
     if @puts_at_risk(name) { (old self).puts_at_risk(name) }
@@ -275,6 +301,8 @@ fn Store.fold(edit self, name: Str) {
   claim identical(@history, old @history)
   claim if (old self).is_faithful() { @is_faithful() }
   claim if (old self).spares_the_rest() { @spares_the_rest() }
+  claim if (old self).is_within_caps() { @is_within_caps() }
+  claim @caps.is_part_of(old @caps)
   claim every each: Text {
     @folded.has(each) == ((old @folded).has(each) or each == name)
   }
@@ -303,6 +331,10 @@ fn Store.fold(edit self, name: Str) {
     invariant if (old self).is_faithful() { @is_faithful() }
     invariant every label: Label {
       if @lacks(label) { (old self).lacks(label) or label.name == name }
+    }
+
+    invariant every label: Label {
+      if @holds(label) { (old self).holds(label) }
     }
 
     invariant @families.keys() == (old @families).keys()
