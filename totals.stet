@@ -105,7 +105,9 @@ pub fn Totals.new(
 ) -> Totals {
   claim result.limit == limit and result.grand_total == Tally {} and result.series_count() == 0
   claim result.recorded.size == 0
-  claim result.name_limit == name_limit and result.store.dropped == Tally {}
+  claim result.name_limit == name_limit
+    and result.store.dropped == Tally {}
+    and result.store.trimmed.is_empty()
   claim every name: Text { result.protected.has(name) == protect.has(name) }
   claim result.store.caps.general is none and result.store.caps.own.size == 0
 
@@ -128,6 +130,7 @@ pub fn Totals.with_caps(
       and result.name_limit == name_limit
       and result.recorded.size == 0
       and result.store.dropped == Tally {}
+      and result.store.trimmed.is_empty()
       and result.store.caps.general == general_cap
       and result.store.caps.own == own_caps
       and every name: Text { result.protected.has(name) == protect.has(name) }
@@ -171,11 +174,12 @@ pub fn Totals.record(edit self, amount: Int, pairs: [(Str, Str)]) fails Conflict
     every name: Text { @store.is_folded(name) == (old @store).is_folded(name) }
   }
 
-  // The amount is filed under all of its labels that aren't counted as dropped.
+  // The amount is filed under all of its labels that aren't counted as dropped or trimmed.
   claim if labels.from_pairs(pairs) returns given {
     @recorded == old @recorded + [Record { amount, labels: given }]
       and @credits(old self, amount, given)
       and @places_names(old self, amount, given)
+      and @counts_trims(old self, amount, given)
   }
 
   @add(amount, labels.from_pairs(pairs))
@@ -204,11 +208,18 @@ spec fn Totals.places_names(self, before: Totals, amount: Int, given: Labels) ->
     and (@overflow != before.overflow or @store.counts_drops(before.store, Tally.of(amount), given))
 }
 
+// Unless it overflows, a record counts for each unprotected label that's trimmed from it.
+spec fn Totals.counts_trims(self, before: Totals, amount: Int, given: Labels) -> Bool {
+  others = given.filter(label => not before.protected.has(label.name))
+  @overflow != before.overflow or @store.counts_trims(before.store, Tally.of(amount), others)
+}
+
 fn Totals.add(edit self, amount: Int, take given: Labels) {
   proved require labels.in_order(given)
   claim @grand_total.amount == old @grand_total.amount + amount
   claim @credits(old self, amount, old given)
   claim @places_names(old self, amount, old given)
+  claim @counts_trims(old self, amount, old given)
   claim @store.caps.follows(old @store.caps)
   claim if old @store.size < @limit - 1 {
     every name: Text { @store.is_folded(name) == (old @store).is_folded(name) }
@@ -406,6 +417,7 @@ pub fn Totals.report(self) -> Report {
   claim truth.adds_up_to(@overflowed, result.overflow)
     and truth.adds_up_to(@recorded, result.grand_total)
   claim result.dropped == @store.dropped
+  claim is_permutation(result.trimmed, @store.trimmed.values())
 
   protected = @protected.keys().sorted().map(name => {
     values = @store.families.filter_map((kept, _) => Text(try labels.value_of(kept, name)))

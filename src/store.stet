@@ -137,6 +137,38 @@ pub spec fn Store.counts_drops(self, before: Store, tally: Tally, given: Labels)
     and @dropped.count == before.dropped.count + tally.count
 }
 
+// Whether the label with this name is neither folded nor dropped, and its value finds no place.
+spec fn Store.trims(self, before: Store, given: [Label], name: Str) -> Bool {
+  not before.folded.has(name)
+    and @places.holders.has(name)
+    and any label in given { label.name == name and before.caps.turns_away(label) }
+}
+
+// The amount is counted, once, for each label that's trimmed from it, and for no other.
+pub spec fn Store.counts_trims(self, before: Store, tally: Tally, given: [Label]) -> Bool {
+  opaque
+
+  every name: Text {
+    if @trims(before, given, name) {
+      is_counted(@trimmed, before.trimmed, name, tally)
+    } else {
+      @trimmed.get(name) == before.trimmed.get(name)
+    }
+  }
+}
+
+spec fn is_counted(
+  after: Map<Text, TrimmedLabel>,
+  before: Map<Text, TrimmedLabel>,
+  name: Str,
+  tally: Tally,
+) -> Bool {
+  earlier = before.get(name)?.lost_by else Tally {}
+  after.get(name) is some(label)
+    and label.lost_by.amount == earlier.amount + tally.amount
+    and label.lost_by.count == earlier.count + tally.count
+}
+
 // Adds to the series with these protected and other labels, less any that have been folded or
 // whose names or values find no place.
 pub fn Store.add(
@@ -159,6 +191,7 @@ pub fn Store.add(
   claim @caps.follows(old @caps) and every name, _ in old @caps.values { @caps.values.has(name) }
   claim @size <= old @size + 1
   claim @places.follows(old @places) and @counts_drops(old self, tally, old others)
+  claim if labels.in_order(old others) { @counts_trims(old self, tally, old others) }
   claim every name in @places.holders {
     (old @places).holders.has(name) or labels.has_name(old others, name)
   }
@@ -206,6 +239,16 @@ pub fn Store.add(
     }
 
     invariant every name, _ in old @trimmed { @trimmed.has(name) }
+    invariant every name: Text {
+      labels.has_name((old others)[..at], name)
+        or identical(@caps.values.get(name), (old @caps).values.get(name))
+    }
+
+    invariant every each in (old others)[..at] {
+      @places.holders.has(each.name) or @places.free == 0
+    }
+
+    invariant if labels.in_order(old others) { @counts_trims(old self, tally, (old others)[..at]) }
 
     invariant every name: Text { @folded.has(name) == (old @folded).has(name) }
     invariant every name, each in @folded { each.name == name }
@@ -249,6 +292,11 @@ fn count_trimmed(edit trimmed: Map<Text, TrimmedLabel>, caps: Caps, label: Label
     trimmed.has(name) == ((old trimmed).has(name) or name == label.name)
   }
 
+  claim is_counted(trimmed, old trimmed, label.name, tally)
+  claim every name: Text {
+    name == label.name or trimmed.get(name) == (old trimmed).get(name)
+  }
+
   edit loss = trimmed.get_or_insert_by(label.name, () => TrimmedLabel {
     name: label.name,
     values: caps.values[label.name].holders.size,
@@ -265,7 +313,7 @@ pub fn Store.shrink_to(edit self, capacity: Int, at_record: Int) {
   claim if (old self).is_faithful() { @is_faithful() }
   claim if (old self).spares_the_rest() { @spares_the_rest() }
   claim if (old self).is_within_caps() { @is_within_caps() }
-  claim @caps.is_part_of(old @caps)
+  claim @caps.is_part_of(old @caps) and identical(@trimmed, old @trimmed)
   claim if (old self).history_is_whole() { @history_is_whole() }
   claim every name: Text {
     if @puts_at_risk(name) { (old self).puts_at_risk(name) }
@@ -302,7 +350,7 @@ fn Store.fold(edit self, name: Str) {
   claim if (old self).is_faithful() { @is_faithful() }
   claim if (old self).spares_the_rest() { @spares_the_rest() }
   claim if (old self).is_within_caps() { @is_within_caps() }
-  claim @caps.is_part_of(old @caps)
+  claim @caps.is_part_of(old @caps) and identical(@trimmed, old @trimmed)
   claim every each: Text {
     @folded.has(each) == ((old @folded).has(each) or each == name)
   }
