@@ -40,11 +40,12 @@ demo/main.stet is a longer program, which also runs into overflow.
 | Call | What it does |
 |-|-|
 | `Totals.new(limit, protect: names, name_limit: 100)` | Starts an empty table. One of the `limit` series is set aside for overflow. `name_limit` is 0 or more. You can leave out all but `limit`. |
+| `Totals.with_caps(limit, protect: names, name_limit: 100, general_cap: places, own_caps: caps)` | The same, with caps on labels' values. It fails with `ConflictingCap` if a protected name has its own cap, or any name has two, and gives the first such name in order. |
 | `record(amount, labels)` | Adds an Int, which may be negative. It fails with `ConflictingLabel` if a label is given two different values. |
 | `query(conditions, group_by: names)` | Adds up the amounts that meet every condition, with a row for each group. You can leave out either argument. |
 | `series()`, `series_count()` | List or count the series. The overflow series is last, once it's in use. |
 | `grand_total`, `overflow` | Each is a `Tally`, which has an exact i128 `amount` and a `count` of records. |
-| `report()` | Says which labels were folded and when, and what was dropped or overflowed. Print it, or read its fields. |
+| `report()` | Says which labels were folded and when, and what was trimmed, dropped or overflowed. Print it, or read its fields. |
 
 A condition is `:equals(name, value)`, `:differs(name, value)`, `:one_of(name, values)`, `:present(name)` or `:absent(name)`.
 
@@ -57,40 +58,83 @@ That's a guess about which labels are exploding. An ordinary label can still go 
 
 If each series already has a combination of protected labels to itself, no folding can make room for a new combination. Its amounts go to the overflow series, which has no labels. So protect only labels that have a bounded number of values.
 
+## Capping a label's values
+If a crawler asks one service for junk routes, folding would cost every service its routes, for good. With a cap, you lose just the junk:
+
+```stet
+import metrics/totals { Cap, Totals }
+
+fn main() {
+  routes = Cap { name: "route", keep: ["/checkout"], places: 50 }
+  var hits = Totals.with_caps(1000, protect: ["service"], general_cap: 20, own_caps: [routes])
+  for n in 0..360 { hits.record(1, [("service", "s{n % 3}"), ("route", "/page{n % 20}")]) }
+  for n in 0..2000 { hits.record(1, [("service", "s0"), ("route", "/junk{n}")]) }
+  hits.record(1, [("service", "s0"), ("route", "/checkout")])
+
+  for route in ["/page7", "/checkout"] {
+    if hits.query([:equals("route", route)]) is :complete(found) {
+      Console.print("{route}: {found.total}")
+    }
+  }
+
+  Console.print("{hits.report()}")
+}
+```
+```text
+/page7: 18 in 18 records
+/checkout: 1 in 1 record
+Total 2,361 in 2,361 records, using 92 of 1,000 series.
+Protected service, with 3 values.
+Trimmed route past 51 values, starting with "/junk30", from 1,970 in 1,970 records.
+```
+`general_cap` is how many places each unprotected label has for its values. A label's own `Cap` replaces that with a list of values to `keep` and a number of `places` for others, and by default has none of either. A label's *kept* values are its listed ones and those that have a place. Unlisted values take the places as they first come, across the whole table, and hold them for good.
+
+**Junk that comes first can take the places of ordinary values, unless they're listed.** Above, `/checkout` is only kept because it's listed. So list the values that you can't do without.
+
+If a value isn't kept and finds no place, the label is *trimmed*, and the amount is filed under its other labels. Its series lists the label in `folded`, and prints `route=*`. For each such label, the report's `trimmed` has its `name`, how many `values` are kept, the `first_value` that was trimmed, and the tally that it was `lost_by`.
+
+Such a series holds none of the label's kept values. So it fails `:equals` with a kept value and `:one_of` with only kept values, and passes `:differs` with a kept value, and those conditions leave an answer complete. Any other condition on the label, or grouping by it, goes as if the label had been folded there.
+
+A capped label can still be folded if the series don't fit. From then on it's like any folded label, even for its listed values, and nothing more is trimmed from it.
+
 ## When the names don't fit
-A table has places for `name_limit` different unprotected names, so ever new names can't make its memory grow without bound. Names take the places as they first come, and within a record in order of name. A name keeps its place for good, even once it's folded. Protected names need none.
+A table has places for `name_limit` different unprotected names, so ever new names can't make its memory grow without bound. Names take the places as they first come, and within a record in order of name. A name keeps its place for good, even once it's folded. A name that's protected or has its own cap needs none, and is never dropped.
 
 A label whose name finds no place is dropped, and the amount is filed under its other labels. Its series then has `has_dropped` set, and prints `*=*` after its other labels. The report has the `name_limit`, the `first_dropped` name, and the tally of the records that had any label `dropped`.
 
-Dropped names aren't remembered. So to a query, such a series has lost every unprotected name that has no place, even one that was never recorded, just as if it had been folded there.
+Dropped names aren't remembered. So to a query, such a series has lost every name that needs a place and has none, even one that was never recorded, just as if it had been folded there.
 
 An ordinary label that first comes after the places are gone is dropped too. So keep changing data in labels' values and not in their names, and protect the labels that you can't do without.
 
 ## Incomplete answers
-An answer is `:complete(found)` or `:incomplete(found, gaps)`. `found` has the `rows` and the `total` of the amounts that are known to pass the filter. Each cell of a row's `key` is `:value(text)`, `:absent`, `:folded` or `:overflow`. `gaps` names the `folded` labels that the query needed, says whether it `needs_overflow`, and has the `undecided` amounts, which may or may not pass the filter and are in no row. If amounts can be negative, those in `undecided` may cancel out, so its `amount` is no bound on the error.
+An answer is `:complete(found)` or `:incomplete(found, gaps)`. `found` has the `rows` and the `total` of the amounts that are known to pass the filter. Each cell of a row's `key` is `:value(text)`, `:absent`, `:folded` or `:overflow`. `gaps` names the labels that the query needed in `folded`, whether they were folded, trimmed or dropped, says whether it `needs_overflow`, and has the `undecided` amounts, which may or may not pass the filter and are in no row. If amounts can be negative, those in `undecided` may cancel out, so its `amount` is no bound on the error.
 
 ## What's proved
 These hold for every call that returns. The proofs keep every record with all of its labels, as src/truth.stet describes, and none of that is built.
 - `record` refuses an amount just when a label has two values, and then changes nothing. Otherwise it adds exactly the amount to the grand total.
 - The series that are listed, with overflow, add up to the grand total, and there are never more of them than the limit.
-- No series ever loses a protected label, by folding or dropping. The total that's stored for a combination of protected labels changes only by the amounts recorded under it, whatever is folded.
+- No series ever loses a protected label, by folding, trimming or dropping. The total that's stored for a combination of protected labels changes only by the amounts recorded under it, whatever is folded.
 - An amount overflows just when its combination of protected labels is new, and there are already `limit - 1` of those. Nothing is folded for such an amount, or while there's a series to spare.
-- At most `name_limit` unprotected names have places. Only a name that was recorded takes one, and it never gives it up. A record that's refused or that overflows takes none. Every unprotected name that a series shows, and every name that was folded, has a place.
+- A name that's protected or has its own cap always has a place, and at most `name_limit` others do. Only a name that was recorded takes one, and it never gives it up. A record that's refused or that overflows takes none. Every unprotected name that a series shows, and every name that was folded or trimmed, has a place.
 - A label is only dropped when its name has no place and none is free.
-- A complete answer has the total and the rows, with their amounts and counts, that you'd get from all of your records with no limit on series or names.
-- An answer's gaps name just the labels that the query uses and that are lost in a series which its other labels don't rule out. A label is lost there if it's marked as folded, or if it has no place and the series is marked as having dropped one. They're in order, with none twice. An answer is only incomplete if there's such a label, or something has overflowed.
-- The report's `folds` name every label that was folded out of a series, and its `overflow` is exactly what overflowed. Its `dropped` counts each amount that had a label dropped, once, and no other. An amount that overflows isn't among those.
+- `with_caps` fails just when a protected name has its own cap, or any name has two.
+- Until it's folded, a capped label keeps all of its listed values and no more others than it has places, and the series show only those. A record that's refused or that overflows takes no place for a value.
+- Apart from overflow, an amount only lacks a label that was folded or dropped, or whose value isn't kept and has no place free. So a kept value is never trimmed.
+- A complete answer has the total and the rows, with their amounts and counts, that you'd get from all of your records with no limits or caps.
+- An answer's gaps name just the labels that the query needs and that are lost in a series which it can't rule out. A condition on a label's kept values, as above, needs nothing and can rule a series out. A label is lost there if it's marked as folded or trimmed, or if it has no place and the series is marked as having dropped one. They're in order, with none twice. An answer is only incomplete if there's such a label, or something has overflowed.
+- The report's `folds` name every label that was folded out of a series, and its `overflow` is exactly what overflowed. Its `dropped` counts each amount that had a label dropped, once, and no other. Its `trimmed` counts each amount once for every label that was trimmed from it, and for no other. An amount that overflows counts as neither.
 
 ## What's only tested
-A model that keeps every record works out the exact series, answers and report for generated runs of up to four labels, with places for 0 to 4 names. It checks what the proofs leave out:
+A model that keeps every record works out the exact series, answers and report for generated runs of up to four labels, with places for 0 to 4 names, and with and without caps. It checks what the proofs leave out:
 - Which labels are chosen, that folding ends, and that a record which fits an existing series folds nothing.
 - The order in which a record's names take places, and that a dropped label makes no new series.
-- That a series is only marked as having folded or dropped labels if it had them, and the labels, figures and order with which `series()` lists each one.
+- That a label's places go to the first values that are recorded.
+- That a series is only marked as having folded, trimmed or dropped labels if it had them, and the labels, figures and order with which `series()` lists each one.
 - The order of an answer's rows, the rows and `undecided` of an incomplete answer, and which filters stay complete despite overflow. NOTES.md has that rule, which errs toward marking an answer.
-- That the report names no label that wasn't folded, its `first_dropped` and other figures, and the order of its lists.
+- That the report names no label that wasn't folded, its `first_dropped`, each trimmed label's `values` and `first_value`, its other figures, and the order of its lists.
 
 Other generated runs check that with room for more than twice the ordinary series, only ids are folded, and that no name is folded twice, so the list of folds is bounded too. Memory itself was only measured by hand.
 
-Examples cover all that's printed, the name in a `ConflictingLabel`, and records with many labels. Generated names and values check that none can add a line to what's printed, or pass for another label. Sums are checked for overflow at run time, which would take 2^63 records. Indexes and lookups that aren't proved safe are checked at run time too, so it isn't proved that a call never panics.
+Examples cover all that's printed, the name in a `ConflictingLabel` or a `ConflictingCap`, and records with many labels. Generated names and values check that none can add a line to what's printed, or pass for another label. Sums are checked for overflow at run time, which would take 2^63 records. Indexes and lookups that aren't proved safe are checked at run time too, so it isn't proved that a call never panics.
 
-test/scale.stet records ten million request ids, which takes about 3 seconds, overflows a table of 200,000 series, and records a million different names. test/growth.stet checks that time grows in proportion to the series, the labels in a record and the values in a `:one_of`. Each label that's folded, and each condition of a query, visits every series, but a record that causes no fold doesn't. So folding hundreds of labels together takes time by the square of their number.
+test/scale.stet records ten million request ids, which takes about 3 seconds, overflows a table of 200,000 series, records a million different names, and records a million values under a cap of 50,000. test/growth.stet checks that time grows in proportion to the series, the labels in a record, the caps and the values in a `:one_of`. Each label that's folded, and each condition of a query, visits every series, but a record that causes no fold doesn't. So folding hundreds of labels together takes time by the square of their number.
