@@ -251,7 +251,7 @@ pub fn Store.add(
     invariant if labels.in_order(old others) { @counts_trims(old self, tally, (old others)[..at]) }
 
     invariant every name: Text { @folded.has(name) == (old @folded).has(name) }
-    invariant every name, each in @folded { each.name == name }
+    invariant every name, each in @folded { each.name == name and @places.holders.has(name) }
     invariant @places.follows(old @places)
     invariant every name in @places.holders {
       (old @places).holders.has(name) or labels.has_name(old others, name)
@@ -282,6 +282,14 @@ pub fn Store.add(
   size_before = members.series.size
   members.add(remaining, entry)
   @size += members.series.size - size_before
+
+  // This step saves a long search.
+  prove every name: Text {
+    if @puts_at_risk(name) {
+      (old self).puts_at_risk(name)
+        or @places.holders.has(name) and labels.has_name(old others, name)
+    }
+  }
 }
 
 // A label is only trimmed once its places are gone, so it never keeps more values than it does now.
