@@ -1,7 +1,7 @@
 # Notes
 
 ## Open questions about the spec
-None.
+Is it right that listing a value can't make answers about its past complete? The ticket makes it a listed value, and a series that a label was trimmed from used to hold none of those. But a value may have been trimmed before it was listed, and the table doesn't remember which were. Rule 6 comes first, so the call succeeds, and a condition on that value is undecided in each series that the label had been trimmed from by then. I read rule 10 as being about amounts that are recorded while the value is kept. The other choice is to refuse the call once anything is trimmed, which is when it's needed most.
 
 ## Rules that must always hold
 1. The grand total is exactly the sum of what I recorded, and the series add up to it.
@@ -14,12 +14,14 @@ None.
 8. A label is only dropped when its name isn't protected, has no cap of its own and finds no place.
 9. Records with ever new label names can't make the table's memory grow without bound.
 10. A label never keeps more unlisted values than it has places, and a kept value is never trimmed from any amount.
+11. Once I've listed a value, no later record has it trimmed.
+12. Listing a value moves no amount, and neither takes nor frees a place.
 
 ## Other rules
 - Names and values are compared byte for byte. An empty value differs from a missing label, and a pair that's given twice counts once.
 - A value prints as a JSON string, and so does a name unless it's all ASCII letters, digits and `_ - . : /`. Line breaks, control characters and text direction marks are escaped.
 - The overflow series' place is always set aside, so a limit of 100 holds 99 labeled series.
-- The protected labels and the caps are fixed when a table is made. A record needn't have them, and lacking one counts as a combination of its own.
+- The protected labels and the caps are fixed when a table is made, except that a label's own list can grow. A record needn't have the protected labels, and lacking one counts as a combination of its own.
 - The record that doesn't fit is counted when the label to fold is chosen.
 - The best single label is the one that would combine the most series. A tie goes to the one with more values, and then to the first by name.
 - When several labels are folded together, each is spared if the rest would still combine more series than the best single label. Labels whose values repeat most are spared first, then those with fewer values, and then the first by name.
@@ -31,6 +33,9 @@ None.
 - Only the values that are in series count as a label's values, when one is chosen to fold and in the report's line on that fold.
 - A dropped label makes no new series and causes no fold. Its amount shares a series with those that never had it, and that whole series is marked.
 - The report's lines on trimmed labels come after the folds, in order of name. The line on dropped labels is next, and then any overflow. A report with any of those never says that no detail was given up.
+- A value that's listed after its label was trimmed counts among the kept values in the report's line on that label. The rest of the line stays, even if it starts with that value.
+- A value that already has a place isn't added to the list, so conditions on it stay settled in every series.
+- When a fold combines series, a label counts as trimmed from the new one since it was first trimmed from any of them.
 - An amount that lacks a label passes `:differs`.
 - A `:one_of` with an empty list fails in a series that its label was trimmed from, as it has no unkept value. It's undecided where the label was folded or dropped.
 - A folded label only makes an answer incomplete if a series that lost it isn't ruled out by another condition. It does so even if the lost amounts add up to zero.
