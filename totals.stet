@@ -26,6 +26,7 @@ pub type Fold = report.Fold
 pub type FoldedLabel = report.FoldedLabel
 pub type Gaps = query.Gaps
 pub type Label = labels.Label
+pub type NoOwnCap = caps.NoOwnCap
 pub type ProtectedLabel = report.ProtectedLabel
 pub type Report = report.Report
 pub type Row = query.Row
@@ -256,6 +257,13 @@ fn Totals.can_hold(self, kept: Labels) -> Bool {
 
 // How many series there may be, apart from the overflow series.
 fn Totals.capacity(self) -> Int { @limit - 1 }
+
+// Adds a value to the list of a label that has its own cap and hasn't been folded, so that no later
+// record has it trimmed. What was trimmed before stays where it is. A call that fails changes
+// nothing, and nor does one for a value that's already kept.
+pub fn Totals.list_value(edit self, name: Str, value: Str) fails NoOwnCap {
+  @store.list_value(name, value)
+}
 
 // The overflow series counts once something has gone to it.
 pub fn Totals.series_count(self) -> Int {

@@ -15,6 +15,15 @@ ConflictingCap is Shown {
   }
 }
 
+// A value was to be listed for a label that has no cap of its own, or has been folded.
+pub data NoOwnCap { name: Text }
+
+NoOwnCap is Shown {
+  fn text(self) -> Text {
+    "the label {printing.name(@name)} can't list a value, as it has no cap of its own or was folded"
+  }
+}
+
 pub spec fn has_conflict(own: [Cap], protect: [Str]) -> Bool {
   not own.all_distinct(cap => cap.name) or any cap in own { protect.has(cap.name) }
 }
@@ -42,6 +51,10 @@ pub type Caps {
   pub readonly general: PlaceCount?,
   // By the label's name. A label under the general cap is added when it first comes.
   pub readonly values: Map<Text, Places>,
+  // For each label that still has its own cap, the values that were listed after the table was
+  // made. Those listings are numbered from 1, across all of the labels.
+  pub readonly added: Map<Text, Map<Text, Size>>,
+  pub readonly listings: Size = 0,  // How many there have been.
   pub readonly own: ProofOnly<List<Cap>>,
 }
   // A label keeps every value that it lists, and its other values and free places add up to its
@@ -96,7 +109,22 @@ pub fn Caps.new(general: PlaceCount?, own: [Cap]) -> Caps {
   claim every name: Text { result.values.has(name) == own.any(cap => cap.name == name) }
 
   values = Map.of(own, cap => (cap.name, Places.new(cap.places, Set.of(cap.keep))))
-  Caps { general, values, own: proof_only(own) }
+  added = Map.of(own, cap => (cap.name, Map<Text, Size>()))
+  Caps { general, values, added, own: proof_only(own) }
+}
+
+// Keeps the value from now on, without a place. One that's already kept is left as it is.
+pub fn Caps.list_value(edit self, name: Str, value: Str) fails NoOwnCap {
+  edit added = @added.get(name) else fail NoOwnCap { name }
+  if not @values[name].reserve(value) { return }
+  @listings += 1
+  added[value] = @listings
+}
+
+// The number of the listing that made the value kept, or 0 if none did.
+pub fn Caps.listing_of(self, name: Str, value: Str) -> Size {
+  added = @added.get(name) else return 0
+  added.get(value) else 0
 }
 
 // Gives the label's value a place if it needs one and one is free. Returns whether it's kept.
@@ -131,4 +159,5 @@ pub fn Caps.remove(edit self, name: Str) {
   }
 
   @values.swap_remove(name)
+  @added.swap_remove(name)
 }

@@ -60,12 +60,15 @@ pub fn Check.with_caps(condition: Condition, caps: Caps) -> Check {
 }
 
 // A label that still has its cap can only have been lost by trimming, which spares its kept values.
-// So to a condition that names no others, a lost value is the same as none.
+// So to a condition that names no others, a lost value is the same as none. One that was listed
+// later doesn't count, as it may have been trimmed before that.
 fn names_only_kept(condition: Condition, caps: Caps) -> Bool {
   kept = caps.values.get(condition.label()) else return false
   match condition {
-    :equals(_, value) | :differs(_, value) => kept.holders.has(value)
-    :one_of(_, values) => values.all(value => kept.holders.has(value))
+    :equals(name, value) | :differs(name, value) =>
+      kept.holders.has(value) and caps.listing_of(name, value) == 0
+    :one_of(name, values) =>
+      values.all(value => kept.holders.has(value) and caps.listing_of(name, value) == 0)
     :present(_) | :absent(_) => false
   }
 }

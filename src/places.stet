@@ -1,5 +1,6 @@
 // Limits how many different texts are kept, such as a table's label names. A text never gives up
-// its place, so one that finds no place never will, and needn't be remembered.
+// its place, so one that finds no place never will, and needn't be remembered. It can still be
+// reserved, and then needs none.
 
 pub type PlaceCount = Int where it >= 0
 
@@ -28,5 +29,8 @@ pub fn Places.admit(edit self, text: Str) -> Bool {
   true
 }
 
-// Whether the text is turned away, now and from now on.
+// Keeps the text without giving it a place. Returns false if it was already kept.
+pub fn Places.reserve(edit self, text: Str) -> Bool { @holders.add(text) }
+
+// Whether the text is turned away, now and until it's reserved.
 pub fn Places.excludes(self, text: Str) -> Bool { @free == 0 and not @holders.has(text) }

@@ -1,5 +1,5 @@
 // Holds the labeled series, and folds labels away when it's told to shrink.
-import ./caps { Caps }
+import ./caps { Caps, NoOwnCap }
 import ./choice
 import ./family { Entry, Family }
 import ./labels { Label, Labels }
@@ -292,7 +292,7 @@ pub fn Store.add(
   }
 }
 
-// A label is only trimmed once its places are gone, so it never keeps more values than it does now.
+// A label is only trimmed once its places are gone, so only listing can add to the values it keeps.
 fn count_trimmed(edit trimmed: Map<Text, TrimmedLabel>, caps: Caps, label: Label, tally: Tally) {
   proved require every name, each in trimmed { each.name == name }
   claim every name, each in trimmed { each.name == name }
@@ -312,6 +312,12 @@ fn count_trimmed(edit trimmed: Map<Text, TrimmedLabel>, caps: Caps, label: Label
   })
 
   loss.lost_by.add(tally)
+}
+
+// Has a label keep one more value, and leaves the series as they are.
+pub fn Store.list_value(edit self, name: Str, value: Str) fails NoOwnCap {
+  @caps.list_value(name, value)
+  if edit @trimmed.get(name) is some(loss) { loss.values = @caps.values[name].holders.size }
 }
 
 // Folds labels until the series fit. There must be room for one series in each family.

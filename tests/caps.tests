@@ -2,16 +2,7 @@
 import totals {
   Cap, Condition, ConflictingCap, ConflictingLabel, Gaps, Tally, Totals, TrimmedLabel,
 }
-import ./helpers { listed, ordinary, pairs }
-
-// Records amounts of 1, 2, 4 and so on, going on from those that the table has.
-fn record_all(edit table: Totals, records: [Str]) {
-  for labels in records { table.record(1 << table.grand_total.count, pairs(labels)) }
-}
-
-fn last_lines(table: Totals, count: Size) -> Text {
-  "{table.report()}".lines().last_items(count).join("\n")
-}
+import ./helpers { last_lines, listed, ordinary, pairs, record_all }
 
 // The 360 ordinary series, and then a crawler's 2,000 routes at the first service.
 fn crawled() -> Totals {

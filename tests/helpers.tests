@@ -12,6 +12,15 @@ pub fn recorded(limit: totals.Limit, protect: [Str], records: [Str]) -> Totals {
   table
 }
 
+// Records amounts of 1, 2, 4 and so on, going on from those that the table has.
+pub fn record_all(edit table: Totals, records: [Str]) {
+  for labels in records { table.record(1 << table.grand_total.count, pairs(labels)) }
+}
+
+pub fn last_lines(table: Totals, count: Size) -> Text {
+  "{table.report()}".lines().last_items(count).join("\n")
+}
+
 pub fn listed(table: Totals) -> List<Text> { table.series().map(series => "{series}") }
 
 // Goes through 360 combinations in turn: 3 services, 20 routes, 3 statuses and 2 methods.

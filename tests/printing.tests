@@ -1,6 +1,6 @@
 // Names and values may come from outside, so nothing in them may pass for the package's own words.
 import json
-import totals { Cell, ConflictingCap, ConflictingLabel, Label, Totals }
+import totals { Cell, ConflictingCap, ConflictingLabel, Label, NoOwnCap, Totals }
 import ./helpers { listed, recorded }
 
 test "a name can't add lines to the report" {
@@ -53,6 +53,7 @@ fn expect_harmless(text: Str) {
   trimming.record(1, [(text, text)])
   expect_lines("{trimming.report()}", 2)
   expect_lines("{ConflictingCap { name: text }}", 1)
+  expect_lines("{NoOwnCap { name: text }}", 1)
 
   // A name is a bare word or a JSON string, and a value is a JSON string, so each reads back.
   value = "{Cell.value(text)}"
