@@ -290,11 +290,9 @@ pub fn Totals.query(self, conditions: [Condition] = [], group_by: [Str] = []) ->
 
   // The gaps name just the folded labels that it needed, in order, and no mark is without a cause.
   claim every name: Text {
-    query.names_folded(result, name)
-      == (query.asks_about(conditions, group_by, @store.caps, name, :folded)
-        and any kept, members in @store.families {
-          members.hides(kept, @store.places, @store.caps, conditions, name)
-        })
+    query.names_folded(result, name) == any kept, members in @store.families {
+      query.misses(conditions, group_by, @store.caps, @store.places, kept, members, name)
+    }
   }
 
   claim if result is :incomplete(_, gaps) {
@@ -307,11 +305,17 @@ pub fn Totals.query(self, conditions: [Condition] = [], group_by: [Str] = []) ->
     invariant pending.is_sound() and not pending.needs_overflow()
     invariant identical(pending.caps, @store.caps)
     invariant every name: Text {
-      pending.needs_folded(name)
-        == (query.asks_about(conditions, group_by, @store.caps, name, :folded) and any i in 0..at {
-          @store.families.value_at(i)
-            .hides(@store.families.key_at(i), @store.places, @store.caps, conditions, name)
-        })
+      pending.needs_folded(name) == any i in 0..at {
+        query.misses(
+          conditions,
+          group_by,
+          @store.caps,
+          @store.places,
+          @store.families.key_at(i),
+          @store.families.value_at(i),
+          name,
+        )
+      }
     }
 
     invariant every figure: Figure {
@@ -323,7 +327,7 @@ pub fn Totals.query(self, conditions: [Condition] = [], group_by: [Str] = []) ->
   }
 
   if not @overflow.is_empty() and not @rules_out_overflow(conditions) {
-    pending.offer(@overflow, @overflowed, _ => :overflow)
+    pending.offer(@overflow, @overflowed, Map(), _ => :overflow)
   } else {
     prove every figure: Figure {
       if figure.is_of(conditions, group_by) { figure.over(@overflowed) == 0 }

@@ -47,6 +47,10 @@ pub fn refuse_conflicts(own: [Cap], protect: [Str]) fails ConflictingCap {
   }
 }
 
+// The labels that a series has lost, each with how many listings there had been when it first did.
+// The values of those listings were kept by then, so the series hasn't lost any of them.
+pub type Losses = Map<Text, Size>
+
 pub type Caps {
   pub readonly general: PlaceCount?,
   // By the label's name. A label under the general cap is added when it first comes.
@@ -76,6 +80,11 @@ pub type Caps {
 // Whether the value is listed for its label, or has a place.
 pub spec fn Caps.keeps(self, name: Str, value: Str) -> Bool {
   @values.get(name) is some(kept) and kept.holders.has(value)
+}
+
+// Whether the value was only listed after there had been this many listings.
+pub spec fn Caps.lists_after(self, name: Str, value: Str, listings: Int) -> Bool {
+  @added.get(name) is some(values) and values.get(value) is some(number) and number > listings
 }
 
 // Whether the label's value is kept, or it has no cap.

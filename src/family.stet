@@ -1,6 +1,6 @@
 // A family is the series that have the same protected labels. It doesn't hold those labels itself,
 // so nothing that's done to it can touch them.
-import ./caps { Caps }
+import ./caps { Caps, Losses }
 import ./filter { Condition }
 import ./labels { Label, Labels }
 import ./places { Places }
@@ -13,7 +13,7 @@ import ./truth { Figure, Record }
 // there were some.
 pub data Entry {
   tally: Tally = Tally {},
-  folded: Set<Text> = Set(),
+  folded: Losses = Map(),
   has_dropped: Bool = false,
   records: ProofOnly<List<Record>> = proof_only([]),
 }
@@ -54,7 +54,8 @@ pub spec fn Entry.is_ruled_out(
   conditions: [Condition],
 ) -> Bool {
   any condition in conditions {
-    (not @hides(kept, others, places, condition.label()) or truth.is_settled(condition, caps))
+    (not @hides(kept, others, places, condition.label())
+        or truth.is_settled(condition, caps, @folded))
       and not truth.meets(kept + others, condition)
   }
 }
@@ -108,21 +109,6 @@ pub spec fn Family.lacks(self, label: Label) -> Bool {
   any others, entry in @series { entry.lacks(@kept, others, label) }
 }
 
-// Whether a series that could pass the filter has lost this label.
-pub spec fn Family.hides(
-  self,
-  kept: Labels,
-  places: Places,
-  caps: Caps,
-  conditions: [Condition],
-  name: Str,
-) -> Bool {
-  any others, entry in @series {
-    entry.hides(kept, others, places, name)
-      and not entry.is_ruled_out(kept, others, places, caps, conditions)
-  }
-}
-
 // Adds to the series that has these labels, and starts it if there is none.
 pub fn Family.add(edit self, key: Labels, take entry: Entry) {
   claim every places: Places {
@@ -157,7 +143,11 @@ pub fn Family.add(edit self, key: Labels, take entry: Entry) {
 
   if edit @series.get(key) is some(found) {
     found.tally.add(entry.tally)
-    found.folded.add_all(entry.folded)
+    for name, listings in entry.folded {
+      edit earliest = found.folded.get_or_insert(name, listings)
+      earliest = min(earliest, listings)
+    }
+
     found.has_dropped = found.has_dropped or entry.has_dropped
     found.records = proof_only(found.records + entry.records)
   } else {
@@ -226,7 +216,7 @@ pub fn Family.fold(edit self, name: Str) {
 
     remaining = labels.without(key, name)
     var moved = entry
-    if remaining.size < key.size { moved.folded.add(name) }
+    if remaining.size < key.size { moved.folded[name] = 0 }  // A fold spares no value.
     prove every places: Places {
       if (old self).is_faithful(places) { moved.is_faithful(@kept, remaining, places) }
     } by {
@@ -249,8 +239,8 @@ proof fn stays_faithful(
     after.has_dropped == before.has_dropped,
     after.tally == before.tally,
     after.records == before.records
-  require after.folded.has_all(before.folded),
-    after.folded.has(name) or not labels.has_name(key, name)
+  require every each, _ in before.folded { after.folded.has(each) }
+  require after.folded.has(name) or not labels.has_name(key, name)
   claim after.is_faithful(kept, key.filter(label => label.name != name), places)
 }
 

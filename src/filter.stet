@@ -1,5 +1,5 @@
 // Conditions on labels, which have a third answer for when the label is no longer known.
-import ./caps { Caps }
+import ./caps { Caps, Losses }
 import ./labels { Labels }
 import ./printing
 import ./truth
@@ -41,43 +41,49 @@ pub fn Condition.label(self) -> Str {
 pub type Check {
   pub readonly condition: Condition,
   listed: Set<Text>,
-  pub readonly is_settled: Bool = false,  // Whether it has an answer where the label is lost.
+  // It has an answer in a series that first lost the label after this many listings, or more.
+  pub readonly settled_after: Size? = none,
 }
   claim if @condition is :one_of(_, values) {
     every value: Text { @listed.has(value) == values.has(value) }
   }
 
 pub fn Check.new(condition: Condition) -> Check {
-  claim result.condition == condition and not result.is_settled
+  claim result.condition == condition and result.settled_after is none
 
   Check { condition, listed: if condition is :one_of(_, values) { Set.of(values) } else { Set() } }
 }
 
 pub fn Check.with_caps(condition: Condition, caps: Caps) -> Check {
-  claim result.condition == condition and result.is_settled == truth.is_settled(condition, caps)
+  claim result.condition == condition
 
-  Check { ..Check.new(condition), is_settled: names_only_kept(condition, caps) }
+  Check { ..Check.new(condition), settled_after: all_kept_after(condition, caps) }
 }
 
 // A label that still has its cap can only have been lost by trimming, which spares its kept values.
-// So to a condition that names no others, a lost value is the same as none. One that was listed
-// later doesn't count, as it may have been trimmed before that.
-fn names_only_kept(condition: Condition, caps: Caps) -> Bool {
-  kept = caps.values.get(condition.label()) else return false
+// So to a condition that names no others, a lost value is the same as none. Returns how many
+// listings it took for that to be so, or none if it isn't.
+fn all_kept_after(condition: Condition, caps: Caps) -> Size? {
+  kept = try caps.values.get(condition.label())
   match condition {
-    :equals(name, value) | :differs(name, value) =>
-      kept.holders.has(value) and caps.listing_of(name, value) == 0
-    :one_of(name, values) =>
-      values.all(value => kept.holders.has(value) and caps.listing_of(name, value) == 0)
-    :present(_) | :absent(_) => false
+    :equals(name, value) | :differs(name, value) if kept.holders.has(value) =>
+      caps.listing_of(name, value)
+    :one_of(name, values) if values.all(value => kept.holders.has(value)) =>
+      values.map(value => caps.listing_of(name, value)).max() else 0
+    else => none
   }
+}
+
+pub fn Check.is_settled(self, losses: Losses) -> Bool {
+  needed = @settled_after else return false
+  needed == 0 or losses.get(@label()) is some(listings) and needed <= listings
 }
 
 pub fn Check.label(self) -> Str { @condition.label() }
 
-pub fn Check.judge(self, cell: Cell) -> Verdict {
-  claim (result is :undecided) == not (cell.is_known() or cell is :folded and @is_settled)
-  claim if cell is :folded and @is_settled {
+pub fn Check.judge(self, cell: Cell, losses: Losses = Map()) -> Verdict {
+  claim (result is :undecided) == not (cell.is_known() or cell is :folded and @is_settled(losses))
+  claim if cell is :folded and @is_settled(losses) {
     (result is :passes) == (@condition is :differs(_, _) | :absent(_))
   }
 
@@ -89,7 +95,7 @@ pub fn Check.judge(self, cell: Cell) -> Verdict {
 
   match cell {
     :value(value) => if @accepts(value) { :passes } else { :rejected }
-    :folded if not @is_settled => :undecided
+    :folded if not @is_settled(losses) => :undecided
     :absent | :folded => if @accepts(none) { :passes } else { :rejected }
     :overflow => :undecided
   }

@@ -1,5 +1,5 @@
 // Filters and groups series, and keeps track of what the answer couldn't know.
-import ./caps { Caps }
+import ./caps { Caps, Losses }
 import ./exact
 import ./family { Entry, Family }
 import ./filter { Cell, Check, Condition }
@@ -60,7 +60,12 @@ pub type Query {
 }
   claim @checks.size == @conditions.size
   claim every at, check in @checks { check.condition == @conditions[at] }
-  claim every check in @checks { check.is_settled == truth.is_settled(check.condition, @caps) }
+  claim every check in @checks {
+    every losses: Losses {
+      check.is_settled(losses) == truth.is_settled(check.condition, @caps, losses)
+    }
+  }
+
   claim every gap in @unknown { not gap.1.is_known() }
 
 // Until a label is found missing, its figures are the true ones for the records that it was
@@ -90,11 +95,30 @@ pub spec fn asks_about(
   conditions: [Condition],
   group_by: [Str],
   caps: Caps,
+  losses: Losses,
   name: Str,
   cell: Cell,
 ) -> Bool {
   group_by.has(name) or any condition in conditions {
-    condition.label() == name and not (cell is :folded and truth.is_settled(condition, caps))
+    condition.label() == name
+      and not (cell is :folded and truth.is_settled(condition, caps, losses))
+  }
+}
+
+// Whether a series that could pass the filter has lost this label, and the query needs it there.
+pub spec fn misses(
+  conditions: [Condition],
+  group_by: [Str],
+  caps: Caps,
+  places: Places,
+  kept: Labels,
+  members: Family,
+  name: Str,
+) -> Bool {
+  any others, entry in members.series {
+    entry.hides(kept, others, places, name)
+      and not entry.is_ruled_out(kept, others, places, caps, conditions)
+      and asks_about(conditions, group_by, caps, entry.folded, name, :folded)
   }
 }
 
@@ -114,8 +138,7 @@ pub fn Query.offer_family(edit self, kept: Labels, members: Family, places: Plac
   claim every name: Text {
     @needs_folded(name)
       == ((old self).needs_folded(name)
-        or asks_about(@conditions, @group_by, @caps, name, :folded)
-          and members.hides(kept, places, @caps, @conditions, name))
+        or misses(@conditions, @group_by, @caps, places, kept, members, name))
   }
 
   claim @conditions == old @conditions
@@ -130,12 +153,19 @@ pub fn Query.offer_family(edit self, kept: Labels, members: Family, places: Plac
     invariant @needs_overflow() == (old self).needs_overflow()
     invariant every name: Text {
       @needs_folded(name)
-        == ((old self).needs_folded(name)
-          or asks_about(@conditions, @group_by, @caps, name, :folded) and any i in 0..at {
-            members.series.value_at(i).hides(kept, members.series.key_at(i), places, name)
-              and not members.series.value_at(i)
-                .is_ruled_out(kept, members.series.key_at(i), places, @caps, @conditions)
-          })
+        == ((old self).needs_folded(name) or any i in 0..at {
+          members.series.value_at(i).hides(kept, members.series.key_at(i), places, name)
+            and not members.series.value_at(i)
+              .is_ruled_out(kept, members.series.key_at(i), places, @caps, @conditions)
+            and asks_about(
+              @conditions,
+              @group_by,
+              @caps,
+              members.series.value_at(i).folded,
+              name,
+              :folded,
+            )
+        })
     }
 
     invariant @conditions == old @conditions
@@ -149,7 +179,12 @@ pub fn Query.offer_family(edit self, kept: Labels, members: Family, places: Plac
 
     others = members.series.key_at(at)
     entry = members.series.value_at(at)
-    @offer(entry.tally, entry.records, name => cell_in_series(name, kept, others, entry, places))
+    @offer(
+      entry.tally,
+      entry.records,
+      entry.folded,
+      name => cell_in_series(name, kept, others, entry, places),
+    )
   }
 }
 
@@ -196,25 +231,28 @@ pub fn Query.offer(
   edit self,
   tally: Tally,
   records: ProofOnly<List<Record>>,
+  losses: Losses,
   cell_of: fn(Str) -> Cell,
 ) {
   spec is_true = records.size > 0 and truth.adds_up_to(records, tally) and every record in records {
     every name: Text {
       match cell_of(name) {
         :value(_) | :absent => cell_of(name) == truth.cell_in(record.labels, name)
-        :folded => not truth.has_kept_value(record.labels, old @caps, name)
+        :folded => not truth.has_spared_value(record.labels, old @caps, losses, name)
         :overflow => true
       }
     }
   }
 
-  spec is_ruled_out = any check in old @checks { check.judge(cell_of(check.label())) is :rejected }
+  spec is_ruled_out = any check in old @checks {
+    check.judge(cell_of(check.label()), losses) is :rejected
+  }
 
   claim every gap: (Text, Cell) {
     @unknown.has(gap)
       == ((old @unknown).has(gap)
         or not is_ruled_out
-          and asks_about(@conditions, @group_by, @caps, gap.0, gap.1)
+          and asks_about(@conditions, @group_by, @caps, losses, gap.0, gap.1)
           and gap.1 == cell_of(gap.0)
           and not gap.1.is_known())
   }
@@ -231,12 +269,12 @@ pub fn Query.offer(
   var unsettled = List<Str>()
   for at, check in @checks {
     invariant every earlier in @checks[..at] {
-      earlier.judge(cell_of(earlier.label())) is not :rejected
+      earlier.judge(cell_of(earlier.label()), losses) is not :rejected
     }
 
     invariant every name: Text {
       unsettled.has(name) == any earlier in @checks[..at] {
-        earlier.label() == name and earlier.judge(cell_of(name)) is :undecided
+        earlier.label() == name and earlier.judge(cell_of(name), losses) is :undecided
       }
     }
 
@@ -245,7 +283,7 @@ pub fn Query.offer(
       every record in records { truth.meets_all(record.labels, @conditions[..at]) }
     }
 
-    match check.judge(cell_of(check.label())) {
+    match check.judge(cell_of(check.label()), losses) {
       :rejected => {
         prove if is_true {
           every record in records { not truth.meets(record.labels, check.condition) }
@@ -269,7 +307,7 @@ pub fn Query.offer(
   prove is_decided or not cell_of(used[0]).is_known()
   prove every name: Text {
     cell_of(name).is_known()
-      or used.has(name) == asks_about(@conditions, @group_by, @caps, name, cell_of(name))
+      or used.has(name) == asks_about(@conditions, @group_by, @caps, losses, name, cell_of(name))
   }
 
   for at, name in used {

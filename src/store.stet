@@ -217,7 +217,7 @@ pub fn Store.add(
 
   var entry = Entry { tally, records: proof_only([record]) }, remaining = Labels()
   for at, label in take others {
-    invariant every name in entry.folded {
+    invariant every name, _ in entry.folded {
       (@folded.has(name) or @trimmed.has(name)) and labels.has_name(old others, name)
     }
 
@@ -264,13 +264,13 @@ pub fn Store.add(
 
     if edit @folded.get(label.name) is some(loss) {
       loss.lost_by.add(tally)
-      _ = entry.folded.put(label.name)
+      entry.folded[label.name] = @caps.listings
     } else if not @places.admit(label.name) {
       entry.has_dropped = true
       if @first_dropped is none { @first_dropped = label.name }
     } else if not @caps.admit(label) {
       count_trimmed(edit @trimmed, @caps, label, tally)
-      _ = entry.folded.put(label.name)
+      entry.folded[label.name] = @caps.listings
     } else {
       remaining.push(label)
     }

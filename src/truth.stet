@@ -1,6 +1,6 @@
 // What a table with no limit would know, for claims to measure the real one by. None of it is
 // built, and it shares no function with the code that answers queries.
-import ./caps { Caps }
+import ./caps { Caps, Losses }
 import ./filter { Cell, Condition }
 import ./labels { Label }
 import ./tally { Tally }
@@ -34,17 +34,22 @@ pub spec fn meets_all(labels: [Label], conditions: [Condition]) -> Bool {
   every condition in conditions { meets(labels, condition) }
 }
 
-// Whether one of the labels has this name, and a value that its cap keeps.
-pub spec fn has_kept_value(labels: [Label], caps: Caps, name: Str) -> Bool {
-  cell_in(labels, name) is :value(value) and caps.keeps(name, value)
+// Whether the value is kept, and wasn't listed only after a series had first lost its label.
+pub spec fn is_spared(caps: Caps, losses: Losses, name: Str, value: Str) -> Bool {
+  caps.keeps(name, value) and not caps.lists_after(name, value, losses.get(name) else 0)
 }
 
-// Whether the condition's label has a cap, and only values that it keeps are compared.
-pub spec fn is_settled(condition: Condition, caps: Caps) -> Bool {
+// Whether one of the labels has this name, and a value that's spared.
+pub spec fn has_spared_value(labels: [Label], caps: Caps, losses: Losses, name: Str) -> Bool {
+  cell_in(labels, name) is :value(value) and is_spared(caps, losses, name, value)
+}
+
+// Whether the condition's label has a cap, and only values that are spared are compared.
+pub spec fn is_settled(condition: Condition, caps: Caps, losses: Losses) -> Bool {
   match condition {
-    :equals(name, value) | :differs(name, value) => caps.keeps(name, value)
+    :equals(name, value) | :differs(name, value) => is_spared(caps, losses, name, value)
     :one_of(name, values) => caps.values.has(name)
-      and every value in values { caps.keeps(name, value) }
+      and every value in values { is_spared(caps, losses, name, value) }
     :present(_) | :absent(_) => false
   }
 }

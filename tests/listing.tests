@@ -17,6 +17,7 @@ test "a value that's listed after the places are gone is kept" {
     == [`{route=*} 4 in 1 record`, `{route="/a"} 1 in 1 record`, `{route="/pay"} 2 in 1 record`]
   expect last_lines(table, 1)
     == `Trimmed route past 3 values, starting with "/b", from 4 in 1 record.`
+  expect table.query([:equals("route", "/pay")]) is :complete(found) and found.total == Tally.of(2)
 }
 
 test "a listed value makes no series and takes no place" {
@@ -92,4 +93,29 @@ test "an answer is marked if its value may have been trimmed before it was liste
   }
 
   expect table.query([:equals("route", "/a")]) is :complete(found) and found.total == Tally.of(1)
+}
+
+test "only the series that were trimmed before a listing are in doubt" {
+  var table = Totals.with_caps(10, ["shop"], own_caps: ["route", "till"].map(name => Cap { name }))
+  record_all(edit table, ["shop=n route=/pay", "shop=s till=1"])
+  table.list_value("route", "/pay")
+  record_all(edit table, ["shop=s route=/help", "shop=s route=/pay"])
+  table.list_value("route", "/help")
+  expect table.query([:equals("shop", "s"), :equals("route", "/pay")]) is :complete(found)
+    and found.total == Tally.of(8)
+  expect table.query([:equals("route", "/pay")]) is :incomplete(_, gaps)
+    and gaps.undecided == Tally.of(1)
+  expect table.query([:one_of("route", ["/help", "/pay"])]) is :incomplete(_, both)
+    and both.undecided.amount == 7
+}
+
+test "a fold keeps the doubt of each series that it combines" {
+  var table = Totals.with_caps(4, own_caps: [Cap { name: "route" }])
+  (first, second) = each(("id=1", "id=2"), ("id=2", "id=1"))
+  record_all(edit table, ["id=1", "{first} route=/pay"])
+  table.list_value("route", "/pay")
+  record_all(edit table, ["{second} route=/b", "id=3 route=/b", "route=/pay"])
+  expect listed(table) == [`{id=*, route=*} 15 in 4 records`, `{route="/pay"} 16 in 1 record`]
+  expect table.query([:equals("route", "/pay")]) is :incomplete(_, gaps)
+    and gaps.undecided.amount == 15
 }
