@@ -13,6 +13,9 @@ data Record { amount: Int, labels: List<(Text, Text)> }
 
 data Caps { general: totals.ValueLimit? = none, own: List<Cap> = [] }
 
+// A value that's listed once there are `at` records.
+data Listing { name: Text, value: Text, at: Int }
+
 data Model {
   limit: Int,
   protected: List<Text>,
@@ -20,6 +23,7 @@ data Model {
   caps: Caps,
   held: List<Record> = [],
   overflowed: List<Record> = [],
+  listings: List<Listing> = [],  // Their `at` counts only the held records.
   folded: List<Text> = [],
   held_at_fold: Map<Text, Int> = Map(),  // How many records were held when a label was folded.
   folds: List<totals.Fold> = [],  // Their `lost_by` is left empty, and worked out for each report.
@@ -69,14 +73,27 @@ fn Model.until_fold(self, name: Str) -> List<Record> {
   @held.first_items(@held_at_fold.get(name) else @held.size)
 }
 
+// Each value that's kept, and the position of the first held record that can't have it trimmed.
+type Kept = Map<Text, Int>
+
+fn is_kept(kept: Kept, value: Str, at: Int) -> Bool { kept.get(value) is some(from) and from <= at }
+
 // Returns none if no cap applies to the label.
-fn Model.kept_values(self, name: Str) -> List<Text>? {
+fn Model.kept_values(self, name: Str) -> Kept? {
   own = @caps.own.first_where(cap => cap.name == name)
   places = try (own?.places else @caps.general)
   if @protected.has(name) or @unplaced().has(name) { return none }
-  listed = Set.of(own?.keep else []).keys()
-  seen = Set.of(@until_fold(name).filter_map(record => record.get(name))).keys()
-  listed + seen.filter(value => not listed.has(value)).first_items(places)
+  var kept = Map.of(own?.keep else [], value => (value, 0)), unlisted = Set<Text>()
+  for listing in @listings {
+    if listing.name == name and not kept.has(listing.value) { kept[listing.value] = listing.at }
+  }
+
+  for at, record in @until_fold(name) {
+    if record.get(name) is some(value) and not is_kept(kept, value, at) { unlisted.add(value) }
+  }
+
+  for value in unlisted.keys().first_items(places) { kept[value] = 0 }
+  kept
 }
 
 // The held records, each without the values that aren't kept.
@@ -84,8 +101,8 @@ fn Model.filed(self) -> List<Record> {
   var records = @held
   for name in @unprotected() {
     kept = @kept_values(name) else continue
-    for edit record in records {
-      record.labels.retain(pair => pair.0 != name or kept.has(pair.1))
+    for at, edit record in records {
+      record.labels.retain(pair => pair.0 != name or is_kept(kept, pair.1, at))
     }
   }
 
@@ -100,7 +117,11 @@ fn Model.keys(self) -> List<List<(Text, Text)>> {
 
 fn Model.trimmed(self, name: Str) -> totals.TrimmedLabel? {
   kept = try @kept_values(name)
-  records = @until_fold(name).filter(each => each.get(name) is some(value) and not kept.has(value))
+  var records = List<Record>()
+  for at, record in @until_fold(name) {
+    if record.get(name) is some(value) and not is_kept(kept, value, at) { records.push(record) }
+  }
+
   first_value = try records.first()?.get(name)
   totals.TrimmedLabel { name, values: kept.size, first_value, lost_by: tally_of(records) }
 }
@@ -168,6 +189,13 @@ fn Model.record(edit self, record: Record, chosen: [Text]) {
   for name in chosen { @held_at_fold[name] = @held.size }
 }
 
+// Returns false if the listing is refused.
+fn Model.list(edit self, listing: Listing) -> Bool {
+  if @folded.has(listing.name) or @caps.own.all(cap => cap.name != listing.name) { return false }
+  @listings.push(Listing { ..listing, at: @held.size })
+  true
+}
+
 fn Model.report(self) -> totals.Report {
   var folds = @folds
   for edit fold in folds {
@@ -224,13 +252,26 @@ fn Step.record(self) -> Record {
   Record { amount: @amount, labels }
 }
 
-// Adds the records to both, and compares them after each.
+fn list_in_both(edit table: Totals, edit model: Model, listing: Listing) {
+  series = table.series()
+  if model.list(listing) {
+    table.list_value(listing.name, listing.value)
+  } else {
+    expect table.list_value(listing.name, listing.value) fails totals.NoOwnCap { name }
+      and name == listing.name
+  }
+
+  expect table.series() == series and table.report() == model.report()
+}
+
+// Adds the records and the listings to both, and compares them after each.
 fn run(
   limit: totals.Limit,
   protect: [Name],
   records: [Record],
   name_limit: FewNames = 4,
   caps: Caps = Caps {},
+  listings: [Listing] = [],
 ) -> (Totals, Model) {
   names = protect.map(name => name.name)
   var table = if caps == Caps {} {
@@ -240,7 +281,12 @@ fn run(
   }
 
   var model = Model { limit, protected: names.map(name => Text(name)), name_limit, caps }
-  for at, record in records {
+  for at in 0..=records.size {
+    for listing in listings.filter(each => each.at == at) {
+      list_in_both(edit table, edit model, listing)
+    }
+
+    record = records.get(at) else break
     table.record(record.amount, record.labels.reversed().map(pair => (pair.0[..], pair.1[..])))
 
     report = table.report()
@@ -290,13 +336,24 @@ fn Model.lost_names(self, keys: [List<(Text, Text)>], key: [(Text, Text)]) -> Li
   })
 }
 
-// Whether the condition has an answer in a series that has lost its label.
-fn Model.settles(self, condition: Condition) -> Bool {
+// Whether the condition has an answer in a series that has lost its label. Each of its values has
+// to have been kept when the label was first trimmed from that series.
+fn Model.settles(
+  self,
+  condition: Condition,
+  keys: [List<(Text, Text)>],
+  key: [(Text, Text)],
+) -> Bool {
   if @folded.has(condition.label()) { return false }
   kept = @kept_values(condition.label()) else return false
+  first = List
+      .filled_by(keys.size, at => at)
+      .find_where(at => keys[at] == key and @held[at].get(condition.label()) is not none)
+    else panic("the series never had the label")
+
   match condition {
-    :equals(_, value) | :differs(_, value) => kept.has(value)
-    :one_of(_, values) => values.all(value => kept.has(value))
+    :equals(_, value) | :differs(_, value) => is_kept(kept, value, first)
+    :one_of(_, values) => values.all(value => is_kept(kept, value, first))
     :present(_) | :absent(_) => false
   }
 }
@@ -324,10 +381,10 @@ const cell_order: List<Cell> = [:value("0"), :value("1"), :value("2"), :absent, 
 fn Model.answer(self, conditions: [Condition], group_by: [Str]) -> Answer {
   used = conditions.map(condition => condition.label()) + group_by
   var placed = List<(List<Cell>, Record)>(), undecided = List<Record>(), needed = Set<Text>()
-  (keys, unsettled) = (@keys(), conditions.filter(condition => not @settles(condition)))
+  keys = @keys()
   for at, record in @held {
     lost = @lost_names(keys, keys[at])
-    unknown = unsettled.filter(condition => lost.has(condition.label()))
+    unknown = conditions.filter(c => lost.has(c.label()) and not @settles(c, keys, keys[at]))
     if conditions.any(c => not unknown.has(c) and not record.meets(c)) { continue }
 
     needed.extend(lost.filter(name => group_by.has(name) or unknown.any(c => c.label() == name)))
@@ -435,8 +492,23 @@ fn any_caps(edit rng: random.Rng, protect: [Name]) -> Caps {
   Caps { general, own }
 }
 
+// Most are for labels that have their own caps, and the rest may be for any name.
+fn any_listings(edit rng: random.Rng, caps: Caps, count: Size, records: Size) -> List<Listing> {
+  names = Name.all.map(name => Text(name.name)) + caps.own.flat_map(cap => List.filled(4, cap.name))
+  List.filled_by(count, _ => Listing {
+    name: names[rng.below(names.size)],
+    value: "{rng.below(4)}",
+    at: rng.below(records + 1),
+  })
+}
+
 // Generated lists tend to be short and alike, so this draws runs that are sure to fill the table.
-fn check_busy_run(seed: Int, name_limit: FewNames, has_caps: Bool = false) {
+fn check_busy_run(
+  seed: Int,
+  name_limit: FewNames,
+  has_caps: Bool = false,
+  listing_count: Size = 0,
+) {
   var rng = random.new(seed)
   protect = List.filled_by(rng.below(3), _ => any_name(edit rng))
   caps = if has_caps { any_caps(edit rng, protect) } else { Caps {} }
@@ -446,7 +518,9 @@ fn check_busy_run(seed: Int, name_limit: FewNames, has_caps: Bool = false) {
     step
   })
 
-  (table, model) = run(rng.below(9) + 1, protect, steps.map(Step.record), name_limit, caps)
+  listings = any_listings(edit rng, caps, listing_count, steps.size)
+  records = steps.map(Step.record)
+  (table, model) = run(rng.below(9) + 1, protect, records, name_limit, caps, listings)
   for _ in 0..40 {
     conditions = List.filled_by(rng.below(4), _ => any_condition(edit rng))
     check_query(
@@ -468,6 +542,33 @@ test "busy runs that drop labels give the model's series and answers" {
 test "busy runs with caps give the model's series and answers" {
   seed = each(500..900)
   check_busy_run(seed, name_limit: seed % 5, has_caps: true)
+}
+
+test "busy runs that list values give the model's series and answers" {
+  seed = each(900..1200)
+  check_busy_run(seed, name_limit: seed % 5, has_caps: true, listing_count: 1 + seed % 8)
+}
+
+// A busy run has often folded its capped labels by the end. Here a and b have their own caps and
+// mostly keep them, while folds of c combine series that were trimmed at different times.
+test "each listed value is settled just where it was kept before any trimming" {
+  var rng = random.new(each(0..200))
+  caps = Caps { own: ["a", "b"].map(name => Cap { name, places: rng.below(2) }) }
+  records = List.filled_by(16, at => {
+    var step = Step { amount: 1 << at, values: [none; 4] }
+    for edit value in step.values[..3] { value = Digit.of(rng.below(5)) }
+    step.record()
+  })
+
+  listings = any_listings(edit rng, caps, 4, records.size)
+  (table, model) = run(6 + rng.below(10), [], records, caps: caps, listings: listings)
+  for name in ["a", "b"] {
+    for value in ["0", "1", "2"] {
+      check_query(table, model, [:equals(name, value)], [])
+      check_query(table, model, [:differs(name, value)], ["c"])
+      check_query(table, model, [:one_of(name, [value, "{rng.below(3)}"])], [])
+    }
+  }
 }
 
 // With only three values, several labels seldom have more than the best one. Here each label has
