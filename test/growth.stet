@@ -1,6 +1,6 @@
 // Checks that time grows in proportion to the input. It compares runs with each other, so it
 // doesn't depend on how fast the machine is.
-import totals { Cap, ConflictingCap, ConflictingLabel, Totals }
+import totals { Cap, ConflictingCap, ConflictingLabel, NoOwnCap, Totals }
 
 // One large run is compared with this many small ones, which have as much input between them.
 const factor = 100
@@ -9,7 +9,7 @@ const factor = 100
 // less.
 const most_slowdown = 10
 
-fn time_of(work: fn() fails ConflictingCap | ConflictingLabel) -> Duration {
+fn time_of(work: fn() fails ConflictingCap | ConflictingLabel | NoOwnCap) -> Duration {
   start = Clock.monotonic()
   work()
   Clock.monotonic() - start
@@ -18,7 +18,7 @@ fn time_of(work: fn() fails ConflictingCap | ConflictingLabel) -> Duration {
 fn is_proportional(
   title: Str,
   small: Int,
-  work: fn(Int) fails ConflictingCap | ConflictingLabel,
+  work: fn(Int) fails ConflictingCap | ConflictingLabel | NoOwnCap,
 ) -> Bool {
   smalls = time_of(() => {
     for _ in 0..factor { work(small) }
@@ -99,6 +99,19 @@ fn list_every_kept_value(count: Int) {
   if not table.query([:one_of("route", keep)]).is_complete() { panic("the filter wasn't settled") }
 }
 
+// Each route is listed once it has been trimmed from a new series.
+fn list_trimmed_values(count: Int) {
+  routes = List.filled_by(count, n => "/page{n}")
+  var table = Totals.with_caps(count + 1, ["customer"], own_caps: [Cap { name: "route" }])
+  for n, route in routes {
+    table.record(1, [("customer", customer(n)), ("route", route)])
+    table.list_value("route", route)
+  }
+
+  :incomplete(_, gaps) = table.query([:one_of("route", routes)]) else panic("routes were trimmed")
+  if gaps.undecided.count != count { panic("the undecided amounts are wrong") }
+}
+
 fn trim_names(count: Int) {
   own_caps = List.filled_by(count, n => Cap { name: "user_{n}" })
   var table = Totals.with_caps(2, own_caps: own_caps)
@@ -118,6 +131,7 @@ fn main() {
     is_proportional("labels beside ids to weigh", 10, width => weigh_ids(100, width)),
     is_proportional("names that are folded", 500, fold_names),
     is_proportional("kept values in a filter", 500, list_every_kept_value),
+    is_proportional("values listed one by one", 500, list_trimmed_values),
     is_proportional("names with their own caps", 500, trim_names),
   ]
 

@@ -1,6 +1,6 @@
 // Runs the package at the size that it's for: ten million request ids, a large table that's full,
-// a million names, and a million values under a cap.
-import totals { Totals }
+// a million names, a million values under a cap, and 100,000 values that are listed one by one.
+import totals { Cap, Totals }
 
 const routes = ["/", "/a", "/b", "/c", "/d", "/e", "/f", "/g", "/h", "/i"]
 
@@ -46,6 +46,17 @@ fn a_million_capped_values() {
   if trimmed != [("id", 950_000)] { panic("the trimmed records are wrong") }
 }
 
+fn many_listed_values() {
+  var table = Totals.with_caps(200_000, own_caps: [Cap { name: "id" }])
+  for n in 0..100_000 {
+    table.list_value("id", "{n}")
+    table.record(1, [("id", "{n}")])
+  }
+
+  expected = "Total 100,000 in 100,000 records, using 100,000 of 200,000 series."
+  if "{table.report()}" != "{expected}\nNo detail was given up." { panic("the report is wrong") }
+}
+
 fn main() {
   start = Clock.monotonic()
   ten_million_request_ids()
@@ -56,5 +67,8 @@ fn main() {
   Console.print("request ids: {middle - start}, overflow: {last - middle}")
   after_names = Clock.monotonic()
   a_million_capped_values()
-  Console.print("names: {after_names - last}, capped values: {Clock.monotonic() - after_names}")
+  after_caps = Clock.monotonic()
+  Console.print("names: {after_names - last}, capped values: {after_caps - after_names}")
+  many_listed_values()
+  Console.print("listed values: {Clock.monotonic() - after_caps}")
 }
