@@ -264,13 +264,13 @@ pub fn Store.add(
 
     if edit @folded.get(label.name) is some(loss) {
       loss.lost_by.add(tally)
-      entry.folded[label.name] = @caps.listings
+      _ = entry.folded.put(label.name, @caps.listings)
     } else if not @places.admit(label.name) {
       entry.has_dropped = true
       if @first_dropped is none { @first_dropped = label.name }
     } else if not @caps.admit(label) {
       count_trimmed(edit @trimmed, @caps, label, tally)
-      entry.folded[label.name] = @caps.listings
+      _ = entry.folded.put(label.name, @caps.listings)
     } else {
       remaining.push(label)
     }
