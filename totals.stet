@@ -177,7 +177,8 @@ pub fn Totals.record(edit self, amount: Int, pairs: [(Str, Str)]) fails Conflict
 
   // The amount is filed under all of its labels that aren't counted as dropped or trimmed.
   claim if labels.from_pairs(pairs) returns given {
-    @recorded == old @recorded + [Record { amount, labels: given }]
+    @recorded
+        == old @recorded + [Record { amount, labels: given, listings: old @store.caps.listings }]
       and @credits(old self, amount, given)
       and @places_names(old self, amount, given)
       and @counts_trims(old self, amount, given)
@@ -226,9 +227,10 @@ fn Totals.add(edit self, amount: Int, take given: Labels) {
     every name: Text { @store.is_folded(name) == (old @store).is_folded(name) }
   }
 
-  claim @recorded == old @recorded + [Record { amount, labels: old given }]
+  claim @recorded
+    == old @recorded + [Record { amount, labels: old given, listings: old @store.caps.listings }]
 
-  spec record = Record { amount, labels: given }
+  spec record = Record { amount, labels: given, listings: @store.caps.listings }
   tally = Tally.of(amount)
   kept = given.filter(label => @protected.has(label.name))
   if @can_hold(kept) {

@@ -61,13 +61,15 @@ pub type Caps {
   pub readonly listings: Size = 0,  // How many there have been.
   pub readonly own: ProofOnly<List<Cap>>,
 }
-  // A label keeps every value that it lists, and its other values and free places add up to its
-  // cap.
+  // A label keeps every value that it first listed. Its other values and free places add up to its
+  // cap, and one more for each value that it has listed since.
   claim every name, kept in @values {
     every cap in @own {
       if cap.name == name {
-        kept.holders.count(value => not cap.keep.has(value)) + kept.free == cap.places
-          and every value in cap.keep { kept.holders.has(value) }
+        @added.get(name) is some(later)
+          and kept.holders.count(value => not cap.keep.has(value)) + kept.free
+            == cap.places + later.size
+          and every value in cap.keep { kept.holders.has(value) and not later.has(value) }
       }
     }
   }
@@ -75,6 +77,14 @@ pub type Caps {
   claim every name, kept in @values {
     @own.any(cap => cap.name == name)
       or @general is some(count) and kept.holders.size + kept.free == count
+  }
+
+  claim every name: Text {
+    @added.has(name) == (@values.has(name) and @own.any(cap => cap.name == name))
+  }
+
+  claim every name, values in @added {
+    every value, number in values { @keeps(name, value) and 1 <= number <= @listings }
   }
 
 // Whether the value is listed for its label, or has a place.
@@ -92,18 +102,46 @@ pub spec fn Caps.allows(self, label: Label) -> Bool {
   @keeps(label.name, label.value) or @general is none and not @values.has(label.name)
 }
 
+// The caps are the same ones, and nothing has been listed.
+spec fn Caps.has_lists_of(self, before: Caps) -> Bool {
+  @general == before.general
+    and @own == before.own
+    and @listings == before.listings
+    and every name, _ in @added { identical(@added.get(name), before.added.get(name)) }
+}
+
 // The caps are the same ones, and no label that still has its cap has given up a value.
 pub spec fn Caps.follows(self, before: Caps) -> Bool {
-  @general == before.general and @own == before.own and every name, kept in @values {
+  @has_lists_of(before) and every name, kept in @values {
     if before.values.get(name) is some(earlier) { kept.follows(earlier) }
   }
 }
 
 // Nothing has changed, except that some labels may have been forgotten.
 pub spec fn Caps.is_part_of(self, before: Caps) -> Bool {
+  @has_lists_of(before)
+    and every name, _ in @values { identical(@values.get(name), before.values.get(name)) }
+}
+
+// The value has become a listed one, by the latest listing. No other value has come or gone, and
+// each label has as many free places as it had.
+pub spec fn Caps.adds_to_list(self, before: Caps, name: Str, value: Str) -> Bool {
   @general == before.general
     and @own == before.own
-    and every name, _ in @values { identical(@values.get(name), before.values.get(name)) }
+    and @listings == before.listings + 1
+    and (every each: Text { @values.get(each)?.free == before.values.get(each)?.free })
+    and every label: Label {
+      is_new = label.name == name and label.value == value
+      @keeps(label.name, label.value) == (is_new or before.keeps(label.name, label.value))
+        and every count: Size {
+          @lists_after(label.name, label.value, count)
+            == if is_new {
+              count < @listings
+            } else {
+              before.lists_after(label.name, label.value, count)
+            }
+        }
+    }
 }
 
 // Whether the label's value isn't kept, and would find no place.
@@ -114,24 +152,45 @@ pub spec fn Caps.turns_away(self, label: Label) -> Bool {
 
 pub fn Caps.new(general: PlaceCount?, own: [Cap]) -> Caps {
   proved require own.all_distinct(cap => cap.name)
-  claim result.general == general and result.own == own
+  claim result.general == general and result.own == own and result.listings == 0
   claim every name: Text { result.values.has(name) == own.any(cap => cap.name == name) }
 
   values = Map.of(own, cap => (cap.name, Places.new(cap.places, Set.of(cap.keep))))
   added = Map.of(own, cap => (cap.name, Map<Text, Size>()))
+  prove every cap in own {
+    values.get(cap.name) is some(kept)
+      and kept.free == cap.places
+      and every value: Text { kept.holders.has(value) == cap.keep.has(value) }
+  }
+
+  prove every cap in own { added.get(cap.name) is some(later) and later.size == 0 }
+  prove every name: Text { added.has(name) == values.has(name) }
   Caps { general, values, added, own: proof_only(own) }
 }
 
-// Keeps the value from now on, without a place. One that's already kept is left as it is.
-pub fn Caps.list_value(edit self, name: Str, value: Str) fails NoOwnCap {
-  edit added = @added.get(name) else fail NoOwnCap { name }
-  if not @values[name].reserve(value) { return }
+// Keeps the value from now on, without a place. Returns false if it was already kept.
+pub fn Caps.list_value(edit self, name: Str, value: Str) -> Bool fails NoOwnCap {
+  claim if succeeds { result == not (old self).keeps(name, value) }
+  claim fails == not (old @added).has(name)
+  claim if fails or (old self).keeps(name, value) {
+    identical(self, old self)
+  } else {
+    @adds_to_list(old self, name, value)
+  }
+
+  if not @added.has(name) { fail NoOwnCap { name } }
+  if @values[name].holders.has(value) { return false }
+  prove not @added[name].has(value)
+  @values[name].reserve(value)
   @listings += 1
-  added[value] = @listings
+  @added[name][value] = @listings
+  true
 }
 
 // The number of the listing that made the value kept, or 0 if none did.
 pub fn Caps.listing_of(self, name: Str, value: Str) -> Size {
+  claim every count: Size { @lists_after(name, value, count) == (result > count) }
+
   added = @added.get(name) else return 0
   added.get(value) else 0
 }
@@ -141,6 +200,7 @@ pub fn Caps.admit(edit self, label: Label) -> Bool {
   proved require @values.has(label.name) or every cap in @own { cap.name != label.name }
   claim result == not (old self).turns_away(label) and result == @allows(label)
   claim @follows(old self) and every name, _ in old @values { @values.has(name) }
+  claim identical(@added, old @added)
   claim every each: Label {
     if (old self).allows(each) { @allows(each) }
   }
@@ -162,7 +222,7 @@ pub fn Caps.admit(edit self, label: Label) -> Bool {
 
 // Forgets a label that has been folded, and so keeps no values.
 pub fn Caps.remove(edit self, name: Str) {
-  claim not @values.has(name) and @general == old @general and @own == old @own
+  claim not @values.has(name) and @has_lists_of(old self)
   claim every each: Text {
     each == name or identical(@values.get(each), (old @values).get(each))
   }

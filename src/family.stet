@@ -23,7 +23,7 @@ pub data Entry {
 pub spec fn Entry.is_faithful(self, kept: Labels, others: Labels, places: Places) -> Bool {
   @records.size > 0
     and truth.adds_up_to(@records, @tally)
-    and every record in @records { @describes(kept, others, places, record.labels) }
+    and every record in @records { @describes(kept, others, places, record) }
 }
 
 // A series that has dropped any label counts as having lost every name that has no place.
@@ -31,16 +31,23 @@ pub spec fn Entry.marks_lost(self, places: Places, name: Str) -> Bool {
   @folded.has(name) or @has_dropped and places.free == 0 and not places.holders.has(name)
 }
 
+// The same, and it's marked as having lost the label by the time there were this many listings.
+pub spec fn Entry.marks_lost_by(self, places: Places, name: Str, listings: Int) -> Bool {
+  @folded.get(name) is some(first) and first <= listings
+    or @has_dropped and places.free == 0 and not places.holders.has(name)
+}
+
 // Whether the series has lost this label.
 pub spec fn Entry.hides(self, kept: Labels, others: Labels, places: Places, name: Str) -> Bool {
   @marks_lost(places, name) and truth.cell_in(kept + others, name) is :absent
 }
 
-// Whether one of its amounts had this label, and the series doesn't show it.
-pub spec fn Entry.lacks(self, kept: Labels, others: Labels, label: Label) -> Bool {
+// Whether an amount that came after this many listings had the label, and the series doesn't show
+// it.
+pub spec fn Entry.lacks(self, kept: Labels, others: Labels, label: Label, listings: Size) -> Bool {
   not kept.has(label)
     and not others.has(label)
-    and any record in @records { record.labels.has(label) }
+    and any record in @records { record.listings == listings and record.labels.has(label) }
 }
 
 // Whether the labels that the series still has, and the values that it can't have had, are enough
@@ -65,13 +72,14 @@ pub spec fn Entry.describes(
   kept: Labels,
   others: Labels,
   places: Places,
-  given: Labels,
+  record: Record,
 ) -> Bool {
+  given = record.labels
   labels.in_order(given)
     and (every label in kept { given.has(label) })
     and (every label in others { given.has(label) })
     and every label in given {
-      kept.has(label) or others.has(label) or @marks_lost(places, label.name)
+      kept.has(label) or others.has(label) or @marks_lost_by(places, label.name, record.listings)
     }
 }
 
@@ -105,8 +113,8 @@ pub spec fn Family.has_lost(self, name: Str) -> Bool {
   any _, entry in @series { entry.folded.has(name) }
 }
 
-pub spec fn Family.lacks(self, label: Label) -> Bool {
-  any others, entry in @series { entry.lacks(@kept, others, label) }
+pub spec fn Family.lacks(self, label: Label, listings: Size) -> Bool {
+  any others, entry in @series { entry.lacks(@kept, others, label, listings) }
 }
 
 // Adds to the series that has these labels, and starts it if there is none.
@@ -126,9 +134,9 @@ pub fn Family.add(edit self, key: Labels, take entry: Entry) {
     if @has_lost(name) { (old self).has_lost(name) or (old entry.folded).has(name) }
   }
 
-  claim every label: Label {
-    if @lacks(label) {
-      (old self).lacks(label) or (old entry).lacks(@kept, key, label)
+  claim every label: Label, listings: Size {
+    if @lacks(label, listings) {
+      (old self).lacks(label, listings) or (old entry).lacks(@kept, key, label, listings)
     }
   }
 
@@ -143,15 +151,25 @@ pub fn Family.add(edit self, key: Labels, take entry: Entry) {
 
   if edit @series.get(key) is some(found) {
     found.tally.add(entry.tally)
-    for name, listings in entry.folded {
-      edit earliest = found.folded.get_or_insert(name, listings)
-      earliest = min(earliest, listings)
-    }
-
+    keep_earliest(edit found.folded, entry.folded)
     found.has_dropped = found.has_dropped or entry.has_dropped
     found.records = proof_only(found.records + entry.records)
   } else {
     @series[key] = entry
+  }
+}
+
+fn keep_earliest(edit losses: Losses, more: Losses) {
+  claim every name: Text {
+    losses.has(name) == ((old losses).has(name) or more.has(name))
+  }
+
+  claim every name, listings in old losses { losses[name] <= listings }
+  claim every name, listings in more { losses[name] <= listings }
+
+  for name, listings in more {
+    edit earliest = losses.get_or_insert(name, listings)
+    earliest = min(earliest, listings)
   }
 }
 
@@ -172,8 +190,8 @@ pub fn Family.fold(edit self, name: Str) {
     }
   }
 
-  claim every label: Label {
-    if @lacks(label) { (old self).lacks(label) or label.name == name }
+  claim every label: Label, listings: Size {
+    if @lacks(label, listings) { (old self).lacks(label, listings) or label.name == name }
   }
 
   claim every label: Label {
@@ -201,8 +219,8 @@ pub fn Family.fold(edit self, name: Str) {
       }
     }
 
-    invariant every label: Label {
-      if @lacks(label) { (old self).lacks(label) or label.name == name }
+    invariant every label: Label, listings: Size {
+      if @lacks(label, listings) { (old self).lacks(label, listings) or label.name == name }
     }
 
     invariant every label: Label {
@@ -239,8 +257,11 @@ proof fn stays_faithful(
     after.has_dropped == before.has_dropped,
     after.tally == before.tally,
     after.records == before.records
-  require every each, _ in before.folded { after.folded.has(each) }
-  require after.folded.has(name) or not labels.has_name(key, name)
+  require every each, first in before.folded {
+    after.folded.get(each) is some(now) and now <= first
+  }
+
+  require after.folded.get(name) == 0 or not labels.has_name(key, name)
   claim after.is_faithful(kept, key.filter(label => label.name != name), places)
 }
 

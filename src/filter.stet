@@ -56,6 +56,9 @@ pub fn Check.new(condition: Condition) -> Check {
 
 pub fn Check.with_caps(condition: Condition, caps: Caps) -> Check {
   claim result.condition == condition
+  claim every losses: Losses {
+    result.is_settled(losses) == truth.is_settled(condition, caps, losses)
+  }
 
   Check { ..Check.new(condition), settled_after: all_kept_after(condition, caps) }
 }

@@ -29,8 +29,8 @@ pub fn Places.admit(edit self, text: Str) -> Bool {
   true
 }
 
-// Keeps the text without giving it a place. Returns false if it was already kept.
-pub fn Places.reserve(edit self, text: Str) -> Bool { @holders.add(text) }
+// Keeps the text without giving it a place.
+pub fn Places.reserve(edit self, text: Str) { @holders.add(text) }
 
 // Whether the text is turned away, now and until it's reserved.
 pub fn Places.excludes(self, text: Str) -> Bool { @free == 0 and not @holders.has(text) }

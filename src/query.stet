@@ -128,9 +128,14 @@ pub fn Query.new(conditions: [Condition], group_by: [Str], caps: Caps) -> Query 
 }
 
 pub fn Query.offer_family(edit self, kept: Labels, members: Family, places: Places) {
-  spec is_true = members.kept == kept and members.is_faithful(places) and every label: Label {
-    if members.lacks(label) { not (old @caps).keeps(label.name, label.value) }
-  }
+  spec is_true = members.kept == kept
+    and members.is_faithful(places)
+    and every label: Label, listings: Size {
+      if members.lacks(label, listings) and (old @caps).keeps(label.name, label.value) {
+        places.holders.has(label.name)
+          and (old @caps).lists_after(label.name, label.value, listings)
+      }
+    }
 
   claim if (old self).is_sound() and is_true { @is_sound() }
 
@@ -179,6 +184,25 @@ pub fn Query.offer_family(edit self, kept: Labels, members: Family, places: Plac
 
     others = members.series.key_at(at)
     entry = members.series.value_at(at)
+    prove if is_true { entry.is_faithful(kept, others, places) }
+    prove every record in entry.records {
+      every name: Text {
+        if is_true and entry.hides(kept, others, places, name) {
+          not truth.has_spared_value(record.labels, @caps, entry.folded, name)
+        }
+      }
+    } by {
+      if is_true
+          and entry.hides(kept, others, places, name)
+          and truth.cell_in(record.labels, name) is :value(value) {
+        label = Label { name, value }
+        prove record.labels.has(label)
+        prove entry.lacks(kept, others, label, record.listings)
+        prove members.lacks(label, record.listings)
+        prove entry.marks_lost_by(places, name, record.listings)
+      }
+    }
+
     @offer(
       entry.tally,
       entry.records,
@@ -211,9 +235,9 @@ fn cell_in_series(name: Str, kept: Labels, others: Labels, entry: Entry, places:
       truth.cell_in(kept + others, name)
     }
 
-  claim every given: Labels {
-    if entry.describes(kept, others, places, given) {
-      result is :folded or result == truth.cell_in(given, name)
+  claim every record: Record {
+    if entry.describes(kept, others, places, record) {
+      result is :folded or result == truth.cell_in(record.labels, name)
     }
   }
 

@@ -66,23 +66,28 @@ pub spec fn Store.is_faithful(self) -> Bool {
   every _, members in @families { members.is_faithful(@places) }
 }
 
-pub spec fn Store.lacks(self, label: Label) -> Bool {
-  any _, members in @families { members.lacks(label) }
+pub spec fn Store.lacks(self, label: Label, listings: Size) -> Bool {
+  any _, members in @families { members.lacks(label, listings) }
 }
 
-// Whether the label is folded, dropped or trimmed from any amount that has it, now and from now on.
+// Whether the label is folded, dropped or trimmed from any amount that has it, as things stand.
 pub spec fn Store.gives_up(self, label: Label) -> Bool {
   @folded.has(label.name)
     or @places.free == 0 and not @places.holders.has(label.name)
     or @caps.turns_away(label)
 }
 
-// No amount has lost any other label, so none has been trimmed of a value that's kept.
+// No amount has lost any other label, unless its value was listed after that amount was recorded.
+// So none has been trimmed of a value that was kept at the time.
 pub spec fn Store.spares_the_rest(self) -> Bool {
   opaque
 
-  every label: Label {
-    if @lacks(label) { @gives_up(label) }
+  every label: Label, listings: Size {
+    if @lacks(label, listings) {
+      @folded.has(label.name)
+        or listings <= @caps.listings
+          and (@gives_up(label) or @caps.lists_after(label.name, label.value, listings))
+    }
   }
 }
 
@@ -180,6 +185,7 @@ pub fn Store.add(
 ) {
   spec is_true = tally.amount == record.amount
     and tally.count == 1
+    and record.listings == old @caps.listings
     and labels.in_order(record.labels)
     and every label: Label {
       record.labels.has(label) == (kept.has(label) or (old others).has(label))
@@ -223,7 +229,8 @@ pub fn Store.add(
 
     invariant every each in remaining { (old others).has(each) }
     invariant every each in (old others)[..at] {
-      remaining.has(each) or entry.marks_lost(@places, each.name) and @gives_up(each)
+      remaining.has(each)
+        or entry.marks_lost_by(@places, each.name, @caps.listings) and @gives_up(each)
     }
 
     invariant every each: Label {
@@ -232,6 +239,7 @@ pub fn Store.add(
 
     invariant every name, _ in @caps.values { @places.holders.has(name) and not @folded.has(name) }
     invariant every name, each in @trimmed { each.name == name and @places.holders.has(name) }
+    invariant identical(@caps.added, old @caps.added)
     invariant @caps.follows(old @caps)
       and every name, _ in old @caps.values { @caps.values.has(name) }
     invariant every each: Label {
@@ -316,8 +324,19 @@ fn count_trimmed(edit trimmed: Map<Text, TrimmedLabel>, caps: Caps, label: Label
 
 // Has a label keep one more value, and leaves the series as they are.
 pub fn Store.list_value(edit self, name: Str, value: Str) fails NoOwnCap {
-  @caps.list_value(name, value)
-  if edit @trimmed.get(name) is some(loss) { loss.values = @caps.values[name].holders.size }
+  claim fails == not (old @caps).added.has(name)
+  claim if fails or (old @caps).keeps(name, value) {
+    identical(self, old self)
+  } else {
+    @caps.adds_to_list(old @caps, name, value)
+  }
+
+  claim identical(self, Store { ..old self, caps: @caps, trimmed: @trimmed })
+  claim if (old self).spares_the_rest() { @spares_the_rest() }
+  claim if (old self).is_within_caps() { @is_within_caps() }
+
+  if not @caps.list_value(name, value) { return }
+  if edit @trimmed.get(name) is some(loss) { loss.values += 1 }
 }
 
 // Folds labels until the series fit. There must be room for one series in each family.
@@ -391,8 +410,8 @@ fn Store.fold(edit self, name: Str) {
     }
 
     invariant if (old self).is_faithful() { @is_faithful() }
-    invariant every label: Label {
-      if @lacks(label) { (old self).lacks(label) or label.name == name }
+    invariant every label: Label, listings: Size {
+      if @lacks(label, listings) { (old self).lacks(label, listings) or label.name == name }
     }
 
     invariant every label: Label {

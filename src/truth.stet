@@ -5,8 +5,8 @@ import ./filter { Cell, Condition }
 import ./labels { Label }
 import ./tally { Tally }
 
-// One amount, with all of the labels that it was recorded under.
-pub data Record { amount: Int, labels: List<Label> }
+// One amount, with all of the labels that it was recorded under, and how many listings came before.
+pub data Record { amount: Int, labels: List<Label>, listings: Size }
 
 pub spec fn adds_up_to(records: [Record], tally: Tally) -> Bool {
   tally.amount == records.sum(record => record.amount) and tally.count == records.size
