@@ -264,6 +264,18 @@ fn Totals.capacity(self) -> Int { @limit - 1 }
 // record has it trimmed. What was trimmed before stays where it is. A call that fails changes
 // nothing, and nor does one for a value that's already kept.
 pub fn Totals.list_value(edit self, name: Str, value: Str) fails NoOwnCap {
+  spec has_own_cap = (old @store.caps.own).any(cap => cap.name == name)
+
+  claim fails == (not has_own_cap or (old @store).is_folded(name))
+  claim if fails or (old @store.caps).keeps(name, value) {
+    identical(self, old self)
+  } else {
+    @store.caps.adds_to_list(old @store.caps, name, value)
+  }
+
+  // No amount moves, nothing is folded, and it doesn't count as a record.
+  claim identical(self, Totals { ..old self, store: @store }) and @store.has_amounts_of(old @store)
+
   @store.list_value(name, value)
 }
 

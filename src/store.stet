@@ -322,6 +322,13 @@ fn count_trimmed(edit trimmed: Map<Text, TrimmedLabel>, caps: Caps, label: Label
   loss.lost_by.add(tally)
 }
 
+// Nothing differs but the caps, and the counts of their values.
+pub spec fn Store.has_amounts_of(self, before: Store) -> Bool {
+  identical(self, Store { ..before, caps: @caps, trimmed: @trimmed }) and every name: Text {
+    @trimmed.get(name)?.lost_by == before.trimmed.get(name)?.lost_by
+  }
+}
+
 // Has a label keep one more value, and leaves the series as they are.
 pub fn Store.list_value(edit self, name: Str, value: Str) fails NoOwnCap {
   claim fails == not (old @caps).added.has(name)
@@ -331,7 +338,7 @@ pub fn Store.list_value(edit self, name: Str, value: Str) fails NoOwnCap {
     @caps.adds_to_list(old @caps, name, value)
   }
 
-  claim identical(self, Store { ..old self, caps: @caps, trimmed: @trimmed })
+  claim @has_amounts_of(old self)
   claim if (old self).spares_the_rest() { @spares_the_rest() }
   claim if (old self).is_within_caps() { @is_within_caps() }
 
