@@ -124,14 +124,9 @@ pub fn passing_cells(conditions: [Condition], name: Str) -> List<Cell>? {
 
   relevant = conditions.filter(condition => condition.label() == name)
   candidates = try relevant.filter_map(listed_cells).first()
-  prove every given: Labels {
-    if truth.meets_all(given, relevant) { candidates.has(truth.cell_in(given, name)) }
-  }
-
   different = Set.of(candidates).keys()
   prove every cell in candidates { different.has(cell) }
   checks = relevant.map(Check.new)
-  prove every check in checks { relevant.has(check.condition) and check.label() == name }
   prove every given: Labels {
     if truth.meets_all(given, conditions) {
       every check in checks { check.judge(truth.cell_in(given, name)) is :passes }

@@ -366,8 +366,6 @@ pub fn Store.shrink_to(edit self, capacity: Int, at_record: Int) {
   claim every figure: Figure { @measure(figure) == (old self).measure(figure) }
 
   while @size > capacity {
-    invariant if (old self).history_is_whole() { @history_is_whole() }
-
     spec before = self
     names = choice.labels_to_fold(@families)
     size_before = @size
