@@ -286,6 +286,12 @@ pub fn Store.add(
 
   if entry.has_dropped { @dropped.add(tally) }
 
+  // These steps save a long search.
+  prove if is_true { entry.is_faithful(kept, remaining, @places) }
+  prove if (old self).is_faithful() {
+    every _, each in @families { each.is_faithful(@places) }
+  }
+
   edit members = @families.get_or_insert(kept, Family.new(kept))
   size_before = members.series.size
   members.add(remaining, entry)
