@@ -42,6 +42,7 @@ demo/main.stet is a longer program, which also runs into overflow.
 | `Totals.new(limit, protect: names, name_limit: 100)` | Starts an empty table. One of the `limit` series is set aside for overflow. `name_limit` is 0 or more. You can leave out all but `limit`. |
 | `Totals.with_caps(limit, protect: names, name_limit: 100, general_cap: places, own_caps: caps)` | The same, with caps on labels' values. It fails with `ConflictingCap` if a protected name has its own cap, or any name has two, and gives the first such name in order. |
 | `record(amount, labels)` | Adds an Int, which may be negative. It fails with `ConflictingLabel` if a label is given two different values. |
+| `list_value(name, value)` | Adds a value to a label's list, so that no later record has it trimmed. It fails with `NoOwnCap`, which gives the name, unless the label has its own cap and hasn't been folded. |
 | `query(conditions, group_by: names)` | Adds up the amounts that meet every condition, with a row for each group. You can leave out either argument. |
 | `series()`, `series_count()` | List or count the series. The overflow series is last, once it's in use. |
 | `grand_total`, `overflow` | Each is a `Tally`, which has an exact i128 `amount` and a `count` of records. |
@@ -93,9 +94,19 @@ Trimmed route past 51 values, starting with "/junk30", from 1,970 in 1,970 recor
 
 If a value isn't kept and finds no place, the label is *trimmed*, and the amount is filed under its other labels. Its series lists the label in `folded`, and prints `route=*`. For each such label, the report's `trimmed` has its `name`, how many `values` are kept, the `first_value` that was trimmed, and the tally that it was `lost_by`.
 
-Such a series holds none of the label's kept values. So it fails `:equals` with a kept value and `:one_of` with only kept values, and passes `:differs` with a kept value, and those conditions leave an answer complete. Any other condition on the label, or grouping by it, goes as if the label had been folded there.
+Such a series holds none of the label's kept values, unless one was listed later, as below. So it fails `:equals` with a kept value and `:one_of` with only kept values, and passes `:differs` with a kept value, and those conditions leave an answer complete. Any other condition on the label, or grouping by it, goes as if the label had been folded there.
 
 A capped label can still be folded if the series don't fit. From then on it's like any folded label, even for its listed values, and nothing more is trimmed from it.
+
+## Listing a value while the table is running
+If a release adds a route that you can't do without, add it to the list of the table above:
+
+```stet
+hits.list_value("route", "/pay")
+```
+From then on it's one of the label's listed values, and the report counts it as kept. It takes no place, isn't a record and moves no amount. If the value is already kept, by the list or by a place, nothing changes. The label needs a cap of its own, so give one to any label that you may want to list values for.
+
+**Listing a value doesn't bring back what was trimmed.** The table doesn't remember which values it trimmed, so a series that the label had already been trimmed from may hold the new one. There, a condition on that value goes as if the label had been folded, even if the value was never recorded before. So in the table above, asking for `/pay` is now incomplete: its total has the amounts since the listing, and the series with the junk is undecided. A series that the label is first trimmed from after the listing holds none of that value, and leaves an answer complete.
 
 ## When the names don't fit
 A table has places for `name_limit` different unprotected names, so ever new names can't make its memory grow without bound. Names take the places as they first come, and within a record in order of name. A name keeps its place for good, even once it's folded. A name that's protected or has its own cap needs none, and is never dropped.
@@ -118,23 +129,25 @@ These hold for every call that returns. The proofs keep every record with all of
 - A name that's protected or has its own cap always has a place, and at most `name_limit` others do. Only a name that was recorded takes one, and it never gives it up. A record that's refused or that overflows takes none. Every unprotected name that a series shows, and every name that was folded or trimmed, has a place.
 - A label is only dropped when its name has no place and none is free.
 - `with_caps` fails just when a protected name has its own cap, or any name has two.
+- `list_value` fails just when the label has no cap of its own or has been folded. Then, or if the value is already kept, it changes nothing. Otherwise it keeps that one value more. It changes no series, total or fold, and neither takes nor frees a place.
 - Until it's folded, a capped label keeps all of its listed values and no more others than it has places, and the series show only those. A record that's refused or that overflows takes no place for a value.
-- Apart from overflow, an amount only lacks a label that was folded or dropped, or whose value isn't kept and has no place free. So a kept value is never trimmed.
+- Apart from overflow, an amount only lacks a label that was folded or dropped, or whose value isn't kept and has no place free, or was only listed after that amount was recorded. So a value is never trimmed while it's kept, and once you've listed one, no later record has it trimmed.
 - A complete answer has the total and the rows, with their amounts and counts, that you'd get from all of your records with no limits or caps.
-- An answer's gaps name just the labels that the query needs and that are lost in a series which it can't rule out. A condition on a label's kept values, as above, needs nothing and can rule a series out. A label is lost there if it's marked as folded or trimmed, or if it has no place and the series is marked as having dropped one. They're in order, with none twice. An answer is only incomplete if there's such a label, or something has overflowed.
+- An answer's gaps name just the labels that the query needs and that are lost in a series which it can't rule out. A condition on a label's kept values, as above, needs nothing and can rule a series out, unless one of them was listed after the series is marked as first losing the label. A label is lost there if it's marked as folded or trimmed, or if it has no place and the series is marked as having dropped one. They're in order, with none twice. An answer is only incomplete if there's such a label, or something has overflowed.
 - The report's `folds` name every label that was folded out of a series, and its `overflow` is exactly what overflowed. Its `dropped` counts each amount that had a label dropped, once, and no other. Its `trimmed` counts each amount once for every label that was trimmed from it, and for no other. An amount that overflows counts as neither.
 
 ## What's only tested
-A model that keeps every record works out the exact series, answers and report for generated runs of up to four labels, with places for 0 to 4 names, and with and without caps. It checks what the proofs leave out:
+A model that keeps every record works out the exact series, answers and report for generated runs of up to four labels, with places for 0 to 4 names, with and without caps, and with values listed along the way. It checks what the proofs leave out:
 - Which labels are chosen, that folding ends, and that a record which fits an existing series folds nothing.
 - The order in which a record's names take places, and that a dropped label makes no new series.
 - That a label's places go to the first values that are recorded.
+- That a listed value is only in doubt in the series that its label was trimmed from before the listing.
 - That a series is only marked as having folded, trimmed or dropped labels if it had them, and the labels, figures and order with which `series()` lists each one.
 - The order of an answer's rows, the rows and `undecided` of an incomplete answer, and which filters stay complete despite overflow. NOTES.md has that rule, which errs toward marking an answer.
 - That the report names no label that wasn't folded, its `first_dropped`, each trimmed label's `values` and `first_value`, its other figures, and the order of its lists.
 
 Other generated runs check that with room for more than twice the ordinary series, only ids are folded, and that no name is folded twice, so the list of folds is bounded too. Memory itself was only measured by hand.
 
-Examples cover all that's printed, the name in a `ConflictingLabel` or a `ConflictingCap`, and records with many labels. Generated names and values check that none can add a line to what's printed, or pass for another label. Sums are checked for overflow at run time, which would take 2^63 records. Indexes and lookups that aren't proved safe are checked at run time too, so it isn't proved that a call never panics.
+Examples cover all that's printed, the name in a `ConflictingLabel`, a `ConflictingCap` or a `NoOwnCap`, and records with many labels. Generated names and values check that none can add a line to what's printed, or pass for another label. Sums are checked for overflow at run time, which would take 2^63 records. Indexes and lookups that aren't proved safe are checked at run time too, so it isn't proved that a call never panics.
 
-test/scale.stet records ten million request ids, which takes about 3 seconds, overflows a table of 200,000 series, records a million different names, and records a million values under a cap of 50,000. test/growth.stet checks that time grows in proportion to the series, the labels in a record, the caps and the values in a `:one_of`. Each label that's folded, and each condition of a query, visits every series, but a record that causes no fold doesn't. So folding hundreds of labels together takes time by the square of their number.
+test/scale.stet records ten million request ids, which takes about 3 seconds, overflows a table of 200,000 series, records a million different names, records a million values under a cap of 50,000, and lists 100,000 values one by one. test/growth.stet checks that time grows in proportion to the series, the labels in a record, the caps, the values that are listed later and the values in a `:one_of`. Each label that's folded, and each condition of a query, visits every series, but a listing, or a record that causes no fold, doesn't. So folding hundreds of labels together takes time by the square of their number.
