@@ -55,7 +55,7 @@ The unprotected label whose removal combines the most series is folded. It's rem
 
 Ids that explode together, such as a request id and a trace id, combine little or nothing one at a time. So if the labels that have more values than the best single one would combine more series between them, they're folded instead, apart from any that aren't needed to beat it. If no label would combine any series by itself, all of the unprotected labels are considered.
 
-That's a guess about which labels are exploding. An ordinary label can still go first when the limit leaves little room beyond the ordinary series, so allow more than twice as many series as you expect.
+That's a guess about which labels are exploding. An ordinary label can still go first when the limit leaves little room beyond the ordinary series, so allow more than twice as many series as you expect. That's only enough for ids that are new in every record. If many series share each id, as with the id of a run or a session, an ordinary label can go first even with ten times the room, so give such an id its own cap, with few places or none.
 
 If each series already has a combination of protected labels to itself, no folding can make room for a new combination. Its amounts go to the overflow series, which has no labels. So protect only labels that have a bounded number of values.
 
@@ -121,20 +121,33 @@ An ordinary label that first comes after the places are gone is dropped too. So 
 An answer is `:complete(found)` or `:incomplete(found, gaps)`. `found` has the `rows` and the `total` of the amounts that are known to pass the filter. Each cell of a row's `key` is `:value(text)`, `:absent`, `:folded` or `:overflow`. `gaps` names the labels that the query needed in `folded`, whether they were folded, trimmed or dropped, says whether it `needs_overflow`, and has the `undecided` amounts, which may or may not pass the filter and are in no row. If amounts can be negative, those in `undecided` may cancel out, so its `amount` is no bound on the error.
 
 ## What's proved
-These hold for every call that returns. The proofs keep every record with all of its labels, as src/truth.stet describes, and none of that is built.
+These hold for every call that returns. The proofs measure the table against a list of every record with all of its labels (src/truth.stet), which isn't kept at run time.
+
+**Totals and series**
 - `record` refuses an amount just when a label has two values, and then changes nothing. Otherwise it adds exactly the amount to the grand total.
-- The series that are listed, with overflow, add up to the grand total, and there are never more of them than the limit.
-- No series ever loses a protected label, by folding, trimming or dropping. The total that's stored for a combination of protected labels changes only by the amounts recorded under it, whatever is folded.
-- An amount overflows just when its combination of protected labels is new, and there are already `limit - 1` of those. Nothing is folded for such an amount, or while there's a series to spare.
-- A name that's protected or has its own cap always has a place, and at most `name_limit` others do. Only a name that was recorded takes one, and it never gives it up. A record that's refused or that overflows takes none. Every unprotected name that a series shows, and every name that was folded or trimmed, has a place.
-- A label is only dropped when its name has no place and none is free.
+- The amounts in `series()`, with overflow, add up to the grand total, and there are never more series than the limit.
+- A protected label is never folded, trimmed or dropped. The total that's stored for a combination of protected labels changes only by the amounts recorded under it.
+- An amount overflows just when its combination of protected labels has no series, and `limit - 1` other combinations do. It then takes no place and causes no fold.
+- Nothing is folded while there's a series to spare. Once the table is full, which labels are folded, and how many, is only tested.
+
+**Names**
+- A name that's protected or has its own cap is never dropped. At most `name_limit` other names have places. Only a name that was recorded takes one, and it keeps it for good.
+- A label is only dropped when its name has no place and none is free. No dropped name is kept in a series, or among the folded or trimmed labels.
+
+**Caps and listed values**
 - `with_caps` fails just when a protected name has its own cap, or any name has two.
-- `list_value` fails just when the label has no cap of its own or has been folded. Then, or if the value is already kept, it changes nothing. Otherwise it keeps that one value more. It changes no series, total or fold, and neither takes nor frees a place.
-- Until it's folded, a capped label keeps all of its listed values and no more others than it has places, and the series show only those. A record that's refused or that overflows takes no place for a value.
-- Apart from overflow, an amount only lacks a label that was folded or dropped, or whose value isn't kept and has no place free, or was only listed after that amount was recorded. So a value is never trimmed while it's kept, and once you've listed one, no later record has it trimmed.
+- Until it's folded, a capped label keeps all of its listed values, and no more others than it has places. The series show no other value of it.
+- A label is only trimmed when its value isn't kept and no place is free. So once you've listed a value, no later record has it trimmed. **A listed value is still lost if its label is folded, or the amount overflows.**
+- `list_value` fails just when the label has no cap of its own or has been folded. If it fails, or the value is already kept, nothing changes. Otherwise the label keeps that value too. No series, total or fold changes, and no place is taken or freed.
+
+**Answers**
 - A complete answer has the total and the rows, with their amounts and counts, that you'd get from all of your records with no limits or caps.
-- An answer's gaps name just the labels that the query needs and that are lost in a series which it can't rule out. A condition on a label's kept values, as above, needs nothing and can rule a series out, unless one of them was listed after the series is marked as first losing the label. A label is lost there if it's marked as folded or trimmed, or if it has no place and the series is marked as having dropped one. They're in order, with none twice. An answer is only incomplete if there's such a label, or something has overflowed.
-- The report's `folds` name every label that was folded out of a series, and its `overflow` is exactly what overflowed. Its `dropped` counts each amount that had a label dropped, once, and no other. Its `trimmed` counts each amount once for every label that was trimmed from it, and for no other. An amount that overflows counts as neither.
+- An answer is only incomplete if its gaps name a label, or something has overflowed.
+- The gaps name a label just when the query needs it in a series that's marked as having lost it, and that the filter can't rule out. They name each once, in order. The sections above say when a query needs a trimmed or dropped label. That no series is marked without cause is only tested, and so are the figures in an incomplete answer.
+
+**The report**
+- `folds` names every label that was folded, and `overflow` is exactly what overflowed.
+- `dropped` counts just the amounts that had a label dropped, once each. For each label, `trimmed` counts just the amounts that it was trimmed from, once each. An amount that overflows counts in neither.
 
 ## What's only tested
 A model that keeps every record works out the exact series, answers and report for generated runs of up to four labels, with places for 0 to 4 names, with and without caps, and with values listed along the way. It checks what the proofs leave out:
@@ -146,7 +159,7 @@ A model that keeps every record works out the exact series, answers and report f
 - The order of an answer's rows, the rows and `undecided` of an incomplete answer, and which filters stay complete despite overflow. NOTES.md has that rule, which errs toward marking an answer.
 - That the report names no label that wasn't folded, its `first_dropped`, each trimmed label's `values` and `first_value`, its other figures, and the order of its lists.
 
-Other generated runs check that with room for more than twice the ordinary series, only ids are folded, and that no name is folded twice, so the list of folds is bounded too. Memory itself was only measured by hand.
+Other generated runs check that with room for more than twice the ordinary series, only ids are folded, if each id is new in every record. They also check that no name is folded twice, so the list of folds is bounded too. Memory itself was only measured by hand.
 
 Examples cover all that's printed, the name in a `ConflictingLabel`, a `ConflictingCap` or a `NoOwnCap`, and records with many labels. Generated names and values check that none can add a line to what's printed, or pass for another label. Sums are checked for overflow at run time, which would take 2^63 records. Indexes and lookups that aren't proved safe are checked at run time too, so it isn't proved that a call never panics.
 
