@@ -70,16 +70,16 @@ test "a condition on kept values is settled where the label was trimmed" {
 const needs_route = Gaps {
   folded: ["route"],
   needs_overflow: false,
-  undecided: Tally { amount: 42, count: 3 },
+  undecided: Tally { amount: 34, count: 2 },
 }
 
 test "any other condition goes as if the trimmed label had been folded" {
   cases: List<(List<Condition>, Int)> = [
     ([:equals("route", "/b")], 0),
-    ([:absent("route")], 0),
+    ([:absent("route")], 8),
     ([:present("route")], 21),
     ([:one_of("route", ["/a", "/b"])], 17),
-    ([:differs("route", "/b")], 21),
+    ([:differs("route", "/b")], 29),
     ([:differs("route", "/a"), :present("route")], 4),
   ]
 
@@ -92,8 +92,16 @@ test "any other condition goes as if the trimmed label had been folded" {
 test "a series that passes by a kept value still can't be grouped by its trimmed label" {
   answer = with_home_listed().query([:differs("route", "/a")], ["route"])
   :incomplete(found, gaps) = answer else panic("it was complete")
-  expect found.rows.map(row => "{row}") == [`["/home"] 4 in 1 record`, "[(folded)] 42 in 3 records"]
+  expect found.rows.map(row => "{row}")
+    == [`["/home"] 4 in 1 record`, "[(absent)] 8 in 1 record", "[(folded)] 34 in 2 records"]
   expect gaps == Gaps { ..needs_route, undecided: Tally {} }
+}
+
+test "grouping by a trimmed label sets apart the amounts that never had it" {
+  :incomplete(found, _) =
+    with_home_listed().query(group_by: ["route"]) else panic("it was complete")
+  expect found.rows.map(row => (row.key[0], row.tally.amount))
+    == [(:value("/a"), 17), (:value("/home"), 4), (:absent, 8), (:folded, 34)]
 }
 
 test "a kept value may still be in the overflow series" {
