@@ -358,6 +358,15 @@ fn Model.settles(
   }
 }
 
+// `wanted` is the lost labels that a query needs in the record's series. All dropped names count as
+// one label.
+fn Model.is_in_doubt(self, record: Record, wanted: [Text]) -> Bool {
+  unplaced = @unplaced()
+  (dropped, others) =
+    (wanted.any(name => unplaced.has(name)), wanted.filter(name => not unplaced.has(name)))
+  others.size + Int(dropped) > 1 or record.has_any(if dropped { unplaced } else { others })
+}
+
 // Writes out every combination of protected labels that the filter allows, and looks for each.
 fn Model.rules_out_overflow(self, conditions: [Condition]) -> Bool {
   var combinations: List<List<(Text, Text)>> = [[]]
@@ -387,8 +396,13 @@ fn Model.answer(self, conditions: [Condition], group_by: [Str]) -> Answer {
     unknown = conditions.filter(c => lost.has(c.label()) and not @settles(c, keys, keys[at]))
     if conditions.any(c => not unknown.has(c) and not record.meets(c)) { continue }
 
-    needed.extend(lost.filter(name => group_by.has(name) or unknown.any(c => c.label() == name)))
-    if unknown.size > 0 {
+    wanted = lost.filter(name => group_by.has(name) or unknown.any(c => c.label() == name))
+    needed.extend(wanted)
+    if not @is_in_doubt(record, wanted) {
+      if conditions.all(c => record.meets(c)) {
+        placed.push((group_by.map(name => record.cell(name)), record))
+      }
+    } else if unknown.size > 0 {
       undecided.push(record)
     } else {
       key = group_by.map(name => if lost.has(name) { Cell.folded } else { record.cell(name) })
