@@ -1,7 +1,7 @@
 # Notes
 
 ## Open questions about the spec
-Is it right that listing a value can't make answers about its past complete? The ticket makes it a listed value, and a series that a label was trimmed from used to hold none of those. But a value may have been trimmed before it was listed, and the table doesn't remember which were. Rule 6 comes first, so the call succeeds, and a condition on that value is undecided in each series that the label had been trimmed from by then. I read rule 10 as being about amounts that are recorded while the value is kept. The other choice is to refuse the call once anything is trimmed, which is when it's needed most.
+None.
 
 ## Rules that must always hold
 1. The grand total is exactly the sum of what I recorded, and the series add up to it.
@@ -13,9 +13,11 @@ Is it right that listing a value can't make answers about its past complete? The
 7. The report names every folded label, and counts every amount that had a label dropped or trimmed and all that overflowed.
 8. A label is only dropped when its name isn't protected, has no cap of its own and finds no place.
 9. Records with ever new label names can't make the table's memory grow without bound.
-10. A label never keeps more unlisted values than it has places, and a kept value is never trimmed from any amount.
+10. A label never keeps more unlisted values than it has places, and a value is never trimmed from an amount that's recorded while it's kept.
 11. Once I've listed a value, no later record has it trimmed.
 12. Listing a value moves no amount, and neither takes nor frees a place.
+13. Even in an incomplete answer, every amount in a row really passes the filter, and has or lacks each label as the row says.
+14. Every amount that really passes the filter is in a row or is undecided, once only.
 
 ## Other rules
 - Names and values are compared byte for byte. An empty value differs from a missing label, and a pair that's given twice counts once.
@@ -37,9 +39,10 @@ Is it right that listing a value can't make answers about its past complete? The
 - A value that already has a place isn't added to the list, so conditions on it stay settled in every series.
 - When a fold combines series, a label counts as trimmed from the new one since it was first trimmed from any of them.
 - An amount that lacks a label passes `:differs`.
-- A `:one_of` with an empty list fails in a series that its label was trimmed from, as it has no unkept value. It's undecided where the label was folded or dropped.
+- A `:one_of` with an empty list fails in a series that its label was trimmed from, as it has no unkept value. It's undecided for the amounts that lost the label, if that was folded or dropped.
 - A folded label only makes an answer incomplete if a series that lost it isn't ruled out by another condition. It does so even if the lost amounts add up to zero.
 - Overflow makes any filtered or grouped answer incomplete, unless the filter lists the choices for every protected label, and each combination of those has its own series.
 - What the report says a folded label is missing from includes the amounts that it was trimmed from. It leaves out the amounts that overflowed, which have a line of their own.
+- No row is empty, but one whose amounts add up to zero is still given.
 - Rows are in order of their keys: values first, then absent, folded and overflow.
 - An answer's gaps name every folded label that it needed, in order of their names. The report lists the protected labels in that order too.

@@ -106,19 +106,24 @@ hits.list_value("route", "/pay")
 ```
 From then on it's one of the label's listed values, and the report counts it as kept. It takes no place, isn't a record and moves no amount. If the value is already kept, by the list or by a place, nothing changes. The label needs a cap of its own, so give one to any label that you may want to list values for.
 
-**Listing a value doesn't bring back what was trimmed.** The table doesn't remember which values it trimmed, so a series that the label had already been trimmed from may hold the new one. There, a condition on that value goes as if the label had been folded, even if the value was never recorded before. So in the table above, asking for `/pay` is now incomplete: its total has the amounts since the listing, and the series with the junk is undecided. A series that the label is first trimmed from after the listing holds none of that value, and leaves an answer complete.
+**Listing a value doesn't bring back what was trimmed.** The table doesn't remember which values it trimmed, so a series that the label had already been trimmed from may hold the new one. There, a condition on that value goes as if the label had been folded, even if the value was never recorded before. So in the table above, asking for `/pay` is now incomplete: its total has the amounts since the listing, and the amounts that had the junk are undecided. A series that the label is first trimmed from after the listing holds none of that value, and leaves an answer complete.
 
 ## When the names don't fit
 A table has places for `name_limit` different unprotected names, so ever new names can't make its memory grow without bound. Names take the places as they first come, and within a record in order of name. A name keeps its place for good, even once it's folded. A name that's protected or has its own cap needs none, and is never dropped.
 
 A label whose name finds no place is dropped, and the amount is filed under its other labels. Its series then has `has_dropped` set, and prints `*=*` after its other labels. The report has the `name_limit`, the `first_dropped` name, and the tally of the records that had any label `dropped`.
 
-Dropped names aren't remembered. So to a query, such a series has lost every name that needs a place and has none, even one that was never recorded, just as if it had been folded there.
+Dropped names aren't remembered. So to a query, such a series has lost every name that needs a place and has none, even one that was never recorded, just as if it had been folded from the amounts that had any label dropped.
 
 An ordinary label that first comes after the places are gone is dropped too. So keep changing data in labels' values and not in their names, and protect the labels that you can't do without.
 
 ## Incomplete answers
 An answer is `:complete(found)` or `:incomplete(found, gaps)`. `found` has the `rows` and the `total` of the amounts that are known to pass the filter. Each cell of a row's `key` is `:value(text)`, `:absent`, `:folded` or `:overflow`. `gaps` names the labels that the query needed in `folded`, whether they were folded, trimmed or dropped, says whether it `needs_overflow`, and has the `undecided` amounts, which may or may not pass the filter and are in no row. If amounts can be negative, those in `undecided` may cancel out, so its `amount` is no bound on the error.
+
+A query needs a label that a series has lost if it groups by it, or has a condition on it that the series can't settle.
+- **If it needs just one lost label in a series, only the amounts that lost that label are in doubt.** They're undecided if a condition needs it, and otherwise their row has `:folded` for it. The series' other amounts never had the label, so they're filtered and grouped as lacking it.
+- **If it needs several lost labels in one series, that whole series is in doubt,** even its amounts that had none of them. The table counts the amounts that lost each label, but not which labels were lost together.
+- For this, all dropped names count as one label, lost by the amounts that had any label dropped.
 
 ## What's proved
 These hold for every call that returns. The proofs measure the table against a list of every record with all of its labels (src/truth.stet), which isn't kept at run time.

@@ -341,7 +341,7 @@ pub fn Totals.query(self, conditions: [Condition] = [], group_by: [Str] = []) ->
   }
 
   if not @overflow.is_empty() and not @rules_out_overflow(conditions) {
-    pending.offer(@overflow, @overflowed, Map(), _ => :overflow)
+    pending.offer_overflow(@overflow, @overflowed)
   } else {
     prove every figure: Figure {
       if figure.is_of(conditions, group_by) { figure.over(@overflowed) == 0 }

@@ -1,6 +1,6 @@
 // A family is the series that have the same protected labels. It doesn't hold those labels itself,
 // so nothing that's done to it can touch them.
-import ./caps { Caps, Losses }
+import ./caps { Caps, Loss, Losses }
 import ./filter { Condition }
 import ./labels { Label, Labels }
 import ./places { Places }
@@ -9,13 +9,23 @@ import ./tally { Tally }
 import ./truth { Figure, Record }
 
 // What's kept for one series. `folded` names the labels that any of its amounts had and lost,
-// by folding or trimming. Dropped labels have no end of names, so `has_dropped` only says that
-// there were some.
+// by folding or trimming. Dropped labels have no end of names, so `dropped` counts the amounts
+// that had any.
 pub data Entry {
   tally: Tally = Tally {},
   folded: Losses = Map(),
-  has_dropped: Bool = false,
+  dropped: Tally = Tally {},
   records: ProofOnly<List<Record>> = proof_only([]),
+}
+
+pub fn Entry.has_dropped(self) -> Bool { not @dropped.is_empty() }
+
+// The amounts that may have had any of these labels, all of which the series has lost. It isn't
+// known which losses came together, so for several that's all of its amounts. All dropped names
+// count as one loss.
+pub fn Entry.doubted_by(self, names: [Text]) -> Tally {
+  name = names.first_where(each => @folded.has(each)) else return @dropped
+  if names.all(each => each == name) { @folded[name].tally } else { @tally }
 }
 
 // The series shows only labels that its records had, and any that it doesn't show is marked as
@@ -28,13 +38,13 @@ pub spec fn Entry.is_faithful(self, kept: Labels, others: Labels, places: Places
 
 // A series that has dropped any label counts as having lost every name that has no place.
 pub spec fn Entry.marks_lost(self, places: Places, name: Str) -> Bool {
-  @folded.has(name) or @has_dropped and places.free == 0 and not places.holders.has(name)
+  @folded.has(name) or @has_dropped() and places.free == 0 and not places.holders.has(name)
 }
 
 // The same, and it's marked as having lost the label by the time there were this many listings.
 pub spec fn Entry.marks_lost_by(self, places: Places, name: Str, listings: Int) -> Bool {
-  @folded.get(name) is some(first) and first <= listings
-    or @has_dropped and places.free == 0 and not places.holders.has(name)
+  @folded.get(name) is some(loss) and loss.listings <= listings
+    or @has_dropped() and places.free == 0 and not places.holders.has(name)
 }
 
 // Whether the series has lost this label.
@@ -151,25 +161,26 @@ pub fn Family.add(edit self, key: Labels, take entry: Entry) {
 
   if edit @series.get(key) is some(found) {
     found.tally.add(entry.tally)
-    keep_earliest(edit found.folded, entry.folded)
-    found.has_dropped = found.has_dropped or entry.has_dropped
+    add_losses(edit found.folded, entry.folded)
+    found.dropped.add(entry.dropped)
     found.records = proof_only(found.records + entry.records)
   } else {
     @series[key] = entry
   }
 }
 
-fn keep_earliest(edit losses: Losses, more: Losses) {
+fn add_losses(edit losses: Losses, more: Losses) {
   claim every name: Text {
     losses.has(name) == ((old losses).has(name) or more.has(name))
   }
 
-  claim every name, listings in old losses { losses[name] <= listings }
-  claim every name, listings in more { losses[name] <= listings }
+  claim every name, loss in old losses { losses[name].listings <= loss.listings }
+  claim every name, loss in more { losses[name].listings <= loss.listings }
 
-  for name, listings in more {
-    edit earliest = losses.get_or_insert(name, listings)
-    earliest = min(earliest, listings)
+  for name, loss in more {
+    edit both = losses.get_or_insert(name, Loss { listings: loss.listings, tally: Tally {} })
+    both.listings = min(both.listings, loss.listings)
+    both.tally.add(loss.tally)
   }
 }
 
@@ -234,7 +245,12 @@ pub fn Family.fold(edit self, name: Str) {
 
     remaining = labels.without(key, name)
     var moved = entry
-    if remaining.size < key.size { moved.folded[name] = 0 }  // A fold spares no value.
+
+    // A fold spares no value, and every amount of a series has the labels that it shows.
+    if remaining.size < key.size {
+      moved.folded[name] = Loss { listings: 0, tally: moved.tally }
+    }
+
     prove every places: Places {
       if (old self).is_faithful(places) { moved.is_faithful(@kept, remaining, places) }
     } by {
@@ -254,14 +270,14 @@ proof fn stays_faithful(
   name: Str,
 ) {
   require before.is_faithful(kept, key, places),
-    after.has_dropped == before.has_dropped,
+    after.dropped == before.dropped,
     after.tally == before.tally,
     after.records == before.records
   require every each, first in before.folded {
-    after.folded.get(each) is some(now) and now <= first
+    after.folded.get(each) is some(now) and now.listings <= first.listings
   }
 
-  require after.folded.get(name) == 0 or not labels.has_name(key, name)
+  require after.folded.get(name)?.listings == 0 or not labels.has_name(key, name)
   claim after.is_faithful(kept, key.filter(label => label.name != name), places)
 }
 
@@ -273,6 +289,6 @@ pub fn Family.listed(self, kept: Labels) -> List<Series> {
     key: :labels((kept + others).sorted()),
     tally: entry.tally,
     folded: entry.folded.keys().sorted(),
-    has_dropped: entry.has_dropped,
+    has_dropped: entry.has_dropped(),
   })
 }

@@ -79,7 +79,7 @@ fn all_kept_after(condition: Condition, caps: Caps) -> Size? {
 
 pub fn Check.is_settled(self, losses: Losses) -> Bool {
   needed = @settled_after else return false
-  needed == 0 or losses.get(@label()) is some(listings) and needed <= listings
+  needed == 0 or losses.get(@label()) is some(loss) and needed <= loss.listings
 }
 
 pub fn Check.label(self) -> Str { @condition.label() }

@@ -203,13 +203,34 @@ pub fn Query.offer_family(edit self, kept: Labels, members: Family, places: Plac
       }
     }
 
-    @offer(
-      entry.tally,
-      entry.records,
-      entry.folded,
-      name => cell_in_series(name, kept, others, entry, places),
-    )
+    @offer_series(kept, others, entry, places)
   }
+}
+
+fn Query.offer_series(edit self, kept: Labels, others: Labels, entry: Entry, places: Places) {
+  @offered = proof_only(@offered + entry.records)
+  ruling =
+    @judge(entry.folded, name => cell_in_series(name, kept, others, entry, places)) else return
+
+  if ruling.needed.is_empty() { return @file(ruling.key, entry.tally) }
+
+  doubted = entry.doubted_by(ruling.needed)
+  for name in ruling.needed { @unknown.put((name, :folded)) }
+  @file(ruling.key, doubted)
+
+  // The other amounts never had the labels that were needed.
+  rest = entry.tally.without(doubted)
+  if not rest.is_empty()
+      and @judge(Map(), name => cell_shown(name, kept, others)) is some(lacking) {
+    @file(lacking.key, rest)
+  }
+}
+
+pub fn Query.offer_overflow(edit self, tally: Tally, records: ProofOnly<List<Record>>) {
+  @offered = proof_only(@offered + records)
+  ruling = @judge(Map(), _ => :overflow) else return
+  for name in ruling.needed { @unknown.put((name, :overflow)) }
+  @file(ruling.key, tally)
 }
 
 // Whether a family's protected labels pass all of the checks.
@@ -241,134 +262,72 @@ fn cell_in_series(name: Str, kept: Labels, others: Labels, entry: Entry, places:
     }
   }
 
-  if (labels.value_of(kept, name) else labels.value_of(others, name)) is some(value) {
-    :value(value)
-  } else if entry.folded.has(name) or entry.has_dropped and places.excludes(name) {
+  cell = cell_shown(name, kept, others)
+  if cell is :absent and (entry.folded.has(name) or entry.has_dropped() and places.excludes(name)) {
     :folded
   } else {
-    :absent
+    cell
   }
 }
 
-// `cell_of` says what the series knows of a label.
-pub fn Query.offer(
-  edit self,
-  tally: Tally,
-  records: ProofOnly<List<Record>>,
-  losses: Losses,
-  cell_of: fn(Str) -> Cell,
-) {
-  spec is_true = records.size > 0 and truth.adds_up_to(records, tally) and every record in records {
+fn cell_shown(name: Str, kept: Labels, others: Labels) -> Cell {
+  claim result == truth.cell_in(kept + others, name)
+
+  value = labels.value_of(kept, name) else labels.value_of(others, name) else return :absent
+  :value(value)
+}
+
+// What a query makes of some amounts that it can't rule out.
+data Ruling {
+  key: List<Cell>?,    // Their row, or none if they're undecided.
+  needed: List<Text>,  // The labels that it needed and that aren't known. A name may be repeated.
+}
+
+// `cell_of` says what's known of a label. Returns none if the amounts fail the filter.
+fn Query.judge(self, losses: Losses, cell_of: fn(Str) -> Cell) -> Ruling? {
+  claim (result is none)
+    == any check in @checks { check.judge(cell_of(check.label()), losses) is :rejected }
+
+  claim if result is some(ruling) {
     every name: Text {
-      match cell_of(name) {
-        :value(_) | :absent => cell_of(name) == truth.cell_in(record.labels, name)
-        :folded => not truth.has_spared_value(record.labels, old @caps, losses, name)
-        :overflow => true
-      }
+      ruling.needed.has(name)
+        == (not cell_of(name).is_known()
+          and asks_about(@conditions, @group_by, @caps, losses, name, cell_of(name)))
     }
   }
 
-  spec is_ruled_out = any check in old @checks {
-    check.judge(cell_of(check.label()), losses) is :rejected
-  }
-
-  claim every gap: (Text, Cell) {
-    @unknown.has(gap)
-      == ((old @unknown).has(gap)
-        or not is_ruled_out
-          and asks_about(@conditions, @group_by, @caps, losses, gap.0, gap.1)
-          and gap.1 == cell_of(gap.0)
-          and not gap.1.is_known())
-  }
-
-  claim if (old self).is_sound() and is_true { @is_sound() }
-  claim @offered == old @offered + records
-  claim @conditions == old @conditions
-    and @group_by == old @group_by
-    and identical(@caps, old @caps)
-
-  @offered = proof_only(@offered + records)
-
-  // If one condition rules the series out, it doesn't matter what else the series has lost.
-  var unsettled = List<Str>()
+  // If one condition rules the amounts out, it doesn't matter what else they've lost.
+  var needed = List<Text>()
   for at, check in @checks {
     invariant every earlier in @checks[..at] {
       earlier.judge(cell_of(earlier.label()), losses) is not :rejected
     }
 
     invariant every name: Text {
-      unsettled.has(name) == any earlier in @checks[..at] {
+      needed.has(name) == any earlier in @checks[..at] {
         earlier.label() == name and earlier.judge(cell_of(name), losses) is :undecided
       }
     }
 
-    invariant every name in unsettled { not cell_of(name).is_known() }
-    invariant if is_true and unsettled.is_empty() {
-      every record in records { truth.meets_all(record.labels, @conditions[..at]) }
-    }
-
     match check.judge(cell_of(check.label()), losses) {
-      :rejected => {
-        prove if is_true {
-          every record in records { not truth.meets(record.labels, check.condition) }
-        }
-
-        prove every figure: Figure {
-          if is_true and figure.is_of(@conditions, @group_by) { figure.over(records) == 0 }
-        } by {
-          truth.all_or_none(figure, records, tally, false)
-        }
-
-        return
-      }
-      :undecided => unsettled.push(check.label())
+      :rejected => return none
+      :undecided => needed.push(check.label())
       :passes => {}
     }
   }
 
-  is_decided = unsettled.is_empty()
-  used = unsettled + @group_by
-  prove is_decided or not cell_of(used[0]).is_known()
-  prove every name: Text {
-    cell_of(name).is_known()
-      or used.has(name) == asks_about(@conditions, @group_by, @caps, losses, name, cell_of(name))
+  is_decided = needed.is_empty()
+  cells = @group_by.map(cell_of)
+  for at, cell in cells {
+    if not cell.is_known() { needed.push(@group_by[at]) }
   }
 
-  for at, name in used {
-    invariant every gap: (Text, Cell) {
-      @unknown.has(gap)
-        == ((old @unknown).has(gap)
-          or used[..at].has(gap.0) and gap.1 == cell_of(gap.0) and not gap.1.is_known())
-    }
+  Ruling { key: if is_decided { cells } else { none }, needed }
+}
 
-    invariant if @unknown.is_empty() {
-      (old @unknown).is_empty() and every earlier in used[..at] { cell_of(earlier).is_known() }
-    }
-
-    cell = cell_of(name)
-    if not cell.is_known() { @unknown.put((name, cell)) }
-  }
-
-  if is_decided {
-    key = @group_by.map(cell_of)
-    prove if @unknown.is_empty() {
-      every name in @group_by { cell_of(name).is_known() }
-    }
-
-    prove every record in records {
-      if is_true and @unknown.is_empty() { truth.cells_in(record.labels, @group_by) == key }
-    }
-
-    prove every figure: Figure {
-      if is_true and @unknown.is_empty() and figure.is_of(@conditions, @group_by) {
-        figure.over(records)
-          == if figure.row is none or figure.row == key { figure.read(tally) } else { 0 }
-      }
-    } by {
-      truth.all_or_none(figure, records, tally, figure.row is none or figure.row == key)
-    }
-
-    @rows.get_or_insert(key, Tally {}).add(tally)
+fn Query.file(edit self, key: List<Cell>?, tally: Tally) {
+  if key is some(cells) {
+    @rows.get_or_insert(cells, Tally {}).add(tally)
     @total.add(tally)
   } else {
     @undecided.add(tally)

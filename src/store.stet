@@ -1,5 +1,5 @@
 // Holds the labeled series, and folds labels away when it's told to shrink.
-import ./caps { Caps, NoOwnCap }
+import ./caps { Caps, Loss, NoOwnCap }
 import ./choice
 import ./family { Entry, Family }
 import ./labels { Label, Labels }
@@ -266,25 +266,25 @@ pub fn Store.add(
     }
 
     invariant every each in remaining { @places.holders.has(each.name) }
-    invariant entry.has_dropped
+    invariant entry.has_dropped()
       == any each in (old others)[..at] { not @places.holders.has(each.name) }
-    invariant not entry.has_dropped or @places.free == 0
+    invariant not entry.has_dropped() or @places.free == 0
 
     if edit @folded.get(label.name) is some(loss) {
       loss.lost_by.add(tally)
-      _ = entry.folded.put(label.name, @caps.listings)
+      _ = entry.folded.put(label.name, Loss { listings: @caps.listings, tally })
     } else if not @places.admit(label.name) {
-      entry.has_dropped = true
+      entry.dropped = tally
       if @first_dropped is none { @first_dropped = label.name }
     } else if not @caps.admit(label) {
       count_trimmed(edit @trimmed, @caps, label, tally)
-      _ = entry.folded.put(label.name, @caps.listings)
+      _ = entry.folded.put(label.name, Loss { listings: @caps.listings, tally })
     } else {
       remaining.push(label)
     }
   }
 
-  if entry.has_dropped { @dropped.add(tally) }
+  if entry.has_dropped() { @dropped.add(tally) }
 
   // These steps save a long search.
   prove if is_true { entry.is_faithful(kept, remaining, @places) }

@@ -18,4 +18,9 @@ pub fn Tally.add(edit self, other: Tally) {
   @count += other.count
 }
 
+// `part` has to be some of the same amounts.
+pub fn Tally.without(self, part: Tally) -> Tally {
+  Tally { amount: @amount - part.amount, count: @count - part.count }
+}
+
 pub fn Tally.is_empty(self) -> Bool { @count == 0 }

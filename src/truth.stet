@@ -36,7 +36,7 @@ pub spec fn meets_all(labels: [Label], conditions: [Condition]) -> Bool {
 
 // Whether the value is kept, and wasn't listed only after a series had first lost its label.
 pub spec fn is_spared(caps: Caps, losses: Losses, name: Str, value: Str) -> Bool {
-  caps.keeps(name, value) and not caps.lists_after(name, value, losses.get(name) else 0)
+  caps.keeps(name, value) and not caps.lists_after(name, value, losses.get(name)?.listings else 0)
 }
 
 // Whether one of the labels has this name, and a value that's spared.

@@ -12,10 +12,8 @@ test "a new name in each record costs no ordinary label" {
   expect table.report().first_dropped == "k97" and table.report().dropped == ones(9903)
   for name in ["route", "k96"] { expect table.query(group_by: [name]).is_complete() }
   :incomplete(found, _) = table.query(group_by: ["k97"]) else panic("it was complete")
-  expect found.rows == [
-    Row { key: [Cell.absent], tally: ones(97) },
-    Row { key: [Cell.folded], tally: ones(10_263) },
-  ]
+  expect found.rows
+    == [Row { key: [Cell.absent], tally: ones(457) }, Row { key: [Cell.folded], tally: ones(9903) }]
 }
 
 test "a dropped label is marked in its series, in the report and in the answers that need it" {

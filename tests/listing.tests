@@ -106,7 +106,7 @@ test "only the series that were trimmed before a listing are in doubt" {
   expect table.query([:equals("route", "/pay")]) is :incomplete(_, gaps)
     and gaps.undecided == Tally.of(1)
   expect table.query([:one_of("route", ["/help", "/pay"])]) is :incomplete(_, both)
-    and both.undecided.amount == 7
+    and both.undecided.amount == 5
 }
 
 test "a fold keeps the doubt of each series that it combines" {
@@ -117,5 +117,5 @@ test "a fold keeps the doubt of each series that it combines" {
   record_all(edit table, ["{second} route=/b", "id=3 route=/b", "route=/pay"])
   expect listed(table) == [`{id=*, route=*} 15 in 4 records`, `{route="/pay"} 16 in 1 record`]
   expect table.query([:equals("route", "/pay")]) is :incomplete(_, gaps)
-    and gaps.undecided.amount == 15
+    and gaps.undecided.amount == 14
 }
