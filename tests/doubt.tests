@@ -24,6 +24,8 @@ test "one trimmed record leaves a million others out of doubt" {
   table.record(1, [("error", "odd")])
   expect table.series_count() == 1
   expect figures(table, [:absent("error")]) == (1_000_000, 1)
+  expect table.query([:absent("error")]) is :incomplete(_, gaps)
+    and "{gaps}" == "it needs the trimmed label error, so it may or may not include 1 in 1 record"
   expect figures(table, [:present("error")]) == (0, 1)
   expect rows(table.query(group_by: ["error"]))
     == ["[(absent)] 1,000,000 in 1,000,000 records", "[(folded)] 1 in 1 record"]
