@@ -457,8 +457,25 @@ fn check_query(table: Totals, model: Model, conditions: [Condition], group_by: [
         + model.unplaced().filter(_ => model.names_seen().size > model.name_limit)
       expect gaps.folded.all(name => causes.has(name) and used.has(name))
       if gaps.needs_overflow { expect model.overflowed.size > 0 and used.size > 0 }
+      expect "{gaps}".cut(',').0 == "it needs {causes_in(table.report(), gaps).join(" and ")}"
     }
   }
+}
+
+// What the report bears out as the cause of each gap.
+fn causes_in(report: totals.Report, gaps: Gaps) -> List<Text> {
+  var causes = gaps.folded.map(name => {
+    if report.folds.any(fold => fold.labels.any(label => label.name == name)) {
+      "the folded label {name}"
+    } else if report.trimmed.any(label => label.name == name) {
+      "the trimmed label {name}"
+    } else {
+      "the possibly dropped label {name}"
+    }
+  })
+
+  if gaps.needs_overflow { causes.push("labels that overflowed") }
+  causes
 }
 
 fn expect_rows_add_up(found: Breakdown) {
