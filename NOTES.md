@@ -45,4 +45,4 @@ None.
 - What the report says a folded label is missing from includes the amounts that it was trimmed from. It leaves out the amounts that overflowed, which have a line of their own.
 - No row is empty, but one whose amounts add up to zero is still given.
 - Rows are in order of their keys: values first, then absent, folded and overflow.
-- An answer's gaps name every folded label that it needed, in order of their names. The report lists the protected labels in that order too.
+- An answer's gaps name every lost label that it needed, in order of their names, however each was lost. The report lists the protected labels in that order too.

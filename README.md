@@ -120,6 +120,14 @@ An ordinary label that first comes after the places are gone is dropped too. So 
 ## Incomplete answers
 An answer is `:complete(found)` or `:incomplete(found, gaps)`. `found` has the `rows` and the `total` of the amounts that are known to pass the filter. Each cell of a row's `key` is `:value(text)`, `:absent`, `:folded` or `:overflow`. `gaps` names the labels that the query needed in `folded`, whether they were folded, trimmed or dropped, says whether it `needs_overflow`, and has the `undecided` amounts, which may or may not pass the filter and are in no row. If amounts can be negative, those in `undecided` may cancel out, so its `amount` is no bound on the error.
 
+When printed, the gaps say how each label was lost:
+
+| It prints | If the label | Besides `folded`, it's listed in |
+|-|-|-|
+| `the folded label route` | has been folded, even if it was trimmed before | |
+| `the trimmed label route` | has only been trimmed | `trimmed` |
+| `the possibly dropped label route` | has a name with no place | `dropped` |
+
 A query needs a label that a series has lost if it groups by it, or has a condition on it that the series can't settle.
 - **If it needs just one lost label in a series, only the amounts that lost that label are in doubt.** They're undecided if a condition needs it, and otherwise their row has `:folded` for it. The series' other amounts never had the label, so they're filtered and grouped as lacking it.
 - **If it needs several lost labels in one series, that whole series is in doubt,** even its amounts that had none of them. The table counts the amounts that lost each label, but not which labels were lost together.

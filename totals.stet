@@ -350,7 +350,7 @@ pub fn Totals.query(self, conditions: [Condition] = [], group_by: [Str] = []) ->
     }
   }
 
-  answer = pending.answer()
+  answer = pending.answer(@store)
   if answer is :complete(found) {
     proof exact.figures_suffice(found, @recorded, conditions, group_by)
   }

@@ -6,6 +6,7 @@ import ./filter { Cell, Check, Condition }
 import ./labels { Label, Labels }
 import ./places { Places }
 import ./printing
+import ./store { Store }
 import ./tally { Tally }
 import ./truth { Figure, Record }
 
@@ -25,11 +26,25 @@ pub data Gaps {
   folded: List<Text>,  // The labels that it needed, and that were folded, trimmed or maybe dropped.
   needs_overflow: Bool,  // Whether it needed the labels of amounts that overflowed.
   undecided: Tally,  // Amounts that may or may not pass the filter. They're in none of the rows.
+  trimmed: List<Text> = [],  // Those of `folded` that have only been trimmed.
+  dropped: List<Text> = [],  // Those of `folded` that have no place, and so may have been dropped.
 }
 
 Gaps is Shown {
   fn text(self) -> Text {
-    var needed = @folded.map(name => "the folded label {printing.name(name)}")
+    (trimmed, dropped) = (Set.of(@trimmed), Set.of(@dropped))
+    var needed = @folded.map(name => {
+      how = if trimmed.has(name) {
+        "trimmed"
+      } else if dropped.has(name) {
+        "possibly dropped"
+      } else {
+        "folded"
+      }
+
+      "the {how} label {printing.name(name)}"
+    })
+
     if @needs_overflow { needed.push("labels that overflowed") }
     doubt = if @undecided.is_empty() { "" } else { ", so it may or may not include {@undecided}" }
     "it needs {needed.join(" and ")}{doubt}"
@@ -334,7 +349,7 @@ fn Query.file(edit self, key: List<Cell>?, tally: Tally) {
   }
 }
 
-pub fn Query.answer(self) -> Answer {
+pub fn Query.answer(self, store: Store) -> Answer {
   claim every name: Text { names_folded(result, name) == @needs_folded(name) }
   claim if result is :incomplete(_, gaps) {
     gaps.needs_overflow == @needs_overflow() and (gaps.needs_overflow or gaps.folded.size > 0)
@@ -350,8 +365,11 @@ pub fn Query.answer(self) -> Answer {
   breakdown = Breakdown { total: @total, rows }
   if @unknown.is_empty() { return :complete(breakdown) }
 
+  lost = @unknown.keys().filter(gap => gap.1 is :folded).map(gap => gap.0).sorted()
   :incomplete(breakdown, Gaps {
-    folded: @unknown.keys().filter(gap => gap.1 is :folded).map(gap => gap.0).sorted(),
+    trimmed: lost.filter(name => store.is_only_trimmed(name)),
+    dropped: lost.filter(name => store.places.excludes(name)),
+    folded: lost,
     needs_overflow: @unknown.any(gap => gap.1 is :overflow),
     undecided: @undecided,
   })

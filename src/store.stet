@@ -117,6 +117,10 @@ pub spec fn Store.puts_at_risk(self, name: Str) -> Bool {
 
 pub spec fn Store.is_folded(self, name: Str) -> Bool { @folded.has(name) }
 
+pub fn Store.is_only_trimmed(self, name: Str) -> Bool {
+  @trimmed.has(name) and not @folded.has(name)
+}
+
 // This is broken between folding a label and noting it, so it can't be a claim of the type.
 pub spec fn Store.history_is_whole(self) -> Bool {
   opaque

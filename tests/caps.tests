@@ -71,6 +71,7 @@ const needs_route = Gaps {
   folded: ["route"],
   needs_overflow: false,
   undecided: Tally { amount: 34, count: 2 },
+  trimmed: ["route"],
 }
 
 test "any other condition goes as if the trimmed label had been folded" {

@@ -29,7 +29,8 @@ test "a dropped label is marked in its series, in the report and in the answers 
     """
 
   :incomplete(_, gaps) = table.query([:equals("c", "1")]) else panic("it was complete")
-  expect gaps == Gaps { folded: ["c"], needs_overflow: false, undecided: Tally.of(5) }
+  expect gaps
+    == Gaps { folded: ["c"], needs_overflow: false, undecided: Tally.of(5), dropped: ["c"] }
   :incomplete(grouped, _) = table.query(group_by: ["zzz"]) else panic("it was complete")
   expect grouped.rows.map(row => "{row}")
     == ["[(absent)] 7 in 1 record", "[(folded)] 5 in 1 record"]

@@ -89,7 +89,7 @@ test "an answer is marked if its value may have been trimmed before it was liste
   for (condition, total) in cases {
     :incomplete(found, gaps) = table.query([condition]) else panic("it was complete")
     expect found.total.amount == total
-    expect gaps == Gaps { folded: ["route"], needs_overflow: false, undecided }
+    expect gaps == Gaps { folded: ["route"], needs_overflow: false, undecided, trimmed: ["route"] }
   }
 
   expect table.query([:equals("route", "/a")]) is :complete(found) and found.total == Tally.of(1)

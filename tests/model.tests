@@ -427,7 +427,15 @@ fn Model.answer(self, conditions: [Condition], group_by: [Str]) -> Answer {
   if needed.is_empty() and not needs_overflow { return :complete(found) }
 
   folded = needed.keys().sorted()
-  :incomplete(found, Gaps { folded, needs_overflow, undecided: tally_of(undecided) })
+  trimmed = folded.filter(name => not @folded.has(name) and @trimmed(name) is not none)
+  dropped = folded.filter(name => @unplaced().has(name))
+  :incomplete(found, Gaps {
+    folded,
+    needs_overflow,
+    undecided: tally_of(undecided),
+    trimmed,
+    dropped,
+  })
 }
 
 fn check_query(table: Totals, model: Model, conditions: [Condition], group_by: [Str]) {
