@@ -1,6 +1,7 @@
 // Runs the package at the size that it's for: ten million request ids, a large table that's full,
-// a million names, a million values under a cap, and 100,000 values that are listed one by one.
-import totals { Cap, Totals }
+// a million names, a million values under a cap, 100,000 values that are listed one by one, and
+// a query for each of 200,000 customers.
+import totals { Cap, Tally, Totals }
 
 const routes = ["/", "/a", "/b", "/c", "/d", "/e", "/f", "/g", "/h", "/i"]
 
@@ -57,6 +58,24 @@ fn many_listed_values() {
   if "{table.report()}" != "{expected}\nNo detail was given up." { panic("the report is wrong") }
 }
 
+// This takes under a second. If each query visited every series, it would take an hour.
+fn ask_about_each_customer() {
+  var table = Totals.new(200_001, protect: ["customer"])
+  for n in 0..200_010 { table.record(1, [("customer", "{n}")]) }
+  start = Clock.monotonic()
+  for n in 0..200_010 {
+    is_right = match table.query([:equals("customer", "{n}")]) {
+      :complete(found) => n < 200_000 and found.total == Tally.of(1)
+      :incomplete(found, gaps) => n >= 200_000
+        and found.total.is_empty()
+        and gaps.undecided == Tally { amount: 10, count: 10 }
+    }
+
+    if not is_right { panic("a customer's answer is wrong") }
+    if Clock.monotonic() - start > 20s { panic("asking about each customer takes too long") }
+  }
+}
+
 fn main() {
   start = Clock.monotonic()
   ten_million_request_ids()
@@ -70,5 +89,8 @@ fn main() {
   after_caps = Clock.monotonic()
   Console.print("names: {after_names - last}, capped values: {after_caps - after_names}")
   many_listed_values()
-  Console.print("listed values: {Clock.monotonic() - after_caps}")
+  after_listing = Clock.monotonic()
+  Console.print("listed values: {after_listing - after_caps}")
+  ask_about_each_customer()
+  Console.print("each customer: {Clock.monotonic() - after_listing}")
 }
