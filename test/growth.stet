@@ -1,6 +1,6 @@
 // Checks that time grows in proportion to the input. It compares runs with each other, so it
 // doesn't depend on how fast the machine is.
-import totals { Cap, ConflictingCap, ConflictingLabel, NoOwnCap, Totals }
+import totals { Cap, Condition, ConflictingCap, ConflictingLabel, NoOwnCap, Totals }
 
 // One large run is compared with this many small ones, which have as much input between them.
 const factor = 100
@@ -49,6 +49,34 @@ fn group_by_customer(count: Int) {
     with_customers(count).query(group_by: ["customer"]) else panic("a customer overflowed")
 
   if found.rows.size != count + 1 { panic("the rows are wrong") }
+}
+
+// Each filter names a customer and a zone, which may have series or have overflowed. The other
+// conditions and the grouping vary, and some filters contradict themselves.
+fn ask_about_each_customer(count: Int, overflowing: Int) {
+  var table = Totals.with_caps(count + 1, ["zone", "customer"], own_caps: [Cap { name: "id" }])
+  for n in 0..count + overflowing {
+    table.record(1, [("customer", customer(n)), ("zone", "x"), ("os", "mac"), ("id", "{n}")])
+  }
+
+  further: List<(Condition, Int)> = [
+    (:equals("os", "mac"), 1),
+    (:present("id"), 0),
+    (:one_of("zone", ["x", "y"]), 1),
+    (:equals("zone", "y"), 0),
+  ]
+
+  for n in 0..count + overflowing {
+    for (condition, passing) in further {
+      conditions = [condition, :equals("customer", customer(n)), :equals("zone", "x")]
+      match table.query(conditions, group_by: ["os", "customer", "id"].first_items(n % 4)) {
+        :complete(found) | :incomplete(found, _) => if found.total.count
+            != passing * Int(n < count) {
+          panic("a customer's total is wrong")
+        }
+      }
+    }
+  }
 }
 
 fn list_and_report(count: Int) {
@@ -123,6 +151,8 @@ fn main() {
   results = [
     is_proportional("values in a filter", 500, list_every_customer),
     is_proportional("rows in an answer", 2000, group_by_customer),
+    is_proportional("customers asked about", 200, count => ask_about_each_customer(count, 0)),
+    is_proportional("the same with overflow", 100, count => ask_about_each_customer(count, count)),
     is_proportional("series in a listing", 2000, list_and_report),
     is_proportional("series in a fold", 1000, series => fold_ids(series, width: 3, ids: 1)),
     is_proportional("series in a joint fold", 1000, series => fold_ids(series, width: 3, ids: 2)),
