@@ -50,6 +50,8 @@ demo/main.stet is a longer program, which also runs into overflow.
 
 A condition is `:equals(name, value)`, `:differs(name, value)`, `:one_of(name, values)`, `:present(name)` or `:absent(name)`.
 
+A query visits every series, unless its filter has an `:equals` for every protected label. Then it goes straight to the series of that combination, so you can ask about each of 200,000 customers in turn.
+
 ## When the series don't fit
 The unprotected label whose removal combines the most series is folded. It's removed from every series, and from all later records.
 
@@ -176,4 +178,4 @@ Other generated runs check that with room for more than twice the ordinary serie
 
 Examples cover all that's printed, the name in a `ConflictingLabel`, a `ConflictingCap` or a `NoOwnCap`, and records with many labels. Generated names and values check that none can add a line to what's printed, or pass for another label. Sums are checked for overflow at run time, which would take 2^63 records. Indexes and lookups that aren't proved safe are checked at run time too, so it isn't proved that a call never panics.
 
-test/scale.stet records ten million request ids, which takes about 3 seconds, overflows a table of 200,000 series, records a million different names, records a million values under a cap of 50,000, and lists 100,000 values one by one. test/growth.stet checks that time grows in proportion to the series, the labels in a record, the caps, the values that are listed later and the values in a `:one_of`. Each label that's folded, and each condition of a query, visits every series, but a listing, or a record that causes no fold, doesn't. So folding hundreds of labels together takes time by the square of their number.
+test/scale.stet records ten million request ids, which takes about 3 seconds, overflows a table of 200,000 series, records a million different names, records a million values under a cap of 50,000, and lists 100,000 values one by one. test/growth.stet checks that time grows in proportion to the series, the labels in a record, the caps, the values that are listed later and the values in a `:one_of`. Each label that's folded visits every series, but a listing, or a record that causes no fold, doesn't. So folding hundreds of labels together takes time by the square of their number.

@@ -315,7 +315,8 @@ pub fn Totals.query(self, conditions: [Condition] = [], group_by: [Str] = []) ->
   }
 
   var pending = Query.new(conditions, group_by, @store.caps)
-  for at in 0..@store.families.size {
+  (start, end) = @reach(conditions)
+  for at in start..end {
     invariant pending.is_sound() and not pending.needs_overflow()
     invariant identical(pending.caps, @store.caps)
     invariant every name: Text {
@@ -358,6 +359,14 @@ pub fn Totals.query(self, conditions: [Condition] = [], group_by: [Str] = []) ->
   answer
 }
 
+// The range of positions outside which no family can pass the filter. If the filter gives a value
+// for every protected label, that has one family at most, and it's found without a search.
+fn Totals.reach(self, conditions: [Condition]) -> (Int, Int) {
+  kept = filter.required_labels(conditions, @protected) else return (0, @store.families.size)
+  at = @store.families.position(kept) else return (0, 0)
+  (at, at + 1)
+}
+
 // No amount of a family is in the overflow series. A filter therefore can't reach that series if
 // every combination of protected labels that it allows has a family.
 fn Totals.rules_out_overflow(self, conditions: [Condition]) -> Bool {
@@ -396,7 +405,12 @@ fn Totals.rules_out_overflow(self, conditions: [Condition]) -> Bool {
     query.passes(kept, checks) == truth.meets_all(kept, on_protected)
   }
 
-  present = @store.families.count((kept, _) => query.passes(kept, checks))
+  (start, end) = @reach(conditions)
+  var present = 0
+  for at in start..end {
+    if query.passes(@store.families.key_at(at), checks) { present += 1 }
+  }
+
   spec keys = @store.families.keys().filter(kept => truth.meets_all(kept, on_protected))
   prove keys == @store.families.keys().filter(kept => query.passes(kept, checks))
   prove present == keys.size

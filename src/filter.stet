@@ -1,6 +1,6 @@
 // Conditions on labels, which have a third answer for when the label is no longer known.
 import ./caps { Caps, Losses }
-import ./labels { Labels }
+import ./labels { Label, Labels }
 import ./printing
 import ./truth
 
@@ -112,6 +112,25 @@ fn Check.accepts(self, value: Str?) -> Bool {
     :present(_) => value is not none
     :absent(_) => value is none
   }
+}
+
+// The value that the filter asks each of these labels to equal, or none if it leaves one of them
+// open.
+pub fn required_labels(conditions: [Condition], names: Set<Text>) -> Labels? {
+  var required = Labels()
+  for name in names.keys().sorted() {
+    required.push(Label { name, value: try required_value(conditions, name) })
+  }
+
+  required
+}
+
+fn required_value(conditions: [Condition], name: Str) -> Text? {
+  for condition in conditions {
+    if condition is :equals(label, value) and label == name { return value }
+  }
+
+  none
 }
 
 // Returns the different cells of a label that would pass, or none if there's no end to them.

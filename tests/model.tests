@@ -508,6 +508,12 @@ test "any records give the model's series under a limit on names" (
 
 fn any_name(edit rng: random.Rng) -> Name { Name.all[rng.below(4)] }
 
+fn any_step(edit rng: random.Rng) -> Step {
+  var step = Step { amount: rng.below(2000) - 1000, values: [none; 4] }
+  for edit value in step.values { value = Digit.of(rng.below(4)) }
+  step
+}
+
 fn any_condition(edit rng: random.Rng) -> Condition {
   name = any_name(edit rng).name
   match rng.below(6) {
@@ -551,12 +557,7 @@ fn check_busy_run(
   var rng = random.new(seed)
   protect = List.filled_by(rng.below(3), _ => any_name(edit rng))
   caps = if has_caps { any_caps(edit rng, protect) } else { Caps {} }
-  steps = List.filled_by(rng.below(25), _ => {
-    var step = Step { amount: rng.below(2000) - 1000, values: [none; 4] }
-    for edit value in step.values { value = Digit.of(rng.below(4)) }
-    step
-  })
-
+  steps = List.filled_by(rng.below(25), _ => any_step(edit rng))
   listings = any_listings(edit rng, caps, listing_count, steps.size)
   records = steps.map(Step.record)
   (table, model) = run(rng.below(9) + 1, protect, records, name_limit, caps, listings)
@@ -635,6 +636,26 @@ test "runs with ids give the model's folds" { check_run_with_ids(each(0..150), C
 test "runs with capped ids give the model's folds" {
   seed = each(150..250)
   check_run_with_ids(seed, Caps { general: 2 + seed % 6 })
+}
+
+// Drawn filters seldom have an `:equals` for every protected label, as these all do.
+test "filters that name one combination give the model's answers" {
+  var rng = random.new(each(0..100))
+  protect = List.filled_by(1 + rng.below(3), _ => any_name(edit rng))
+  steps = List.filled_by(20, _ => any_step(edit rng))
+  caps = any_caps(edit rng, protect)
+  (table, model) = run(2 + rng.below(12), protect, steps.map(Step.record), rng.below(5), caps)
+  for _ in 0..20 {
+    var conditions = protect.map(name => Condition.equals(name.name, "{rng.below(3)}"))
+    for _ in 0..rng.below(3) { conditions.push(any_condition(edit rng)) }
+    rng.shuffle(edit conditions)
+    check_query(
+      table,
+      model,
+      conditions,
+      List.filled_by(rng.below(3), _ => any_name(edit rng).name),
+    )
+  }
 }
 
 // The positions of the bits that are set.
