@@ -79,6 +79,34 @@ fn ask_about_each_customer(count: Int, overflowing: Int) {
   }
 }
 
+// How a table treats its labels. A trimmed or dropped one is in doubt in every series.
+type Fate = protected | kept | trimmed | dropped
+
+// Groups 20 series by all of their labels, and then has a condition on each.
+fn ask_about_every_label(width: Int, fate: Fate) {
+  names = List.filled_by(width, at => "label_{at}")
+  all = names.map(name => name[..])
+  var table = Totals.with_caps(
+    100,
+    protect: ["customer"] + if fate is :protected { all } else { [] },
+    name_limit: if fate is :dropped { 0 } else { width },
+    general_cap: if fate is :trimmed { 0 } else { 1 },
+  )
+
+  for n in 0..20 {
+    number = customer(n)
+    table.record(1, all.map(name => (name, "y"[..])) + [("customer", number[..])])
+  }
+
+  is_known = fate is :protected | :kept
+  for answer in [
+    table.query(group_by: all),
+    table.query(all.map(name => Condition.present(name))),
+  ] {
+    if answer.is_complete() != is_known { panic("the mark is wrong") }
+  }
+}
+
 fn list_and_report(count: Int) {
   table = with_customers(count)
   if table.series().size != count + 1 { panic("the series are wrong") }
@@ -164,6 +192,9 @@ fn main() {
     is_proportional("values listed one by one", 500, list_trimmed_values),
     is_proportional("names with their own caps", 500, trim_names),
   ]
+    + Fate.all.map(fate => {
+      is_proportional("{fate} labels in a query", 200, width => ask_about_every_label(width, fate))
+    })
 
   if results.has(false) { panic("a large run was out of proportion") }
 }
