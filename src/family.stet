@@ -282,7 +282,7 @@ proof fn stays_faithful(
 }
 
 // Returns the series as callers see them, given the family's protected labels.
-pub fn Family.listed(self, kept: Labels) -> List<Series> {
+pub fn Family.listed(self, kept: [Label]) -> List<Series> {
   claim result.size == @series.size and result.sum(each => each.tally.amount) == @amount()
 
   @series.map((others, entry) => Series {

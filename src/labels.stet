@@ -77,12 +77,18 @@ pub fn without(labels: [Label], name: Str) -> Labels {
   labels.filter(label => label.name != name)
 }
 
-pub fn value_of(labels: [Label], name: Str) -> Str? {
-  claim result == labels.first_where(label => label.name == name)?.value
+// With this many labels or fewer, a scan is quicker than a binary search.
+const few_labels = 8
 
-  for label in labels {
-    if label.name == name { return label.value }
+pub fn value_of(labels: [Label], name: Str) -> Str? {
+  claim if in_order(labels) {
+    result == labels.first_where(label => label.name == name)?.value
   }
 
-  none
+  if labels.size <= few_labels {
+    return labels.first_where(label => label.name == name)?.value
+  }
+
+  found = try labels.get(labels.partition_point(label => label.name < name))
+  if found.name == name { found.value[..] } else { none }
 }

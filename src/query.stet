@@ -3,7 +3,7 @@ import ./caps { Caps, Losses }
 import ./exact
 import ./family { Entry, Family }
 import ./filter { Cell, Check, Condition }
-import ./labels { Label, Labels }
+import ./labels { Label }
 import ./places { Places }
 import ./printing
 import ./store { Store }
@@ -126,7 +126,7 @@ pub spec fn misses(
   group_by: [Str],
   caps: Caps,
   places: Places,
-  kept: Labels,
+  kept: [Label],
   members: Family,
   name: Str,
 ) -> Bool {
@@ -142,7 +142,7 @@ pub fn Query.new(conditions: [Condition], group_by: [Str], caps: Caps) -> Query 
   Query { conditions, group_by, caps: proof_only(caps), checks }
 }
 
-pub fn Query.offer_family(edit self, kept: Labels, members: Family, places: Places) {
+pub fn Query.offer_family(edit self, kept: [Label], members: Family, places: Places) {
   spec is_true = members.kept == kept
     and members.is_faithful(places)
     and every label: Label, listings: Size {
@@ -222,7 +222,7 @@ pub fn Query.offer_family(edit self, kept: Labels, members: Family, places: Plac
   }
 }
 
-fn Query.offer_series(edit self, kept: Labels, others: Labels, entry: Entry, places: Places) {
+fn Query.offer_series(edit self, kept: [Label], others: [Label], entry: Entry, places: Places) {
   @offered = proof_only(@offered + entry.records)
   ruling =
     @judge(entry.folded, name => cell_in_series(name, kept, others, entry, places)) else return
@@ -249,7 +249,7 @@ pub fn Query.offer_overflow(edit self, tally: Tally, records: ProofOnly<List<Rec
 }
 
 // Whether a family's protected labels pass all of the checks.
-pub fn passes(kept: Labels, checks: [Check]) -> Bool {
+pub fn passes(kept: [Label], checks: [Check]) -> Bool {
   claim result == every check in checks { truth.meets(kept, check.condition) }
 
   checks.all(check => {
@@ -263,7 +263,7 @@ pub fn passes(kept: Labels, checks: [Check]) -> Bool {
   })
 }
 
-fn cell_in_series(name: Str, kept: Labels, others: Labels, entry: Entry, places: Places) -> Cell {
+fn cell_in_series(name: Str, kept: [Label], others: [Label], entry: Entry, places: Places) -> Cell {
   claim result
     == if entry.hides(kept, others, places, name) {
       :folded
@@ -285,7 +285,7 @@ fn cell_in_series(name: Str, kept: Labels, others: Labels, entry: Entry, places:
   }
 }
 
-fn cell_shown(name: Str, kept: Labels, others: Labels) -> Cell {
+fn cell_shown(name: Str, kept: [Label], others: [Label]) -> Cell {
   claim result == truth.cell_in(kept + others, name)
 
   value = labels.value_of(kept, name) else labels.value_of(others, name) else return :absent
