@@ -1,6 +1,6 @@
 // Ids that explode together are weighed against the best single label.
 import random
-import totals { Tally, Totals }
+import totals { Cap, Tally, Totals }
 import ./helpers { listed, ordinary, pairs, recorded, with_360_ordinary }
 
 // Each fold's labels, the record that caused it, and the series that it saved.
@@ -87,4 +87,58 @@ test "with room for twice the ordinary series, only the ids are folded" (seed: I
 
   expect folds(table).map(fold => fold.0) == [ids]
   expect table.query(group_by: names) is :complete(found) and found.rows.size == Set.of(usual).size
+}
+
+// README.md's advice, at the least room that it allows. Records with all of the ids are mixed with
+// records that have none, and an ordinary series may first come at any time.
+test "twice the room is enough if every record has all of the ids or none" {
+  var rng = random.new(each(0..300))
+  names: List<Str> = ["b", "d", "f"]
+  spreads = names.map(_ => [1, 2, 5, 40][rng.below(4)])
+  usual = List.filled_by(1 + rng.below(25), _ => {
+    List
+      .filled_by(3, at => "{names[at]}={rng.below(spreads[at])}")
+      .filter(_ => rng.below(5) > 0)
+      .join(" ")
+  })
+
+  ids = ["a", "e", "z"][rng.below(3)..].map(name => Text(name))
+  limit = 2 * Set.of(usual).size + 1
+  var table = Totals.new(limit, protect: names[..rng.below(2)])
+  most_without = 1 + rng.below(6)
+  for n in 0..limit {
+    for _ in 0..rng.below(most_without) { table.record(1, pairs(usual[rng.below(usual.size)])) }
+    table.record(1, pairs("{usual[rng.below(usual.size)]} {ids.map(id => "{id}={n}").join(" ")}"))
+  }
+
+  expect folds(table).map(fold => fold.0) == [ids]
+}
+
+// Records each of 300 routes, and then goes through them in turn with the ids that `ids_of` gives.
+fn with_300_routes(limit: totals.Limit, capped: [Text], ids_of: fn(Int) -> Text) -> Totals {
+  var table = Totals.with_caps(limit, own_caps: capped.map(name => Cap { name }))
+  for n in 0..300 { table.record(1, pairs("route={n}")) }
+  for n in 0..16_000 { table.record(1, pairs("route={n % 300} {ids_of(n)}")) }
+  table
+}
+
+fn sampled_ids(n: Int) -> Text {
+  if n % 2 == 0 { "request_id={n} trace_id={n}" } else { "request_id={n}" }
+}
+
+test "an id that's on only some records costs an ordinary label, unless the ids have caps" {
+  table = with_300_routes(800, [], sampled_ids)
+  expect folds(table)[0] is (labels, 800, _) and labels == ["route"]
+  expect table.series_count() == 1
+
+  capped = with_300_routes(800, ["request_id", "trace_id"], sampled_ids)
+  expect folds(capped) == [] and capped.series_count() == 300
+}
+
+test "an id for each kind of request costs an ordinary label, unless the ids have caps" {
+  table = with_300_routes(3000, [], n => "id_{n % 10}={n}")
+  expect folds(table)[0] is (labels, 3000, _) and labels == ["route"]
+
+  capped = with_300_routes(3000, List.filled_by(10, kind => "id_{kind}"), n => "id_{n % 10}={n}")
+  expect folds(capped) == [] and capped.series_count() == 300
 }
