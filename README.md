@@ -57,7 +57,22 @@ The unprotected label whose removal combines the most series is folded. It's rem
 
 Ids that explode together, such as a request id and a trace id, combine little or nothing one at a time. So if the labels that have more values than the best single one would combine more series between them, they're folded instead, apart from any that aren't needed to beat it. If no label would combine any series by itself, all of the unprotected labels are considered.
 
-That's a guess about which labels are exploding. An ordinary label can still go first when the limit leaves little room beyond the ordinary series, so allow more than twice as many series as you expect. That's only enough for ids that are new in every record. If many series share each id, as with the id of a run or a session, an ordinary label can go first even with ten times the room, so give such an id its own cap, with few places or none.
+That's a guess about which labels are exploding, and an ordinary label can still go first. It won't if all three of these hold:
+1. The limit is more than twice the number of ordinary series, which are those that you'd have without the ids.
+2. No id ever repeats a value.
+3. **Every record that has any of the ids has all of them.** Records with none do no harm, and an id that's trimmed from a record isn't on it.
+
+Otherwise even ten times the room may not be enough:
+- **An id that's on only some of the records with ids,** such as a sampled trace id. With 300 routes, a new `request_id` on every record and a new `trace_id` on every second one, a limit of 800 folds `route` and ends with 1 series.
+- **Ids with a different name for each kind of request.** With ten kinds, those 300 routes are folded even at a limit of 3,000.
+- **An id that many series share,** such as that of a run or a session.
+
+**Give each such id its own cap,** with no list and 0 places, and the ids that come with it too. They then make no series, and all 300 routes stay:
+
+```stet
+ids = [Cap { name: "request_id" }, Cap { name: "trace_id" }]
+var hits = Totals.with_caps(800, own_caps: ids)
+```
 
 If each series already has a combination of protected labels to itself, no folding can make room for a new combination. Its amounts go to the overflow series, which has no labels. So protect only labels that have a bounded number of values.
 
@@ -174,7 +189,7 @@ A model that keeps every record works out the exact series, answers and report f
 - The order of an answer's rows, the rows and `undecided` of an incomplete answer, and which filters stay complete despite overflow. NOTES.md has that rule, which errs toward marking an answer.
 - That the report names no label that wasn't folded, its `first_dropped`, each trimmed label's `values` and `first_value`, its other figures, and the order of its lists.
 
-Other generated runs check that with room for more than twice the ordinary series, only ids are folded, if each id is new in every record. They also check that no name is folded twice, so the list of folds is bounded too. Memory itself was only measured by hand.
+Other generated runs check that with room for more than twice the ordinary series, only ids are folded, if no id repeats and each record has all of them or none. They also check that no name is folded twice, so the list of folds is bounded too. Memory itself was only measured by hand.
 
 Examples cover all that's printed, the name in a `ConflictingLabel`, a `ConflictingCap` or a `NoOwnCap`, and records with many labels. Generated names and values check that none can add a line to what's printed, or pass for another label. Sums are checked for overflow at run time, which would take 2^63 records. Indexes and lookups that aren't proved safe are checked at run time too, so it isn't proved that a call never panics.
 
