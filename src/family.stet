@@ -33,7 +33,33 @@ pub fn Entry.doubted_by(self, names: [Text]) -> Tally {
 pub spec fn Entry.is_faithful(self, kept: Labels, others: Labels, places: Places) -> Bool {
   @records.size > 0
     and truth.adds_up_to(@records, @tally)
-    and every record in @records { @describes(kept, others, places, record) }
+    and (every record in @records { @describes(kept, others, places, record) })
+    and @counts_losses(kept, others, places)
+}
+
+// Each loss counts just the amounts that had its label, and `dropped` those that had a name with no
+// place.
+pub spec fn Entry.counts_losses(self, kept: Labels, others: Labels, places: Places) -> Bool {
+  opaque
+
+  (every name: Text {
+    if not labels.has_name(kept + others, name) and (places.free > 0 or places.holders.has(name)) {
+      truth.adds_up_to(having(@records, name), lost_by(@folded, name))
+    }
+  })
+    and (every _, loss in @folded { loss.tally.count > 0 })
+    and truth.adds_up_to(@records.filter(record => has_unplaced(record, places)), @dropped)
+    and (@dropped.count == 0 or places.free == 0)
+}
+
+spec fn having(records: [Record], name: Str) -> [Record] {
+  records.filter(record => labels.has_name(record.labels, name))
+}
+
+spec fn lost_by(losses: Losses, name: Str) -> Tally { losses.get(name)?.tally else Tally {} }
+
+spec fn has_unplaced(record: Record, places: Places) -> Bool {
+  any label in record.labels { not places.holders.has(label.name) }
 }
 
 // A series that has dropped any label counts as having lost every name that has no place.
@@ -98,6 +124,7 @@ pub type Family {
   pub readonly series: Map<Labels, Entry> = Map(),
   pub readonly kept: ProofOnly<Labels>,  // Its protected labels, which only proofs can see.
 }
+  claim every others, _ in @series { labels.in_order(others) }
 
 pub spec fn Family.is_faithful(self, places: Places) -> Bool {
   every others, entry in @series { entry.is_faithful(@kept, others, places) }
@@ -129,6 +156,7 @@ pub spec fn Family.lacks(self, label: Label, listings: Size) -> Bool {
 
 // Adds to the series that has these labels, and starts it if there is none.
 pub fn Family.add(edit self, key: Labels, take entry: Entry) {
+  proved require labels.in_order(key)
   claim every places: Places {
     if (old self).is_faithful(places) and (old entry).is_faithful(@kept, key, places) {
       @is_faithful(places)
@@ -160,16 +188,43 @@ pub fn Family.add(edit self, key: Labels, take entry: Entry) {
   }
 
   if edit @series.get(key) is some(found) {
+    spec before = found
     found.tally.add(entry.tally)
     add_losses(edit found.folded, entry.folded)
     found.dropped.add(entry.dropped)
     found.records = proof_only(found.records + entry.records)
+    prove every places: Places {
+      if before.counts_losses(@kept, key, places) and entry.counts_losses(@kept, key, places) {
+        found.counts_losses(@kept, key, places)
+      }
+    } by {
+      counts_add_up(before, entry, found, @kept, key, places)
+    }
   } else {
     @series[key] = entry
   }
 }
 
+spec fn is_sum(both: Tally, a: Tally, b: Tally) -> Bool {
+  both.amount == a.amount + b.amount and both.count == a.count + b.count
+}
+
+proof fn counts_add_up(a: Entry, b: Entry, both: Entry, kept: Labels, key: Labels, places: Places) {
+  require a.counts_losses(kept, key, places), b.counts_losses(kept, key, places)
+  require both.records == a.records + b.records, is_sum(both.dropped, a.dropped, b.dropped)
+  require every name: Text {
+    both.folded.has(name) == (a.folded.has(name) or b.folded.has(name))
+      and is_sum(lost_by(both.folded, name), lost_by(a.folded, name), lost_by(b.folded, name))
+  }
+
+  claim both.counts_losses(kept, key, places)
+}
+
 fn add_losses(edit losses: Losses, more: Losses) {
+  claim every name: Text {
+    is_sum(lost_by(losses, name), lost_by(old losses, name), lost_by(more, name))
+  }
+
   claim every name: Text {
     losses.has(name) == ((old losses).has(name) or more.has(name))
   }
@@ -269,16 +324,83 @@ proof fn stays_faithful(
   places: Places,
   name: Str,
 ) {
+  spec remaining = key.filter(label => label.name != name)
+
   require before.is_faithful(kept, key, places),
     after.dropped == before.dropped,
     after.tally == before.tally,
     after.records == before.records
-  require every each, first in before.folded {
-    after.folded.get(each) is some(now) and now.listings <= first.listings
+  require every each: Text {
+    after.folded.get(each)
+      == if each == name and labels.has_name(key, name) {
+        Loss { listings: 0, tally: before.tally }
+      } else {
+        before.folded.get(each)
+      }
   }
 
-  require after.folded.get(name)?.listings == 0 or not labels.has_name(key, name)
-  claim after.is_faithful(kept, key.filter(label => label.name != name), places)
+  claim after.is_faithful(kept, remaining, places)
+
+  prove if labels.has_name(key, name) { having(before.records, name) == before.records }
+  prove every each: Text {
+    each == name and labels.has_name(key, name)
+      or labels.has_name(kept + remaining, each) == labels.has_name(kept + key, each)
+  }
+
+  prove after.counts_losses(kept, remaining, places)
+}
+
+// A series of one record is counted right if each of its losses has the whole amount.
+pub proof fn counts_one(
+  entry: Entry,
+  record: Record,
+  kept: Labels,
+  others: Labels,
+  places: Places,
+) {
+  require entry.records == [record], entry.tally.amount == record.amount, entry.tally.count == 1
+  require entry.describes(kept, others, places, record)
+  require every name, loss in entry.folded {
+    loss.tally == entry.tally and labels.has_name(record.labels, name)
+  }
+
+  require if any label in record.labels { not places.holders.has(label.name) } {
+    entry.dropped == entry.tally and places.free == 0
+  } else {
+    entry.dropped == Tally {}
+  }
+
+  claim entry.counts_losses(kept, others, places)
+}
+
+// Names that take places later don't change what a series has lost.
+pub proof fn outlasts_places(members: Family, before: Places, after: Places) {
+  require members.is_faithful(before), after.follows(before)
+  claim members.is_faithful(after)
+
+  prove every others, entry in members.series {
+    entry.counts_losses(members.kept, others, after)
+  } by {
+    counts_outlast_places(entry, members.kept, others, before, after)
+  }
+}
+
+proof fn counts_outlast_places(
+  entry: Entry,
+  kept: Labels,
+  others: Labels,
+  before: Places,
+  after: Places,
+) {
+  require entry.counts_losses(kept, others, before), after.follows(before)
+  claim entry.counts_losses(kept, others, after)
+
+  prove every record in entry.records {
+    has_unplaced(record, after) == has_unplaced(record, before)
+  }
+
+  prove entry.records.filter(record => has_unplaced(record, after))
+    == entry.records.filter(record => has_unplaced(record, before))
 }
 
 // Returns the series as callers see them, given the family's protected labels.

@@ -187,8 +187,10 @@ pub fn Store.add(
   tally: Tally,
   record: ProofOnly<Record>,
 ) {
+  proved require labels.in_order(others) and tally.count == 1
+
   spec is_true = tally.amount == record.amount
-    and tally.count == 1
+    and (every label in kept { (old @places).holders.has(label.name) })
     and record.listings == old @caps.listings
     and labels.in_order(record.labels)
     and every label: Label {
@@ -201,7 +203,7 @@ pub fn Store.add(
   claim @caps.follows(old @caps) and every name, _ in old @caps.values { @caps.values.has(name) }
   claim @size <= old @size + 1
   claim @places.follows(old @places) and @counts_drops(old self, tally, old others)
-  claim if labels.in_order(old others) { @counts_trims(old self, tally, old others) }
+  claim @counts_trims(old self, tally, old others)
   claim every name in @places.holders {
     (old @places).holders.has(name) or labels.has_name(old others, name)
   }
@@ -231,7 +233,10 @@ pub fn Store.add(
       (@folded.has(name) or @trimmed.has(name)) and labels.has_name(old others, name)
     }
 
-    invariant every each in remaining { (old others).has(each) }
+    invariant every _, loss in entry.folded { loss.tally == tally }
+    invariant entry.dropped == tally or entry.dropped == Tally {}
+    invariant labels.in_order(remaining)
+    invariant every each in remaining { (old others)[..at].has(each) }
     invariant every each in (old others)[..at] {
       remaining.has(each)
         or entry.marks_lost_by(@places, each.name, @caps.listings) and @gives_up(each)
@@ -260,7 +265,7 @@ pub fn Store.add(
       @places.holders.has(each.name) or @places.free == 0
     }
 
-    invariant if labels.in_order(old others) { @counts_trims(old self, tally, (old others)[..at]) }
+    invariant @counts_trims(old self, tally, (old others)[..at])
 
     invariant every name: Text { @folded.has(name) == (old @folded).has(name) }
     invariant every name, each in @folded { each.name == name and @places.holders.has(name) }
@@ -291,9 +296,14 @@ pub fn Store.add(
   if entry.has_dropped() { @dropped.add(tally) }
 
   // These steps save a long search.
-  prove if is_true { entry.is_faithful(kept, remaining, @places) }
-  prove if (old self).is_faithful() {
-    every _, each in @families { each.is_faithful(@places) }
+  prove if is_true { entry.is_faithful(kept, remaining, @places) } by {
+    family.counts_one(entry, record, kept, remaining, @places)
+  }
+
+  prove every _, each in @families {
+    if (old self).is_faithful() { each.is_faithful(@places) }
+  } by {
+    family.outlasts_places(each, old @places, @places)
   }
 
   edit members = @families.get_or_insert(kept, Family.new(kept))
