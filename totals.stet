@@ -13,7 +13,7 @@ import ./src/report
 import ./src/series
 import ./src/store { Store }
 import ./src/tally
-import ./src/truth { Figure, Record }
+import ./src/truth { Figure, Record, Split }
 
 pub type Answer = query.Answer
 pub type Breakdown = query.Breakdown
@@ -302,6 +302,12 @@ pub fn Totals.query(self, conditions: [Condition] = [], group_by: [Str] = []) ->
   // An answer that isn't marked is the one that you'd get from all of the records, with no limit.
   claim if result is :complete(found) { exact.is_exact(found, @recorded, conditions, group_by) }
 
+  // Even if it's marked, every amount in a row belongs there, and every amount that passes the
+  // filter is in one row or is undecided.
+  claim any split: Split {
+    exact.is_honest(result, split, @recorded, conditions, group_by)
+  }
+
   // The gaps name just the folded labels that it needed, in order, and no mark is without a cause.
   claim every name: Text {
     query.names_folded(result, name) == any kept, members in @store.families {
@@ -314,13 +320,22 @@ pub fn Totals.query(self, conditions: [Condition] = [], group_by: [Str] = []) ->
       and if gaps.needs_overflow { @overflow.count > 0 } else { gaps.folded.size > 0 }
   }
 
+  // They say how each was lost, and blame no fold or trim that never happened.
+  claim if result is :incomplete(_, gaps) {
+    every name in gaps.folded {
+      gaps.trimmed.has(name) == (@store.trimmed.has(name) and not @store.is_folded(name))
+        and gaps.dropped.has(name) == not @store.places.holders.has(name)
+        and @store.is_folded(name) == not (gaps.trimmed.has(name) or gaps.dropped.has(name))
+    }
+  }
+
   var pending = Query.new(conditions, group_by, @store.caps)
   (start, end) = @reach(conditions)
   for at in start..end {
     invariant pending.is_sound() and not pending.needs_overflow()
     invariant identical(pending.caps, @store.caps)
     invariant every name: Text {
-      pending.needs_folded(name) == any i in 0..at {
+      pending.needs_folded(name) == any i in start..at {
         query.misses(
           conditions,
           group_by,
@@ -334,26 +349,31 @@ pub fn Totals.query(self, conditions: [Condition] = [], group_by: [Str] = []) ->
     }
 
     invariant every figure: Figure {
-      figure.over(pending.offered)
-        == @store.families.values()[..at].sum(members => members.measure(figure))
+      if figure.conditions == conditions {
+        figure.over_shares(pending.shares)
+          == @store.families.values()[start..at].sum(members => members.measure(figure))
+      }
     }
 
     pending.offer_family(@store.families.key_at(at), @store.families.value_at(at), @store.places)
   }
 
+  proof reach_suffices(self, conditions, group_by, start, end)
   if not @overflow.is_empty() and not @rules_out_overflow(conditions) {
     pending.offer_overflow(@overflow, @overflowed)
   } else {
     prove every figure: Figure {
-      if figure.is_of(conditions, group_by) { figure.over(@overflowed) == 0 }
+      if figure.conditions == conditions { figure.over(@overflowed) == 0 }
     } by {
-      truth.all_or_none(figure, @overflowed, @overflow, false)
+      truth.none_pass(figure, @overflowed)
     }
   }
 
   answer = pending.answer(@store)
+  spec split = Split { shares: pending.shares }
+  prove exact.is_honest(answer, split, @recorded, conditions, group_by)
   if answer is :complete(found) {
-    proof exact.figures_suffice(found, @recorded, conditions, group_by)
+    proof exact.honesty_suffices(found, split, @recorded, conditions, group_by)
   }
 
   answer
@@ -362,9 +382,84 @@ pub fn Totals.query(self, conditions: [Condition] = [], group_by: [Str] = []) ->
 // The range of positions outside which no family can pass the filter. If the filter gives a value
 // for every protected label, that has one family at most, and it's found without a search.
 fn Totals.reach(self, conditions: [Condition]) -> (Int, Int) {
+  claim @is_reach(conditions, result.0, result.1)
+
   kept = filter.required_labels(conditions, @protected) else return (0, @store.families.size)
+  prove every key, _ in @store.families {
+    key == kept or fails_on(key, conditions, @protected)
+  } by {
+    if not fails_on(key, conditions, @protected) {
+      prove every label in kept { truth.meets(key, :equals(label.name, label.value)) }
+      combinations.meets_only_itself(kept, key)
+    }
+  }
+
   at = @store.families.position(kept) else return (0, 0)
   (at, at + 1)
+}
+
+spec fn Totals.is_reach(self, conditions: [Condition], start: Int, end: Int) -> Bool {
+  0 <= start <= end <= @store.families.size and every at in 0..@store.families.size {
+    start <= at < end or fails_on(@store.families.key_at(at), conditions, @protected)
+  }
+}
+
+// Whether the labels fail a condition on one of these names.
+spec fn fails_on(kept: Labels, conditions: [Condition], names: Set<Text>) -> Bool {
+  any condition in conditions {
+    names.has(condition.label()) and not truth.meets(kept, condition)
+  }
+}
+
+// The families that are out of reach have no part in an answer.
+proof fn reach_suffices(
+  table: Totals,
+  conditions: [Condition],
+  group_by: [Str],
+  start: Int,
+  end: Int,
+) {
+  spec store = table.store
+  spec all = store.families.values()
+
+  require table.is_reach(conditions, start, end)
+
+  claim every at in 0..all.size {
+    start <= at < end or every name: Text {
+      not query.misses(
+        conditions,
+        group_by,
+        store.caps,
+        store.places,
+        store.families.key_at(at),
+        all[at],
+        name,
+      )
+    }
+  }
+
+  claim every figure: Figure {
+    if figure.conditions == conditions {
+      store.measure(figure) == all[start..end].sum(members => members.measure(figure))
+    }
+  }
+
+  prove every at in 0..all.size {
+    start <= at < end or query.passes_over(conditions, group_by, store.caps, store.places, all[at])
+  } by {
+    if conditions.first_where(
+      each => table.protected.has(each.label()) and not truth.meets(all[at].kept, each)
+    ) is some(failed) {
+      query.one_failure_suffices(conditions, group_by, store.caps, store.places, all[at], failed)
+    }
+  }
+
+  prove every figure: Figure {
+    if figure.conditions == conditions {
+      all[..start].sum(members => members.measure(figure)) == 0
+        and all[end..].sum(members => members.measure(figure)) == 0
+    }
+  }
 }
 
 // No amount of a family is in the overflow series. A filter therefore can't reach that series if
@@ -401,18 +496,25 @@ fn Totals.rules_out_overflow(self, conditions: [Condition]) -> Bool {
   }
 
   checks = on_protected.map(filter.Check.new)
-  prove every kept: Labels {
+  prove every kept in @store.families.keys() {
     query.passes(kept, checks) == truth.meets_all(kept, on_protected)
   }
 
   (start, end) = @reach(conditions)
+  prove every at, kept in @store.families.keys() {
+    start <= at < end or not truth.meets_all(kept, on_protected)
+  }
+
   var present = 0
   for at in start..end {
+    invariant present
+      == @store.families.keys()[..at].count(kept => truth.meets_all(kept, on_protected))
+
     if query.passes(@store.families.key_at(at), checks) { present += 1 }
   }
 
   spec keys = @store.families.keys().filter(kept => truth.meets_all(kept, on_protected))
-  prove keys == @store.families.keys().filter(kept => query.passes(kept, checks))
+  prove @store.families.keys()[end..].count(kept => truth.meets_all(kept, on_protected)) == 0
   prove present == keys.size
   prove keys.all_distinct(key => key)
   prove every key in keys {

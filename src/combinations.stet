@@ -1,4 +1,5 @@
-// The counting argument by which a filter rules out the overflow series. It's only for proofs.
+// The arguments by which a filter rules out the overflow series, or other families. It's only for
+// proofs.
 import ./filter { Cell }
 import ./labels { Label, Labels }
 import ./truth { cells_in }
@@ -25,6 +26,17 @@ proof fn tells_apart(a: [Label], b: [Label], names: [Str]) {
   prove every label in a { b.has(label) }
 
   prove every label in b { a.has(label) }
+}
+
+// No other labels with the same names equal all of these.
+pub proof fn meets_only_itself(wanted: [Label], other: [Label]) {
+  require labels.in_order(wanted), labels.in_order(other)
+  require every label in wanted { truth.meets(other, :equals(label.name, label.value)) }
+  require every label in other { labels.has_name(wanted, label.name) }
+  claim other == wanted
+
+  prove every label in wanted { other.has(label) }
+  prove every label in other { wanted.has(label) }
 }
 
 // If there are as many different keys as combinations, there's no combination left for another.

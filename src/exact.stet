@@ -1,7 +1,45 @@
-// What it means for an answer to be the one that you'd get with no limit. It's only for proofs.
+// What it means for an answer to be honest, and to be the one that you'd get with no limit. It's
+// only for proofs.
 import ./filter { Condition }
-import ./query { Breakdown }
-import ./truth { Figure, Record, adds_up_to, cells_in, meets_all }
+import ./query { Answer, Breakdown }
+import ./truth { Figure, Record, Share, Split, adds_up_to, cells_in, meets_all, shares_add_up_to }
+
+// The answer is made of the split's shares. Every record in a row belongs there, and each that
+// passes the filter is in one share, however you pick them out.
+pub spec fn is_honest(
+  answer: Answer,
+  split: Split,
+  records: [Record],
+  conditions: [Condition],
+  group_by: [Str],
+) -> Bool {
+  shares = split.shares
+  is_made_of(answer, shares)
+    and (every share in shares { share.is_true(conditions, group_by) })
+    and every figure: Figure {
+      if figure.conditions == conditions { figure.over(records) == figure.over_shares(shares) }
+    }
+}
+
+pub spec fn is_made_of(answer: Answer, shares: [Share]) -> Bool {
+  match answer {
+    :complete(found) => has_rows_of(found, shares) and every share in shares { share.is_certain() }
+    :incomplete(found, gaps) => has_rows_of(found, shares)
+      and shares_add_up_to(shares.filter(share => share.key is none), gaps.undecided)
+  }
+}
+
+pub spec fn has_rows_of(found: Breakdown, shares: [Share]) -> Bool {
+  shares_add_up_to(shares.filter(share => share.key is not none), found.total)
+    and found.rows.all_distinct(row => row.key)
+    and (every share in shares {
+      share.key is not some(key) or any row in found.rows { row.key == key }
+    })
+    and every row in found.rows {
+      row.tally.count > 0
+        and shares_add_up_to(shares.filter(share => share.key == row.key), row.tally)
+    }
+}
 
 // It's what you'd get by filtering and grouping the records themselves.
 pub spec fn is_exact(
@@ -25,8 +63,8 @@ pub spec fn is_exact(
     }
 }
 
-// The same, said one figure at a time, which is how the code's proofs build it up.
-pub spec fn has_figures(
+// The same, said one figure at a time.
+spec fn has_figures(
   found: Breakdown,
   records: [Record],
   conditions: [Condition],
@@ -57,7 +95,65 @@ proof fn over_is(figure: Figure, records: [Record]) {
     == if figure.is_count { included.size } else { included.sum(record => record.amount) }
 }
 
-pub proof fn figures_suffice(
+// An honest answer with nothing in doubt is exact.
+pub proof fn honesty_suffices(
+  found: Breakdown,
+  split: Split,
+  records: [Record],
+  conditions: [Condition],
+  group_by: [Str],
+) {
+  require is_honest(:complete(found), split, records, conditions, group_by)
+  claim is_exact(found, records, conditions, group_by)
+
+  prove every figure: Figure {
+    if figure.is_of(conditions, group_by) { shows(found, figure, figure.over(records)) }
+  } by {
+    shows_shares(found, figure, split.shares)
+  }
+
+  figures_suffice(found, records, conditions, group_by)
+}
+
+proof fn shows_shares(found: Breakdown, figure: Figure, shares: [Share]) {
+  require has_rows_of(found, shares)
+  require every share in shares {
+    share.is_certain() and share.is_true(figure.conditions, figure.group_by)
+  }
+
+  claim shows(found, figure, figure.over_shares(shares))
+
+  prove every share in shares {
+    figure.over(share.records)
+      == if figure.row is none or figure.row == share.key { figure.read(share.tally) } else { 0 }
+  } by {
+    if share.key is some(key) {
+      prove every record in share.records { cells_in(record.labels, figure.group_by) == key }
+    }
+
+    truth.all_or_none(
+      figure,
+      share.records,
+      share.tally,
+      figure.row is none or figure.row == share.key,
+    )
+  }
+
+  included = if figure.row is some(key) {
+    shares.filter(share => share.key == key)
+  } else {
+    shares.filter(share => share.key is not none)
+  }
+
+  prove figure.over_shares(shares)
+    == if figure.is_count {
+      included.sum(share => share.tally.count)
+    } else {
+      included.sum(share => share.tally.amount)
+    }
+}
+
+proof fn figures_suffice(
   found: Breakdown,
   records: [Record],
   conditions: [Condition],

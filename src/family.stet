@@ -28,6 +28,42 @@ pub fn Entry.doubted_by(self, names: [Text]) -> Tally {
   if names.all(each => each == name) { @folded[name].tally } else { @tally }
 }
 
+// Whether the record is one of those that `doubted_by` counts.
+pub spec fn Entry.doubts(self, record: Record, names: [Text], places: Places) -> Bool {
+  name = names.first_where(each => @folded.has(each)) else return has_unplaced(record, places)
+  labels.has_name(record.labels, name) or any each in names { each != name }
+}
+
+// No amount that's out of doubt had any of the labels.
+pub proof fn doubts_enough(
+  entry: Entry,
+  kept: Labels,
+  others: Labels,
+  places: Places,
+  names: [Text],
+) {
+  spec doubted = entry.records.filter(record => entry.doubts(record, names, places))
+  spec rest = entry.records.filter(record => not entry.doubts(record, names, places))
+
+  require entry.is_faithful(kept, others, places), names.size > 0
+  require every name in names { entry.hides(kept, others, places, name) }
+  require every name, _ in entry.folded { places.holders.has(name) }
+
+  claim truth.adds_up_to(doubted, entry.doubted_by(names)) and doubted.size > 0
+  claim every record in rest {
+    every name in names { not labels.has_name(record.labels, name) }
+  }
+
+  if names.first_where(each => entry.folded.has(each)) is some(name) {
+    prove not labels.has_name(kept + others, name)
+    prove doubted
+      == if names.all(each => each == name) { having(entry.records, name) } else { entry.records }
+  } else {
+    prove entry.hides(kept, others, places, names[0])
+    prove doubted == entry.records.filter(record => has_unplaced(record, places))
+  }
+}
+
 // The series shows only labels that its records had, and any that it doesn't show is marked as
 // lost.
 pub spec fn Entry.is_faithful(self, kept: Labels, others: Labels, places: Places) -> Bool {

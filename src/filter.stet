@@ -117,8 +117,23 @@ fn Check.accepts(self, value: Str?) -> Bool {
 // The value that the filter asks each of these labels to equal, or none if it leaves one of them
 // open.
 pub fn required_labels(conditions: [Condition], names: Set<Text>) -> Labels? {
+  claim if result is some(required) {
+    labels.in_order(required)
+      and (every name in names { labels.has_name(required, name) })
+      and every label in required {
+        names.has(label.name) and conditions.has(:equals(label.name, label.value))
+      }
+  }
+
   var required = Labels()
-  for name in names.keys().sorted() {
+  sorted = names.keys().sorted()
+  prove sorted.strictly_sorted((a, b) => a < b)
+  for at, name in sorted {
+    invariant required.size == at
+    invariant every i, label in required {
+      label.name == sorted[i] and conditions.has(:equals(label.name, label.value))
+    }
+
     required.push(Label { name, value: try required_value(conditions, name) })
   }
 
@@ -126,6 +141,8 @@ pub fn required_labels(conditions: [Condition], names: Set<Text>) -> Labels? {
 }
 
 fn required_value(conditions: [Condition], name: Str) -> Text? {
+  claim if result is some(value) { conditions.has(:equals(name, value)) }
+
   for condition in conditions {
     if condition is :equals(label, value) and label == name { return value }
   }

@@ -1,4 +1,6 @@
 // Filters and groups series, and keeps track of what the answer couldn't know.
+part query_proofs
+
 import ./caps { Caps, Losses }
 import ./exact
 import ./family { Entry, Family }
@@ -8,7 +10,7 @@ import ./places { Places }
 import ./printing
 import ./store { Store }
 import ./tally { Tally }
-import ./truth { Figure, Record }
+import ./truth { Figure, Record, Share, shares_add_up_to }
 
 // `key` has a cell for each label that the query groups by.
 pub data Row { key: List<Cell>, tally: Tally }
@@ -71,7 +73,7 @@ pub type Query {
   undecided: Tally = Tally {},
   // Each label that was needed, and what stood in its place.
   unknown: Set<(Text, Cell)> = Set(),
-  pub readonly offered: ProofOnly<List<Record>> = proof_only([]),
+  pub readonly shares: ProofOnly<List<Share>> = proof_only([]),  // All that it hasn't ruled out.
 }
   claim @checks.size == @conditions.size
   claim every at, check in @checks { check.condition == @conditions[at] }
@@ -83,26 +85,41 @@ pub type Query {
 
   claim every gap in @unknown { not gap.1.is_known() }
 
-// Until a label is found missing, its figures are the true ones for the records that it was
-// offered.
+// Its figures are those of its shares, which are true, and are certain until a label is found
+// missing.
 pub spec fn Query.is_sound(self) -> Bool {
-  (every _, tally in @rows { tally.count > 0 })
-    and (not @unknown.is_empty() or every figure: Figure {
-      if figure.is_of(@conditions, @group_by) {
-        held(@total, @rows, figure) == figure.over(@offered)
-      }
-    })
+  opaque
+
+  is_filed(@shares, @rows, @total, @undecided) and every share in @shares {
+    share.is_true(@conditions, @group_by) and (share.is_certain() or not @unknown.is_empty())
+  }
 }
 
-spec fn held(total: Tally, rows: Map<List<Cell>, Tally>, figure: Figure) -> Int {
-  key = figure.row else return figure.read(total)
-  if rows.get(key) is some(tally) { figure.read(tally) } else { 0 }
+spec fn is_filed(
+  shares: [Share],
+  rows: Map<List<Cell>, Tally>,
+  total: Tally,
+  undecided: Tally,
+) -> Bool {
+  shares_add_up_to(shares.filter(share => share.key is none), undecided)
+    and shares_add_up_to(shares.filter(share => share.key is not none), total)
+    and (every share in shares { share.key is not some(key) or rows.has(key) })
+    and (every _, tally in rows { tally.count > 0 })
+    and every key: List<Cell> {
+      shares_add_up_to(shares.filter(share => share.key == key), rows.get(key) else Tally {})
+    }
 }
 
 pub spec fn Query.needs_folded(self, name: Str) -> Bool { @unknown.has((name, :folded)) }
 
 pub spec fn Query.needs_overflow(self) -> Bool {
   any gap in @unknown { gap.1 is :overflow }
+}
+
+spec fn Query.asks_as(self, before: Query) -> Bool {
+  @conditions == before.conditions
+    and @group_by == before.group_by
+    and identical(@caps, before.caps)
 }
 
 // Whether the query needs to know the label, in a series that has `cell` in its place.
@@ -143,8 +160,11 @@ pub fn Query.new(conditions: [Condition], group_by: [Str], caps: Caps) -> Query 
 }
 
 pub fn Query.offer_family(edit self, kept: [Label], members: Family, places: Places) {
+  proved require labels.in_order(kept)
+
   spec is_true = members.kept == kept
     and members.is_faithful(places)
+    and (every name: Text { places.holders.has(name) or not members.has_lost(name) })
     and every label: Label, listings: Size {
       if members.lacks(label, listings) and (old @caps).keeps(label.name, label.value) {
         places.holders.has(label.name)
@@ -161,11 +181,11 @@ pub fn Query.offer_family(edit self, kept: [Label], members: Family, places: Pla
         or misses(@conditions, @group_by, @caps, places, kept, members, name))
   }
 
-  claim @conditions == old @conditions
-    and @group_by == old @group_by
-    and identical(@caps, old @caps)
+  claim @asks_as(old self)
   claim every figure: Figure {
-    figure.over(@offered) == figure.over(old @offered) + members.measure(figure)
+    if is_true and figure.conditions == @conditions {
+      figure.over_shares(@shares) == figure.over_shares(old @shares) + members.measure(figure)
+    }
   }
 
   for at in 0..members.series.size {
@@ -188,13 +208,13 @@ pub fn Query.offer_family(edit self, kept: [Label], members: Family, places: Pla
         })
     }
 
-    invariant @conditions == old @conditions
-      and @group_by == old @group_by
-      and identical(@caps, old @caps)
+    invariant @asks_as(old self)
     invariant every figure: Figure {
-      figure.over(@offered)
-        == figure.over(old @offered)
-          + members.series.values()[..at].sum(each => figure.over(each.records))
+      if is_true and figure.conditions == @conditions {
+        figure.over_shares(@shares)
+          == figure.over_shares(old @shares)
+            + members.series.values()[..at].sum(each => figure.over(each.records))
+      }
     }
 
     others = members.series.key_at(at)
@@ -218,38 +238,106 @@ pub fn Query.offer_family(edit self, kept: [Label], members: Family, places: Pla
       }
     }
 
+    prove if is_true { is_true_series(kept, others, entry, places, @caps) }
     @offer_series(kept, others, entry, places)
   }
 }
 
+// Only the amounts that may have had a label which is needed are in doubt.
 fn Query.offer_series(edit self, kept: [Label], others: [Label], entry: Entry, places: Places) {
-  @offered = proof_only(@offered + entry.records)
-  ruling =
-    @judge(entry.folded, name => cell_in_series(name, kept, others, entry, places)) else return
+  proved require labels.in_order(kept) and labels.in_order(others)
 
-  if ruling.needed.is_empty() { return @file(ruling.key, entry.tally) }
+  spec is_true = is_true_series(kept, others, entry, places, old @caps)
 
+  claim if (old self).is_sound() and is_true { @is_sound() }
+  claim @asks_as(old self) and @needs_overflow() == (old self).needs_overflow()
+  claim every name: Text {
+    @needs_folded(name)
+      == ((old self).needs_folded(name)
+        or entry.hides(kept, others, places, name)
+          and not entry.is_ruled_out(kept, others, places, @caps, @conditions)
+          and asks_about(@conditions, @group_by, @caps, entry.folded, name, :folded))
+  }
+
+  claim every figure: Figure {
+    if is_true and figure.conditions == @conditions {
+      figure.over_shares(@shares) == figure.over_shares(old @shares) + figure.over(entry.records)
+    }
+  }
+
+  ruling = @judge_series(kept, others, entry, places) else return
+  if ruling.needed.is_empty() { return @file(ruling, entry.tally, entry.records) }
+
+  spec doubted_records = entry.records.filter(record => entry.doubts(record, ruling.needed, places))
+  spec other_records =
+    entry.records.filter(record => not entry.doubts(record, ruling.needed, places))
   doubted = entry.doubted_by(ruling.needed)
-  for name in ruling.needed { @unknown.put((name, :folded)) }
-  @file(ruling.key, doubted)
+  rest = entry.tally.without(doubted)
+  prove if is_true {
+    truth.adds_up_to(doubted_records, doubted)
+      and doubted_records.size > 0
+      and truth.adds_up_to(other_records, rest)
+      and all_look_like(other_records, kept + others, @conditions, @group_by)
+      and ruling.is_true_of(doubted_records, @conditions, @group_by)
+  } by {
+    splits_truly(self, kept, others, entry, places, ruling)
+  }
+
+  prove every figure: Figure {
+    figure.over(entry.records) == figure.over(doubted_records) + figure.over(other_records)
+  }
+
+  @file(ruling, doubted, proof_only(doubted_records))
 
   // The other amounts never had the labels that were needed.
-  rest = entry.tally.without(doubted)
-  if not rest.is_empty()
-      and @judge(Map(), name => cell_shown(name, kept, others)) is some(lacking) {
-    @file(lacking.key, rest)
+  if not rest.is_empty() { @offer_plain(kept, others, rest, proof_only(other_records)) }
+}
+
+// Takes amounts that lack any label which their series doesn't show.
+fn Query.offer_plain(
+  edit self,
+  kept: [Label],
+  others: [Label],
+  tally: Tally,
+  records: ProofOnly<List<Record>>,
+) {
+  proved require labels.in_order(kept) and labels.in_order(others)
+
+  spec is_true = records.size > 0
+    and truth.adds_up_to(records, tally)
+    and all_look_like(records, kept + others, old @conditions, old @group_by)
+
+  claim if (old self).is_sound() and is_true { @is_sound() }
+  claim @asks_as(old self)
+    and every gap: (Text, Cell) { @unknown.has(gap) == (old @unknown).has(gap) }
+  claim every figure: Figure {
+    if is_true and figure.conditions == @conditions {
+      figure.over_shares(@shares) == figure.over_shares(old @shares) + figure.over(records)
+    }
   }
+
+  ruling = @judge(Map(), name => cell_shown(name, kept, others)) else return
+  @file(ruling, tally, records)
 }
 
 pub fn Query.offer_overflow(edit self, tally: Tally, records: ProofOnly<List<Record>>) {
-  @offered = proof_only(@offered + records)
-  ruling = @judge(Map(), _ => :overflow) else return
-  for name in ruling.needed { @unknown.put((name, :overflow)) }
-  @file(ruling.key, tally)
+  claim if (old self).is_sound() and records.size > 0 and truth.adds_up_to(records, tally) {
+    @is_sound()
+  }
+
+  claim @asks_as(old self)
+    and every name: Text { @needs_folded(name) == (old self).needs_folded(name) }
+  claim every figure: Figure {
+    figure.over_shares(@shares) == figure.over_shares(old @shares) + figure.over(records)
+  }
+
+  ruling = @judge(Map(), _ => :overflow) else panic("no condition can rule out what's unknown")
+  @file(ruling, tally, records, :overflow)
 }
 
 // Whether a family's protected labels pass all of the checks.
 pub fn passes(kept: [Label], checks: [Check]) -> Bool {
+  proved require labels.in_order(kept)
   claim result == every check in checks { truth.meets(kept, check.condition) }
 
   checks.all(check => {
@@ -264,18 +352,13 @@ pub fn passes(kept: [Label], checks: [Check]) -> Bool {
 }
 
 fn cell_in_series(name: Str, kept: [Label], others: [Label], entry: Entry, places: Places) -> Cell {
+  proved require labels.in_order(kept) and labels.in_order(others)
   claim result
     == if entry.hides(kept, others, places, name) {
       :folded
     } else {
       truth.cell_in(kept + others, name)
     }
-
-  claim every record: Record {
-    if entry.describes(kept, others, places, record) {
-      result is :folded or result == truth.cell_in(record.labels, name)
-    }
-  }
 
   cell = cell_shown(name, kept, others)
   if cell is :absent and (entry.folded.has(name) or entry.has_dropped() and places.excludes(name)) {
@@ -286,6 +369,7 @@ fn cell_in_series(name: Str, kept: [Label], others: [Label], entry: Entry, place
 }
 
 fn cell_shown(name: Str, kept: [Label], others: [Label]) -> Cell {
+  proved require labels.in_order(kept) and labels.in_order(others)
   claim result == truth.cell_in(kept + others, name)
 
   value = labels.value_of(kept, name) else labels.value_of(others, name) else return :absent
@@ -298,6 +382,61 @@ data Ruling {
   needed: List<Text>,  // The labels that it needed and that aren't known. A name may be repeated.
 }
 
+fn Query.judge_series(
+  self,
+  kept: [Label],
+  others: [Label],
+  entry: Entry,
+  places: Places,
+) -> Ruling? {
+  proved require labels.in_order(kept) and labels.in_order(others)
+
+  spec is_true = is_true_series(kept, others, entry, places, @caps)
+
+  claim (result is none) == entry.is_ruled_out(kept, others, places, @caps, @conditions)
+  claim every figure: Figure {
+    if result is none and is_true and figure.conditions == @conditions {
+      figure.over(entry.records) == 0
+    }
+  }
+
+  claim if result is some(ruling) {
+    every name: Text {
+      ruling.needed.has(name)
+        == (entry.hides(kept, others, places, name)
+          and asks_about(@conditions, @group_by, @caps, entry.folded, name, :folded))
+    }
+  }
+
+  claim if is_true and result is some(ruling) {
+    ruling.is_true_of(entry.records, @conditions, @group_by)
+  }
+
+  verdict = @judge(entry.folded, name => cell_in_series(name, kept, others, entry, places))
+  prove every check in @checks {
+    check.judge(cell_in_series(check.label(), kept, others, entry, places), entry.folded)
+      == if not answers(kept, others, entry, places, @caps, check.condition) {
+        :undecided
+      } else if truth.meets(kept + others, check.condition) {
+        :passes
+      } else {
+        :rejected
+      }
+  }
+
+  prove every record in entry.records {
+    if is_true {
+      (verdict is not none or not truth.meets_all(record.labels, @conditions))
+        and (verdict?.key is not some(key)
+          or truth.belongs_in(record.labels, @conditions, @group_by, key))
+    }
+  } by {
+    shows_truly(kept, others, entry, places, @caps, record)
+  }
+
+  verdict
+}
+
 // `cell_of` says what's known of a label. Returns none if the amounts fail the filter.
 fn Query.judge(self, losses: Losses, cell_of: fn(Str) -> Cell) -> Ruling? {
   claim (result is none)
@@ -308,6 +447,17 @@ fn Query.judge(self, losses: Losses, cell_of: fn(Str) -> Cell) -> Ruling? {
       ruling.needed.has(name)
         == (not cell_of(name).is_known()
           and asks_about(@conditions, @group_by, @caps, losses, name, cell_of(name)))
+    }
+  }
+
+  claim if result is some(ruling) {
+    if ruling.key is some(key) {
+      key.size == @group_by.size
+        and (ruling.needed.size > 0 or every cell in key { cell.is_known() })
+        and (every at, cell in key { cell == cell_of(@group_by[at]) })
+        and every check in @checks { check.judge(cell_of(check.label()), losses) is :passes }
+    } else {
+      ruling.needed.size > 0
     }
   }
 
@@ -333,16 +483,59 @@ fn Query.judge(self, losses: Losses, cell_of: fn(Str) -> Cell) -> Ruling? {
 
   is_decided = needed.is_empty()
   cells = @group_by.map(cell_of)
+  spec unsettled = needed
   for at, cell in cells {
+    invariant needed.size >= unsettled.size
+    invariant needed.size > 0 or every earlier in cells[..at] { earlier.is_known() }
+    invariant every name: Text {
+      needed.has(name)
+        == (unsettled.has(name) or @group_by[..at].has(name) and not cell_of(name).is_known())
+    }
+
     if not cell.is_known() { needed.push(@group_by[at]) }
   }
 
   Ruling { key: if is_decided { cells } else { none }, needed }
 }
 
-fn Query.file(edit self, key: List<Cell>?, tally: Tally) {
-  if key is some(cells) {
-    @rows.get_or_insert(cells, Tally {}).add(tally)
+// Puts amounts where the ruling says. `gap` is what stood in place of the labels that it needed.
+fn Query.file(
+  edit self,
+  ruling: Ruling,
+  tally: Tally,
+  records: ProofOnly<List<Record>>,
+  gap: Cell = :folded,
+) {
+  proved require not gap.is_known()
+
+  spec is_true = records.size > 0
+    and truth.adds_up_to(records, tally)
+    and ruling.is_true_of(records, old @conditions, old @group_by)
+
+  claim if (old self).is_sound() and is_true { @is_sound() }
+  claim @asks_as(old self)
+  claim every each: (Text, Cell) {
+    @unknown.has(each) == ((old @unknown).has(each) or ruling.needed.has(each.0) and each.1 == gap)
+  }
+
+  claim every figure: Figure {
+    figure.over_shares(@shares) == figure.over_shares(old @shares) + figure.over(records)
+  }
+
+  for at, name in ruling.needed {
+    invariant every each: (Text, Cell) {
+      @unknown.has(each)
+        == ((old @unknown).has(each) or ruling.needed[..at].has(each.0) and each.1 == gap)
+    }
+
+    invariant @unknown.is_empty() == ((old @unknown).is_empty() and at == 0)
+
+    @unknown.put((name, gap))
+  }
+
+  @shares = proof_only(@shares + [Share { records, tally, key: ruling.key }])
+  if ruling.key is some(key) {
+    @rows.get_or_insert(key, Tally {}).add(tally)
     @total.add(tally)
   } else {
     @undecided.add(tally)
@@ -356,16 +549,20 @@ pub fn Query.answer(self, store: Store) -> Answer {
   }
 
   claim if result is :incomplete(_, gaps) { gaps.folded.strictly_sorted((a, b) => a < b) }
-  claim if @is_sound() and result is :complete(found) {
-    exact.has_figures(found, @offered, @conditions, @group_by)
+  claim if @is_sound() {
+    exact.is_made_of(result, @shares)
+      and every share in @shares { share.is_true(@conditions, @group_by) }
   }
 
-  var rows = @rows.map((key, tally) => Row { key, tally })
-  rows.sort_by(row => row.key.map(sort_key))
-  breakdown = Breakdown { total: @total, rows }
+  claim if result is :incomplete(_, gaps) {
+    gaps.trimmed == gaps.folded.filter(name => store.is_only_trimmed(name))
+      and gaps.dropped == gaps.folded.filter(name => store.places.excludes(name))
+  }
+
+  breakdown = @breakdown()
   if @unknown.is_empty() { return :complete(breakdown) }
 
-  lost = @unknown.keys().filter(gap => gap.1 is :folded).map(gap => gap.0).sorted()
+  lost = @lost_labels()
   :incomplete(breakdown, Gaps {
     trimmed: lost.filter(name => store.is_only_trimmed(name)),
     dropped: lost.filter(name => store.places.excludes(name)),
@@ -373,6 +570,37 @@ pub fn Query.answer(self, store: Store) -> Answer {
     needs_overflow: @unknown.any(gap => gap.1 is :overflow),
     undecided: @undecided,
   })
+}
+
+fn Query.lost_labels(self) -> List<Text> {
+  claim every name: Text { result.has(name) == @needs_folded(name) }
+  claim result.strictly_sorted((a, b) => a < b)
+
+  names = @unknown.keys().filter(gap => gap.1 is :folded).map(gap => gap.0)
+  prove every name: Text { names.has(name) == @needs_folded(name) }
+  names.sorted()
+}
+
+fn Query.breakdown(self) -> Breakdown {
+  claim if @is_sound() { exact.has_rows_of(result, @shares) }
+
+  var rows = @rows.map((key, tally) => Row { key, tally })
+  prove every key, tally in @rows { rows.has(Row { key, tally }) }
+  rows.sort_by(row => row.key.map(sort_key))
+  prove every key, tally in @rows { rows.has(Row { key, tally }) }
+  prove every row in rows { @rows.get(row.key) == row.tally }
+  prove every share in @shares {
+    if @is_sound() and share.key is some(key) {
+      any row in rows { row.key == key }
+    }
+  } by {
+    if share.key is some(key) {
+      prove @rows.has(key)
+      prove rows.has(Row { key, tally: @rows[key] })
+    }
+  }
+
+  Breakdown { total: @total, rows }
 }
 
 fn sort_key(cell: Cell) -> (Int, Text) {

@@ -58,6 +58,40 @@ pub spec fn cells_in(labels: [Label], names: [Str]) -> [Cell] {
   names.map(name => cell_in(labels, name))
 }
 
+// Whether the labels pass the filter, and each known cell of a row's key is true of them.
+pub spec fn belongs_in(
+  labels: [Label],
+  conditions: [Condition],
+  group_by: [Str],
+  key: [Cell],
+) -> Bool {
+  meets_all(labels, conditions) and key.size == group_by.size and every at, cell in key {
+    cell is :folded | :overflow or cell == cell_in(labels, group_by[at])
+  }
+}
+
+// Some records that an answer counts together, in the row with this key or else as undecided.
+pub spec data Share { records: [Record], tally: Tally, key: [Cell]? }
+
+// One way to share records out. It's a record because `any` only covers lists that code could hold.
+pub spec data Split { shares: [Share] }
+
+pub spec fn Share.is_true(self, conditions: [Condition], group_by: [Str]) -> Bool {
+  @records.size > 0
+    and adds_up_to(@records, @tally)
+    and (@key is not some(key)
+      or every record in @records { belongs_in(record.labels, conditions, group_by, key) })
+}
+
+pub spec fn Share.is_certain(self) -> Bool {
+  @key is some(key) and every cell in key { cell is :value(_) | :absent }
+}
+
+pub spec fn shares_add_up_to(shares: [Share], tally: Tally) -> Bool {
+  tally.amount == shares.sum(share => share.tally.amount)
+    and tally.count == shares.sum(share => share.tally.count)
+}
+
 // One number that an answer could hold. It's the amount or the count, of the total or of one row.
 pub spec data Figure { conditions: [Condition], group_by: [Str], row: [Cell]?, is_count: Bool }
 
@@ -75,6 +109,10 @@ pub spec fn Figure.share_of(self, record: Record) -> Int {
 // What the figure really is, for these records.
 pub spec fn Figure.over(self, records: [Record]) -> Int { records.sum(record => @share_of(record)) }
 
+pub spec fn Figure.over_shares(self, shares: [Share]) -> Int {
+  shares.sum(share => @over(share.records))
+}
+
 pub spec fn Figure.is_of(self, conditions: [Condition], group_by: [Str]) -> Bool {
   @conditions == conditions and @group_by == group_by
 }
@@ -88,4 +126,9 @@ pub proof fn all_or_none(figure: Figure, records: [Record], tally: Tally, is_inc
   require adds_up_to(records, tally)
   require every record in records { figure.includes(record) == is_included }
   claim figure.over(records) == if is_included { figure.read(tally) } else { 0 }
+}
+
+pub proof fn none_pass(figure: Figure, records: [Record]) {
+  require every record in records { not meets_all(record.labels, figure.conditions) }
+  claim figure.over(records) == 0
 }
