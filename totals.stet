@@ -497,7 +497,7 @@ fn Totals.rules_out_overflow(self, conditions: [Condition]) -> Bool {
 
   checks = on_protected.map(filter.Check.new)
   prove every kept in @store.families.keys() {
-    query.passes(kept, checks) == truth.meets_all(kept, on_protected)
+    query.passes(kept, [], checks) == truth.meets_all(kept, on_protected)
   }
 
   (start, end) = @reach(conditions)
@@ -510,7 +510,7 @@ fn Totals.rules_out_overflow(self, conditions: [Condition]) -> Bool {
     invariant present
       == @store.families.keys()[..at].count(kept => truth.meets_all(kept, on_protected))
 
-    if query.passes(@store.families.key_at(at), checks) { present += 1 }
+    if query.passes(@store.families.key_at(at), [], checks) { present += 1 }
   }
 
   spec keys = @store.families.keys().filter(kept => truth.meets_all(kept, on_protected))

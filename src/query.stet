@@ -122,18 +122,16 @@ spec fn Query.asks_as(self, before: Query) -> Bool {
     and identical(@caps, before.caps)
 }
 
-// Whether the query needs to know the label, in a series that has `cell` in its place.
+// Whether the query needs to know the label, in a series that has lost it.
 pub spec fn asks_about(
   conditions: [Condition],
   group_by: [Str],
   caps: Caps,
   losses: Losses,
   name: Str,
-  cell: Cell,
 ) -> Bool {
   group_by.has(name) or any condition in conditions {
-    condition.label() == name
-      and not (cell is :folded and truth.is_settled(condition, caps, losses))
+    condition.label() == name and not truth.is_settled(condition, caps, losses)
   }
 }
 
@@ -150,7 +148,7 @@ pub spec fn misses(
   any others, entry in members.series {
     entry.hides(kept, others, places, name)
       and not entry.is_ruled_out(kept, others, places, caps, conditions)
-      and asks_about(conditions, group_by, caps, entry.folded, name, :folded)
+      and asks_about(conditions, group_by, caps, entry.folded, name)
   }
 }
 
@@ -197,14 +195,7 @@ pub fn Query.offer_family(edit self, kept: [Label], members: Family, places: Pla
           members.series.value_at(i).hides(kept, members.series.key_at(i), places, name)
             and not members.series.value_at(i)
               .is_ruled_out(kept, members.series.key_at(i), places, @caps, @conditions)
-            and asks_about(
-              @conditions,
-              @group_by,
-              @caps,
-              members.series.value_at(i).folded,
-              name,
-              :folded,
-            )
+            and asks_about(@conditions, @group_by, @caps, members.series.value_at(i).folded, name)
         })
     }
 
@@ -256,7 +247,7 @@ fn Query.offer_series(edit self, kept: [Label], others: [Label], entry: Entry, p
       == ((old self).needs_folded(name)
         or entry.hides(kept, others, places, name)
           and not entry.is_ruled_out(kept, others, places, @caps, @conditions)
-          and asks_about(@conditions, @group_by, @caps, entry.folded, name, :folded))
+          and asks_about(@conditions, @group_by, @caps, entry.folded, name))
   }
 
   claim every figure: Figure {
@@ -265,7 +256,7 @@ fn Query.offer_series(edit self, kept: [Label], others: [Label], entry: Entry, p
     }
   }
 
-  ruling = @judge_series(kept, others, entry, places) else return
+  ruling = @judge(kept, others, entry, places) else return
   if ruling.needed.is_empty() { return @file(ruling, entry.tally, entry.records) }
 
   spec doubted_records = entry.records.filter(record => entry.doubts(record, ruling.needed, places))
@@ -316,8 +307,20 @@ fn Query.offer_plain(
     }
   }
 
-  ruling = @judge(Map(), name => cell_shown(name, kept, others)) else return
-  @file(ruling, tally, records)
+  if not passes(kept, others, @checks) {
+    prove every record in records {
+      not is_true or not truth.meets_all(record.labels, @conditions)
+    }
+
+    return
+  }
+
+  key = @group_by.map(name => cell_shown(name, kept, others))
+  prove every record in records {
+    not is_true or truth.belongs_in(record.labels, @conditions, @group_by, key)
+  }
+
+  @file(Ruling { key, needed: [] }, tally, records)
 }
 
 pub fn Query.offer_overflow(edit self, tally: Tally, records: ProofOnly<List<Record>>) {
@@ -331,24 +334,17 @@ pub fn Query.offer_overflow(edit self, tally: Tally, records: ProofOnly<List<Rec
     figure.over_shares(@shares) == figure.over_shares(old @shares) + figure.over(records)
   }
 
-  ruling = @judge(Map(), _ => :overflow) else panic("no condition can rule out what's unknown")
-  @file(ruling, tally, records, :overflow)
+  key = if @checks.is_empty() { @group_by.map(_ => Cell.overflow) } else { none }
+  needed = @checks.map(check => Text(check.label())) + @group_by.map(name => Text(name))
+  @file(Ruling { key, needed }, tally, records, :overflow)
 }
 
-// Whether a family's protected labels pass all of the checks.
-pub fn passes(kept: [Label], checks: [Check]) -> Bool {
-  proved require labels.in_order(kept)
-  claim result == every check in checks { truth.meets(kept, check.condition) }
+// Whether amounts with just these protected and other labels pass all of the checks.
+pub fn passes(kept: [Label], others: [Label], checks: [Check]) -> Bool {
+  proved require labels.in_order(kept) and labels.in_order(others)
+  claim result == every check in checks { truth.meets(kept + others, check.condition) }
 
-  checks.all(check => {
-    cell: Cell = if labels.value_of(kept, check.label()) is some(value) {
-      :value(value)
-    } else {
-      :absent
-    }
-
-    check.judge(cell) is :passes
-  })
+  checks.all(check => check.judge(cell_shown(check.label(), kept, others)) is :passes)
 }
 
 fn cell_in_series(name: Str, kept: [Label], others: [Label], entry: Entry, places: Places) -> Cell {
@@ -382,13 +378,8 @@ data Ruling {
   needed: List<Text>,  // The labels that it needed and that aren't known. A name may be repeated.
 }
 
-fn Query.judge_series(
-  self,
-  kept: [Label],
-  others: [Label],
-  entry: Entry,
-  places: Places,
-) -> Ruling? {
+// Returns none if the series fails the filter.
+fn Query.judge(self, kept: [Label], others: [Label], entry: Entry, places: Places) -> Ruling? {
   proved require labels.in_order(kept) and labels.in_order(others)
 
   spec is_true = is_true_series(kept, others, entry, places, @caps)
@@ -404,7 +395,7 @@ fn Query.judge_series(
     every name: Text {
       ruling.needed.has(name)
         == (entry.hides(kept, others, places, name)
-          and asks_about(@conditions, @group_by, @caps, entry.folded, name, :folded))
+          and asks_about(@conditions, @group_by, @caps, entry.folded, name))
     }
   }
 
@@ -412,90 +403,78 @@ fn Query.judge_series(
     ruling.is_true_of(entry.records, @conditions, @group_by)
   }
 
-  verdict = @judge(entry.folded, name => cell_in_series(name, kept, others, entry, places))
-  prove every check in @checks {
-    check.judge(cell_in_series(check.label(), kept, others, entry, places), entry.folded)
-      == if not answers(kept, others, entry, places, @caps, check.condition) {
-        :undecided
-      } else if truth.meets(kept + others, check.condition) {
-        :passes
-      } else {
-        :rejected
-      }
+  var needed = @unsettled(kept, others, entry, places) else {
+    prove every record in entry.records {
+      not is_true or not truth.meets_all(record.labels, @conditions)
+    } by {
+      shows_truly(kept, others, entry, places, @caps, record)
+    }
+
+    return none
   }
 
-  prove every record in entry.records {
-    if is_true {
-      (verdict is not none or not truth.meets_all(record.labels, @conditions))
-        and (verdict?.key is not some(key)
-          or truth.belongs_in(record.labels, @conditions, @group_by, key))
+  key = @group_by.map(name => cell_in_series(name, kept, others, entry, places))
+  is_decided = needed.is_empty()
+  spec unsettled = needed
+  for at, cell in key {
+    invariant needed.size >= unsettled.size
+    invariant needed.size > 0 or every earlier in key[..at] { earlier.is_known() }
+    invariant every name: Text {
+      needed.has(name)
+        == (unsettled.has(name)
+          or @group_by[..at].has(name) and entry.hides(kept, others, places, name))
     }
+
+    if cell is :folded { needed.push(@group_by[at]) }
+  }
+
+  if not is_decided { return Ruling { key: none, needed } }
+
+  prove every record in entry.records {
+    not is_true or truth.belongs_in(record.labels, @conditions, @group_by, key)
   } by {
     shows_truly(kept, others, entry, places, @caps, record)
   }
 
-  verdict
+  Ruling { key, needed }
 }
 
-// `cell_of` says what's known of a label. Returns none if the amounts fail the filter.
-fn Query.judge(self, losses: Losses, cell_of: fn(Str) -> Cell) -> Ruling? {
-  claim (result is none)
-    == any check in @checks { check.judge(cell_of(check.label()), losses) is :rejected }
-
-  claim if result is some(ruling) {
+// The labels of the conditions that a series can't settle. If one condition rules it out, it
+// doesn't matter what else it has lost, and this returns none.
+fn Query.unsettled(
+  self,
+  kept: [Label],
+  others: [Label],
+  entry: Entry,
+  places: Places,
+) -> List<Text>? {
+  proved require labels.in_order(kept) and labels.in_order(others)
+  claim (result is none) == entry.is_ruled_out(kept, others, places, @caps, @conditions)
+  claim if result is some(names) {
     every name: Text {
-      ruling.needed.has(name)
-        == (not cell_of(name).is_known()
-          and asks_about(@conditions, @group_by, @caps, losses, name, cell_of(name)))
+      names.has(name) == any condition in @conditions {
+        condition.label() == name and not answers(kept, others, entry, places, @caps, condition)
+      }
     }
   }
 
-  claim if result is some(ruling) {
-    if ruling.key is some(key) {
-      key.size == @group_by.size
-        and (ruling.needed.size > 0 or every cell in key { cell.is_known() })
-        and (every at, cell in key { cell == cell_of(@group_by[at]) })
-        and every check in @checks { check.judge(cell_of(check.label()), losses) is :passes }
-    } else {
-      ruling.needed.size > 0
-    }
-  }
-
-  // If one condition rules the amounts out, it doesn't matter what else they've lost.
-  var needed = List<Text>()
+  var names = List<Text>()
   for at, check in @checks {
-    invariant every earlier in @checks[..at] {
-      earlier.judge(cell_of(earlier.label()), losses) is not :rejected
-    }
-
+    invariant not entry.is_ruled_out(kept, others, places, @caps, @conditions[..at])
     invariant every name: Text {
-      needed.has(name) == any earlier in @checks[..at] {
-        earlier.label() == name and earlier.judge(cell_of(name), losses) is :undecided
+      names.has(name) == any condition in @conditions[..at] {
+        condition.label() == name and not answers(kept, others, entry, places, @caps, condition)
       }
     }
 
-    match check.judge(cell_of(check.label()), losses) {
+    match check.judge(cell_in_series(check.label(), kept, others, entry, places), entry.folded) {
       :rejected => return none
-      :undecided => needed.push(check.label())
+      :undecided => names.push(check.label())
       :passes => {}
     }
   }
 
-  is_decided = needed.is_empty()
-  cells = @group_by.map(cell_of)
-  spec unsettled = needed
-  for at, cell in cells {
-    invariant needed.size >= unsettled.size
-    invariant needed.size > 0 or every earlier in cells[..at] { earlier.is_known() }
-    invariant every name: Text {
-      needed.has(name)
-        == (unsettled.has(name) or @group_by[..at].has(name) and not cell_of(name).is_known())
-    }
-
-    if not cell.is_known() { needed.push(@group_by[at]) }
-  }
-
-  Ruling { key: if is_decided { cells } else { none }, needed }
+  names
 }
 
 // Puts amounts where the ruling says. `gap` is what stood in place of the labels that it needed.

@@ -115,7 +115,7 @@ proof fn splits_truly(
   require every name: Text {
     ruling.needed.has(name)
       == (entry.hides(kept, others, places, name)
-        and asks_about(conditions, group_by, pending.caps, entry.folded, name, :folded))
+        and asks_about(conditions, group_by, pending.caps, entry.folded, name))
   }
 
   claim truth.adds_up_to(doubted, entry.doubted_by(ruling.needed)) and doubted.size > 0
