@@ -388,10 +388,7 @@ fn Totals.reach(self, conditions: [Condition]) -> (Int, Int) {
   prove every key, _ in @store.families {
     key == kept or fails_on(key, conditions, @protected)
   } by {
-    if not fails_on(key, conditions, @protected) {
-      prove every label in kept { truth.meets(key, :equals(label.name, label.value)) }
-      combinations.meets_only_itself(kept, key)
-    }
+    if not fails_on(key, conditions, @protected) { combinations.meets_only_itself(kept, key) }
   }
 
   at = @store.families.position(kept) else return (0, 0)

@@ -34,9 +34,6 @@ pub proof fn meets_only_itself(wanted: [Label], other: [Label]) {
   require every label in wanted { truth.meets(other, :equals(label.name, label.value)) }
   require every label in other { labels.has_name(wanted, label.name) }
   claim other == wanted
-
-  prove every label in wanted { other.has(label) }
-  prove every label in other { wanted.has(label) }
 }
 
 // If there are as many different keys as combinations, there's no combination left for another.

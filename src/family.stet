@@ -378,10 +378,6 @@ proof fn stays_faithful(
   claim after.is_faithful(kept, remaining, places)
 
   prove if labels.has_name(key, name) { having(before.records, name) == before.records }
-  prove every each: Text {
-    each == name and labels.has_name(key, name)
-      or labels.has_name(kept + remaining, each) == labels.has_name(kept + key, each)
-  }
 
   prove after.counts_losses(kept, remaining, places)
 }
@@ -430,13 +426,6 @@ proof fn counts_outlast_places(
 ) {
   require entry.counts_losses(kept, others, before), after.follows(before)
   claim entry.counts_losses(kept, others, after)
-
-  prove every record in entry.records {
-    has_unplaced(record, after) == has_unplaced(record, before)
-  }
-
-  prove entry.records.filter(record => has_unplaced(record, after))
-    == entry.records.filter(record => has_unplaced(record, before))
 }
 
 // Returns the series as callers see them, given the family's protected labels.

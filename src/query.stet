@@ -187,19 +187,6 @@ pub fn Query.offer_family(edit self, kept: [Label], members: Family, places: Pla
   }
 
   for at in 0..members.series.size {
-    invariant if (old self).is_sound() and is_true { @is_sound() }
-    invariant @needs_overflow() == (old self).needs_overflow()
-    invariant every name: Text {
-      @needs_folded(name)
-        == ((old self).needs_folded(name) or any i in 0..at {
-          members.series.value_at(i).hides(kept, members.series.key_at(i), places, name)
-            and not members.series.value_at(i)
-              .is_ruled_out(kept, members.series.key_at(i), places, @caps, @conditions)
-            and asks_about(@conditions, @group_by, @caps, members.series.value_at(i).folded, name)
-        })
-    }
-
-    invariant @asks_as(old self)
     invariant every figure: Figure {
       if is_true and figure.conditions == @conditions {
         figure.over_shares(@shares)
@@ -210,7 +197,6 @@ pub fn Query.offer_family(edit self, kept: [Label], members: Family, places: Pla
 
     others = members.series.key_at(at)
     entry = members.series.value_at(at)
-    prove if is_true { entry.is_faithful(kept, others, places) }
     prove every record in entry.records {
       every name: Text {
         if is_true and entry.hides(kept, others, places, name) {
@@ -225,7 +211,6 @@ pub fn Query.offer_family(edit self, kept: [Label], members: Family, places: Pla
         prove record.labels.has(label)
         prove entry.lacks(kept, others, label, record.listings)
         prove members.lacks(label, record.listings)
-        prove entry.marks_lost_by(places, name, record.listings)
       }
     }
 
@@ -417,8 +402,6 @@ fn Query.judge(self, kept: [Label], others: [Label], entry: Entry, places: Place
   is_decided = needed.is_empty()
   spec unsettled = needed
   for at, cell in key {
-    invariant needed.size >= unsettled.size
-    invariant needed.size > 0 or every earlier in key[..at] { earlier.is_known() }
     invariant every name: Text {
       needed.has(name)
         == (unsettled.has(name)
@@ -564,7 +547,6 @@ fn Query.breakdown(self) -> Breakdown {
   claim if @is_sound() { exact.has_rows_of(result, @shares) }
 
   var rows = @rows.map((key, tally) => Row { key, tally })
-  prove every key, tally in @rows { rows.has(Row { key, tally }) }
   rows.sort_by(row => row.key.map(sort_key))
   prove every key, tally in @rows { rows.has(Row { key, tally }) }
   prove every row in rows { @rows.get(row.key) == row.tally }
