@@ -43,6 +43,6 @@ None.
 - A folded label only makes an answer incomplete if a series that lost it isn't ruled out by another condition. It does so even if the lost amounts add up to zero.
 - Overflow makes any filtered or grouped answer incomplete, unless the filter lists the choices for every protected label, and each combination of those has its own series.
 - What the report says a folded label is missing from includes the amounts that it was trimmed from. It leaves out the amounts that overflowed, which have a line of their own.
-- No row is empty, but one whose amounts add up to zero is still given.
+- A row whose amounts add up to zero isn't empty, and is still given.
 - Rows are in order of their keys: values first, then absent, folded and overflow.
 - An answer's gaps name every lost label that it needed, in order of their names, however each was lost. The report lists the protected labels in that order too.

@@ -135,7 +135,7 @@ Dropped names aren't remembered. So to a query, such a series has lost every nam
 An ordinary label that first comes after the places are gone is dropped too. So keep changing data in labels' values and not in their names, and protect the labels that you can't do without.
 
 ## Incomplete answers
-An answer is `:complete(found)` or `:incomplete(found, gaps)`. `found` has the `rows` and the `total` of the amounts that are known to pass the filter. Each cell of a row's `key` is `:value(text)`, `:absent`, `:folded` or `:overflow`. `gaps` names the labels that the query needed in `folded`, whether they were folded, trimmed or dropped, says whether it `needs_overflow`, and has the `undecided` amounts, which may or may not pass the filter and are in no row. If amounts can be negative, those in `undecided` may cancel out, so its `amount` is no bound on the error.
+An answer is `:complete(found)` or `:incomplete(found, gaps)`. `found` has the `rows` and the `total` of the amounts that are known to pass the filter, and no row is empty. Each cell of a row's `key` is `:value(text)`, `:absent`, `:folded` or `:overflow`. `gaps` names the labels that the query needed in `folded`, whether they were folded, trimmed or dropped, says whether it `needs_overflow`, and has the `undecided` amounts, which may or may not pass the filter and are in no row. If amounts can be negative, those in `undecided` may cancel out, so its `amount` is no bound on the error.
 
 When printed, the gaps say how each label was lost:
 
@@ -172,8 +172,10 @@ These hold for every call that returns. The proofs measure the table against a l
 
 **Answers**
 - A complete answer has the total and the rows, with their amounts and counts, that you'd get from all of your records with no limits or caps.
+- Even in an incomplete answer, every amount in a row passes the filter, and has or lacks each label as the row's `:value` and `:absent` cells say. Every amount that passes the filter is in one row or is undecided, once only. No row is empty. That no more amounts are in doubt than the rules above say is only tested.
 - An answer is only incomplete if its gaps name a label, or something has overflowed.
-- The gaps name a label just when the query needs it in a series that's marked as having lost it, and that the filter can't rule out. They name each once, in order. The sections above say when a query needs a trimmed or dropped label. That no series is marked without cause is only tested, and so are the figures in an incomplete answer.
+- The gaps name a label just when the query needs it in a series that's marked as having lost it, and that the filter can't rule out. They name each once, in order. The sections above say when a query needs a trimmed or dropped label. That no series is marked without cause is only tested.
+- Of those labels, the gaps' `trimmed` has just the ones that have only been trimmed, and `dropped` just those whose names have no place. The rest have been folded. The words that are printed for them are only tested.
 
 **The report**
 - `folds` names every label that was folded, and `overflow` is exactly what overflowed.
@@ -186,11 +188,11 @@ A model that keeps every record works out the exact series, answers and report f
 - That a label's places go to the first values that are recorded.
 - That a listed value is only in doubt in the series that its label was trimmed from before the listing.
 - That a series is only marked as having folded, trimmed or dropped labels if it had them, and the labels, figures and order with which `series()` lists each one.
-- The order of an answer's rows, the rows and `undecided` of an incomplete answer, and which filters stay complete despite overflow. NOTES.md has that rule, which errs toward marking an answer.
+- The order of an answer's rows, just which amounts an incomplete answer has in doubt, and which filters stay complete despite overflow. NOTES.md has that rule, which errs toward marking an answer.
 - That the report names no label that wasn't folded, its `first_dropped`, each trimmed label's `values` and `first_value`, its other figures, and the order of its lists.
 
-Other generated runs check that with room for more than twice the ordinary series, only ids are folded, if no id repeats and each record has all of them or none. They also check that no name is folded twice, so the list of folds is bounded too. Memory itself was only measured by hand.
+Other generated runs judge answers by the raw records, and check that a query on one label only doubts amounts that may have had it. More check that with room for more than twice the ordinary series, only ids are folded, if no id repeats and each record has all of them or none. They also check that no name is folded twice, so the list of folds is bounded too. Memory itself was only measured by hand.
 
 Examples cover all that's printed, the name in a `ConflictingLabel`, a `ConflictingCap` or a `NoOwnCap`, and records with many labels. Generated names and values check that none can add a line to what's printed, or pass for another label. Sums are checked for overflow at run time, which would take 2^63 records. Indexes and lookups that aren't proved safe are checked at run time too, so it isn't proved that a call never panics.
 
-test/scale.stet records ten million request ids, which takes about 3 seconds, overflows a table of 200,000 series, records a million different names, records a million values under a cap of 50,000, and lists 100,000 values one by one. test/growth.stet checks that time grows in proportion to the series, the labels in a record, the caps, the values that are listed later and the values in a `:one_of`. Each label that's folded visits every series, but a listing, or a record that causes no fold, doesn't. So folding hundreds of labels together takes time by the square of their number.
+test/scale.stet records ten million request ids, which takes about 3 seconds, overflows a table of 200,000 series, records a million different names, records a million values under a cap of 50,000, lists 100,000 values one by one, and asks about each of 200,010 customers. test/growth.stet checks that time grows in proportion to the series, the labels in a record, the caps, the values that are listed later, the values in a `:one_of` and the labels in a query, and that a query on one combination of protected labels takes no longer in a larger table. test/grouping.stet checks that grouping by 100 or 2,000 labels takes at most four times as long as listing and printing the series. Each label that's folded visits every series, but a listing, or a record that causes no fold, doesn't. So folding hundreds of labels together takes time by the square of their number.
