@@ -11,13 +11,25 @@ fn values_of(n: Int, width: Int) -> List<Text> {
   List.filled_by(width, at => "{(n >> (at % 16)) % 2}")
 }
 
+// The best of three runs, since other work on the machine may hold one up.
+fn time_of(work: fn() -> Int) -> Duration {
+  var best = 1h
+  for _ in 0..3 {
+    start = Clock.monotonic()
+    if work() == 0 { panic("nothing was found") }
+    best = min(best, Clock.monotonic() - start)
+  }
+
+  best
+}
+
 fn is_quick(title: Str, table: Totals, names: [Text]) -> Bool {
-  start = Clock.monotonic()
-  printed = table.series().sum(series => "{series}".size)
-  middle = Clock.monotonic()
-  _ = table.query(group_by: names.map(name => name[..]))
-  (listing, grouping) = (middle - start, Clock.monotonic() - middle)
-  Console.print("{title}: {listing} to print {printed} bytes, {grouping} to group")
+  listing = time_of(() => table.series().sum(series => "{series}".size))
+  grouping = time_of(() => match table.query(group_by: names.map(name => name[..])) {
+    :complete(found) | :incomplete(found, _) => found.rows.size
+  })
+
+  Console.print("{title}: {listing} to list and print, {grouping} to group")
   grouping <= listing * most_slowdown
 }
 
