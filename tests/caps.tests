@@ -2,7 +2,7 @@
 import totals {
   Cap, Condition, ConflictingCap, ConflictingLabel, Gaps, Tally, Totals, TrimmedLabel,
 }
-import ./helpers { last_lines, listed, ordinary, pairs, record_all }
+import ./helpers { last_lines, series_lines, ordinary, pairs, record_all, with_routes }
 
 // The 360 ordinary series, and then a crawler's 2,000 routes at the first service.
 fn crawled() -> Totals {
@@ -15,12 +15,8 @@ fn crawled() -> Totals {
   table
 }
 
-// The label `route` keeps /home and /a, and is trimmed from 2 and 32.
-fn with_home_listed() -> Totals {
-  var table = Totals.with_caps(10, own_caps: [Cap { name: "route", keep: ["/home"], places: 1 }])
-  record_all(edit table, ["route=/a", "route=/b", "route=/home", "", "route=/a", "route=/c"])
-  table
-}
+// With these, `route` keeps /home and /a, and is trimmed from 2 and 32.
+const visits: List<Str> = ["route=/a", "route=/b", "route=/home", "", "route=/a", "route=/c"]
 
 test "a crawler's junk costs no ordinary route" {
   table = crawled()
@@ -46,8 +42,8 @@ test "an id with no places makes no series" {
 }
 
 test "a listed value is kept though it comes after the places are gone" {
-  table = with_home_listed()
-  expect listed(table) == [
+  table = with_routes(visits)
+  expect series_lines(table) == [
     `{route=*} 42 in 3 records`,
     `{route="/a"} 17 in 2 records`,
     `{route="/home"} 4 in 1 record`,
@@ -59,7 +55,7 @@ test "a listed value is kept though it comes after the places are gone" {
 }
 
 test "a condition on kept values is settled where the label was trimmed" {
-  table = with_home_listed()
+  table = with_routes(visits)
   expect table.query([:equals("route", "/a")]) is :complete(equal) and equal.total.amount == 17
   expect table.query([:differs("route", "/home")]) is :complete(rest) and rest.total.amount == 59
   expect table.query([:one_of("route", ["/a", "/home"])], ["route"]) is :complete(both)
@@ -85,13 +81,13 @@ test "any other condition goes as if the trimmed label had been folded" {
   ]
 
   for (conditions, total) in cases {
-    :incomplete(found, gaps) = with_home_listed().query(conditions) else panic("it was complete")
+    :incomplete(found, gaps) = with_routes(visits).query(conditions) else panic("it was complete")
     expect found.total.amount == total and gaps == needs_route
   }
 }
 
 test "a series that passes by a kept value still can't be grouped by its trimmed label" {
-  answer = with_home_listed().query([:differs("route", "/a")], ["route"])
+  answer = with_routes(visits).query([:differs("route", "/a")], ["route"])
   :incomplete(found, gaps) = answer else panic("it was complete")
   expect found.rows.map(row => "{row}")
     == [`["/home"] 4 in 1 record`, "[(absent)] 8 in 1 record", "[(folded)] 34 in 2 records"]
@@ -100,7 +96,7 @@ test "a series that passes by a kept value still can't be grouped by its trimmed
 
 test "grouping by a trimmed label sets apart the amounts that never had it" {
   :incomplete(found, _) =
-    with_home_listed().query(group_by: ["route"]) else panic("it was complete")
+    with_routes(visits).query(group_by: ["route"]) else panic("it was complete")
   expect found.rows.map(row => (row.key[0], row.tally.amount))
     == [(:value("/a"), 17), (:value("/home"), 4), (:absent, 8), (:folded, 34)]
 }
@@ -144,7 +140,7 @@ test "a label's own cap replaces the general one, and takes no place for its nam
   expect table.record(1, pairs("shop=n a=9 a=8")) fails ConflictingLabel { name: "a" }
   table.record(2, pairs("shop=n a=1 b=1 till=t1"))
   table.record(4, pairs("shop=s a=2 b=2 till=t2"))
-  expect listed(table) == [
+  expect series_lines(table) == [
     `{a="1", shop="n", till="t1", *=*} 2 in 1 record`,
     `{shop="s", a=*, till=*, *=*} 4 in 1 record`,
   ]
@@ -172,7 +168,7 @@ test "a cap may be as large as you like" {
   most = Int.max_value()
   var table = Totals.with_caps(9, [], most, most, [Cap { name: "a", keep: ["1"], places: most }])
   record_all(edit table, ["a=1 b=1", "a=2 b=2"])
-  expect listed(table) == [`{a="1", b="1"} 1 in 1 record`, `{a="2", b="2"} 2 in 1 record`]
+  expect series_lines(table) == [`{a="1", b="1"} 1 in 1 record`, `{a="2", b="2"} 2 in 1 record`]
 }
 
 fn with_own_caps(names: [Str]) -> Totals {

@@ -1,7 +1,7 @@
 // Where a query needs one lost label in a series, only the amounts that lost it are in doubt.
 import random
 import totals { Answer, Cap, Cell, Condition, Tally, Totals }
-import ./helpers { listed, record_all }
+import ./helpers { series_lines, record_all }
 
 // The amount that was found, and the amount that's undecided.
 fn figures(table: Totals, conditions: [Condition]) -> (i128, i128) {
@@ -40,7 +40,7 @@ fn with_two_lost() -> Totals {
 test "each lost label of a series has its own amounts in doubt" {
   table = with_two_lost()
   expect table.report().folds.map(fold => fold.at_record) == [3]
-  expect listed(table) == ["\{error=*, id=*} 31 in 5 records"]
+  expect series_lines(table) == ["\{error=*, id=*} 31 in 5 records"]
   expect figures(table, [:absent("id")]) == (9, 22)
   expect figures(table, [:absent("id"), :differs("error", "timeout")]) == (9, 22)
   expect figures(table, [:absent("error")]) == (19, 12)

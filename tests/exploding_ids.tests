@@ -1,7 +1,7 @@
 // Ids that explode together are weighed against the best single label.
 import random
 import totals { Cap, Tally, Totals }
-import ./helpers { listed, ordinary, pairs, recorded, with_360_ordinary }
+import ./helpers { series_lines, ordinary, pairs, recorded, with_360_ordinary }
 
 // Each fold's labels, the record that caused it, and the series that it saved.
 fn folds(table: Totals) -> List<(List<Text>, Int, Int)> {
@@ -26,7 +26,7 @@ test "two ids go together even if one of them would combine a series by itself" 
   var table = recorded(9, [], ["region=east", "region=west", "region=north"])
   for at, trace_id in [1, 1, 2, 3, 4, 5] { table.record(1, pairs("id={at + 1} trace={trace_id}")) }
   expect folds(table) == [(["id", "trace"], 9, 5)]
-  expect listed(table) == [
+  expect series_lines(table) == [
     `{id=*, trace=*} 6 in 6 records`,
     `{region="east"} 1 in 1 record`,
     `{region="north"} 4 in 1 record`,

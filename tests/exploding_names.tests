@@ -1,7 +1,7 @@
 // A table keeps a limited number of names, and drops the labels that have any other.
 import random
 import totals { Cell, ConflictingLabel, Gaps, Row, Tally, Totals }
-import ./helpers { listed, ordinary, pairs, with_360_ordinary }
+import ./helpers { series_lines, ordinary, pairs, with_360_ordinary }
 
 fn ones(count: Int) -> Tally { Tally { amount: count, count } }
 
@@ -20,7 +20,7 @@ test "a dropped label is marked in its series, in the report and in the answers 
   var table = Totals.new(10, protect: ["shop"], name_limit: 2)
   table.record(5, pairs("shop=n c=1 b=1 a=1"))
   table.record(7, pairs("shop=s a=2"))
-  expect listed(table)
+  expect series_lines(table)
     == [`{a="1", b="1", shop="n", *=*} 5 in 1 record`, `{a="2", shop="s"} 7 in 1 record`]
   expect "{table.report()}" == """
     Total 12 in 2 records, using 2 of 10 series.
@@ -46,7 +46,7 @@ test "a folded name keeps its place, and a record that's refused or overflows ta
   table.record(4, pairs("shop=n c=1"))
   table.record(8, pairs("shop=n d=1"))
   expect table.record(32, pairs("shop=n e=1 e=2")) fails ConflictingLabel { name: "e" }
-  expect listed(table) == [`{shop="n", c=*, *=*} 13 in 3 records`, "(overflow) 2 in 1 record"]
+  expect series_lines(table) == [`{shop="n", c=*, *=*} 13 in 3 records`, "(overflow) 2 in 1 record"]
   expect "{table.report()}" == """
     Total 15 in 4 records, using 2 of 2 series.
     Protected shop, with 1 value.
@@ -61,7 +61,7 @@ test "with no places, a protected name is still known, even if it was never reco
   var table = Totals.new(3, protect: ["shop", "till"], name_limit: 0)
   table.record(5, pairs("shop=n b=1 a=1"))
   table.record(-5, pairs("shop=n c=1"))
-  expect listed(table) == [`{shop="n", *=*} 0 in 2 records`]
+  expect series_lines(table) == [`{shop="n", *=*} 0 in 2 records`]
   expect table.query([:absent("till")], ["shop"]).is_complete()
   expect "{table.report()}".ends_with("limit of 0 names, starting with a, from 0 in 2 records.")
 }
@@ -69,7 +69,7 @@ test "with no places, a protected name is still known, even if it was never reco
 test "the limit on names may be as large as you like" {
   var table = Totals.new(2, protect: ["shop"], name_limit: Int.max_value())
   table.record(1, pairs("shop=n a=1"))
-  expect listed(table) == [`{a="1", shop="n"} 1 in 1 record`]
+  expect series_lines(table) == [`{a="1", shop="n"} 1 in 1 record`]
 }
 
 // Every name that the table holds on to, in a series or for the report.

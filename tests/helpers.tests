@@ -1,27 +1,34 @@
-import totals { Totals }
+import totals { Cap, Totals }
 
 // Reads labels that are written as "route=/ status=200".
 pub fn pairs(labels: Str) -> List<(Str, Str)> {
   labels.words().map(word => (word.cut('=').0, word.cut('=').1 else panic("a label needs a value")))
 }
 
-// Records amounts of 1, 2, 4 and so on, so that each total shows which records are in it.
+// Records amounts of 1, 2, 4 and so on, going on from those that the table has, so that each total
+// shows which records are in it.
+pub fn record_all(edit table: Totals, records: [Str]) {
+  for labels in records { table.record(1 << table.grand_total.count, pairs(labels)) }
+}
+
 pub fn recorded(limit: totals.Limit, protect: [Str], records: [Str]) -> Totals {
   var table = Totals.new(limit, protect)
-  for at, labels in records { table.record(1 << at, pairs(labels)) }
+  record_all(edit table, records)
   table
 }
 
-// Records amounts of 1, 2, 4 and so on, going on from those that the table has.
-pub fn record_all(edit table: Totals, records: [Str]) {
-  for labels in records { table.record(1 << table.grand_total.count, pairs(labels)) }
+// The label `route` lists /home, and has one place.
+pub fn with_routes(records: [Str]) -> Totals {
+  var table = Totals.with_caps(10, own_caps: [Cap { name: "route", keep: ["/home"], places: 1 }])
+  record_all(edit table, records)
+  table
 }
 
 pub fn last_lines(table: Totals, count: Size) -> Text {
   "{table.report()}".lines().last_items(count).join("\n")
 }
 
-pub fn listed(table: Totals) -> List<Text> { table.series().map(series => "{series}") }
+pub fn series_lines(table: Totals) -> List<Text> { table.series().map(series => "{series}") }
 
 // Goes through 360 combinations in turn: 3 services, 20 routes, 3 statuses and 2 methods.
 pub fn ordinary(n: Int) -> Text {

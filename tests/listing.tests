@@ -1,19 +1,12 @@
 // A value can be added to a label's list while the table is running.
 import totals { Cap, Condition, Gaps, NoOwnCap, Tally, Totals }
-import ./helpers { last_lines, listed, pairs, record_all }
-
-// The label `route` lists /home, and has one place.
-fn with_routes(records: [Str]) -> Totals {
-  var table = Totals.with_caps(10, own_caps: [Cap { name: "route", keep: ["/home"], places: 1 }])
-  record_all(edit table, records)
-  table
-}
+import ./helpers { last_lines, series_lines, pairs, record_all, with_routes }
 
 test "a value that's listed after the places are gone is kept" {
   var table = with_routes(["route=/a"])
   table.list_value("route", "/pay")
   record_all(edit table, ["route=/pay", "route=/b"])
-  expect listed(table)
+  expect series_lines(table)
     == [`{route=*} 4 in 1 record`, `{route="/a"} 1 in 1 record`, `{route="/pay"} 2 in 1 record`]
   expect last_lines(table, 1)
     == `Trimmed route past 3 values, starting with "/b", from 4 in 1 record.`
@@ -25,7 +18,7 @@ test "a listed value makes no series and takes no place" {
   for route in ["/pay", "/help"] { table.list_value("route", route) }
   expect table.series() == [] and last_lines(table, 1) == "No detail was given up."
   record_all(edit table, ["route=/pay", "route=/a", "route=/b"])
-  expect listed(table).has(`{route="/a"} 2 in 1 record`)
+  expect series_lines(table).has(`{route="/a"} 2 in 1 record`)
   expect last_lines(table, 1)
     == `Trimmed route past 4 values, starting with "/b", from 4 in 1 record.`
 }
@@ -70,7 +63,7 @@ test "a folded label can't list a value, even one that it listed before" {
 test "the report counts a value that's listed after its label was trimmed" {
   var table = with_routes(["route=/a", "route=/pay"])
   for route in ["/pay", "/help", "/pay"] { table.list_value("route", route) }
-  expect listed(table) == [`{route=*} 2 in 1 record`, `{route="/a"} 1 in 1 record`]
+  expect series_lines(table) == [`{route=*} 2 in 1 record`, `{route="/a"} 1 in 1 record`]
   expect last_lines(table, 1)
     == `Trimmed route past 4 values, starting with "/pay", from 2 in 1 record.`
 }
@@ -115,7 +108,7 @@ test "a fold keeps the doubt of each series that it combines" {
   record_all(edit table, ["id=1", "{first} route=/pay"])
   table.list_value("route", "/pay")
   record_all(edit table, ["{second} route=/b", "id=3 route=/b", "route=/pay"])
-  expect listed(table) == [`{id=*, route=*} 15 in 4 records`, `{route="/pay"} 16 in 1 record`]
+  expect series_lines(table) == [`{id=*, route=*} 15 in 4 records`, `{route="/pay"} 16 in 1 record`]
   expect table.query([:equals("route", "/pay")]) is :incomplete(_, gaps)
     and gaps.undecided.amount == 14
 }

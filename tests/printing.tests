@@ -1,7 +1,7 @@
 // Names and values may come from outside, so nothing in them may pass for the package's own words.
 import json
 import totals { Cell, ConflictingCap, ConflictingLabel, Label, NoOwnCap, Totals }
-import ./helpers { listed, recorded }
+import ./helpers { series_lines, recorded }
 
 test "a name can't add lines to the report" {
   var table = recorded(2, [], [""])
@@ -16,16 +16,16 @@ test "a name can't add lines to the report" {
 test "a name can't pass for two labels" {
   var table = recorded(3, [], ["a=1 b=2"])
   table.record(1, [(`a="1", b`, "2")])
-  expect listed(table) == [`{a="1", b="2"} 1 in 1 record`, `{"a=\"1\", b"="2"} 1 in 1 record`]
+  expect series_lines(table) == [`{a="1", b="2"} 1 in 1 record`, `{"a=\"1\", b"="2"} 1 in 1 record`]
 }
 
 test "a folded name can't pass for dropped labels" {
-  expect listed(recorded(2, [], ["*=1", "*=2"])) == [`{"*"=*} 3 in 2 records`]
+  expect series_lines(recorded(2, [], ["*=1", "*=2"])) == [`{"*"=*} 3 in 2 records`]
 }
 
 test "a value can't break a line or turn the figures around" {
   table = recorded(2, [], ["a=\u{2028}\u{202e}\u{9b}\u{e9}"])
-  expect listed(table) == [`{a="\u2028\u202e\u009bé"} 1 in 1 record`]
+  expect series_lines(table) == [`{a="\u2028\u202e\u009bé"} 1 in 1 record`]
 }
 
 // Prints the text as a name and as a value, in every place where one is printed.

@@ -1,45 +1,45 @@
 import totals { ConflictingLabel, Label, Tally, Totals }
-import ./helpers { listed, pairs, recorded }
+import ./helpers { series_lines, pairs, recorded }
 
 test "amounts with the same labels share a series" {
   table = recorded(10, ["b"], ["b=1 a=2", "a=1 b=1", "a=2 b=1", ""])
   expect table.grand_total == Tally { amount: 15, count: 4 } and table.series_count() == 3
-  expect listed(table)
+  expect series_lines(table)
     == [`{} 8 in 1 record`, `{a="1", b="1"} 2 in 1 record`, `{a="2", b="1"} 5 in 2 records`]
 }
 
 test "an empty value isn't the same as a missing label" {
-  expect listed(recorded(10, [], ["a=", ""])) == [`{} 2 in 1 record`, `{a=""} 1 in 1 record`]
+  expect series_lines(recorded(10, [], ["a=", ""])) == [`{} 2 in 1 record`, `{a=""} 1 in 1 record`]
 }
 
 test "amounts that don't fit overflow, and the series that did fit keep counting" {
   table = recorded(3, ["team"], ["team=a", "team=b", "team=c", "team=a", "team=d"])
   expect table.grand_total.amount == 31 and table.series_count() == 3
-  expect listed(table)
+  expect series_lines(table)
     == [`{team="a"} 9 in 2 records`, `{team="b"} 2 in 1 record`, `(overflow) 20 in 2 records`]
 }
 
 test "a limit of one leaves only the overflow series" {
-  expect listed(recorded(1, [], ["a=1", ""])) == ["(overflow) 3 in 2 records"]
+  expect series_lines(recorded(1, [], ["a=1", ""])) == ["(overflow) 3 in 2 records"]
 }
 
 test "the overflow series stays visible when its amounts cancel out" {
   var table = Totals.new(1)
   for amount in [7, -7] { table.record(amount, []) }
-  expect listed(table) == ["(overflow) 0 in 2 records"]
+  expect series_lines(table) == ["(overflow) 0 in 2 records"]
 }
 
 test "totals are exact beyond the range of an amount" {
   var table = Totals.new(2)
   for _ in 0..3 { table.record(Int.min_value(), []) }
   expect table.grand_total.amount == i128(Int.min_value()) * 3
-  expect listed(table) == [`{} -27,670,116,110,564,327,424 in 3 records`]
+  expect series_lines(table) == [`{} -27,670,116,110,564,327,424 in 3 records`]
 }
 
 test "a record with conflicting labels changes nothing" {
   var table = recorded(10, [], ["a=1"])
   expect table.record(5, pairs("a=1 a=2")) fails ConflictingLabel { name: "a" }
-  expect table.grand_total.amount == 1 and listed(table) == [`{a="1"} 1 in 1 record`]
+  expect table.grand_total.amount == 1 and series_lines(table) == [`{a="1"} 1 in 1 record`]
 }
 
 test "every label of a wide record is kept, wherever the protected one comes" {
