@@ -2,7 +2,9 @@
 import totals {
   Cap, Condition, ConflictingCap, ConflictingLabel, Gaps, Tally, Totals, TrimmedLabel,
 }
-import ./helpers { last_lines, series_lines, ordinary, pairs, record_all, with_routes }
+import ./helpers {
+  complete, incomplete, last_lines, ordinary, pairs, record_all, series_lines, with_routes,
+}
 
 // The 360 ordinary series, and then a crawler's 2,000 routes at the first service.
 fn crawled() -> Totals {
@@ -24,10 +26,10 @@ test "a crawler's junk costs no ordinary route" {
   lost_by = Tally { amount: 1970, count: 1970 }
   expect table.report().trimmed
     == [TrimmedLabel { name: "route", values: 50, first_value: "/junk30", lost_by }]
-  :complete(second) = table.query([:equals("service", "1")], ["route"]) else panic("it has gaps")
+  second = complete(table.query([:equals("service", "1")], ["route"]))
   expect second.rows.map(row => row.tally.amount) == List.filled(20, i128(6))
   expect table.query([:equals("route", "7")]) is :complete(one) and one.total.amount == 18
-  :incomplete(all, _) = table.query(group_by: ["route"]) else panic("it was complete")
+  all = incomplete(table.query(group_by: ["route"]))
   expect all.rows.filter(row => row.key == [:folded]).map(row => row.tally.amount) == [1970]
 }
 
@@ -81,23 +83,21 @@ test "any other condition goes as if the trimmed label had been folded" {
   ]
 
   for (conditions, total) in cases {
-    :incomplete(found, gaps) = with_routes(visits).query(conditions) else panic("it was complete")
-    expect found.total.amount == total and gaps == needs_route
+    answer = incomplete(with_routes(visits).query(conditions))
+    expect answer.total.amount == total and answer.gaps == needs_route
   }
 }
 
 test "a series that passes by a kept value still can't be grouped by its trimmed label" {
-  answer = with_routes(visits).query([:differs("route", "/a")], ["route"])
-  :incomplete(found, gaps) = answer else panic("it was complete")
-  expect found.rows.map(row => "{row}")
+  answer = incomplete(with_routes(visits).query([:differs("route", "/a")], ["route"]))
+  expect answer.row_lines()
     == [`["/home"] 4 in 1 record`, "[(absent)] 8 in 1 record", "[(folded)] 34 in 2 records"]
-  expect gaps == Gaps { ..needs_route, undecided: Tally {} }
+  expect answer.gaps == Gaps { ..needs_route, undecided: Tally {} }
 }
 
 test "grouping by a trimmed label sets apart the amounts that never had it" {
-  :incomplete(found, _) =
-    with_routes(visits).query(group_by: ["route"]) else panic("it was complete")
-  expect found.rows.map(row => (row.key[0], row.tally.amount))
+  answer = incomplete(with_routes(visits).query(group_by: ["route"]))
+  expect answer.rows.map(row => (row.key[0], row.tally.amount))
     == [(:value("/a"), 17), (:value("/home"), 4), (:absent, 8), (:folded, 34)]
 }
 

@@ -1,7 +1,7 @@
 // Ids that explode together are weighed against the best single label.
 import random
 import totals { Cap, Tally, Totals }
-import ./helpers { series_lines, ordinary, pairs, recorded, with_360_ordinary }
+import ./helpers { ordinary, pairs, recorded, series_lines, with_360_ordinary }
 
 // Each fold's labels, the record that caused it, and the series that it saved.
 fn folds(table: Totals) -> List<(List<Text>, Int, Int)> {

@@ -1,7 +1,7 @@
 // A table keeps a limited number of names, and drops the labels that have any other.
 import random
 import totals { Cell, ConflictingLabel, Gaps, Row, Tally, Totals }
-import ./helpers { series_lines, ordinary, pairs, with_360_ordinary }
+import ./helpers { incomplete, ordinary, pairs, series_lines, with_360_ordinary }
 
 fn ones(count: Int) -> Tally { Tally { amount: count, count } }
 
@@ -11,8 +11,7 @@ test "a new name in each record costs no ordinary label" {
   expect table.report().folds.size == 0 and table.series_count() == 457
   expect table.report().first_dropped == "k97" and table.report().dropped == ones(9903)
   for name in ["route", "k96"] { expect table.query(group_by: [name]).is_complete() }
-  :incomplete(found, _) = table.query(group_by: ["k97"]) else panic("it was complete")
-  expect found.rows
+  expect incomplete(table.query(group_by: ["k97"])).rows
     == [Row { key: [Cell.absent], tally: ones(457) }, Row { key: [Cell.folded], tally: ones(9903) }]
 }
 
@@ -28,11 +27,9 @@ test "a dropped label is marked in its series, in the report and in the answers 
     Dropped labels past the limit of 2 names, starting with c, from 5 in 1 record.
     """
 
-  :incomplete(_, gaps) = table.query([:equals("c", "1")]) else panic("it was complete")
-  expect gaps
+  expect incomplete(table.query([:equals("c", "1")])).gaps
     == Gaps { folded: ["c"], needs_overflow: false, undecided: Tally.of(5), dropped: ["c"] }
-  :incomplete(grouped, _) = table.query(group_by: ["zzz"]) else panic("it was complete")
-  expect grouped.rows.map(row => "{row}")
+  expect incomplete(table.query(group_by: ["zzz"])).row_lines()
     == ["[(absent)] 7 in 1 record", "[(folded)] 5 in 1 record"]
   expect table.query([:equals("shop", "s"), :absent("c")]) is :complete(found)
     and found.total == Tally.of(7)

@@ -1,4 +1,4 @@
-import ./helpers { series_lines, pairs, recorded }
+import ./helpers { pairs, recorded, series_lines }
 
 test "nothing is folded while the series fit" {
   table = recorded(3, [], ["id=1", "id=2", "id=1"])

@@ -1,4 +1,4 @@
-import totals { Cap, Totals }
+import totals { Answer, Cap, Gaps, Row, Tally, Totals }
 
 // Reads labels that are written as "route=/ status=200".
 pub fn pairs(labels: Str) -> List<(Str, Str)> {
@@ -29,6 +29,33 @@ pub fn last_lines(table: Totals, count: Size) -> Text {
 }
 
 pub fn series_lines(table: Totals) -> List<Text> { table.series().map(series => "{series}") }
+
+// An answer that's been taken apart. A complete one has empty gaps.
+pub data Parts { total: Tally, rows: List<Row>, gaps: Gaps }
+
+pub fn parts(answer: Answer) -> Parts {
+  (found, gaps) = match answer {
+    :complete(found) => (found, Gaps { folded: [], needs_overflow: false, undecided: Tally {} })
+    :incomplete(found, gaps) => (found, gaps)
+  }
+
+  Parts { total: found.total, rows: found.rows, gaps }
+}
+
+pub fn complete(answer: Answer) -> Parts {
+  expect answer.is_complete()
+  parts(answer)
+}
+
+pub fn incomplete(answer: Answer) -> Parts {
+  expect not answer.is_complete()
+  parts(answer)
+}
+
+pub fn Parts.row_lines(self) -> List<Text> { @rows.map(row => "{row}") }
+
+// The amount that was found, and the amount that's undecided.
+pub fn Parts.figures(self) -> (i128, i128) { (@total.amount, @gaps.undecided.amount) }
 
 // Goes through 360 combinations in turn: 3 services, 20 routes, 3 statuses and 2 methods.
 pub fn ordinary(n: Int) -> Text {

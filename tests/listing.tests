@@ -1,6 +1,6 @@
 // A value can be added to a label's list while the table is running.
 import totals { Cap, Condition, Gaps, NoOwnCap, Tally, Totals }
-import ./helpers { last_lines, series_lines, pairs, record_all, with_routes }
+import ./helpers { incomplete, last_lines, pairs, record_all, series_lines, with_routes }
 
 test "a value that's listed after the places are gone is kept" {
   var table = with_routes(["route=/a"])
@@ -80,9 +80,10 @@ test "an answer is marked if its value may have been trimmed before it was liste
 
   undecided = Tally { amount: 22, count: 3 }
   for (condition, total) in cases {
-    :incomplete(found, gaps) = table.query([condition]) else panic("it was complete")
-    expect found.total.amount == total
-    expect gaps == Gaps { folded: ["route"], needs_overflow: false, undecided, trimmed: ["route"] }
+    answer = incomplete(table.query([condition]))
+    expect answer.total.amount == total
+    expect answer.gaps
+      == Gaps { folded: ["route"], needs_overflow: false, undecided, trimmed: ["route"] }
   }
 
   expect table.query([:equals("route", "/a")]) is :complete(found) and found.total == Tally.of(1)

@@ -1,7 +1,7 @@
 // Names and values may come from outside, so nothing in them may pass for the package's own words.
 import json
 import totals { Cell, ConflictingCap, ConflictingLabel, Label, NoOwnCap, Totals }
-import ./helpers { series_lines, recorded }
+import ./helpers { recorded, series_lines }
 
 test "a name can't add lines to the report" {
   var table = recorded(2, [], [""])

@@ -1,5 +1,5 @@
 import totals { ConflictingLabel, Label, Tally, Totals }
-import ./helpers { series_lines, pairs, recorded }
+import ./helpers { pairs, recorded, series_lines }
 
 test "amounts with the same labels share a series" {
   table = recorded(10, ["b"], ["b=1 a=2", "a=1 b=1", "a=2 b=1", ""])
