@@ -152,6 +152,27 @@ test "a label's own cap replaces the general one, and takes no place for its nam
     """
 }
 
+test "a name takes a place though its value is trimmed" {
+  var table = Totals.with_caps(10, name_limit: 1, general_cap: 0)
+  record_all(edit table, ["a=1", "b=1"])
+  expect series_lines(table) == [`{a=*, *=*} 3 in 2 records`]
+  expect last_lines(table, 2) == """
+    Trimmed a past 0 values, starting with "1", from 1 in 1 record.
+    Dropped labels past the limit of 1 name, starting with b, from 2 in 1 record.
+    """
+}
+
+test "a record that's trimmed may also cause its label's fold" {
+  var table = Totals.with_caps(3, general_cap: 2)
+  record_all(edit table, ["a=1", "a=2", "a=3"])
+  expect "{table.report()}" == """
+    Total 7 in 3 records, using 1 of 3 series.
+    Folded a at record 3, which saved 2 series.
+      a had 2 values then, and is missing from 7 in 3 records.
+    Trimmed a past 2 values, starting with "3", from 4 in 1 record.
+    """
+}
+
 test "a record that overflows takes no place for its value" {
   var table = Totals.with_caps(3, protect: ["shop"], general_cap: 1)
   record_all(edit table, ["shop=n", "shop=s", "shop=w a=1", "shop=n a=2"])

@@ -62,6 +62,16 @@ test "protected values that have their own series are complete despite overflow"
   expect not table.query([:absent("team")]).is_complete()
 }
 
+test "a filter that contradicts itself is complete despite overflow" {
+  table = with_overflow()
+  (is_a, is_c) = (Condition.equals("team", "a"), Condition.equals("team", "c"))
+  for conditions in [[is_a, is_c], [is_c, is_a], [is_c, :differs("team", "c")]] {
+    expect complete(table.query(conditions)).rows.is_empty()
+  }
+
+  expect incomplete(table.query([is_c])).figures() == (0, 4)
+}
+
 test "only a filter on every protected label can rule out overflow" {
   table = recorded(2, ["team", "zone"], ["team=a", "team=a zone=1"])
   expect not table.query([:equals("team", "a")]).is_complete()
@@ -127,6 +137,35 @@ test "a whole series is in doubt if the query needs several of its lost labels" 
   expect incomplete(table.query([:absent("id")], ["error"])).row_lines() == []
   expect incomplete(table.query(group_by: ["id", "error"])).row_lines()
     == ["[(folded), (folded)] 31 in 5 records"]
+}
+
+test "a query may need several lost labels, and just one in each series" {
+  var table = Totals.with_caps(10, ["shop"], own_caps: [Cap { name: "a" }, Cap { name: "b" }])
+  record_all(edit table, ["shop=n", "shop=n a=1", "shop=s", "shop=s b=1"])
+  expect series_lines(table)
+    == [`{shop="n", a=*} 3 in 2 records`, `{shop="s", b=*} 12 in 2 records`]
+  expect incomplete(table.query([:absent("a"), :absent("b")])).figures() == (5, 10)
+  expect incomplete(table.query(group_by: ["a", "b"])).row_lines() == [
+    "[(absent), (absent)] 5 in 2 records",
+    "[(absent), (folded)] 8 in 1 record",
+    "[(folded), (absent)] 2 in 1 record",
+  ]
+}
+
+test "a trimmed label and a dropped one are two lost labels" {
+  var table = Totals.with_caps(10, name_limit: 0, own_caps: [Cap { name: "error" }])
+  record_all(edit table, ["", "error=x", "a=1"])
+  expect series_lines(table) == [`{error=*, *=*} 7 in 3 records`]
+  expect incomplete(table.query([:absent("error")])).figures() == (5, 2)
+  expect incomplete(table.query([:absent("a")])).figures() == (3, 4)
+  expect incomplete(table.query([:absent("error"), :absent("a")])).figures() == (0, 7)
+}
+
+test "an empty list of choices is undecided for the amounts that lost a folded label" {
+  answer = incomplete(recorded(2, [], ["id=1", "id=2", ""]).query([:one_of("id", [])]))
+  expect answer.total == Tally {}
+  expect answer.gaps
+    == Gaps { folded: ["id"], needs_overflow: false, undecided: Tally { amount: 3, count: 2 } }
 }
 
 test "all dropped names count as one lost label" {
@@ -197,4 +236,18 @@ test "a name with no place is called possibly dropped" {
   record_all(edit table, ["shop=n", "shop=n a=1", "shop=n b=1"])
   gaps = incomplete(table.query(group_by: ["a", "b"])).gaps
   expect "{gaps}" == "it needs the possibly dropped label a and the possibly dropped label b"
+}
+
+test "one answer may have every kind of gap" {
+  var table = Totals.with_caps(2, ["shop"], name_limit: 1, own_caps: [Cap { name: "t" }])
+  record_all(edit table, ["shop=n f=1", "shop=n f=2 t=1", "shop=n x=1", "shop=s"])
+  answer = incomplete(table.query(group_by: ["x", "t", "f"]))
+  expect answer.row_lines() == [
+    "[(folded), (folded), (folded)] 7 in 3 records",
+    "[(overflow), (overflow), (overflow)] 8 in 1 record",
+  ]
+
+  expect "{answer.gaps}"
+    == "it needs the folded label f and the trimmed label t and the possibly dropped label x "
+      + "and labels that overflowed"
 }
