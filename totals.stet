@@ -38,7 +38,7 @@ pub type TrimmedLabel = report.TrimmedLabel
 // The most series that there may be. One of them is set aside for overflow.
 pub type Limit = Int where it >= 1
 
-// The most names that there may be, apart from the protected ones.
+// The most names that there may be, apart from those that are protected or have their own caps.
 pub type NameLimit = places.PlaceCount
 
 // How many values a label may keep, apart from any that are listed.
@@ -51,7 +51,7 @@ pub type Totals {
   pub readonly name_limit: NameLimit,
   pub readonly grand_total: Tally = Tally {},
   pub readonly overflow: Tally = Tally {},
-  protected: Set<Text>,
+  protected_names: Set<Text>,
   store: Store,
   reserved: ProofOnly<Set<Text>>,                      // The names that need no place.
   recorded: ProofOnly<List<Record>> = proof_only([]),  // Every amount so far, with all its labels.
@@ -65,12 +65,13 @@ pub type Totals {
   claim @store.spares_the_rest() and @store.is_within_caps()
 
   // No series has lost a protected label, or holds one where folding could reach it.
-  claim every name in @protected { not @store.puts_at_risk(name) }
+  claim every name in @protected_names { not @store.puts_at_risk(name) }
 
   // Every name that's protected or has its own cap has a place, and no more than `name_limit`
   // others do.
   claim every name: Text {
-    @reserved.has(name) == (@protected.has(name) or @store.caps.own.any(cap => cap.name == name))
+    @reserved.has(name)
+      == (@protected_names.has(name) or @store.caps.own.any(cap => cap.name == name))
   }
 
   claim every name in @reserved { @store.places.holders.has(name) }
@@ -86,15 +87,15 @@ pub type Totals {
   claim @overflowed.size == 0 or @store.families.size >= @limit - 1
   claim every record in @overflowed {
     labels.in_order(record.labels)
-      and not @store.families.has(protected_of(record.labels, @protected))
+      and not @store.families.has(protected_of(record.labels, @protected_names))
   }
 
-  claim every kept, _ in @store.families {
-    labels.in_order(kept) and every label in kept { @protected.has(label.name) }
+  claim every protected, _ in @store.families {
+    labels.in_order(protected) and every label in protected { @protected_names.has(label.name) }
   }
 
-spec fn protected_of(given: Labels, protected: Set<Text>) -> Labels {
-  given.filter(label => protected.has(label.name))
+spec fn protected_of(given: Labels, names: Set<Text>) -> Labels {
+  given.filter(label => names.has(label.name))
 }
 
 // The labels that are named in `protect` are never folded or dropped. Of other names, the first
@@ -109,7 +110,7 @@ pub fn Totals.new(
   claim result.name_limit == name_limit
     and result.store.dropped == Tally {}
     and result.store.trimmed.is_empty()
-  claim every name: Text { result.protected.has(name) == protect.has(name) }
+  claim every name: Text { result.protected_names.has(name) == protect.has(name) }
   claim result.store.caps.general is none and result.store.caps.own.size == 0
 
   empty_table(limit, protect, name_limit, none, [])
@@ -134,7 +135,7 @@ pub fn Totals.with_caps(
       and result.store.trimmed.is_empty()
       and result.store.caps.general == general_cap
       and result.store.caps.own == own_caps
-      and every name: Text { result.protected.has(name) == protect.has(name) }
+      and every name: Text { result.protected_names.has(name) == protect.has(name) }
   }
 
   caps.refuse_conflicts(own_caps, protect)
@@ -150,12 +151,12 @@ fn empty_table(
 ) -> Totals {
   proved require own_caps.all_distinct(cap => cap.name)
 
-  protected = Set.of(protect.map(name => Text(name)))
-  reserved = protected.union(Set.of(own_caps.map(cap => cap.name)))
+  protected_names = Set.of(protect.map(name => Text(name)))
+  reserved = protected_names.union(Set.of(own_caps.map(cap => cap.name)))
   Totals {
     limit,
     name_limit,
-    protected,
+    protected_names,
     store: Store.new(Places.new(name_limit, reserved), Caps.new(general_cap, own_caps)),
     reserved: proof_only(reserved),
   }
@@ -167,7 +168,7 @@ pub fn Totals.record(edit self, amount: Int, pairs: [(Str, Str)]) fails Conflict
   claim fails == labels.has_conflict(pairs)
   claim if succeeds { @grand_total.amount == old @grand_total.amount + amount }
   claim if fails { identical(self, old self) }
-  claim @limit == old @limit and identical(@protected, old @protected)
+  claim @limit == old @limit and identical(@protected_names, old @protected_names)
   claim @name_limit == old @name_limit and @store.caps.follows(old @store.caps)
 
   // Nothing is folded while there's a series to spare.
@@ -190,7 +191,7 @@ pub fn Totals.record(edit self, amount: Int, pairs: [(Str, Str)]) fails Conflict
 // Whatever is folded, the amount goes to its own protected labels, and no other amount moves. It
 // overflows just if those are one combination too many, and then no detail is given up for it.
 spec fn Totals.credits(self, before: Totals, amount: Int, given: Labels) -> Bool {
-  own = protected_of(given, before.protected)
+  own = protected_of(given, before.protected_names)
   if not before.store.families.has(own) and before.store.families.size >= before.limit - 1 {
     return @overflow.amount == before.overflow.amount + amount and identical(@store, before.store)
   }
@@ -212,7 +213,7 @@ spec fn Totals.places_names(self, before: Totals, amount: Int, given: Labels) ->
 
 // Unless it overflows, a record counts for each unprotected label that's trimmed from it.
 spec fn Totals.counts_trims(self, before: Totals, amount: Int, given: Labels) -> Bool {
-  others = given.filter(label => not before.protected.has(label.name))
+  others = given.filter(label => not before.protected_names.has(label.name))
   @overflow != before.overflow or @store.counts_trims(before.store, Tally.of(amount), others)
 }
 
@@ -232,13 +233,13 @@ fn Totals.add(edit self, amount: Int, take given: Labels) {
 
   spec record = Record { amount, labels: given, listings: @store.caps.listings }
   tally = Tally.of(amount)
-  kept = given.filter(label => @protected.has(label.name))
-  if @can_hold(kept) {
+  protected = given.filter(label => @protected_names.has(label.name))
+  if @can_hold(protected) {
     capacity = @capacity()
-    others = given.into_filtered(label => not @protected.has(label.name))
+    others = given.into_filtered(label => not @protected_names.has(label.name))
 
     // The new series goes in first, so that it counts when the label to fold is chosen.
-    @store.add(kept, others, tally, proof_only(record))
+    @store.add(protected, others, tally, proof_only(record))
     @store.shrink_to(capacity, at_record: @grand_total.count + 1)
   } else {
     @overflow.add(tally)
@@ -253,8 +254,8 @@ fn Totals.add(edit self, amount: Int, take given: Labels) {
 
 // Folding can bring a family down to one series but no further, so it can make room for anything
 // but one family too many.
-fn Totals.can_hold(self, kept: Labels) -> Bool {
-  @store.families.size < @capacity() or @store.families.has(kept)
+fn Totals.can_hold(self, protected: Labels) -> Bool {
+  @store.families.size < @capacity() or @store.families.has(protected)
 }
 
 // How many series there may be, apart from the overflow series.
@@ -308,10 +309,10 @@ pub fn Totals.query(self, conditions: [Condition] = [], group_by: [Str] = []) ->
     exact.is_honest(result, split, @recorded, conditions, group_by)
   }
 
-  // The gaps name just the folded labels that it needed, in order, and no mark is without a cause.
+  // The gaps name just the lost labels that it needed, in order, and no mark is without a cause.
   claim every name: Text {
-    query.names_folded(result, name) == any kept, members in @store.families {
-      query.misses(conditions, group_by, @store.caps, @store.places, kept, members, name)
+    query.names_lost(result, name) == any protected, members in @store.families {
+      query.misses(conditions, group_by, @store.caps, @store.places, protected, members, name)
     }
   }
 
@@ -335,7 +336,7 @@ pub fn Totals.query(self, conditions: [Condition] = [], group_by: [Str] = []) ->
     invariant pending.is_sound() and not pending.needs_overflow()
     invariant identical(pending.caps, @store.caps)
     invariant every name: Text {
-      pending.needs_folded(name) == any i in start..at {
+      pending.needs_lost(name) == any i in start..at {
         query.misses(
           conditions,
           group_by,
@@ -384,27 +385,30 @@ pub fn Totals.query(self, conditions: [Condition] = [], group_by: [Str] = []) ->
 fn Totals.reach(self, conditions: [Condition]) -> (Int, Int) {
   claim @is_reach(conditions, result.0, result.1)
 
-  kept = filter.required_labels(conditions, @protected) else return (0, @store.families.size)
+  protected =
+    filter.required_labels(conditions, @protected_names) else return (0, @store.families.size)
   prove every key, _ in @store.families {
-    key == kept or fails_on(key, conditions, @protected)
+    key == protected or fails_on(key, conditions, @protected_names)
   } by {
-    if not fails_on(key, conditions, @protected) { combinations.meets_only_itself(kept, key) }
+    if not fails_on(key, conditions, @protected_names) {
+      combinations.meets_only_itself(protected, key)
+    }
   }
 
-  at = @store.families.position(kept) else return (0, 0)
+  at = @store.families.position(protected) else return (0, 0)
   (at, at + 1)
 }
 
 spec fn Totals.is_reach(self, conditions: [Condition], start: Int, end: Int) -> Bool {
   0 <= start <= end <= @store.families.size and every at in 0..@store.families.size {
-    start <= at < end or fails_on(@store.families.key_at(at), conditions, @protected)
+    start <= at < end or fails_on(@store.families.key_at(at), conditions, @protected_names)
   }
 }
 
 // Whether the labels fail a condition on one of these names.
-spec fn fails_on(kept: Labels, conditions: [Condition], names: Set<Text>) -> Bool {
+spec fn fails_on(protected: Labels, conditions: [Condition], names: Set<Text>) -> Bool {
   any condition in conditions {
-    names.has(condition.label()) and not truth.meets(kept, condition)
+    names.has(condition.label()) and not truth.meets(protected, condition)
   }
 }
 
@@ -445,7 +449,7 @@ proof fn reach_suffices(
     start <= at < end or query.passes_over(conditions, group_by, store.caps, store.places, all[at])
   } by {
     if conditions.first_where(
-      each => table.protected.has(each.label()) and not truth.meets(all[at].kept, each)
+      each => table.protected_names.has(each.label()) and not truth.meets(all[at].protected, each)
     ) is some(failed) {
       query.one_failure_suffices(conditions, group_by, store.caps, store.places, all[at], failed)
     }
@@ -466,18 +470,20 @@ fn Totals.rules_out_overflow(self, conditions: [Condition]) -> Bool {
     every record in @overflowed { not truth.meets_all(record.labels, conditions) }
   }
 
-  on_protected = conditions.filter(condition => @protected.has(condition.label()))
-  names = @protected.keys()
-  prove every name in @protected { names.has(name) }
-  prove every kept in @store.families.keys() { combinations.uses_only(kept, names) }
+  on_protected = conditions.filter(condition => @protected_names.has(condition.label()))
+  names = @protected_names.keys()
+  prove every name in @protected_names { names.has(name) }
+  prove every protected in @store.families.keys() { combinations.uses_only(protected, names) }
 
-  // The code only counts the combinations that the filter allows, and the proof lists them.
+  // The code only counts the combinations that the filter allows, and the proof writes them out.
   var allowed = 1
-  spec var listed: [[Cell]] = [[]]
+  spec var written_out: [[Cell]] = [[]]
   for at, name in names {
-    invariant listed.size == allowed
+    invariant written_out.size == allowed
     invariant every given: Labels {
-      if truth.meets_all(given, on_protected) { listed.has(truth.cells_in(given, names[..at])) }
+      if truth.meets_all(given, on_protected) {
+        written_out.has(truth.cells_in(given, names[..at]))
+      }
     }
 
     choices = filter.passing_cells(on_protected, name) else return false
@@ -489,54 +495,55 @@ fn Totals.rules_out_overflow(self, conditions: [Condition]) -> Bool {
         == truth.cells_in(given, names[..at]) + [truth.cell_in(given, name)]
     }
 
-    spec listed = combinations.extended(listed, choices)
+    spec written_out = combinations.extended(written_out, choices)
   }
 
   checks = on_protected.map(filter.Check.new)
-  prove every kept in @store.families.keys() {
-    query.passes(kept, [], checks) == truth.meets_all(kept, on_protected)
+  prove every protected in @store.families.keys() {
+    query.passes(protected, [], checks) == truth.meets_all(protected, on_protected)
   }
 
   (start, end) = @reach(conditions)
-  prove every at, kept in @store.families.keys() {
-    start <= at < end or not truth.meets_all(kept, on_protected)
+  prove every at, protected in @store.families.keys() {
+    start <= at < end or not truth.meets_all(protected, on_protected)
   }
 
   var present = 0
   for at in start..end {
     invariant present
-      == @store.families.keys()[..at].count(kept => truth.meets_all(kept, on_protected))
+      == @store.families.keys()[..at].count(protected => truth.meets_all(protected, on_protected))
 
     if query.passes(@store.families.key_at(at), [], checks) { present += 1 }
   }
 
-  spec keys = @store.families.keys().filter(kept => truth.meets_all(kept, on_protected))
-  prove @store.families.keys()[end..].count(kept => truth.meets_all(kept, on_protected)) == 0
+  spec keys = @store.families.keys().filter(protected => truth.meets_all(protected, on_protected))
+  prove @store.families.keys()[end..].count(protected => truth.meets_all(protected, on_protected))
+    == 0
   prove present == keys.size
   prove keys.all_distinct(key => key)
   prove every key in keys {
-    combinations.uses_only(key, names) and listed.has(truth.cells_in(key, names))
+    combinations.uses_only(key, names) and written_out.has(truth.cells_in(key, names))
   }
 
   prove every record in @overflowed {
     if present == allowed { not truth.meets_all(record.labels, conditions) }
   } by {
     if truth.meets_all(record.labels, conditions) {
-      own = protected_of(record.labels, @protected)
-      keeps_protected(record.labels, @protected)
+      own = protected_of(record.labels, @protected_names)
+      keeps_protected(record.labels, @protected_names)
       prove truth.meets_all(own, on_protected)
-      combinations.leave_none_over(keys, own, names, listed)
+      combinations.leave_none_over(keys, own, names, written_out)
     }
   }
 
   present == allowed
 }
 
-proof fn keeps_protected(given: Labels, protected: Set<Text>) {
+proof fn keeps_protected(given: Labels, names: Set<Text>) {
   require labels.in_order(given)
-  claim labels.in_order(protected_of(given, protected))
-  claim every name in protected {
-    truth.cell_in(protected_of(given, protected), name) == truth.cell_in(given, name)
+  claim labels.in_order(protected_of(given, names))
+  claim every name in names {
+    truth.cell_in(protected_of(given, names), name) == truth.cell_in(given, name)
   }
 }
 
@@ -558,8 +565,9 @@ pub fn Totals.report(self) -> Report {
   claim result.dropped == @store.dropped
   claim is_permutation(result.trimmed, @store.trimmed.values())
 
-  protected = @protected.keys().sorted().map(name => {
-    values = @store.families.filter_map((kept, _) => Text(try labels.value_of(kept, name)))
+  protected = @protected_names.keys().sorted().map(name => {
+    values =
+      @store.families.filter_map((protected, _) => Text(try labels.value_of(protected, name)))
     ProtectedLabel { name, values: Set.of(values).size }
   })
 

@@ -8,12 +8,12 @@ import ./series { Series }
 import ./tally { Tally }
 import ./truth { Figure, Record }
 
-// What's kept for one series. `folded` names the labels that any of its amounts had and lost,
+// What's kept for one series. `losses` names the labels that any of its amounts had and lost,
 // by folding or trimming. Dropped labels have no end of names, so `dropped` counts the amounts
 // that had any.
 pub data Entry {
   tally: Tally = Tally {},
-  folded: Losses = Map(),
+  losses: Losses = Map(),
   dropped: Tally = Tally {},
   records: ProofOnly<List<Record>> = proof_only([]),
 }
@@ -24,20 +24,20 @@ pub fn Entry.has_dropped(self) -> Bool { not @dropped.is_empty() }
 // known which losses came together, so for several that's all of its amounts. All dropped names
 // count as one loss.
 pub fn Entry.doubted_by(self, names: [Text]) -> Tally {
-  name = names.first_where(each => @folded.has(each)) else return @dropped
-  if names.all(each => each == name) { @folded[name].tally } else { @tally }
+  name = names.first_where(each => @losses.has(each)) else return @dropped
+  if names.all(each => each == name) { @losses[name].tally } else { @tally }
 }
 
 // Whether the record is one of those that `doubted_by` counts.
 pub spec fn Entry.doubts(self, record: Record, names: [Text], places: Places) -> Bool {
-  name = names.first_where(each => @folded.has(each)) else return has_unplaced(record, places)
+  name = names.first_where(each => @losses.has(each)) else return has_unplaced(record, places)
   labels.has_name(record.labels, name) or any each in names { each != name }
 }
 
 // No amount that's out of doubt had any of the labels.
 pub proof fn doubts_enough(
   entry: Entry,
-  kept: Labels,
+  protected: Labels,
   others: Labels,
   places: Places,
   names: [Text],
@@ -45,45 +45,46 @@ pub proof fn doubts_enough(
   spec doubted = entry.records.filter(record => entry.doubts(record, names, places))
   spec rest = entry.records.filter(record => not entry.doubts(record, names, places))
 
-  require entry.is_faithful(kept, others, places), names.size > 0
-  require every name in names { entry.hides(kept, others, places, name) }
-  require every name, _ in entry.folded { places.holders.has(name) }
+  require entry.is_faithful(protected, others, places), names.size > 0
+  require every name in names { entry.hides(protected, others, places, name) }
+  require every name, _ in entry.losses { places.holders.has(name) }
 
   claim truth.adds_up_to(doubted, entry.doubted_by(names)) and doubted.size > 0
   claim every record in rest {
     every name in names { not labels.has_name(record.labels, name) }
   }
 
-  if names.first_where(each => entry.folded.has(each)) is some(name) {
-    prove not labels.has_name(kept + others, name)
+  if names.first_where(each => entry.losses.has(each)) is some(name) {
+    prove not labels.has_name(protected + others, name)
     prove doubted
       == if names.all(each => each == name) { having(entry.records, name) } else { entry.records }
   } else {
-    prove entry.hides(kept, others, places, names[0])
+    prove entry.hides(protected, others, places, names[0])
     prove doubted == entry.records.filter(record => has_unplaced(record, places))
   }
 }
 
 // The series shows only labels that its records had, and any that it doesn't show is marked as
 // lost.
-pub spec fn Entry.is_faithful(self, kept: Labels, others: Labels, places: Places) -> Bool {
+pub spec fn Entry.is_faithful(self, protected: Labels, others: Labels, places: Places) -> Bool {
   @records.size > 0
     and truth.adds_up_to(@records, @tally)
-    and (every record in @records { @describes(kept, others, places, record) })
-    and @counts_losses(kept, others, places)
+    and (every record in @records { @describes(protected, others, places, record) })
+    and @counts_losses(protected, others, places)
 }
 
 // Each loss counts just the amounts that had its label, and `dropped` those that had a name with no
 // place.
-pub spec fn Entry.counts_losses(self, kept: Labels, others: Labels, places: Places) -> Bool {
+pub spec fn Entry.counts_losses(self, protected: Labels, others: Labels, places: Places) -> Bool {
   opaque
 
   (every name: Text {
-    if not labels.has_name(kept + others, name) and (places.free > 0 or places.holders.has(name)) {
-      truth.adds_up_to(having(@records, name), lost_by(@folded, name))
+    if not labels.has_name(protected + others, name)
+        and (places.free > 0 or places.holders.has(name)) {
+      truth.adds_up_to(having(@records, name), lost_by(@losses, name))
     }
   })
-    and (every _, loss in @folded { loss.tally.count > 0 })
+    and (every _, loss in @losses { loss.tally.count > 0 })
     and truth.adds_up_to(@records.filter(record => has_unplaced(record, places)), @dropped)
     and (@dropped.count == 0 or places.free == 0)
 }
@@ -100,24 +101,36 @@ spec fn has_unplaced(record: Record, places: Places) -> Bool {
 
 // A series that has dropped any label counts as having lost every name that has no place.
 pub spec fn Entry.marks_lost(self, places: Places, name: Str) -> Bool {
-  @folded.has(name) or @has_dropped() and places.free == 0 and not places.holders.has(name)
+  @losses.has(name) or @has_dropped() and places.free == 0 and not places.holders.has(name)
 }
 
 // The same, and it's marked as having lost the label by the time there were this many listings.
 pub spec fn Entry.marks_lost_by(self, places: Places, name: Str, listings: Int) -> Bool {
-  @folded.get(name) is some(loss) and loss.listings <= listings
+  @losses.get(name) is some(loss) and loss.listings <= listings
     or @has_dropped() and places.free == 0 and not places.holders.has(name)
 }
 
 // Whether the series has lost this label.
-pub spec fn Entry.hides(self, kept: Labels, others: Labels, places: Places, name: Str) -> Bool {
-  @marks_lost(places, name) and truth.cell_in(kept + others, name) is :absent
+pub spec fn Entry.hides(
+  self,
+  protected: Labels,
+  others: Labels,
+  places: Places,
+  name: Str,
+) -> Bool {
+  @marks_lost(places, name) and truth.cell_in(protected + others, name) is :absent
 }
 
 // Whether an amount that came after this many listings had the label, and the series doesn't show
 // it.
-pub spec fn Entry.lacks(self, kept: Labels, others: Labels, label: Label, listings: Size) -> Bool {
-  not kept.has(label)
+pub spec fn Entry.lacks(
+  self,
+  protected: Labels,
+  others: Labels,
+  label: Label,
+  listings: Size,
+) -> Bool {
+  not protected.has(label)
     and not others.has(label)
     and any record in @records { record.listings == listings and record.labels.has(label) }
 }
@@ -126,47 +139,49 @@ pub spec fn Entry.lacks(self, kept: Labels, others: Labels, label: Label, listin
 // to fail a filter.
 pub spec fn Entry.is_ruled_out(
   self,
-  kept: Labels,
+  protected: Labels,
   others: Labels,
   places: Places,
   caps: Caps,
   conditions: [Condition],
 ) -> Bool {
   any condition in conditions {
-    (not @hides(kept, others, places, condition.label())
-        or truth.is_settled(condition, caps, @folded))
-      and not truth.meets(kept + others, condition)
+    (not @hides(protected, others, places, condition.label())
+        or truth.is_settled(condition, caps, @losses))
+      and not truth.meets(protected + others, condition)
   }
 }
 
 pub spec fn Entry.describes(
   self,
-  kept: Labels,
+  protected: Labels,
   others: Labels,
   places: Places,
   record: Record,
 ) -> Bool {
   given = record.labels
   labels.in_order(given)
-    and (every label in kept { given.has(label) })
+    and (every label in protected { given.has(label) })
     and (every label in others { given.has(label) })
     and every label in given {
-      kept.has(label) or others.has(label) or @marks_lost_by(places, label.name, record.listings)
+      protected.has(label)
+        or others.has(label)
+        or @marks_lost_by(places, label.name, record.listings)
     }
 }
 
 // Each key is a series' unprotected labels.
 pub type Family {
   pub readonly series: Map<Labels, Entry> = Map(),
-  pub readonly kept: ProofOnly<Labels>,  // Its protected labels, which only proofs can see.
+  pub readonly protected: ProofOnly<Labels>,  // Its protected labels, which only proofs can see.
 }
   claim every others, _ in @series { labels.in_order(others) }
 
 pub spec fn Family.is_faithful(self, places: Places) -> Bool {
-  every others, entry in @series { entry.is_faithful(@kept, others, places) }
+  every others, entry in @series { entry.is_faithful(@protected, others, places) }
 }
 
-pub fn Family.new(kept: Labels) -> Family { Family { kept: proof_only(kept) } }
+pub fn Family.new(protected: Labels) -> Family { Family { protected: proof_only(protected) } }
 
 pub spec fn Family.measure(self, figure: Figure) -> Int {
   @series.values().sum(entry => figure.over(entry.records))
@@ -183,34 +198,34 @@ pub spec fn Family.holds(self, label: Label) -> Bool {
 }
 
 pub spec fn Family.has_lost(self, name: Str) -> Bool {
-  any _, entry in @series { entry.folded.has(name) }
+  any _, entry in @series { entry.losses.has(name) }
 }
 
 pub spec fn Family.lacks(self, label: Label, listings: Size) -> Bool {
-  any others, entry in @series { entry.lacks(@kept, others, label, listings) }
+  any others, entry in @series { entry.lacks(@protected, others, label, listings) }
 }
 
 // Adds to the series that has these labels, and starts it if there is none.
 pub fn Family.add(edit self, key: Labels, take entry: Entry) {
   proved require labels.in_order(key)
   claim every places: Places {
-    if (old self).is_faithful(places) and (old entry).is_faithful(@kept, key, places) {
+    if (old self).is_faithful(places) and (old entry).is_faithful(@protected, key, places) {
       @is_faithful(places)
     }
   }
 
-  claim @kept == old @kept
+  claim @protected == old @protected
   claim every name: Text {
     if @shows(name) { (old self).shows(name) or labels.has_name(key, name) }
   }
 
   claim every name: Text {
-    if @has_lost(name) { (old self).has_lost(name) or (old entry.folded).has(name) }
+    if @has_lost(name) { (old self).has_lost(name) or (old entry.losses).has(name) }
   }
 
   claim every label: Label, listings: Size {
     if @lacks(label, listings) {
-      (old self).lacks(label, listings) or (old entry).lacks(@kept, key, label, listings)
+      (old self).lacks(label, listings) or (old entry).lacks(@protected, key, label, listings)
     }
   }
 
@@ -226,15 +241,16 @@ pub fn Family.add(edit self, key: Labels, take entry: Entry) {
   if edit @series.get(key) is some(found) {
     spec before = found
     found.tally.add(entry.tally)
-    add_losses(edit found.folded, entry.folded)
+    add_losses(edit found.losses, entry.losses)
     found.dropped.add(entry.dropped)
     found.records = proof_only(found.records + entry.records)
     prove every places: Places {
-      if before.counts_losses(@kept, key, places) and entry.counts_losses(@kept, key, places) {
-        found.counts_losses(@kept, key, places)
+      if before.counts_losses(@protected, key, places)
+          and entry.counts_losses(@protected, key, places) {
+        found.counts_losses(@protected, key, places)
       }
     } by {
-      counts_add_up(before, entry, found, @kept, key, places)
+      counts_add_up(before, entry, found, @protected, key, places)
     }
   } else {
     @series[key] = entry
@@ -245,15 +261,22 @@ spec fn is_sum(both: Tally, a: Tally, b: Tally) -> Bool {
   both.amount == a.amount + b.amount and both.count == a.count + b.count
 }
 
-proof fn counts_add_up(a: Entry, b: Entry, both: Entry, kept: Labels, key: Labels, places: Places) {
-  require a.counts_losses(kept, key, places), b.counts_losses(kept, key, places)
+proof fn counts_add_up(
+  a: Entry,
+  b: Entry,
+  both: Entry,
+  protected: Labels,
+  key: Labels,
+  places: Places,
+) {
+  require a.counts_losses(protected, key, places), b.counts_losses(protected, key, places)
   require both.records == a.records + b.records, is_sum(both.dropped, a.dropped, b.dropped)
   require every name: Text {
-    both.folded.has(name) == (a.folded.has(name) or b.folded.has(name))
-      and is_sum(lost_by(both.folded, name), lost_by(a.folded, name), lost_by(b.folded, name))
+    both.losses.has(name) == (a.losses.has(name) or b.losses.has(name))
+      and is_sum(lost_by(both.losses, name), lost_by(a.losses, name), lost_by(b.losses, name))
   }
 
-  claim both.counts_losses(kept, key, places)
+  claim both.counts_losses(protected, key, places)
 }
 
 fn add_losses(edit losses: Losses, more: Losses) {
@@ -281,7 +304,7 @@ pub fn Family.fold(edit self, name: Str) {
     if (old self).is_faithful(places) { @is_faithful(places) }
   }
 
-  claim @kept == old @kept
+  claim @protected == old @protected
   claim every each: Text {
     if @shows(each) { (old self).shows(each) }
   }
@@ -310,7 +333,7 @@ pub fn Family.fold(edit self, name: Str) {
       if (old self).is_faithful(places) { @is_faithful(places) }
     }
 
-    invariant @kept == old @kept
+    invariant @protected == old @protected
     invariant every each: Text {
       if @shows(each) { (old self).shows(each) }
     }
@@ -339,13 +362,13 @@ pub fn Family.fold(edit self, name: Str) {
 
     // A fold spares no value, and every amount of a series has the labels that it shows.
     if remaining.size < key.size {
-      moved.folded[name] = Loss { listings: 0, tally: moved.tally }
+      moved.losses[name] = Loss { listings: 0, tally: moved.tally }
     }
 
     prove every places: Places {
-      if (old self).is_faithful(places) { moved.is_faithful(@kept, remaining, places) }
+      if (old self).is_faithful(places) { moved.is_faithful(@protected, remaining, places) }
     } by {
-      stays_faithful(all[at].1, moved, @kept, key, places, name)
+      stays_faithful(all[at].1, moved, @protected, key, places, name)
     }
 
     @add(remaining, moved)
@@ -355,44 +378,44 @@ pub fn Family.fold(edit self, name: Str) {
 proof fn stays_faithful(
   before: Entry,
   after: Entry,
-  kept: Labels,
+  protected: Labels,
   key: Labels,
   places: Places,
   name: Str,
 ) {
   spec remaining = key.filter(label => label.name != name)
 
-  require before.is_faithful(kept, key, places),
+  require before.is_faithful(protected, key, places),
     after.dropped == before.dropped,
     after.tally == before.tally,
     after.records == before.records
   require every each: Text {
-    after.folded.get(each)
+    after.losses.get(each)
       == if each == name and labels.has_name(key, name) {
         Loss { listings: 0, tally: before.tally }
       } else {
-        before.folded.get(each)
+        before.losses.get(each)
       }
   }
 
-  claim after.is_faithful(kept, remaining, places)
+  claim after.is_faithful(protected, remaining, places)
 
   prove if labels.has_name(key, name) { having(before.records, name) == before.records }
 
-  prove after.counts_losses(kept, remaining, places)
+  prove after.counts_losses(protected, remaining, places)
 }
 
 // A series of one record is counted right if each of its losses has the whole amount.
 pub proof fn counts_one(
   entry: Entry,
   record: Record,
-  kept: Labels,
+  protected: Labels,
   others: Labels,
   places: Places,
 ) {
   require entry.records == [record], entry.tally.amount == record.amount, entry.tally.count == 1
-  require entry.describes(kept, others, places, record)
-  require every name, loss in entry.folded {
+  require entry.describes(protected, others, places, record)
+  require every name, loss in entry.losses {
     loss.tally == entry.tally and labels.has_name(record.labels, name)
   }
 
@@ -402,7 +425,7 @@ pub proof fn counts_one(
     entry.dropped == Tally {}
   }
 
-  claim entry.counts_losses(kept, others, places)
+  claim entry.counts_losses(protected, others, places)
 }
 
 // Names that take places later don't change what a series has lost.
@@ -411,31 +434,31 @@ pub proof fn outlasts_places(members: Family, before: Places, after: Places) {
   claim members.is_faithful(after)
 
   prove every others, entry in members.series {
-    entry.counts_losses(members.kept, others, after)
+    entry.counts_losses(members.protected, others, after)
   } by {
-    counts_outlast_places(entry, members.kept, others, before, after)
+    counts_outlast_places(entry, members.protected, others, before, after)
   }
 }
 
 proof fn counts_outlast_places(
   entry: Entry,
-  kept: Labels,
+  protected: Labels,
   others: Labels,
   before: Places,
   after: Places,
 ) {
-  require entry.counts_losses(kept, others, before), after.follows(before)
-  claim entry.counts_losses(kept, others, after)
+  require entry.counts_losses(protected, others, before), after.follows(before)
+  claim entry.counts_losses(protected, others, after)
 }
 
 // Returns the series as callers see them, given the family's protected labels.
-pub fn Family.listed(self, kept: [Label]) -> List<Series> {
+pub fn Family.to_series(self, protected: [Label]) -> List<Series> {
   claim result.size == @series.size and result.sum(each => each.tally.amount) == @amount()
 
   @series.map((others, entry) => Series {
-    key: :labels((kept + others).sorted()),
+    key: :labels((protected + others).sorted()),
     tally: entry.tally,
-    folded: entry.folded.keys().sorted(),
+    folded: entry.losses.keys().sorted(),
     has_dropped: entry.has_dropped(),
   })
 }

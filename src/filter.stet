@@ -36,22 +36,22 @@ pub fn Condition.label(self) -> Str {
   }
 }
 
-// A condition that's ready to judge many series. A `one_of` may list as many values as there are
+// A condition that's ready to judge many series. A `one_of` may have as many values as there are
 // series, so they're looked up in a set.
 pub type Check {
   pub readonly condition: Condition,
-  listed: Set<Text>,
+  choices: Set<Text>,
   // It has an answer in a series that first lost the label after this many listings, or more.
   pub readonly settled_after: Size? = none,
 }
   claim if @condition is :one_of(_, values) {
-    every value: Text { @listed.has(value) == values.has(value) }
+    every value: Text { @choices.has(value) == values.has(value) }
   }
 
 pub fn Check.new(condition: Condition) -> Check {
   claim result.condition == condition and result.settled_after is none
 
-  Check { condition, listed: if condition is :one_of(_, values) { Set.of(values) } else { Set() } }
+  Check { condition, choices: if condition is :one_of(_, values) { Set.of(values) } else { Set() } }
 }
 
 pub fn Check.with_caps(condition: Condition, caps: Caps) -> Check {
@@ -108,7 +108,7 @@ fn Check.accepts(self, value: Str?) -> Bool {
   match @condition {
     :equals(_, wanted) => value == wanted
     :differs(_, unwanted) => value != unwanted
-    :one_of(_, _) => value is some(text) and @listed.has(text)
+    :one_of(_, _) => value is some(text) and @choices.has(text)
     :present(_) => value is not none
     :absent(_) => value is none
   }
@@ -159,7 +159,7 @@ pub fn passing_cells(conditions: [Condition], name: Str) -> List<Cell>? {
   }
 
   relevant = conditions.filter(condition => condition.label() == name)
-  candidates = try relevant.filter_map(listed_cells).first()
+  candidates = try relevant.filter_map(named_cells).first()
   different = Set.of(candidates).keys()
   prove every cell in candidates { different.has(cell) }
   checks = relevant.map(Check.new)
@@ -172,7 +172,7 @@ pub fn passing_cells(conditions: [Condition], name: Str) -> List<Cell>? {
   different.filter(cell => checks.all(check => check.judge(cell) is :passes))
 }
 
-fn listed_cells(condition: Condition) -> List<Cell>? {
+fn named_cells(condition: Condition) -> List<Cell>? {
   claim if result is some(cells) {
     every given: Labels {
       if truth.meets(given, condition) { cells.has(truth.cell_in(given, condition.label())) }

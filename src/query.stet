@@ -58,7 +58,7 @@ pub type Answer = complete(Breakdown) | incomplete(Breakdown, Gaps)
 
 pub fn Answer.is_complete(self) -> Bool { self is :complete(_) }
 
-pub spec fn names_folded(answer: Answer, name: Str) -> Bool {
+pub spec fn names_lost(answer: Answer, name: Str) -> Bool {
   answer is :incomplete(_, gaps) and gaps.folded.has(name)
 }
 
@@ -110,7 +110,7 @@ spec fn is_filed(
     }
 }
 
-pub spec fn Query.needs_folded(self, name: Str) -> Bool { @unknown.has((name, :folded)) }
+pub spec fn Query.needs_lost(self, name: Str) -> Bool { @unknown.has((name, :folded)) }
 
 pub spec fn Query.needs_overflow(self) -> Bool {
   any gap in @unknown { gap.1 is :overflow }
@@ -141,14 +141,14 @@ pub spec fn misses(
   group_by: [Str],
   caps: Caps,
   places: Places,
-  kept: [Label],
+  protected: [Label],
   members: Family,
   name: Str,
 ) -> Bool {
   any others, entry in members.series {
-    entry.hides(kept, others, places, name)
-      and not entry.is_ruled_out(kept, others, places, caps, conditions)
-      and asks_about(conditions, group_by, caps, entry.folded, name)
+    entry.hides(protected, others, places, name)
+      and not entry.is_ruled_out(protected, others, places, caps, conditions)
+      and asks_about(conditions, group_by, caps, entry.losses, name)
   }
 }
 
@@ -157,10 +157,10 @@ pub fn Query.new(conditions: [Condition], group_by: [Str], caps: Caps) -> Query 
   Query { conditions, group_by, caps: proof_only(caps), checks }
 }
 
-pub fn Query.offer_family(edit self, kept: [Label], members: Family, places: Places) {
-  proved require labels.in_order(kept)
+pub fn Query.offer_family(edit self, protected: [Label], members: Family, places: Places) {
+  proved require labels.in_order(protected)
 
-  spec is_true = members.kept == kept
+  spec is_true = members.protected == protected
     and members.is_faithful(places)
     and (every name: Text { places.holders.has(name) or not members.has_lost(name) })
     and every label: Label, listings: Size {
@@ -174,9 +174,9 @@ pub fn Query.offer_family(edit self, kept: [Label], members: Family, places: Pla
 
   claim @needs_overflow() == (old self).needs_overflow()
   claim every name: Text {
-    @needs_folded(name)
-      == ((old self).needs_folded(name)
-        or misses(@conditions, @group_by, @caps, places, kept, members, name))
+    @needs_lost(name)
+      == ((old self).needs_lost(name)
+        or misses(@conditions, @group_by, @caps, places, protected, members, name))
   }
 
   claim @asks_as(old self)
@@ -199,40 +199,46 @@ pub fn Query.offer_family(edit self, kept: [Label], members: Family, places: Pla
     entry = members.series.value_at(at)
     prove every record in entry.records {
       every name: Text {
-        if is_true and entry.hides(kept, others, places, name) {
-          not truth.has_spared_value(record.labels, @caps, entry.folded, name)
+        if is_true and entry.hides(protected, others, places, name) {
+          not truth.has_spared_value(record.labels, @caps, entry.losses, name)
         }
       }
     } by {
       if is_true
-          and entry.hides(kept, others, places, name)
+          and entry.hides(protected, others, places, name)
           and truth.cell_in(record.labels, name) is :value(value) {
         label = Label { name, value }
         prove record.labels.has(label)
-        prove entry.lacks(kept, others, label, record.listings)
+        prove entry.lacks(protected, others, label, record.listings)
         prove members.lacks(label, record.listings)
       }
     }
 
-    prove if is_true { is_true_series(kept, others, entry, places, @caps) }
-    @offer_series(kept, others, entry, places)
+    prove if is_true { is_true_series(protected, others, entry, places, @caps) }
+    @offer_series(protected, others, entry, places)
   }
 }
 
 // Only the amounts that may have had a label which is needed are in doubt.
-fn Query.offer_series(edit self, kept: [Label], others: [Label], entry: Entry, places: Places) {
-  proved require labels.in_order(kept) and labels.in_order(others)
+fn Query.offer_series(
+  edit self,
+  protected: [Label],
+  others: [Label],
+  entry: Entry,
+  places: Places,
+) {
+  proved require labels.in_order(protected) and labels.in_order(others)
 
-  spec is_true = is_true_series(kept, others, entry, places, old @caps)
+  spec is_true = is_true_series(protected, others, entry, places, old @caps)
 
   claim if (old self).is_sound() and is_true { @is_sound() }
   claim @asks_as(old self) and @needs_overflow() == (old self).needs_overflow()
   claim every name: Text {
-    @needs_folded(name)
-      == ((old self).needs_folded(name)
-        or entry.hides(kept, others, places, name)
-          and not entry.is_ruled_out(kept, others, places, @caps, @conditions)
-          and asks_about(@conditions, @group_by, @caps, entry.folded, name))
+    @needs_lost(name)
+      == ((old self).needs_lost(name)
+        or entry.hides(protected, others, places, name)
+          and not entry.is_ruled_out(protected, others, places, @caps, @conditions)
+          and asks_about(@conditions, @group_by, @caps, entry.losses, name))
   }
 
   claim every figure: Figure {
@@ -241,7 +247,7 @@ fn Query.offer_series(edit self, kept: [Label], others: [Label], entry: Entry, p
     }
   }
 
-  ruling = @judge(kept, others, entry, places) else return
+  ruling = @judge(protected, others, entry, places) else return
   if ruling.needed.is_empty() { return @file(ruling, entry.tally, entry.records) }
 
   spec doubted_records = entry.records.filter(record => entry.doubts(record, ruling.needed, places))
@@ -253,10 +259,10 @@ fn Query.offer_series(edit self, kept: [Label], others: [Label], entry: Entry, p
     truth.adds_up_to(doubted_records, doubted)
       and doubted_records.size > 0
       and truth.adds_up_to(other_records, rest)
-      and all_look_like(other_records, kept + others, @conditions, @group_by)
+      and all_look_like(other_records, protected + others, @conditions, @group_by)
       and ruling.is_true_of(doubted_records, @conditions, @group_by)
   } by {
-    splits_truly(self, kept, others, entry, places, ruling)
+    splits_truly(self, protected, others, entry, places, ruling)
   }
 
   prove every figure: Figure {
@@ -266,22 +272,24 @@ fn Query.offer_series(edit self, kept: [Label], others: [Label], entry: Entry, p
   @file(ruling, doubted, proof_only(doubted_records))
 
   // The other amounts never had the labels that were needed.
-  if not rest.is_empty() { @offer_plain(kept, others, rest, proof_only(other_records)) }
+  if not rest.is_empty() {
+    @offer_plain(protected, others, rest, proof_only(other_records))
+  }
 }
 
 // Takes amounts that lack any label which their series doesn't show.
 fn Query.offer_plain(
   edit self,
-  kept: [Label],
+  protected: [Label],
   others: [Label],
   tally: Tally,
   records: ProofOnly<List<Record>>,
 ) {
-  proved require labels.in_order(kept) and labels.in_order(others)
+  proved require labels.in_order(protected) and labels.in_order(others)
 
   spec is_true = records.size > 0
     and truth.adds_up_to(records, tally)
-    and all_look_like(records, kept + others, old @conditions, old @group_by)
+    and all_look_like(records, protected + others, old @conditions, old @group_by)
 
   claim if (old self).is_sound() and is_true { @is_sound() }
   claim @asks_as(old self)
@@ -292,7 +300,7 @@ fn Query.offer_plain(
     }
   }
 
-  if not passes(kept, others, @checks) {
+  if not passes(protected, others, @checks) {
     prove every record in records {
       not is_true or not truth.meets_all(record.labels, @conditions)
     }
@@ -300,7 +308,7 @@ fn Query.offer_plain(
     return
   }
 
-  key = @group_by.map(name => cell_shown(name, kept, others))
+  key = @group_by.map(name => cell_shown(name, protected, others))
   prove every record in records {
     not is_true or truth.belongs_in(record.labels, @conditions, @group_by, key)
   }
@@ -313,8 +321,7 @@ pub fn Query.offer_overflow(edit self, tally: Tally, records: ProofOnly<List<Rec
     @is_sound()
   }
 
-  claim @asks_as(old self)
-    and every name: Text { @needs_folded(name) == (old self).needs_folded(name) }
+  claim @asks_as(old self) and every name: Text { @needs_lost(name) == (old self).needs_lost(name) }
   claim every figure: Figure {
     figure.over_shares(@shares) == figure.over_shares(old @shares) + figure.over(records)
   }
@@ -325,35 +332,41 @@ pub fn Query.offer_overflow(edit self, tally: Tally, records: ProofOnly<List<Rec
 }
 
 // Whether amounts with just these protected and other labels pass all of the checks.
-pub fn passes(kept: [Label], others: [Label], checks: [Check]) -> Bool {
-  proved require labels.in_order(kept) and labels.in_order(others)
-  claim result == every check in checks { truth.meets(kept + others, check.condition) }
+pub fn passes(protected: [Label], others: [Label], checks: [Check]) -> Bool {
+  proved require labels.in_order(protected) and labels.in_order(others)
+  claim result == every check in checks { truth.meets(protected + others, check.condition) }
 
-  checks.all(check => check.judge(cell_shown(check.label(), kept, others)) is :passes)
+  checks.all(check => check.judge(cell_shown(check.label(), protected, others)) is :passes)
 }
 
-fn cell_in_series(name: Str, kept: [Label], others: [Label], entry: Entry, places: Places) -> Cell {
-  proved require labels.in_order(kept) and labels.in_order(others)
+fn cell_in_series(
+  name: Str,
+  protected: [Label],
+  others: [Label],
+  entry: Entry,
+  places: Places,
+) -> Cell {
+  proved require labels.in_order(protected) and labels.in_order(others)
   claim result
-    == if entry.hides(kept, others, places, name) {
+    == if entry.hides(protected, others, places, name) {
       :folded
     } else {
-      truth.cell_in(kept + others, name)
+      truth.cell_in(protected + others, name)
     }
 
-  cell = cell_shown(name, kept, others)
-  if cell is :absent and (entry.folded.has(name) or entry.has_dropped() and places.excludes(name)) {
+  cell = cell_shown(name, protected, others)
+  if cell is :absent and (entry.losses.has(name) or entry.has_dropped() and places.excludes(name)) {
     :folded
   } else {
     cell
   }
 }
 
-fn cell_shown(name: Str, kept: [Label], others: [Label]) -> Cell {
-  proved require labels.in_order(kept) and labels.in_order(others)
-  claim result == truth.cell_in(kept + others, name)
+fn cell_shown(name: Str, protected: [Label], others: [Label]) -> Cell {
+  proved require labels.in_order(protected) and labels.in_order(others)
+  claim result == truth.cell_in(protected + others, name)
 
-  value = labels.value_of(kept, name) else labels.value_of(others, name) else return :absent
+  value = labels.value_of(protected, name) else labels.value_of(others, name) else return :absent
   :value(value)
 }
 
@@ -364,12 +377,12 @@ data Ruling {
 }
 
 // Returns none if the series fails the filter.
-fn Query.judge(self, kept: [Label], others: [Label], entry: Entry, places: Places) -> Ruling? {
-  proved require labels.in_order(kept) and labels.in_order(others)
+fn Query.judge(self, protected: [Label], others: [Label], entry: Entry, places: Places) -> Ruling? {
+  proved require labels.in_order(protected) and labels.in_order(others)
 
-  spec is_true = is_true_series(kept, others, entry, places, @caps)
+  spec is_true = is_true_series(protected, others, entry, places, @caps)
 
-  claim (result is none) == entry.is_ruled_out(kept, others, places, @caps, @conditions)
+  claim (result is none) == entry.is_ruled_out(protected, others, places, @caps, @conditions)
   claim every figure: Figure {
     if result is none and is_true and figure.conditions == @conditions {
       figure.over(entry.records) == 0
@@ -379,8 +392,8 @@ fn Query.judge(self, kept: [Label], others: [Label], entry: Entry, places: Place
   claim if result is some(ruling) {
     every name: Text {
       ruling.needed.has(name)
-        == (entry.hides(kept, others, places, name)
-          and asks_about(@conditions, @group_by, @caps, entry.folded, name))
+        == (entry.hides(protected, others, places, name)
+          and asks_about(@conditions, @group_by, @caps, entry.losses, name))
     }
   }
 
@@ -388,24 +401,24 @@ fn Query.judge(self, kept: [Label], others: [Label], entry: Entry, places: Place
     ruling.is_true_of(entry.records, @conditions, @group_by)
   }
 
-  var needed = @unsettled(kept, others, entry, places) else {
+  var needed = @unsettled(protected, others, entry, places) else {
     prove every record in entry.records {
       not is_true or not truth.meets_all(record.labels, @conditions)
     } by {
-      shows_truly(kept, others, entry, places, @caps, record)
+      shows_truly(protected, others, entry, places, @caps, record)
     }
 
     return none
   }
 
-  key = @group_by.map(name => cell_in_series(name, kept, others, entry, places))
+  key = @group_by.map(name => cell_in_series(name, protected, others, entry, places))
   is_decided = needed.is_empty()
   spec unsettled = needed
   for at, cell in key {
     invariant every name: Text {
       needed.has(name)
         == (unsettled.has(name)
-          or @group_by[..at].has(name) and entry.hides(kept, others, places, name))
+          or @group_by[..at].has(name) and entry.hides(protected, others, places, name))
     }
 
     if cell is :folded { needed.push(@group_by[at]) }
@@ -416,7 +429,7 @@ fn Query.judge(self, kept: [Label], others: [Label], entry: Entry, places: Place
   prove every record in entry.records {
     not is_true or truth.belongs_in(record.labels, @conditions, @group_by, key)
   } by {
-    shows_truly(kept, others, entry, places, @caps, record)
+    shows_truly(protected, others, entry, places, @caps, record)
   }
 
   Ruling { key, needed }
@@ -426,31 +439,36 @@ fn Query.judge(self, kept: [Label], others: [Label], entry: Entry, places: Place
 // doesn't matter what else it has lost, and this returns none.
 fn Query.unsettled(
   self,
-  kept: [Label],
+  protected: [Label],
   others: [Label],
   entry: Entry,
   places: Places,
 ) -> List<Text>? {
-  proved require labels.in_order(kept) and labels.in_order(others)
-  claim (result is none) == entry.is_ruled_out(kept, others, places, @caps, @conditions)
+  proved require labels.in_order(protected) and labels.in_order(others)
+  claim (result is none) == entry.is_ruled_out(protected, others, places, @caps, @conditions)
   claim if result is some(names) {
     every name: Text {
       names.has(name) == any condition in @conditions {
-        condition.label() == name and not answers(kept, others, entry, places, @caps, condition)
+        condition.label() == name
+          and not answers(protected, others, entry, places, @caps, condition)
       }
     }
   }
 
   var names = List<Text>()
   for at, check in @checks {
-    invariant not entry.is_ruled_out(kept, others, places, @caps, @conditions[..at])
+    invariant not entry.is_ruled_out(protected, others, places, @caps, @conditions[..at])
     invariant every name: Text {
       names.has(name) == any condition in @conditions[..at] {
-        condition.label() == name and not answers(kept, others, entry, places, @caps, condition)
+        condition.label() == name
+          and not answers(protected, others, entry, places, @caps, condition)
       }
     }
 
-    match check.judge(cell_in_series(check.label(), kept, others, entry, places), entry.folded) {
+    match check.judge(
+      cell_in_series(check.label(), protected, others, entry, places),
+      entry.losses,
+    ) {
       :rejected => return none
       :undecided => names.push(check.label())
       :passes => {}
@@ -505,7 +523,7 @@ fn Query.file(
 }
 
 pub fn Query.answer(self, store: Store) -> Answer {
-  claim every name: Text { names_folded(result, name) == @needs_folded(name) }
+  claim every name: Text { names_lost(result, name) == @needs_lost(name) }
   claim if result is :incomplete(_, gaps) {
     gaps.needs_overflow == @needs_overflow() and (gaps.needs_overflow or gaps.folded.size > 0)
   }
@@ -535,11 +553,11 @@ pub fn Query.answer(self, store: Store) -> Answer {
 }
 
 fn Query.lost_labels(self) -> List<Text> {
-  claim every name: Text { result.has(name) == @needs_folded(name) }
+  claim every name: Text { result.has(name) == @needs_lost(name) }
   claim result.strictly_sorted((a, b) => a < b)
 
   names = @unknown.keys().filter(gap => gap.1 is :folded).map(gap => gap.0)
-  prove every name: Text { names.has(name) == @needs_folded(name) }
+  prove every name: Text { names.has(name) == @needs_lost(name) }
   names.sorted()
 }
 

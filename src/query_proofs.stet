@@ -3,7 +3,7 @@ part of query
 
 // The series is faithful, and has lost no value that it's taken to have spared.
 spec fn is_true_series(
-  kept: [Label],
+  protected: [Label],
   others: [Label],
   entry: Entry,
   places: Places,
@@ -11,12 +11,12 @@ spec fn is_true_series(
 ) -> Bool {
   opaque
 
-  entry.is_faithful(kept, others, places)
-    and (every name, _ in entry.folded { places.holders.has(name) })
+  entry.is_faithful(protected, others, places)
+    and (every name, _ in entry.losses { places.holders.has(name) })
     and every record in entry.records {
       every name: Text {
-        if entry.hides(kept, others, places, name) {
-          not truth.has_spared_value(record.labels, caps, entry.folded, name)
+        if entry.hides(protected, others, places, name) {
+          not truth.has_spared_value(record.labels, caps, entry.losses, name)
         }
       }
     }
@@ -24,44 +24,46 @@ spec fn is_true_series(
 
 // Whether a series' labels are enough to answer the condition.
 spec fn answers(
-  kept: [Label],
+  protected: [Label],
   others: [Label],
   entry: Entry,
   places: Places,
   caps: Caps,
   condition: Condition,
 ) -> Bool {
-  not entry.hides(kept, others, places, condition.label())
-    or truth.is_settled(condition, caps, entry.folded)
+  not entry.hides(protected, others, places, condition.label())
+    or truth.is_settled(condition, caps, entry.losses)
 }
 
 // A series shows the truth about a record, apart from the labels that the record lost.
 proof fn shows_truly(
-  kept: [Label],
+  protected: [Label],
   others: [Label],
   entry: Entry,
   places: Places,
   caps: Caps,
   record: Record,
 ) {
-  require is_true_series(kept, others, entry, places, caps), entry.records.has(record)
+  require is_true_series(protected, others, entry, places, caps), entry.records.has(record)
   claim every name: Text {
-    if not entry.hides(kept, others, places, name) or not labels.has_name(record.labels, name) {
-      truth.cell_in(record.labels, name) == truth.cell_in(kept + others, name)
+    if not entry.hides(protected, others, places, name)
+        or not labels.has_name(record.labels, name) {
+      truth.cell_in(record.labels, name) == truth.cell_in(protected + others, name)
     }
   }
 
   claim every condition: Condition {
-    if answers(kept, others, entry, places, caps, condition)
+    if answers(protected, others, entry, places, caps, condition)
         or not labels.has_name(record.labels, condition.label()) {
-      truth.meets(record.labels, condition) == truth.meets(kept + others, condition)
+      truth.meets(record.labels, condition) == truth.meets(protected + others, condition)
     }
   }
 
-  prove entry.describes(kept, others, places, record)
+  prove entry.describes(protected, others, places, record)
   prove every name: Text {
-    if not entry.hides(kept, others, places, name) or not labels.has_name(record.labels, name) {
-      truth.cell_in(record.labels, name) == truth.cell_in(kept + others, name)
+    if not entry.hides(protected, others, places, name)
+        or not labels.has_name(record.labels, name) {
+      truth.cell_in(record.labels, name) == truth.cell_in(protected + others, name)
     }
   }
 }
@@ -100,7 +102,7 @@ spec fn all_look_like(
 // A series' amounts that are out of doubt can be taken as having just the labels that it shows.
 proof fn splits_truly(
   pending: Query,
-  kept: [Label],
+  protected: [Label],
   others: [Label],
   entry: Entry,
   places: Places,
@@ -110,41 +112,41 @@ proof fn splits_truly(
   spec rest = entry.records.filter(record => not entry.doubts(record, ruling.needed, places))
   spec (conditions, group_by) = (pending.conditions, pending.group_by)
 
-  require is_true_series(kept, others, entry, places, pending.caps), ruling.needed.size > 0
+  require is_true_series(protected, others, entry, places, pending.caps), ruling.needed.size > 0
   require ruling.is_true_of(entry.records, conditions, group_by)
   require every name: Text {
     ruling.needed.has(name)
-      == (entry.hides(kept, others, places, name)
-        and asks_about(conditions, group_by, pending.caps, entry.folded, name))
+      == (entry.hides(protected, others, places, name)
+        and asks_about(conditions, group_by, pending.caps, entry.losses, name))
   }
 
   claim truth.adds_up_to(doubted, entry.doubted_by(ruling.needed)) and doubted.size > 0
   claim rest.sum(record => record.amount) + doubted.sum(record => record.amount)
       == entry.tally.amount
     and rest.size + doubted.size == entry.tally.count
-  claim all_look_like(rest, kept + others, conditions, group_by)
+  claim all_look_like(rest, protected + others, conditions, group_by)
   claim ruling.is_true_of(doubted, conditions, group_by)
 
-  family.doubts_enough(entry, kept, others, places, ruling.needed)
+  family.doubts_enough(entry, protected, others, places, ruling.needed)
   prove every condition in conditions {
-    answers(kept, others, entry, places, pending.caps, condition)
+    answers(protected, others, entry, places, pending.caps, condition)
       or ruling.needed.has(condition.label())
   }
 
   prove every record in rest {
     every condition in conditions {
-      truth.meets(record.labels, condition) == truth.meets(kept + others, condition)
+      truth.meets(record.labels, condition) == truth.meets(protected + others, condition)
     }
   } by {
-    shows_truly(kept, others, entry, places, pending.caps, record)
+    shows_truly(protected, others, entry, places, pending.caps, record)
   }
 
   prove every record in rest {
     every name in group_by {
-      truth.cell_in(record.labels, name) == truth.cell_in(kept + others, name)
+      truth.cell_in(record.labels, name) == truth.cell_in(protected + others, name)
     }
   } by {
-    shows_truly(kept, others, entry, places, pending.caps, record)
+    shows_truly(protected, others, entry, places, pending.caps, record)
   }
 }
 
@@ -157,7 +159,7 @@ pub spec fn passes_over(
   members: Family,
 ) -> Bool {
   (every name: Text {
-    not misses(conditions, group_by, caps, places, members.kept, members, name)
+    not misses(conditions, group_by, caps, places, members.protected, members, name)
   })
     and every figure: Figure {
       if figure.conditions == conditions { members.measure(figure) == 0 }
@@ -175,22 +177,22 @@ pub proof fn one_failure_suffices(
 ) {
   require members.is_faithful(places),
     conditions.has(condition),
-    not truth.meets(members.kept, condition)
+    not truth.meets(members.protected, condition)
   require places.holders.has(condition.label()),
     not members.shows(condition.label()),
     not members.has_lost(condition.label())
   claim passes_over(conditions, group_by, caps, places, members)
 
   prove every others, entry in members.series {
-    truth.cell_in(members.kept + others, condition.label())
-        == truth.cell_in(members.kept, condition.label())
+    truth.cell_in(members.protected + others, condition.label())
+        == truth.cell_in(members.protected, condition.label())
       and not entry.marks_lost(places, condition.label())
   }
 
   prove every _, entry in members.series {
     every record in entry.records {
       truth.cell_in(record.labels, condition.label())
-        == truth.cell_in(members.kept, condition.label())
+        == truth.cell_in(members.protected, condition.label())
     }
   }
 

@@ -10,7 +10,7 @@ pub type SeriesKey = labels(List<Label>) | overflow
 // says whether any of them had a label dropped for the limit on names.
 pub data Series { key: SeriesKey, tally: Tally, folded: List<Text> = [], has_dropped: Bool = false }
 
-// A folded label is shown as `name=*`, and any dropped ones as `*=*`.
+// A folded or trimmed label is shown as `name=*`, and any dropped ones as `*=*`.
 Series is Shown {
   fn text(self) -> Text {
     :labels(labels) = @key else return "(overflow) {@tally}"

@@ -21,7 +21,7 @@ pub type Store {
   history: List<PastFold> = [],
 }
   claim @size == @families.values().sum(members => members.series.size)
-  claim every kept, members in @families { members.kept == kept }
+  claim every protected, members in @families { members.protected == protected }
   claim every name, label in @folded { label.name == name }
   claim every name, label in @trimmed { label.name == name }
   claim every name: Text {
@@ -131,10 +131,10 @@ pub spec fn Store.history_is_whole(self) -> Bool {
 }
 
 // The total for one combination of protected labels.
-pub spec fn Store.amount_under(self, kept: Labels) -> Int {
+pub spec fn Store.amount_under(self, protected: Labels) -> Int {
   opaque
 
-  if @families.get(kept) is some(members) { members.amount() } else { 0 }
+  if @families.get(protected) is some(members) { members.amount() } else { 0 }
 }
 
 // The amount is counted, once, just if one of its labels found no place.
@@ -182,7 +182,7 @@ spec fn is_counted(
 // whose names or values find no place.
 pub fn Store.add(
   edit self,
-  kept: Labels,
+  protected: Labels,
   take others: Labels,
   tally: Tally,
   record: ProofOnly<Record>,
@@ -190,11 +190,11 @@ pub fn Store.add(
   proved require labels.in_order(others) and tally.count == 1
 
   spec is_true = tally.amount == record.amount
-    and (every label in kept { (old @places).holders.has(label.name) })
+    and (every label in protected { (old @places).holders.has(label.name) })
     and record.listings == old @caps.listings
     and labels.in_order(record.labels)
     and every label: Label {
-      record.labels.has(label) == (kept.has(label) or (old others).has(label))
+      record.labels.has(label) == (protected.has(label) or (old others).has(label))
     }
 
   claim if (old self).is_faithful() and is_true { @is_faithful() }
@@ -217,10 +217,11 @@ pub fn Store.add(
   }
 
   claim @families.keys()
-    == (old @families).keys() + if (old @families).has(kept) { [] } else { [kept] }
+    == (old @families).keys() + if (old @families).has(protected) { [] } else { [protected] }
   claim @amount() == (old self).amount() + tally.amount
   claim every key: Labels {
-    @amount_under(key) == (old self).amount_under(key) + if key == kept { tally.amount } else { 0 }
+    @amount_under(key)
+      == (old self).amount_under(key) + if key == protected { tally.amount } else { 0 }
   }
 
   claim every figure: Figure {
@@ -229,11 +230,11 @@ pub fn Store.add(
 
   var entry = Entry { tally, records: proof_only([record]) }, remaining = Labels()
   for at, label in take others {
-    invariant every name, _ in entry.folded {
+    invariant every name, _ in entry.losses {
       (@folded.has(name) or @trimmed.has(name)) and labels.has_name(old others, name)
     }
 
-    invariant every _, loss in entry.folded { loss.tally == tally }
+    invariant every _, loss in entry.losses { loss.tally == tally }
     invariant entry.dropped == tally or entry.dropped == Tally {}
     invariant labels.in_order(remaining)
     invariant every each in remaining { (old others)[..at].has(each) }
@@ -279,15 +280,15 @@ pub fn Store.add(
       == any each in (old others)[..at] { not @places.holders.has(each.name) }
     invariant not entry.has_dropped() or @places.free == 0
 
-    if edit @folded.get(label.name) is some(loss) {
-      loss.lost_by.add(tally)
-      _ = entry.folded.put(label.name, Loss { listings: @caps.listings, tally })
+    if edit @folded.get(label.name) is some(folded) {
+      folded.lost_by.add(tally)
+      _ = entry.losses.put(label.name, Loss { listings: @caps.listings, tally })
     } else if not @places.admit(label.name) {
       entry.dropped = tally
       if @first_dropped is none { @first_dropped = label.name }
     } else if not @caps.admit(label) {
       count_trimmed(edit @trimmed, @caps, label, tally)
-      _ = entry.folded.put(label.name, Loss { listings: @caps.listings, tally })
+      _ = entry.losses.put(label.name, Loss { listings: @caps.listings, tally })
     } else {
       remaining.push(label)
     }
@@ -296,8 +297,8 @@ pub fn Store.add(
   if entry.has_dropped() { @dropped.add(tally) }
 
   // These steps save a long search.
-  prove if is_true { entry.is_faithful(kept, remaining, @places) } by {
-    family.counts_one(entry, record, kept, remaining, @places)
+  prove if is_true { entry.is_faithful(protected, remaining, @places) } by {
+    family.counts_one(entry, record, protected, remaining, @places)
   }
 
   prove every _, each in @families {
@@ -306,7 +307,7 @@ pub fn Store.add(
     family.outlasts_places(each, old @places, @places)
   }
 
-  edit members = @families.get_or_insert(kept, Family.new(kept))
+  edit members = @families.get_or_insert(protected, Family.new(protected))
   size_before = members.series.size
   members.add(remaining, entry)
   @size += members.series.size - size_before
@@ -333,13 +334,13 @@ fn count_trimmed(edit trimmed: Map<Text, TrimmedLabel>, caps: Caps, label: Label
     name == label.name or trimmed.get(name) == (old trimmed).get(name)
   }
 
-  edit loss = trimmed.get_or_insert_by(label.name, () => TrimmedLabel {
+  edit counted = trimmed.get_or_insert_by(label.name, () => TrimmedLabel {
     name: label.name,
     values: caps.values[label.name].holders.size,
     first_value: label.value,
   })
 
-  loss.lost_by.add(tally)
+  counted.lost_by.add(tally)
 }
 
 // Nothing differs but the caps, and the counts of their values.
@@ -363,7 +364,7 @@ pub fn Store.list_value(edit self, name: Str, value: Str) fails NoOwnCap {
   claim if (old self).is_within_caps() { @is_within_caps() }
 
   if not @caps.list_value(name, value) { return }
-  if edit @trimmed.get(name) is some(loss) { loss.values += 1 }
+  if edit @trimmed.get(name) is some(trimmed) { trimmed.values += 1 }
 }
 
 // Folds labels until the series fit. There must be room for one series in each family.
@@ -422,7 +423,7 @@ fn Store.fold(edit self, name: Str) {
   claim every key: Labels { @amount_under(key) == (old self).amount_under(key) }
   claim every figure: Figure { @measure(figure) == (old self).measure(figure) }
 
-  @folded[name] = @loss_of(name)
+  @folded[name] = @cost_of_folding(name)
   @caps.remove(name)
   for position in 0..@families.size {
     invariant @size == @families.values().sum(members => members.series.size)
@@ -447,7 +448,7 @@ fn Store.fold(edit self, name: Str) {
     invariant @amount() == (old self).amount()
     invariant every key: Labels { @amount_under(key) == (old self).amount_under(key) }
     invariant every figure: Figure { @measure(figure) == (old self).measure(figure) }
-    invariant every kept, members in @families { members.kept == kept }
+    invariant every protected, members in @families { members.protected == protected }
 
     edit members = @families.value_at(position)
     size_before = members.series.size
@@ -457,7 +458,7 @@ fn Store.fold(edit self, name: Str) {
 }
 
 // What folding a label would give up, with what it has been trimmed from already.
-fn Store.loss_of(self, name: Str) -> FoldedLabel {
+fn Store.cost_of_folding(self, name: Str) -> FoldedLabel {
   var values = Set<Text>(), lost_by = @trimmed.get(name)?.lost_by else Tally {}
   for _, members in @families {
     for others, entry in members.series {
@@ -492,7 +493,7 @@ pub fn Store.series(self) -> List<Series> {
   for position in 0..@families.size {
     invariant all.size == @families.values()[..position].sum(members => members.series.size)
 
-    all.append(@families.value_at(position).listed(@families.key_at(position)))
+    all.append(@families.value_at(position).to_series(@families.key_at(position)))
   }
 
   all.sort_with((a, b) => a.key is :labels(left) and b.key is :labels(right) and left < right)
