@@ -2,7 +2,6 @@
 import ./labels { Label }
 import ./places { PlaceCount, Places }
 import ./printing
-import ./tally { Tally }
 
 // One label's own cap. It keeps the values in `keep`, and the first `places` others.
 pub data Cap { name: Text, keep: List<Text> = [], places: PlaceCount = 0 }
@@ -47,15 +46,6 @@ pub fn refuse_conflicts(own: [Cap], protect: [Str]) fails ConflictingCap {
     if not taken.add(name) { fail ConflictingCap { name } }
   }
 }
-
-// A label that a series has lost. `listings` is how many there had been when it first did. Their
-// values were kept by then, so the series hasn't lost any of them.
-pub data Loss {
-  listings: Size,
-  tally: Tally,  // The amounts that had the label. The series' other amounts never did.
-}
-
-pub type Losses = Map<Text, Loss>  // By the label's name.
 
 pub type Caps {
   pub readonly general: PlaceCount?,

@@ -1,5 +1,6 @@
 // Conditions on labels, which have a third answer for when the label is no longer known.
-import ./caps { Caps, Losses }
+import ./caps { Caps }
+import ./entry { Losses }
 import ./labels { Label, Labels }
 import ./printing
 import ./truth

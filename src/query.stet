@@ -1,9 +1,10 @@
 // Filters and groups series, and keeps track of what the answer couldn't know.
 part query_proofs
 
-import ./caps { Caps, Losses }
+import ./caps { Caps }
+import ./entry { Entry, Losses, doubts_enough }
 import ./exact
-import ./family { Entry, Family }
+import ./family { Family }
 import ./filter { Cell, Check, Condition }
 import ./labels { Label }
 import ./places { Places }

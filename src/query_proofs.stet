@@ -127,7 +127,7 @@ proof fn splits_truly(
   claim all_look_like(rest, protected + others, conditions, group_by)
   claim ruling.is_true_of(doubted, conditions, group_by)
 
-  family.doubts_enough(entry, protected, others, places, ruling.needed)
+  doubts_enough(entry, protected, others, places, ruling.needed)
   prove every condition in conditions {
     answers(protected, others, entry, places, pending.caps, condition)
       or ruling.needed.has(condition.label())

@@ -1,7 +1,8 @@
 // Holds the labeled series, and folds labels away when it's told to shrink.
-import ./caps { Caps, Loss, NoOwnCap }
+import ./caps { Caps, NoOwnCap }
 import ./choice
-import ./family { Entry, Family }
+import ./entry { Entry, Loss, counts_one }
+import ./family { Family }
 import ./labels { Label, Labels }
 import ./places { Places }
 import ./report { Fold, FoldedLabel, TrimmedLabel }
@@ -298,7 +299,7 @@ pub fn Store.add(
 
   // These steps save a long search.
   prove if is_true { entry.is_faithful(protected, remaining, @places) } by {
-    family.counts_one(entry, record, protected, remaining, @places)
+    counts_one(entry, record, protected, remaining, @places)
   }
 
   prove every _, each in @families {

@@ -1,6 +1,7 @@
 // What a table with no limit would know, for claims to measure the real one by. None of it is
 // built, and it shares no function with the code that answers queries.
-import ./caps { Caps, Losses }
+import ./caps { Caps }
+import ./entry { Losses }
 import ./filter { Cell, Condition }
 import ./labels { Label }
 import ./tally { Tally }
