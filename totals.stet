@@ -2,6 +2,7 @@
 
 pub module
 
+import ./src/answer
 import ./src/caps { Caps }
 import ./src/combinations
 import ./src/exact
@@ -15,8 +16,8 @@ import ./src/store { Store }
 import ./src/tally
 import ./src/truth { Figure, Record, Split }
 
-pub type Answer = query.Answer
-pub type Breakdown = query.Breakdown
+pub type Answer = answer.Answer
+pub type Breakdown = answer.Breakdown
 pub type Cap = caps.Cap
 pub type Cell = filter.Cell
 pub type Condition = filter.Condition
@@ -24,12 +25,12 @@ pub type ConflictingCap = caps.ConflictingCap
 pub type ConflictingLabel = labels.ConflictingLabel
 pub type Fold = report.Fold
 pub type FoldedLabel = report.FoldedLabel
-pub type Gaps = query.Gaps
+pub type Gaps = answer.Gaps
 pub type Label = labels.Label
 pub type NoOwnCap = caps.NoOwnCap
 pub type ProtectedLabel = report.ProtectedLabel
 pub type Report = report.Report
-pub type Row = query.Row
+pub type Row = answer.Row
 pub type Series = series.Series
 pub type SeriesKey = series.SeriesKey
 pub type Tally = tally.Tally
@@ -311,7 +312,7 @@ pub fn Totals.query(self, conditions: [Condition] = [], group_by: [Str] = []) ->
 
   // The gaps name just the lost labels that it needed, in order, and no mark is without a cause.
   claim every name: Text {
-    query.names_lost(result, name) == any protected, members in @store.families {
+    result.names_lost(name) == any protected, members in @store.families {
       query.misses(conditions, group_by, @store.caps, @store.places, protected, members, name)
     }
   }

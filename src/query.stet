@@ -1,6 +1,7 @@
 // Filters and groups series, and keeps track of what the answer couldn't know.
-part query_proofs
+part proofs/query
 
+import ./answer { Answer, Breakdown, Gaps, Row }
 import ./caps { Caps }
 import ./entry { Entry, Losses, doubts_enough }
 import ./exact
@@ -8,60 +9,9 @@ import ./family { Family }
 import ./filter { Cell, Check, Condition }
 import ./labels { Label }
 import ./places { Places }
-import ./printing
 import ./store { Store }
 import ./tally { Tally }
 import ./truth { Figure, Record, Share, shares_add_up_to }
-
-// `key` has a cell for each label that the query groups by.
-pub data Row { key: List<Cell>, tally: Tally }
-
-Row is Shown {
-  fn text(self) -> Text { "{@key} {@tally}" }
-}
-
-// The amounts that are known to pass the filter, in order of their keys. The rows add up to
-// `total`.
-pub data Breakdown { total: Tally, rows: List<Row> }
-
-// What an answer depends on and no longer has.
-pub data Gaps {
-  folded: List<Text>,  // The labels that it needed, and that were folded, trimmed or maybe dropped.
-  needs_overflow: Bool,  // Whether it needed the labels of amounts that overflowed.
-  undecided: Tally,  // Amounts that may or may not pass the filter. They're in none of the rows.
-  trimmed: List<Text> = [],  // Those of `folded` that have only been trimmed.
-  dropped: List<Text> = [],  // Those of `folded` that have no place, and so may have been dropped.
-}
-
-Gaps is Shown {
-  fn text(self) -> Text {
-    (trimmed, dropped) = (Set.of(@trimmed), Set.of(@dropped))
-    var needed = @folded.map(name => {
-      how = if trimmed.has(name) {
-        "trimmed"
-      } else if dropped.has(name) {
-        "possibly dropped"
-      } else {
-        "folded"
-      }
-
-      "the {how} label {printing.name(name)}"
-    })
-
-    if @needs_overflow { needed.push("labels that overflowed") }
-    doubt = if @undecided.is_empty() { "" } else { ", so it may or may not include {@undecided}" }
-    "it needs {needed.join(" and ")}{doubt}"
-  }
-}
-
-// This is a variant, and not a flag, so that a caller can't overlook a gap.
-pub type Answer = complete(Breakdown) | incomplete(Breakdown, Gaps)
-
-pub fn Answer.is_complete(self) -> Bool { self is :complete(_) }
-
-pub spec fn names_lost(answer: Answer, name: Str) -> Bool {
-  answer is :incomplete(_, gaps) and gaps.folded.has(name)
-}
 
 // Builds an answer from the series, which are offered to it one at a time.
 pub type Query {
@@ -524,7 +474,7 @@ fn Query.file(
 }
 
 pub fn Query.answer(self, store: Store) -> Answer {
-  claim every name: Text { names_lost(result, name) == @needs_lost(name) }
+  claim every name: Text { result.names_lost(name) == @needs_lost(name) }
   claim if result is :incomplete(_, gaps) {
     gaps.needs_overflow == @needs_overflow() and (gaps.needs_overflow or gaps.folded.size > 0)
   }

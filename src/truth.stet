@@ -1,5 +1,7 @@
 // What a table with no limit would know, for claims to measure the real one by. None of it is
 // built, and it shares no function with the code that answers queries.
+part proofs/truth
+
 import ./caps { Caps }
 import ./entry { Losses }
 import ./filter { Cell, Condition }
@@ -120,16 +122,4 @@ pub spec fn Figure.is_of(self, conditions: [Condition], group_by: [Str]) -> Bool
 
 pub spec fn Figure.read(self, tally: Tally) -> Int {
   if @is_count { tally.count } else { tally.amount }
-}
-
-// A figure includes all of a series' records or none of them, unless it needs a label that's lost.
-pub proof fn all_or_none(figure: Figure, records: [Record], tally: Tally, is_included: Bool) {
-  require adds_up_to(records, tally)
-  require every record in records { figure.includes(record) == is_included }
-  claim figure.over(records) == if is_included { figure.read(tally) } else { 0 }
-}
-
-pub proof fn none_pass(figure: Figure, records: [Record]) {
-  require every record in records { not meets_all(record.labels, figure.conditions) }
-  claim figure.over(records) == 0
 }
