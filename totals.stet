@@ -334,10 +334,10 @@ pub fn Totals.query(self, conditions: [Condition] = [], group_by: [Str] = []) ->
   var pending = Query.new(conditions, group_by, @store.caps)
   (start, end) = @reach(conditions)
   for at in start..end {
-    invariant pending.is_sound() and not pending.needs_overflow()
+    invariant pending.is_sound() and not pending.needs_overflow
     invariant identical(pending.caps, @store.caps)
     invariant every name: Text {
-      pending.needs_lost(name) == any i in start..at {
+      pending.lost.has(name) == any i in start..at {
         query.misses(
           conditions,
           group_by,
@@ -352,7 +352,7 @@ pub fn Totals.query(self, conditions: [Condition] = [], group_by: [Str] = []) ->
 
     invariant every figure: Figure {
       if figure.conditions == conditions {
-        figure.over_shares(pending.shares)
+        figure.over_shares(pending.sums.shares)
           == @store.families.values()[start..at].sum(members => members.measure(figure))
       }
     }
@@ -372,7 +372,7 @@ pub fn Totals.query(self, conditions: [Condition] = [], group_by: [Str] = []) ->
   }
 
   answer = pending.answer(@store)
-  spec split = Split { shares: pending.shares }
+  spec split = Split { shares: pending.sums.shares }
   prove exact.is_honest(answer, split, @recorded, conditions, group_by)
   if answer is :complete(found) {
     proof exact.honesty_suffices(found, split, @recorded, conditions, group_by)

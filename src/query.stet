@@ -1,7 +1,7 @@
 // Filters and groups series, and keeps track of what the answer couldn't know.
 part proofs/query
 
-import ./answer { Answer, Breakdown, Gaps, Row }
+import ./answer { Answer, Gaps }
 import ./caps { Caps }
 import ./entry { Entry, Losses, doubts_enough }
 import ./exact
@@ -10,8 +10,9 @@ import ./filter { Cell, Check, Condition }
 import ./labels { Label }
 import ./places { Places }
 import ./store { Store }
+import ./sums { Sums }
 import ./tally { Tally }
-import ./truth { Figure, Record, Share, shares_add_up_to }
+import ./truth { Figure, Record }
 
 // Builds an answer from the series, which are offered to it one at a time.
 pub type Query {
@@ -19,12 +20,9 @@ pub type Query {
   pub readonly group_by: [Str],
   pub readonly caps: ProofOnly<Caps>,
   checks: List<Check>,
-  rows: Map<List<Cell>, Tally> = Map(),
-  total: Tally = Tally {},
-  undecided: Tally = Tally {},
-  // Each label that was needed, and what stood in its place.
-  unknown: Set<(Text, Cell)> = Set(),
-  pub readonly shares: ProofOnly<List<Share>> = proof_only([]),  // All that it hasn't ruled out.
+  pub readonly sums: Sums = Sums.new(),
+  pub readonly lost: Set<Text> = Set(),  // The lost labels that it has needed.
+  pub readonly needs_overflow: Bool = false,
 }
   claim @checks.size == @conditions.size
   claim every at, check in @checks { check.condition == @conditions[at] }
@@ -34,38 +32,17 @@ pub type Query {
     }
   }
 
-  claim every gap in @unknown { not gap.1.is_known() }
-
 // Its figures are those of its shares, which are true, and are certain until a label is found
 // missing.
 pub spec fn Query.is_sound(self) -> Bool {
   opaque
 
-  is_filed(@shares, @rows, @total, @undecided) and every share in @shares {
-    share.is_true(@conditions, @group_by) and (share.is_certain() or not @unknown.is_empty())
+  every share in @sums.shares {
+    share.is_true(@conditions, @group_by) and (share.is_certain() or @has_gaps())
   }
 }
 
-spec fn is_filed(
-  shares: [Share],
-  rows: Map<List<Cell>, Tally>,
-  total: Tally,
-  undecided: Tally,
-) -> Bool {
-  shares_add_up_to(shares.filter(share => share.key is none), undecided)
-    and shares_add_up_to(shares.filter(share => share.key is not none), total)
-    and (every share in shares { share.key is not some(key) or rows.has(key) })
-    and (every _, tally in rows { tally.count > 0 })
-    and every key: List<Cell> {
-      shares_add_up_to(shares.filter(share => share.key == key), rows.get(key) else Tally {})
-    }
-}
-
-pub spec fn Query.needs_lost(self, name: Str) -> Bool { @unknown.has((name, :folded)) }
-
-pub spec fn Query.needs_overflow(self) -> Bool {
-  any gap in @unknown { gap.1 is :overflow }
-}
+fn Query.has_gaps(self) -> Bool { @needs_overflow or not @lost.is_empty() }
 
 spec fn Query.asks_as(self, before: Query) -> Bool {
   @conditions == before.conditions
@@ -123,25 +100,26 @@ pub fn Query.offer_family(edit self, protected: [Label], members: Family, places
 
   claim if (old self).is_sound() and is_true { @is_sound() }
 
-  claim @needs_overflow() == (old self).needs_overflow()
+  claim @needs_overflow == (old self).needs_overflow
   claim every name: Text {
-    @needs_lost(name)
-      == ((old self).needs_lost(name)
+    @lost.has(name)
+      == ((old self).lost.has(name)
         or misses(@conditions, @group_by, @caps, places, protected, members, name))
   }
 
   claim @asks_as(old self)
   claim every figure: Figure {
     if is_true and figure.conditions == @conditions {
-      figure.over_shares(@shares) == figure.over_shares(old @shares) + members.measure(figure)
+      figure.over_shares(@sums.shares)
+        == figure.over_shares(old @sums.shares) + members.measure(figure)
     }
   }
 
   for at in 0..members.series.size {
     invariant every figure: Figure {
       if is_true and figure.conditions == @conditions {
-        figure.over_shares(@shares)
-          == figure.over_shares(old @shares)
+        figure.over_shares(@sums.shares)
+          == figure.over_shares(old @sums.shares)
             + members.series.values()[..at].sum(each => figure.over(each.records))
       }
     }
@@ -183,10 +161,10 @@ fn Query.offer_series(
   spec is_true = is_true_series(protected, others, entry, places, old @caps)
 
   claim if (old self).is_sound() and is_true { @is_sound() }
-  claim @asks_as(old self) and @needs_overflow() == (old self).needs_overflow()
+  claim @asks_as(old self) and @needs_overflow == (old self).needs_overflow
   claim every name: Text {
-    @needs_lost(name)
-      == ((old self).needs_lost(name)
+    @lost.has(name)
+      == ((old self).lost.has(name)
         or entry.hides(protected, others, places, name)
           and not entry.is_ruled_out(protected, others, places, @caps, @conditions)
           and asks_about(@conditions, @group_by, @caps, entry.losses, name))
@@ -194,12 +172,13 @@ fn Query.offer_series(
 
   claim every figure: Figure {
     if is_true and figure.conditions == @conditions {
-      figure.over_shares(@shares) == figure.over_shares(old @shares) + figure.over(entry.records)
+      figure.over_shares(@sums.shares)
+        == figure.over_shares(old @sums.shares) + figure.over(entry.records)
     }
   }
 
   ruling = @judge(protected, others, entry, places) else return
-  if ruling.needed.is_empty() { return @file(ruling, entry.tally, entry.records) }
+  if ruling.needed.is_empty() { return @sums.add(ruling.key, entry.tally, entry.records) }
 
   spec doubted_records = entry.records.filter(record => entry.doubts(record, ruling.needed, places))
   spec other_records =
@@ -220,7 +199,8 @@ fn Query.offer_series(
     figure.over(entry.records) == figure.over(doubted_records) + figure.over(other_records)
   }
 
-  @file(ruling, doubted, proof_only(doubted_records))
+  @lost.extend(ruling.needed)
+  @sums.add(ruling.key, doubted, proof_only(doubted_records))
 
   // The other amounts never had the labels that were needed.
   if not rest.is_empty() {
@@ -244,10 +224,12 @@ fn Query.offer_plain(
 
   claim if (old self).is_sound() and is_true { @is_sound() }
   claim @asks_as(old self)
-    and every gap: (Text, Cell) { @unknown.has(gap) == (old @unknown).has(gap) }
+    and identical(@lost, old @lost)
+    and @needs_overflow == old @needs_overflow
   claim every figure: Figure {
     if is_true and figure.conditions == @conditions {
-      figure.over_shares(@shares) == figure.over_shares(old @shares) + figure.over(records)
+      figure.over_shares(@sums.shares)
+        == figure.over_shares(old @sums.shares) + figure.over(records)
     }
   }
 
@@ -264,7 +246,7 @@ fn Query.offer_plain(
     not is_true or truth.belongs_in(record.labels, @conditions, @group_by, key)
   }
 
-  @file(Ruling { key, needed: [] }, tally, records)
+  @sums.add(key, tally, records)
 }
 
 pub fn Query.offer_overflow(edit self, tally: Tally, records: ProofOnly<List<Record>>) {
@@ -272,14 +254,14 @@ pub fn Query.offer_overflow(edit self, tally: Tally, records: ProofOnly<List<Rec
     @is_sound()
   }
 
-  claim @asks_as(old self) and every name: Text { @needs_lost(name) == (old self).needs_lost(name) }
+  claim @asks_as(old self) and every name: Text { @lost.has(name) == (old self).lost.has(name) }
   claim every figure: Figure {
-    figure.over_shares(@shares) == figure.over_shares(old @shares) + figure.over(records)
+    figure.over_shares(@sums.shares) == figure.over_shares(old @sums.shares) + figure.over(records)
   }
 
   key = if @checks.is_empty() { @group_by.map(_ => Cell.overflow) } else { none }
-  needed = @checks.map(check => Text(check.label())) + @group_by.map(name => Text(name))
-  @file(Ruling { key, needed }, tally, records, :overflow)
+  @needs_overflow = not (@checks.is_empty() and @group_by.is_empty())
+  @sums.add(key, tally, records)
 }
 
 // Whether amounts with just these protected and other labels pass all of the checks.
@@ -429,60 +411,16 @@ fn Query.unsettled(
   names
 }
 
-// Puts amounts where the ruling says. `gap` is what stood in place of the labels that it needed.
-fn Query.file(
-  edit self,
-  ruling: Ruling,
-  tally: Tally,
-  records: ProofOnly<List<Record>>,
-  gap: Cell = :folded,
-) {
-  proved require not gap.is_known()
-
-  spec is_true = records.size > 0
-    and truth.adds_up_to(records, tally)
-    and ruling.is_true_of(records, old @conditions, old @group_by)
-
-  claim if (old self).is_sound() and is_true { @is_sound() }
-  claim @asks_as(old self)
-  claim every each: (Text, Cell) {
-    @unknown.has(each) == ((old @unknown).has(each) or ruling.needed.has(each.0) and each.1 == gap)
-  }
-
-  claim every figure: Figure {
-    figure.over_shares(@shares) == figure.over_shares(old @shares) + figure.over(records)
-  }
-
-  for at, name in ruling.needed {
-    invariant every each: (Text, Cell) {
-      @unknown.has(each)
-        == ((old @unknown).has(each) or ruling.needed[..at].has(each.0) and each.1 == gap)
-    }
-
-    invariant @unknown.is_empty() == ((old @unknown).is_empty() and at == 0)
-
-    @unknown.put((name, gap))
-  }
-
-  @shares = proof_only(@shares + [Share { records, tally, key: ruling.key }])
-  if ruling.key is some(key) {
-    @rows.get_or_insert(key, Tally {}).add(tally)
-    @total.add(tally)
-  } else {
-    @undecided.add(tally)
-  }
-}
-
 pub fn Query.answer(self, store: Store) -> Answer {
-  claim every name: Text { result.names_lost(name) == @needs_lost(name) }
+  claim every name: Text { result.names_lost(name) == @lost.has(name) }
   claim if result is :incomplete(_, gaps) {
-    gaps.needs_overflow == @needs_overflow() and (gaps.needs_overflow or gaps.folded.size > 0)
+    gaps.needs_overflow == @needs_overflow and (gaps.needs_overflow or gaps.folded.size > 0)
   }
 
   claim if result is :incomplete(_, gaps) { gaps.folded.strictly_sorted((a, b) => a < b) }
   claim if @is_sound() {
-    exact.is_made_of(result, @shares)
-      and every share in @shares { share.is_true(@conditions, @group_by) }
+    exact.is_made_of(result, @sums.shares)
+      and every share in @sums.shares { share.is_true(@conditions, @group_by) }
   }
 
   claim if result is :incomplete(_, gaps) {
@@ -490,54 +428,15 @@ pub fn Query.answer(self, store: Store) -> Answer {
       and gaps.dropped == gaps.folded.filter(name => store.places.excludes(name))
   }
 
-  breakdown = @breakdown()
-  if @unknown.is_empty() { return :complete(breakdown) }
+  breakdown = @sums.breakdown()
+  if not @has_gaps() { return :complete(breakdown) }
 
-  lost = @lost_labels()
+  lost = @lost.keys().sorted()
   :incomplete(breakdown, Gaps {
     trimmed: lost.filter(name => store.is_only_trimmed(name)),
     dropped: lost.filter(name => store.places.excludes(name)),
     folded: lost,
-    needs_overflow: @unknown.any(gap => gap.1 is :overflow),
-    undecided: @undecided,
+    needs_overflow: @needs_overflow,
+    undecided: @sums.undecided,
   })
-}
-
-fn Query.lost_labels(self) -> List<Text> {
-  claim every name: Text { result.has(name) == @needs_lost(name) }
-  claim result.strictly_sorted((a, b) => a < b)
-
-  names = @unknown.keys().filter(gap => gap.1 is :folded).map(gap => gap.0)
-  prove every name: Text { names.has(name) == @needs_lost(name) }
-  names.sorted()
-}
-
-fn Query.breakdown(self) -> Breakdown {
-  claim if @is_sound() { exact.has_rows_of(result, @shares) }
-
-  var rows = @rows.map((key, tally) => Row { key, tally })
-  rows.sort_by(row => row.key.map(sort_key))
-  prove every key, tally in @rows { rows.has(Row { key, tally }) }
-  prove every row in rows { @rows.get(row.key) == row.tally }
-  prove every share in @shares {
-    if @is_sound() and share.key is some(key) {
-      any row in rows { row.key == key }
-    }
-  } by {
-    if share.key is some(key) {
-      prove @rows.has(key)
-      prove rows.has(Row { key, tally: @rows[key] })
-    }
-  }
-
-  Breakdown { total: @total, rows }
-}
-
-fn sort_key(cell: Cell) -> (Int, Text) {
-  match cell {
-    :value(value) => (0, value)
-    :absent => (1, "")
-    :folded => (2, "")
-    :overflow => (3, "")
-  }
 }
