@@ -332,10 +332,11 @@ pub fn Totals.query(self, conditions: [Condition] = [], group_by: [Str] = []) ->
   }
 
   var pending = Query.new(conditions, group_by, @store.caps)
+  spec judge = pending.judge
   (start, end) = @reach(conditions)
   for at in start..end {
-    invariant pending.is_sound() and not pending.needs_overflow
-    invariant identical(pending.caps, @store.caps)
+    invariant not pending.needs_overflow
+    invariant identical(pending.judge, judge)
     invariant every name: Text {
       pending.lost.has(name) == any i in start..at {
         query.misses(
@@ -357,12 +358,12 @@ pub fn Totals.query(self, conditions: [Condition] = [], group_by: [Str] = []) ->
       }
     }
 
-    pending.offer_family(@store.families.key_at(at), @store.families.value_at(at), @store.places)
+    pending.add_family(@store.families.key_at(at), @store.families.value_at(at), @store.places)
   }
 
   proof reach_suffices(self, conditions, group_by, start, end)
   if not @overflow.is_empty() and not @rules_out_overflow(conditions) {
-    pending.offer_overflow(@overflow, @overflowed)
+    pending.add_overflow(@overflow, @overflowed)
   } else {
     prove every figure: Figure {
       if figure.conditions == conditions { figure.over(@overflowed) == 0 }
@@ -501,7 +502,7 @@ fn Totals.rules_out_overflow(self, conditions: [Condition]) -> Bool {
 
   checks = on_protected.map(filter.Check.new)
   prove every protected in @store.families.keys() {
-    query.passes(protected, [], checks) == truth.meets_all(protected, on_protected)
+    filter.passes(protected, [], checks) == truth.meets_all(protected, on_protected)
   }
 
   (start, end) = @reach(conditions)
@@ -514,7 +515,7 @@ fn Totals.rules_out_overflow(self, conditions: [Condition]) -> Bool {
     invariant present
       == @store.families.keys()[..at].count(protected => truth.meets_all(protected, on_protected))
 
-    if query.passes(@store.families.key_at(at), [], checks) { present += 1 }
+    if filter.passes(@store.families.key_at(at), [], checks) { present += 1 }
   }
 
   spec keys = @store.families.keys().filter(protected => truth.meets_all(protected, on_protected))

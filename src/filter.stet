@@ -115,6 +115,22 @@ fn Check.accepts(self, value: Str?) -> Bool {
   }
 }
 
+// Whether amounts with just these protected and other labels pass all of the checks.
+pub fn passes(protected: [Label], others: [Label], checks: [Check]) -> Bool {
+  proved require labels.in_order(protected) and labels.in_order(others)
+  claim result == every check in checks { truth.meets(protected + others, check.condition) }
+
+  checks.all(check => check.judge(cell_among(protected, others, check.label())) is :passes)
+}
+
+pub fn cell_among(protected: [Label], others: [Label], name: Str) -> Cell {
+  proved require labels.in_order(protected) and labels.in_order(others)
+  claim result == truth.cell_in(protected + others, name)
+
+  value = labels.value_of(protected, name) else labels.value_of(others, name) else return :absent
+  :value(value)
+}
+
 // The value that the filter asks each of these labels to equal, or none if it leaves one of them
 // open.
 pub fn required_labels(conditions: [Condition], names: Set<Text>) -> Labels? {
