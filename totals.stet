@@ -4,12 +4,13 @@ pub module
 
 import ./src/answer
 import ./src/caps { Caps }
-import ./src/combinations
 import ./src/exact
 import ./src/filter
+import ./src/judge
 import ./src/labels { Labels }
 import ./src/places { Places }
 import ./src/query { Query }
+import ./src/reach
 import ./src/report
 import ./src/series
 import ./src/store { Store }
@@ -88,16 +89,12 @@ pub type Totals {
   claim @overflowed.size == 0 or @store.families.size >= @limit - 1
   claim every record in @overflowed {
     labels.in_order(record.labels)
-      and not @store.families.has(protected_of(record.labels, @protected_names))
+      and not @store.families.has(truth.protected_of(record.labels, @protected_names))
   }
 
   claim every protected, _ in @store.families {
     labels.in_order(protected) and every label in protected { @protected_names.has(label.name) }
   }
-
-spec fn protected_of(given: Labels, names: Set<Text>) -> Labels {
-  given.filter(label => names.has(label.name))
-}
 
 // The labels that are named in `protect` are never folded or dropped. Of other names, the first
 // `name_limit` to be recorded are kept, and labels with any more are dropped.
@@ -192,7 +189,7 @@ pub fn Totals.record(edit self, amount: Int, pairs: [(Str, Str)]) fails Conflict
 // Whatever is folded, the amount goes to its own protected labels, and no other amount moves. It
 // overflows just if those are one combination too many, and then no detail is given up for it.
 spec fn Totals.credits(self, before: Totals, amount: Int, given: Labels) -> Bool {
-  own = protected_of(given, before.protected_names)
+  own = truth.protected_of(given, before.protected_names)
   if not before.store.families.has(own) and before.store.families.size >= before.limit - 1 {
     return @overflow.amount == before.overflow.amount + amount and identical(@store, before.store)
   }
@@ -313,7 +310,7 @@ pub fn Totals.query(self, conditions: [Condition] = [], group_by: [Str] = []) ->
   // The gaps name just the lost labels that it needed, in order, and no mark is without a cause.
   claim every name: Text {
     result.names_lost(name) == any protected, members in @store.families {
-      query.misses(conditions, group_by, @store.caps, @store.places, protected, members, name)
+      judge.misses(conditions, group_by, @store.caps, @store.places, protected, members, name)
     }
   }
 
@@ -332,37 +329,9 @@ pub fn Totals.query(self, conditions: [Condition] = [], group_by: [Str] = []) ->
   }
 
   var pending = Query.new(conditions, group_by, @store.caps)
-  spec judge = pending.judge
-  (start, end) = @reach(conditions)
-  for at in start..end {
-    invariant not pending.needs_overflow
-    invariant identical(pending.judge, judge)
-    invariant every name: Text {
-      pending.lost.has(name) == any i in start..at {
-        query.misses(
-          conditions,
-          group_by,
-          @store.caps,
-          @store.places,
-          @store.families.key_at(i),
-          @store.families.value_at(i),
-          name,
-        )
-      }
-    }
-
-    invariant every figure: Figure {
-      if figure.conditions == conditions {
-        figure.over_shares(pending.sums.shares)
-          == @store.families.values()[start..at].sum(members => members.measure(figure))
-      }
-    }
-
-    pending.add_family(@store.families.key_at(at), @store.families.value_at(at), @store.places)
-  }
-
-  proof reach_suffices(self, conditions, group_by, start, end)
-  if not @overflow.is_empty() and not @rules_out_overflow(conditions) {
+  pending.add_store(@store, @protected_names)
+  if not @overflow.is_empty()
+      and not reach.rules_out_overflow(conditions, @protected_names, @store.families) {
     pending.add_overflow(@overflow, @overflowed)
   } else {
     prove every figure: Figure {
@@ -380,173 +349,6 @@ pub fn Totals.query(self, conditions: [Condition] = [], group_by: [Str] = []) ->
   }
 
   answer
-}
-
-// The range of positions outside which no family can pass the filter. If the filter gives a value
-// for every protected label, that has one family at most, and it's found without a search.
-fn Totals.reach(self, conditions: [Condition]) -> (Int, Int) {
-  claim @is_reach(conditions, result.0, result.1)
-
-  protected =
-    filter.required_labels(conditions, @protected_names) else return (0, @store.families.size)
-  prove every key, _ in @store.families {
-    key == protected or fails_on(key, conditions, @protected_names)
-  } by {
-    if not fails_on(key, conditions, @protected_names) {
-      combinations.meets_only_itself(protected, key)
-    }
-  }
-
-  at = @store.families.position(protected) else return (0, 0)
-  (at, at + 1)
-}
-
-spec fn Totals.is_reach(self, conditions: [Condition], start: Int, end: Int) -> Bool {
-  0 <= start <= end <= @store.families.size and every at in 0..@store.families.size {
-    start <= at < end or fails_on(@store.families.key_at(at), conditions, @protected_names)
-  }
-}
-
-// Whether the labels fail a condition on one of these names.
-spec fn fails_on(protected: Labels, conditions: [Condition], names: Set<Text>) -> Bool {
-  any condition in conditions {
-    names.has(condition.label()) and not truth.meets(protected, condition)
-  }
-}
-
-// The families that are out of reach have no part in an answer.
-proof fn reach_suffices(
-  table: Totals,
-  conditions: [Condition],
-  group_by: [Str],
-  start: Int,
-  end: Int,
-) {
-  spec store = table.store
-  spec all = store.families.values()
-
-  require table.is_reach(conditions, start, end)
-
-  claim every at in 0..all.size {
-    start <= at < end or every name: Text {
-      not query.misses(
-        conditions,
-        group_by,
-        store.caps,
-        store.places,
-        store.families.key_at(at),
-        all[at],
-        name,
-      )
-    }
-  }
-
-  claim every figure: Figure {
-    if figure.conditions == conditions {
-      store.measure(figure) == all[start..end].sum(members => members.measure(figure))
-    }
-  }
-
-  prove every at in 0..all.size {
-    start <= at < end or query.passes_over(conditions, group_by, store.caps, store.places, all[at])
-  } by {
-    if conditions.first_where(
-      each => table.protected_names.has(each.label()) and not truth.meets(all[at].protected, each)
-    ) is some(failed) {
-      query.one_failure_suffices(conditions, group_by, store.caps, store.places, all[at], failed)
-    }
-  }
-
-  prove every figure: Figure {
-    if figure.conditions == conditions {
-      all[..start].sum(members => members.measure(figure)) == 0
-        and all[end..].sum(members => members.measure(figure)) == 0
-    }
-  }
-}
-
-// No amount of a family is in the overflow series. A filter therefore can't reach that series if
-// every combination of protected labels that it allows has a family.
-fn Totals.rules_out_overflow(self, conditions: [Condition]) -> Bool {
-  claim if result {
-    every record in @overflowed { not truth.meets_all(record.labels, conditions) }
-  }
-
-  on_protected = conditions.filter(condition => @protected_names.has(condition.label()))
-  names = @protected_names.keys()
-  prove every name in @protected_names { names.has(name) }
-  prove every protected in @store.families.keys() { combinations.uses_only(protected, names) }
-
-  // The code only counts the combinations that the filter allows, and the proof writes them out.
-  var allowed = 1
-  spec var written_out: [[Cell]] = [[]]
-  for at, name in names {
-    invariant written_out.size == allowed
-    invariant every given: Labels {
-      if truth.meets_all(given, on_protected) {
-        written_out.has(truth.cells_in(given, names[..at]))
-      }
-    }
-
-    choices = filter.passing_cells(on_protected, name) else return false
-
-    // If the product doesn't fit, there can't be that many families.
-    allowed = allowed.checked_mul(choices.size) else return false
-    prove every given: Labels {
-      truth.cells_in(given, names[..at + 1])
-        == truth.cells_in(given, names[..at]) + [truth.cell_in(given, name)]
-    }
-
-    spec written_out = combinations.extended(written_out, choices)
-  }
-
-  checks = on_protected.map(filter.Check.new)
-  prove every protected in @store.families.keys() {
-    filter.passes(protected, [], checks) == truth.meets_all(protected, on_protected)
-  }
-
-  (start, end) = @reach(conditions)
-  prove every at, protected in @store.families.keys() {
-    start <= at < end or not truth.meets_all(protected, on_protected)
-  }
-
-  var present = 0
-  for at in start..end {
-    invariant present
-      == @store.families.keys()[..at].count(protected => truth.meets_all(protected, on_protected))
-
-    if filter.passes(@store.families.key_at(at), [], checks) { present += 1 }
-  }
-
-  spec keys = @store.families.keys().filter(protected => truth.meets_all(protected, on_protected))
-  prove @store.families.keys()[end..].count(protected => truth.meets_all(protected, on_protected))
-    == 0
-  prove present == keys.size
-  prove keys.all_distinct(key => key)
-  prove every key in keys {
-    combinations.uses_only(key, names) and written_out.has(truth.cells_in(key, names))
-  }
-
-  prove every record in @overflowed {
-    if present == allowed { not truth.meets_all(record.labels, conditions) }
-  } by {
-    if truth.meets_all(record.labels, conditions) {
-      own = protected_of(record.labels, @protected_names)
-      keeps_protected(record.labels, @protected_names)
-      prove truth.meets_all(own, on_protected)
-      combinations.leave_none_over(keys, own, names, written_out)
-    }
-  }
-
-  present == allowed
-}
-
-proof fn keeps_protected(given: Labels, names: Set<Text>) {
-  require labels.in_order(given)
-  claim labels.in_order(protected_of(given, names))
-  claim every name in names {
-    truth.cell_in(protected_of(given, names), name) == truth.cell_in(given, name)
-  }
 }
 
 // Says which labels were folded and when, and what was trimmed, dropped or overflowed. It prints as

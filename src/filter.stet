@@ -130,76 +130,3 @@ pub fn cell_among(protected: [Label], others: [Label], name: Str) -> Cell {
   value = labels.value_of(protected, name) else labels.value_of(others, name) else return :absent
   :value(value)
 }
-
-// The value that the filter asks each of these labels to equal, or none if it leaves one of them
-// open.
-pub fn required_labels(conditions: [Condition], names: Set<Text>) -> Labels? {
-  claim if result is some(required) {
-    labels.in_order(required)
-      and (every name in names { labels.has_name(required, name) })
-      and every label in required {
-        names.has(label.name) and conditions.has(:equals(label.name, label.value))
-      }
-  }
-
-  var required = Labels()
-  sorted = names.keys().sorted()
-  prove sorted.strictly_sorted((a, b) => a < b)
-  for at, name in sorted {
-    invariant required.size == at
-    invariant every i, label in required {
-      label.name == sorted[i] and conditions.has(:equals(label.name, label.value))
-    }
-
-    required.push(Label { name, value: try required_value(conditions, name) })
-  }
-
-  required
-}
-
-fn required_value(conditions: [Condition], name: Str) -> Text? {
-  claim if result is some(value) { conditions.has(:equals(name, value)) }
-
-  for condition in conditions {
-    if condition is :equals(label, value) and label == name { return value }
-  }
-
-  none
-}
-
-// Returns the different cells of a label that would pass, or none if there's no end to them.
-pub fn passing_cells(conditions: [Condition], name: Str) -> List<Cell>? {
-  claim if result is some(cells) {
-    every given: Labels {
-      if truth.meets_all(given, conditions) { cells.has(truth.cell_in(given, name)) }
-    }
-  }
-
-  relevant = conditions.filter(condition => condition.label() == name)
-  candidates = try relevant.filter_map(named_cells).first()
-  different = Set.of(candidates).keys()
-  prove every cell in candidates { different.has(cell) }
-  checks = relevant.map(Check.new)
-  prove every given: Labels {
-    if truth.meets_all(given, conditions) {
-      every check in checks { check.judge(truth.cell_in(given, name)) is :passes }
-    }
-  }
-
-  different.filter(cell => checks.all(check => check.judge(cell) is :passes))
-}
-
-fn named_cells(condition: Condition) -> List<Cell>? {
-  claim if result is some(cells) {
-    every given: Labels {
-      if truth.meets(given, condition) { cells.has(truth.cell_in(given, condition.label())) }
-    }
-  }
-
-  match condition {
-    :equals(_, value) => [:value(value)]
-    :one_of(_, values) => values.map(value => Cell.value(value))
-    :absent(_) => [:absent]
-    :differs(_, _) | :present(_) => none
-  }
-}

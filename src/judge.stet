@@ -4,7 +4,10 @@ part proofs/judge
 
 import ./caps { Caps }
 import ./entry { Losses, doubts_enough }
+import ./family { Family }
 import ./filter { Cell, Check, Condition }
+import ./labels { Label }
+import ./places { Places }
 import ./series_view { SeriesView, shows_truly }
 import ./truth { Record }
 
@@ -136,6 +139,23 @@ pub spec fn asks_about(
 ) -> Bool {
   group_by.has(name) or any condition in conditions {
     condition.label() == name and not truth.is_settled(condition, caps, losses)
+  }
+}
+
+// Whether a series that could pass the filter has lost this label, and the query needs it there.
+pub spec fn misses(
+  conditions: [Condition],
+  group_by: [Str],
+  caps: Caps,
+  places: Places,
+  protected: [Label],
+  members: Family,
+  name: Str,
+) -> Bool {
+  any others, entry in members.series {
+    entry.hides(protected, others, places, name)
+      and not entry.is_ruled_out(protected, others, places, caps, conditions)
+      and asks_about(conditions, group_by, caps, entry.losses, name)
   }
 }
 

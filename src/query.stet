@@ -7,9 +7,10 @@ import ./caps { Caps }
 import ./exact
 import ./family { Family }
 import ./filter { Cell, Condition }
-import ./judge { Judge, asks_about, splits_truly }
+import ./judge { Judge, asks_about, misses, splits_truly }
 import ./labels { Label }
 import ./places { Places }
+import ./reach
 import ./series_view { SeriesView }
 import ./store { Store }
 import ./sums { Sums }
@@ -28,6 +29,93 @@ pub type Query {
 
 pub fn Query.new(conditions: [Condition], group_by: [Str], caps: Caps) -> Query {
   Query { judge: Judge.new(conditions, group_by, caps) }
+}
+
+// Adds every series of the families that the filter can touch.
+pub fn Query.add_store(edit self, store: Store, protected_names: Set<Text>) {
+  spec conditions = old @judge.conditions
+  spec group_by = old @judge.group_by
+  spec families = store.families
+
+  proved require identical(@judge.caps, store.caps)
+    and store.is_faithful()
+    and store.spares_the_rest()
+  proved require store.protects(protected_names) and reach.is_keyed_by(families, protected_names)
+  claim every name: Text {
+    @lost.has(name)
+      == ((old @lost).has(name) or any protected, members in families {
+        misses(conditions, group_by, store.caps, store.places, protected, members, name)
+      })
+  }
+
+  claim every figure: Figure {
+    if figure.conditions == conditions {
+      @measure(figure) == (old self).measure(figure) + store.measure(figure)
+    }
+  }
+
+  (start, end) = reach.positions(@judge.conditions, protected_names, store.families)
+  for at in start..end {
+    invariant every name: Text {
+      @lost.has(name)
+        == ((old @lost).has(name) or any i in start..at {
+          misses(
+            conditions,
+            group_by,
+            store.caps,
+            store.places,
+            families.key_at(i),
+            families.value_at(i),
+            name,
+          )
+        })
+    }
+
+    invariant every figure: Figure {
+      if figure.conditions == conditions {
+        @measure(figure)
+          == (old self).measure(figure)
+            + families.values()[start..at].sum(members => members.measure(figure))
+      }
+    }
+
+    @add_family(store.families.key_at(at), store.families.value_at(at), store.places)
+  }
+
+  proof reach.suffices(store, protected_names, conditions, group_by, start, end)
+}
+
+fn Query.add_family(edit self, protected: [Label], members: Family, places: Places) {
+  proved require labels.in_order(protected) and members.protected == protected
+  proved require is_reliable(members, places, @judge.caps)
+  claim every name: Text {
+    @lost.has(name)
+      == ((old @lost).has(name)
+        or misses(
+          @judge.conditions, @judge.group_by, @judge.caps, places, protected, members, name,
+        ))
+  }
+
+  claim every figure: Figure {
+    if figure.conditions == @judge.conditions {
+      @measure(figure) == (old self).measure(figure) + members.measure(figure)
+    }
+  }
+
+  for at in 0..members.series.size {
+    invariant every figure: Figure {
+      if figure.conditions == @judge.conditions {
+        @measure(figure)
+          == (old self).measure(figure)
+            + members.series.values()[..at].sum(each => figure.over(each.records))
+      }
+    }
+
+    series =
+      SeriesView.new(protected, members.series.key_at(at), members.series.value_at(at), places)
+    proof series_is_reliable(members, series, @judge.caps)
+    @add_series(series)
+  }
 }
 
 // Adds the amounts of a series that pass the filter, or may.
@@ -74,39 +162,6 @@ fn Query.add_series(edit self, series: SeriesView) {
   }
 }
 
-pub fn Query.add_family(edit self, protected: [Label], members: Family, places: Places) {
-  proved require labels.in_order(protected) and members.protected == protected
-  proved require is_reliable(members, places, @judge.caps)
-  claim every name: Text {
-    @lost.has(name)
-      == ((old @lost).has(name)
-        or misses(
-          @judge.conditions, @judge.group_by, @judge.caps, places, protected, members, name,
-        ))
-  }
-
-  claim every figure: Figure {
-    if figure.conditions == @judge.conditions {
-      @measure(figure) == (old self).measure(figure) + members.measure(figure)
-    }
-  }
-
-  for at in 0..members.series.size {
-    invariant every figure: Figure {
-      if figure.conditions == @judge.conditions {
-        @measure(figure)
-          == (old self).measure(figure)
-            + members.series.values()[..at].sum(each => figure.over(each.records))
-      }
-    }
-
-    series =
-      SeriesView.new(protected, members.series.key_at(at), members.series.value_at(at), places)
-    proof series_is_reliable(members, series, @judge.caps)
-    @add_series(series)
-  }
-}
-
 // Amounts that overflowed have lost all of their labels, so any condition leaves them undecided.
 pub fn Query.add_overflow(edit self, tally: Tally, records: ProofOnly<List<Record>>) {
   proved require records.size > 0 and truth.adds_up_to(records, tally)
@@ -149,20 +204,3 @@ pub fn Query.answer(self, store: Store) -> Answer {
 
 // What the figure comes to, for the records that have been added.
 pub spec fn Query.measure(self, figure: Figure) -> Int { figure.over_shares(@sums.shares) }
-
-// Whether a series that could pass the filter has lost this label, and the query needs it there.
-pub spec fn misses(
-  conditions: [Condition],
-  group_by: [Str],
-  caps: Caps,
-  places: Places,
-  protected: [Label],
-  members: Family,
-  name: Str,
-) -> Bool {
-  any others, entry in members.series {
-    entry.hides(protected, others, places, name)
-      and not entry.is_ruled_out(protected, others, places, caps, conditions)
-      and asks_about(conditions, group_by, caps, entry.losses, name)
-  }
-}

@@ -116,6 +116,11 @@ pub spec fn Store.puts_at_risk(self, name: Str) -> Bool {
   any _, members in @families { members.shows(name) or members.has_lost(name) }
 }
 
+// These names have places, and no series has lost one or holds one where folding could reach it.
+pub spec fn Store.protects(self, names: Set<Text>) -> Bool {
+  every name in names { @places.holders.has(name) and not @puts_at_risk(name) }
+}
+
 pub spec fn Store.is_folded(self, name: Str) -> Bool { @folded.has(name) }
 
 pub fn Store.is_only_trimmed(self, name: Str) -> Bool {

@@ -15,6 +15,10 @@ pub spec fn adds_up_to(records: [Record], tally: Tally) -> Bool {
   tally.amount == records.sum(record => record.amount) and tally.count == records.size
 }
 
+pub spec fn protected_of(given: [Label], names: Set<Text>) -> [Label] {
+  given.filter(label => names.has(label.name))
+}
+
 pub spec fn cell_in(labels: [Label], name: Str) -> Cell {
   if labels.first_where(label => label.name == name) is some(label) {
     :value(label.value)

@@ -37,58 +37,3 @@ proof fn series_is_reliable(members: Family, series: SeriesView, caps: Caps) {
     }
   }
 }
-
-// Whether the family has no part in the answer, or in its gaps.
-pub spec fn passes_over(
-  conditions: [Condition],
-  group_by: [Str],
-  caps: Caps,
-  places: Places,
-  members: Family,
-) -> Bool {
-  (every name: Text {
-    not misses(conditions, group_by, caps, places, members.protected, members, name)
-  })
-    and every figure: Figure {
-      if figure.conditions == conditions { members.measure(figure) == 0 }
-    }
-}
-
-// A family that fails a condition on a label which it can't have lost adds nothing to an answer.
-pub proof fn one_failure_suffices(
-  conditions: [Condition],
-  group_by: [Str],
-  caps: Caps,
-  places: Places,
-  members: Family,
-  condition: Condition,
-) {
-  require members.is_faithful(places),
-    conditions.has(condition),
-    not truth.meets(members.protected, condition)
-  require places.holders.has(condition.label()),
-    not members.shows(condition.label()),
-    not members.has_lost(condition.label())
-  claim passes_over(conditions, group_by, caps, places, members)
-
-  prove every others, entry in members.series {
-    truth.cell_in(members.protected + others, condition.label())
-        == truth.cell_in(members.protected, condition.label())
-      and not entry.marks_lost(places, condition.label())
-  }
-
-  prove every _, entry in members.series {
-    every record in entry.records {
-      truth.cell_in(record.labels, condition.label())
-        == truth.cell_in(members.protected, condition.label())
-    }
-  }
-
-  prove every figure: Figure {
-    every _, entry in members.series {
-      if figure.conditions == conditions { figure.over(entry.records) == 0 }
-    }
-  } by {
-    truth.none_pass(figure, entry.records)
-  }
-}
