@@ -1,4 +1,6 @@
 // Holds the labeled series, and folds labels away when it's told to shrink.
+part proofs/store
+
 import ./caps { Caps, NoOwnCap }
 import ./choice
 import ./entry { Entry, Loss, counts_one }
@@ -143,6 +145,24 @@ pub spec fn Store.amount_under(self, protected: Labels) -> Int {
   if @families.get(protected) is some(members) { members.amount() } else { 0 }
 }
 
+// The labels and the tally are those of a record that's being made now.
+spec fn Store.is_arriving(
+  self,
+  record: Record,
+  protected: Labels,
+  others: Labels,
+  tally: Tally,
+) -> Bool {
+  tally.amount == record.amount
+    and tally.count == 1
+    and (every label in protected { @places.holders.has(label.name) })
+    and record.listings == @caps.listings
+    and labels.in_order(record.labels)
+    and every label: Label {
+      record.labels.has(label) == (protected.has(label) or others.has(label))
+    }
+}
+
 // The amount is counted, once, just if one of its labels found no place.
 pub spec fn Store.counts_drops(self, before: Store, tally: Tally, given: Labels) -> Bool {
   if every label in given { @places.holders.has(label.name) } { return @dropped == before.dropped }
@@ -193,18 +213,9 @@ pub fn Store.add(
   tally: Tally,
   record: ProofOnly<Record>,
 ) {
-  proved require labels.in_order(others) and tally.count == 1
-
-  spec is_true = tally.amount == record.amount
-    and (every label in protected { (old @places).holders.has(label.name) })
-    and record.listings == old @caps.listings
-    and labels.in_order(record.labels)
-    and every label: Label {
-      record.labels.has(label) == (protected.has(label) or (old others).has(label))
-    }
-
-  claim if (old self).is_faithful() and is_true { @is_faithful() }
-  claim if (old self).spares_the_rest() and is_true { @spares_the_rest() }
+  proved require labels.in_order(others) and @is_arriving(record, protected, others, tally)
+  claim if (old self).is_faithful() { @is_faithful() }
+  claim if (old self).spares_the_rest() { @spares_the_rest() }
   claim if (old self).is_within_caps() { @is_within_caps() }
   claim @caps.follows(old @caps) and every name, _ in old @caps.values { @caps.values.has(name) }
   claim @size <= old @size + 1
@@ -234,96 +245,57 @@ pub fn Store.add(
     @measure(figure) == (old self).measure(figure) + figure.share_of(record)
   }
 
-  var entry = Entry { tally, records: proof_only([record]) }, remaining = Labels()
+  (shown, entry) = @sift(others, tally, record)
+  proof counts_one(entry, record, protected, shown, @places)
+  proof outlasts_sifting(old self, self)
+  @file(protected, shown, entry)
+}
+
+// Returns the labels that a record keeps, and an entry for its amount that marks the rest as lost.
+fn Store.sift(
+  edit self,
+  take others: Labels,
+  tally: Tally,
+  record: ProofOnly<Record>,
+) -> (Labels, Entry) {
+  proved require labels.in_order(others) and tally.count == 1
+  claim @has_admitted(old self, old others, tally) and @counts_drops(old self, tally, old others)
+  claim @accounts_for(old others, result.0, result.1)
+  claim result.1.tally == tally and result.1.records == [record]
+
+  var entry = Entry { tally, records: proof_only([record]) }, shown = Labels()
   for at, label in take others {
-    invariant every name, _ in entry.losses {
-      (@folded.has(name) or @trimmed.has(name)) and labels.has_name(old others, name)
-    }
+    invariant @has_admitted(old self, (old others)[..at], tally)
+    invariant @accounts_for((old others)[..at], shown, entry)
 
-    invariant every _, loss in entry.losses { loss.tally == tally }
-    invariant entry.dropped == tally or entry.dropped == Tally {}
-    invariant labels.in_order(remaining)
-    invariant every each in remaining { (old others)[..at].has(each) }
-    invariant every each in (old others)[..at] {
-      remaining.has(each)
-        or entry.marks_lost_by(@places, each.name, @caps.listings) and @gives_up(each)
-    }
-
-    invariant every each: Label {
-      if (old @caps).turns_away(each) { @caps.turns_away(each) }
-    }
-
-    invariant every name, _ in @caps.values { @places.holders.has(name) and not @folded.has(name) }
-    invariant every name, each in @trimmed { each.name == name and @places.holders.has(name) }
-    invariant identical(@caps.added, old @caps.added)
-    invariant @caps.follows(old @caps)
-      and every name, _ in old @caps.values { @caps.values.has(name) }
-    invariant every each: Label {
-      if (old @caps).allows(each) or remaining.has(each) { @caps.allows(each) }
-    }
-
-    invariant every name, _ in old @trimmed { @trimmed.has(name) }
-    invariant every name: Text {
-      labels.has_name((old others)[..at], name)
-        or identical(@caps.values.get(name), (old @caps).values.get(name))
-    }
-
-    invariant every each in (old others)[..at] {
-      @places.holders.has(each.name) or @places.free == 0
-    }
-
-    invariant @counts_trims(old self, tally, (old others)[..at])
-
-    invariant every name: Text { @folded.has(name) == (old @folded).has(name) }
-    invariant every name, each in @folded { each.name == name and @places.holders.has(name) }
-    invariant @places.follows(old @places)
-    invariant every name in @places.holders {
-      (old @places).holders.has(name) or labels.has_name(old others, name)
-    }
-
-    invariant every each in remaining { @places.holders.has(each.name) }
-    invariant entry.has_dropped()
-      == any each in (old others)[..at] { not @places.holders.has(each.name) }
-    invariant not entry.has_dropped() or @places.free == 0
-
-    if edit @folded.get(label.name) is some(folded) {
-      folded.lost_by.add(tally)
-      _ = entry.losses.put(label.name, Loss { listings: @caps.listings, tally })
-    } else if not @places.admit(label.name) {
-      entry.dropped = tally
-      if @first_dropped is none { @first_dropped = label.name }
-    } else if not @caps.admit(label) {
-      count_trimmed(edit @trimmed, @caps, label, tally)
-      _ = entry.losses.put(label.name, Loss { listings: @caps.listings, tally })
-    } else {
-      remaining.push(label)
+    match @admit(label, tally) {
+      :folded | :trimmed =>
+        _ = entry.losses.put(label.name, Loss { listings: @caps.listings, tally })
+      :dropped => entry.dropped = tally
+      :kept => shown.push(label)
     }
   }
 
   if entry.has_dropped() { @dropped.add(tally) }
+  (shown, entry)
+}
 
-  // These steps save a long search.
-  prove if is_true { entry.is_faithful(protected, remaining, @places) } by {
-    counts_one(entry, record, protected, remaining, @places)
-  }
+// What becomes of an unprotected label when it's recorded.
+type Fate = folded | dropped | trimmed | kept
 
-  prove every _, each in @families {
-    if (old self).is_faithful() { each.is_faithful(@places) }
-  } by {
-    family.outlasts_places(each, old @places, @places)
-  }
-
-  edit members = @families.get_or_insert(protected, Family.new(protected))
-  size_before = members.series.size
-  members.add(remaining, entry)
-  @size += members.series.size - size_before
-
-  // This step saves a long search.
-  prove every name: Text {
-    if @puts_at_risk(name) {
-      (old self).puts_at_risk(name)
-        or @places.holders.has(name) and labels.has_name(old others, name)
-    }
+// Gives the label's name and value places if it can, and notes any loss for the report.
+fn Store.admit(edit self, label: Label, tally: Tally) -> Fate {
+  if edit @folded.get(label.name) is some(folded) {
+    folded.lost_by.add(tally)
+    :folded
+  } else if not @places.admit(label.name) {
+    if @first_dropped is none { @first_dropped = label.name }
+    :dropped
+  } else if not @caps.admit(label) {
+    count_trimmed(edit @trimmed, @caps, label, tally)
+    :trimmed
+  } else {
+    :kept
   }
 }
 
@@ -347,6 +319,28 @@ fn count_trimmed(edit trimmed: Map<Text, TrimmedLabel>, caps: Caps, label: Label
   })
 
   counted.lost_by.add(tally)
+}
+
+// Adds the entry to the series with just these labels, and starts that or its family if need be.
+fn Store.file(edit self, protected: Labels, shown: Labels, take entry: Entry) {
+  proved require labels.in_order(shown) and every label in shown { @places.holders.has(label.name) }
+  proved require every name, _ in entry.losses { @folded.has(name) or @trimmed.has(name) }
+  claim every name: Text {
+    if @puts_at_risk(name) {
+      (old self).puts_at_risk(name) or labels.has_name(shown, name) or (old entry.losses).has(name)
+    }
+  }
+
+  claim every label: Label, listings: Size {
+    if @lacks(label, listings) {
+      (old self).lacks(label, listings) or (old entry).lacks(protected, shown, label, listings)
+    }
+  }
+
+  edit members = @families.get_or_insert(protected, Family.new(protected))
+  size_before = members.series.size
+  members.add(shown, entry)
+  @size += members.series.size - size_before
 }
 
 // Nothing differs but the caps, and the counts of their values.
