@@ -140,26 +140,6 @@ pub fn Totals.with_caps(
   empty_table(limit, protect, name_limit, general_cap, own_caps)
 }
 
-fn empty_table(
-  limit: Limit,
-  protect: [Str],
-  name_limit: NameLimit,
-  general_cap: ValueLimit?,
-  own_caps: [Cap],
-) -> Totals {
-  proved require own_caps.all_distinct(cap => cap.name)
-
-  protected_names = Set.of(protect.map(name => Text(name)))
-  reserved = protected_names.union(Set.of(own_caps.map(cap => cap.name)))
-  Totals {
-    limit,
-    name_limit,
-    protected_names,
-    store: Store.new(Places.new(name_limit, reserved), Caps.new(general_cap, own_caps)),
-    reserved: proof_only(reserved),
-  }
-}
-
 // Adds an amount under some labels, which are names and values in any order. A call that fails
 // changes nothing.
 pub fn Totals.record(edit self, amount: Int, pairs: [(Str, Str)]) fails ConflictingLabel {
@@ -185,79 +165,6 @@ pub fn Totals.record(edit self, amount: Int, pairs: [(Str, Str)]) fails Conflict
 
   @add(amount, labels.from_pairs(pairs))
 }
-
-// Whatever is folded, the amount goes to its own protected labels, and no other amount moves. It
-// overflows just if those are one combination too many, and then no detail is given up for it.
-spec fn Totals.credits(self, before: Totals, amount: Int, given: Labels) -> Bool {
-  own = truth.protected_of(given, before.protected_names)
-  if not before.store.families.has(own) and before.store.families.size >= before.limit - 1 {
-    return @overflow.amount == before.overflow.amount + amount and identical(@store, before.store)
-  }
-
-  @overflow == before.overflow and every key: Labels {
-    @store.amount_under(key) == before.store.amount_under(key) + if key == own { amount } else { 0 }
-  }
-}
-
-// Only a record's own names take places. Unless it overflows, which changes nothing in the store,
-// it counts as having had a label dropped just if one of them is left without a place.
-spec fn Totals.places_names(self, before: Totals, amount: Int, given: Labels) -> Bool {
-  @store.places.follows(before.store.places)
-    and (every name in @store.places.holders {
-      before.store.places.holders.has(name) or labels.has_name(given, name)
-    })
-    and (@overflow != before.overflow or @store.counts_drops(before.store, Tally.of(amount), given))
-}
-
-// Unless it overflows, a record counts for each unprotected label that's trimmed from it.
-spec fn Totals.counts_trims(self, before: Totals, amount: Int, given: Labels) -> Bool {
-  others = given.filter(label => not before.protected_names.has(label.name))
-  @overflow != before.overflow or @store.counts_trims(before.store, Tally.of(amount), others)
-}
-
-fn Totals.add(edit self, amount: Int, take given: Labels) {
-  proved require labels.in_order(given)
-  claim @grand_total.amount == old @grand_total.amount + amount
-  claim @credits(old self, amount, old given)
-  claim @places_names(old self, amount, old given)
-  claim @counts_trims(old self, amount, old given)
-  claim @store.caps.follows(old @store.caps)
-  claim if old @store.size < @limit - 1 {
-    every name: Text { @store.is_folded(name) == (old @store).is_folded(name) }
-  }
-
-  claim @recorded
-    == old @recorded + [Record { amount, labels: old given, listings: old @store.caps.listings }]
-
-  spec record = Record { amount, labels: given, listings: @store.caps.listings }
-  tally = Tally.of(amount)
-  protected = given.filter(label => @protected_names.has(label.name))
-  if @can_hold(protected) {
-    capacity = @capacity()
-    others = given.into_filtered(label => not @protected_names.has(label.name))
-
-    // The new series goes in first, so that it counts when the label to fold is chosen.
-    @store.add(protected, others, tally, proof_only(record))
-    @store.shrink_to(capacity, at_record: @grand_total.count + 1)
-  } else {
-    @overflow.add(tally)
-    @overflowed = proof_only(@overflowed + [record])
-  }
-
-  // This step saves a long search.
-  prove @store.amount() + @overflow.amount == old @grand_total.amount + amount
-  @grand_total.add(tally)
-  @recorded = proof_only(@recorded + [record])
-}
-
-// Folding can bring a family down to one series but no further, so it can make room for anything
-// but one family too many.
-fn Totals.can_hold(self, protected: Labels) -> Bool {
-  @store.families.size < @capacity() or @store.families.has(protected)
-}
-
-// How many series there may be, apart from the overflow series.
-fn Totals.capacity(self) -> Int { @limit - 1 }
 
 // Adds a value to the list of a label that has its own cap and hasn't been folded, so that no later
 // record has it trimmed. What was trimmed before stays where it is. A call that fails changes
@@ -387,4 +294,99 @@ pub fn Totals.report(self) -> Report {
     dropped: @store.dropped,
     trimmed: @store.trimmed.values().sorted_by(label => label.name),
   }
+}
+
+fn empty_table(
+  limit: Limit,
+  protect: [Str],
+  name_limit: NameLimit,
+  general_cap: ValueLimit?,
+  own_caps: [Cap],
+) -> Totals {
+  proved require own_caps.all_distinct(cap => cap.name)
+
+  protected_names = Set.of(protect.map(name => Text(name)))
+  reserved = protected_names.union(Set.of(own_caps.map(cap => cap.name)))
+  Totals {
+    limit,
+    name_limit,
+    protected_names,
+    store: Store.new(Places.new(name_limit, reserved), Caps.new(general_cap, own_caps)),
+    reserved: proof_only(reserved),
+  }
+}
+
+fn Totals.add(edit self, amount: Int, take given: Labels) {
+  proved require labels.in_order(given)
+  claim @grand_total.amount == old @grand_total.amount + amount
+  claim @credits(old self, amount, old given)
+  claim @places_names(old self, amount, old given)
+  claim @counts_trims(old self, amount, old given)
+  claim @store.caps.follows(old @store.caps)
+  claim if old @store.size < @limit - 1 {
+    every name: Text { @store.is_folded(name) == (old @store).is_folded(name) }
+  }
+
+  claim @recorded
+    == old @recorded + [Record { amount, labels: old given, listings: old @store.caps.listings }]
+
+  spec record = Record { amount, labels: given, listings: @store.caps.listings }
+  tally = Tally.of(amount)
+  protected = given.filter(label => @protected_names.has(label.name))
+  if @can_hold(protected) {
+    capacity = @capacity()
+    others = given.into_filtered(label => not @protected_names.has(label.name))
+
+    // The new series goes in first, so that it counts when the label to fold is chosen.
+    @store.add(protected, others, tally, proof_only(record))
+    @store.shrink_to(capacity, at_record: @grand_total.count + 1)
+  } else {
+    @overflow.add(tally)
+    @overflowed = proof_only(@overflowed + [record])
+  }
+
+  // This step saves a long search.
+  prove @store.amount() + @overflow.amount == old @grand_total.amount + amount
+  @grand_total.add(tally)
+  @recorded = proof_only(@recorded + [record])
+}
+
+// Folding can bring a family down to one series but no further, so it can make room for anything
+// but one family too many.
+fn Totals.can_hold(self, protected: Labels) -> Bool {
+  @store.families.size < @capacity() or @store.families.has(protected)
+}
+
+// How many series there may be, apart from the overflow series.
+fn Totals.capacity(self) -> Int { @limit - 1 }
+
+// --- Terms for claims ---
+
+// Whatever is folded, the amount goes to its own protected labels, and no other amount moves. It
+// overflows just if those are one combination too many, and then no detail is given up for it.
+spec fn Totals.credits(self, before: Totals, amount: Int, given: Labels) -> Bool {
+  own = truth.protected_of(given, before.protected_names)
+  if not before.store.families.has(own) and before.store.families.size >= before.limit - 1 {
+    return @overflow.amount == before.overflow.amount + amount and identical(@store, before.store)
+  }
+
+  @overflow == before.overflow and every key: Labels {
+    @store.amount_under(key) == before.store.amount_under(key) + if key == own { amount } else { 0 }
+  }
+}
+
+// Only a record's own names take places. Unless it overflows, which changes nothing in the store,
+// it counts as having had a label dropped just if one of them is left without a place.
+spec fn Totals.places_names(self, before: Totals, amount: Int, given: Labels) -> Bool {
+  @store.places.follows(before.store.places)
+    and (every name in @store.places.holders {
+      before.store.places.holders.has(name) or labels.has_name(given, name)
+    })
+    and (@overflow != before.overflow or @store.counts_drops(before.store, Tally.of(amount), given))
+}
+
+// Unless it overflows, a record counts for each unprotected label that's trimmed from it.
+spec fn Totals.counts_trims(self, before: Totals, amount: Int, given: Labels) -> Bool {
+  others = given.filter(label => not before.protected_names.has(label.name))
+  @overflow != before.overflow or @store.counts_trims(before.store, Tally.of(amount), others)
 }

@@ -37,6 +37,27 @@ pub fn Entry.doubted_by(self, names: [Text]) -> Tally {
   if names.all(each => each == name) { @losses[name].tally } else { @tally }
 }
 
+pub fn add_losses(edit losses: Losses, more: Losses) {
+  claim every name: Text {
+    is_sum(lost_by(losses, name), lost_by(old losses, name), lost_by(more, name))
+  }
+
+  claim every name: Text {
+    losses.has(name) == ((old losses).has(name) or more.has(name))
+  }
+
+  claim every name, loss in old losses { losses[name].listings <= loss.listings }
+  claim every name, loss in more { losses[name].listings <= loss.listings }
+
+  for name, loss in more {
+    edit both = losses.get_or_insert(name, Loss { listings: loss.listings, tally: Tally {} })
+    both.listings = min(both.listings, loss.listings)
+    both.tally.add(loss.tally)
+  }
+}
+
+// --- Terms for claims ---
+
 // Whether the record is one of those that `doubted_by` counts.
 pub spec fn Entry.doubts(self, record: Record, names: [Text], places: Places) -> Bool {
   name = names.first_where(each => @losses.has(each)) else return has_unplaced(record, places)
@@ -147,25 +168,6 @@ pub spec fn Entry.describes(
         or others.has(label)
         or @marks_lost_by(places, label.name, record.listings)
     }
-}
-
-pub fn add_losses(edit losses: Losses, more: Losses) {
-  claim every name: Text {
-    is_sum(lost_by(losses, name), lost_by(old losses, name), lost_by(more, name))
-  }
-
-  claim every name: Text {
-    losses.has(name) == ((old losses).has(name) or more.has(name))
-  }
-
-  claim every name, loss in old losses { losses[name].listings <= loss.listings }
-  claim every name, loss in more { losses[name].listings <= loss.listings }
-
-  for name, loss in more {
-    edit both = losses.get_or_insert(name, Loss { listings: loss.listings, tally: Tally {} })
-    both.listings = min(both.listings, loss.listings)
-    both.tally.add(loss.tally)
-  }
 }
 
 spec fn is_sum(both: Tally, a: Tally, b: Tally) -> Bool {

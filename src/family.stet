@@ -15,33 +15,7 @@ pub type Family {
 }
   claim every others, _ in @series { labels.in_order(others) }
 
-pub spec fn Family.is_faithful(self, places: Places) -> Bool {
-  every others, entry in @series { entry.is_faithful(@protected, others, places) }
-}
-
 pub fn Family.new(protected: Labels) -> Family { Family { protected: proof_only(protected) } }
-
-pub spec fn Family.measure(self, figure: Figure) -> Int {
-  @series.values().sum(entry => figure.over(entry.records))
-}
-
-pub spec fn Family.amount(self) -> Int { @series.values().sum(entry => entry.tally.amount) }
-
-pub spec fn Family.shows(self, name: Str) -> Bool {
-  any others, _ in @series { labels.has_name(others, name) }
-}
-
-pub spec fn Family.holds(self, label: Label) -> Bool {
-  any others, _ in @series { others.has(label) }
-}
-
-pub spec fn Family.has_lost(self, name: Str) -> Bool {
-  any _, entry in @series { entry.losses.has(name) }
-}
-
-pub spec fn Family.lacks(self, label: Label, listings: Size) -> Bool {
-  any others, entry in @series { entry.lacks(@protected, others, label, listings) }
-}
 
 // Adds to the series that has these labels, and starts it if there is none.
 pub fn Family.add(edit self, key: Labels, take entry: Entry) {
@@ -182,4 +156,32 @@ pub fn Family.to_series(self, protected: [Label]) -> List<Series> {
     folded: entry.losses.keys().sorted(),
     has_dropped: entry.has_dropped(),
   })
+}
+
+// --- Terms for claims ---
+
+pub spec fn Family.is_faithful(self, places: Places) -> Bool {
+  every others, entry in @series { entry.is_faithful(@protected, others, places) }
+}
+
+pub spec fn Family.measure(self, figure: Figure) -> Int {
+  @series.values().sum(entry => figure.over(entry.records))
+}
+
+pub spec fn Family.amount(self) -> Int { @series.values().sum(entry => entry.tally.amount) }
+
+pub spec fn Family.shows(self, name: Str) -> Bool {
+  any others, _ in @series { labels.has_name(others, name) }
+}
+
+pub spec fn Family.holds(self, label: Label) -> Bool {
+  any others, _ in @series { others.has(label) }
+}
+
+pub spec fn Family.has_lost(self, name: Str) -> Bool {
+  any _, entry in @series { entry.losses.has(name) }
+}
+
+pub spec fn Family.lacks(self, label: Label, listings: Size) -> Bool {
+  any others, entry in @series { entry.lacks(@protected, others, label, listings) }
 }

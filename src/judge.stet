@@ -129,6 +129,8 @@ pub fn Judge.row_as_shown(
   key
 }
 
+// --- Terms for claims ---
+
 // Whether the query needs to know the label, in a series that has lost it.
 pub spec fn asks_about(
   conditions: [Condition],

@@ -188,6 +188,8 @@ fn named_cells(condition: Condition) -> List<Cell>? {
   }
 }
 
+// --- Terms for claims ---
+
 // Each family's key has only labels with these names.
 pub spec fn is_keyed_by(families: Map<Labels, Family>, names: Set<Text>) -> Bool {
   every key, _ in families {

@@ -47,6 +47,8 @@ pub fn SeriesView.shown_cell(self, name: Str) -> Cell {
   filter.cell_among(@protected, @others, name)
 }
 
+// --- Terms for claims ---
+
 pub spec fn SeriesView.shown(self) -> [Label] { @protected + @others }
 
 // Whether the series has lost this label.
