@@ -24,10 +24,6 @@ NoOwnCap is Shown {
   }
 }
 
-pub spec fn has_conflict(own: [Cap], protect: [Str]) -> Bool {
-  not own.all_distinct(cap => cap.name) or any cap in own { protect.has(cap.name) }
-}
-
 // Fails with the first label by name that can't have its cap.
 pub fn refuse_conflicts(own: [Cap], protect: [Str]) fails ConflictingCap {
   claim fails == has_conflict(own, protect)
@@ -82,69 +78,6 @@ pub type Caps {
   claim every name, values in @added {
     every value, number in values { @keeps(name, value) and 1 <= number <= @listings }
   }
-
-// Whether the value is listed for its label, or has a place.
-pub spec fn Caps.keeps(self, name: Str, value: Str) -> Bool {
-  @values.get(name) is some(kept) and kept.holders.has(value)
-}
-
-// Whether the value was only listed after there had been this many listings.
-pub spec fn Caps.lists_after(self, name: Str, value: Str, listings: Int) -> Bool {
-  @added.get(name) is some(values) and values.get(value) is some(number) and number > listings
-}
-
-// Whether the label's value is kept, or it has no cap.
-pub spec fn Caps.allows(self, label: Label) -> Bool {
-  @keeps(label.name, label.value) or @general is none and not @values.has(label.name)
-}
-
-// The caps are the same ones, and nothing has been listed.
-spec fn Caps.has_lists_of(self, before: Caps) -> Bool {
-  @general == before.general
-    and @own == before.own
-    and @listings == before.listings
-    and every name, _ in @added { identical(@added.get(name), before.added.get(name)) }
-}
-
-// The caps are the same ones, and no label that still has its cap has given up a value.
-pub spec fn Caps.follows(self, before: Caps) -> Bool {
-  @has_lists_of(before) and every name, kept in @values {
-    if before.values.get(name) is some(earlier) { kept.follows(earlier) }
-  }
-}
-
-// Nothing has changed, except that some labels may have been forgotten.
-pub spec fn Caps.is_part_of(self, before: Caps) -> Bool {
-  @has_lists_of(before)
-    and every name, _ in @values { identical(@values.get(name), before.values.get(name)) }
-}
-
-// The value has become a listed one, by the latest listing. No other value has come or gone, and
-// each label has as many free places as it had.
-pub spec fn Caps.adds_to_list(self, before: Caps, name: Str, value: Str) -> Bool {
-  @general == before.general
-    and @own == before.own
-    and @listings == before.listings + 1
-    and (every each: Text { @values.get(each)?.free == before.values.get(each)?.free })
-    and every label: Label {
-      is_new = label.name == name and label.value == value
-      @keeps(label.name, label.value) == (is_new or before.keeps(label.name, label.value))
-        and every count: Size {
-          @lists_after(label.name, label.value, count)
-            == if is_new {
-              count < @listings
-            } else {
-              before.lists_after(label.name, label.value, count)
-            }
-        }
-    }
-}
-
-// Whether the label's value isn't kept, and would find no place.
-pub spec fn Caps.turns_away(self, label: Label) -> Bool {
-  kept = @values.get(label.name) else return @general == 0
-  kept.free == 0 and not kept.holders.has(label.value)
-}
 
 pub fn Caps.new(general: PlaceCount?, own: [Cap]) -> Caps {
   proved require own.all_distinct(cap => cap.name)
@@ -225,4 +158,73 @@ pub fn Caps.remove(edit self, name: Str) {
 
   @values.swap_remove(name)
   @added.swap_remove(name)
+}
+
+// --- Terms for claims ---
+
+pub spec fn has_conflict(own: [Cap], protect: [Str]) -> Bool {
+  not own.all_distinct(cap => cap.name) or any cap in own { protect.has(cap.name) }
+}
+
+// Whether the value is listed for its label, or has a place.
+pub spec fn Caps.keeps(self, name: Str, value: Str) -> Bool {
+  @values.get(name) is some(kept) and kept.holders.has(value)
+}
+
+// Whether the value was only listed after there had been this many listings.
+pub spec fn Caps.lists_after(self, name: Str, value: Str, listings: Int) -> Bool {
+  @added.get(name) is some(values) and values.get(value) is some(number) and number > listings
+}
+
+// Whether the label's value is kept, or it has no cap.
+pub spec fn Caps.allows(self, label: Label) -> Bool {
+  @keeps(label.name, label.value) or @general is none and not @values.has(label.name)
+}
+
+// The caps are the same ones, and nothing has been listed.
+spec fn Caps.has_lists_of(self, before: Caps) -> Bool {
+  @general == before.general
+    and @own == before.own
+    and @listings == before.listings
+    and every name, _ in @added { identical(@added.get(name), before.added.get(name)) }
+}
+
+// The caps are the same ones, and no label that still has its cap has given up a value.
+pub spec fn Caps.follows(self, before: Caps) -> Bool {
+  @has_lists_of(before) and every name, kept in @values {
+    if before.values.get(name) is some(earlier) { kept.follows(earlier) }
+  }
+}
+
+// Nothing has changed, except that some labels may have been forgotten.
+pub spec fn Caps.is_part_of(self, before: Caps) -> Bool {
+  @has_lists_of(before)
+    and every name, _ in @values { identical(@values.get(name), before.values.get(name)) }
+}
+
+// The value has become a listed one, by the latest listing. No other value has come or gone, and
+// each label has as many free places as it had.
+pub spec fn Caps.adds_to_list(self, before: Caps, name: Str, value: Str) -> Bool {
+  @general == before.general
+    and @own == before.own
+    and @listings == before.listings + 1
+    and (every each: Text { @values.get(each)?.free == before.values.get(each)?.free })
+    and every label: Label {
+      is_new = label.name == name and label.value == value
+      @keeps(label.name, label.value) == (is_new or before.keeps(label.name, label.value))
+        and every count: Size {
+          @lists_after(label.name, label.value, count)
+            == if is_new {
+              count < @listings
+            } else {
+              before.lists_after(label.name, label.value, count)
+            }
+        }
+    }
+}
+
+// Whether the label's value isn't kept, and would find no place.
+pub spec fn Caps.turns_away(self, label: Label) -> Bool {
+  kept = @values.get(label.name) else return @general == 0
+  kept.free == 0 and not kept.holders.has(label.value)
 }

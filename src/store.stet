@@ -51,159 +51,6 @@ pub fn Store.new(take places: Places, take caps: Caps) -> Store {
   Store { places, caps }
 }
 
-pub spec fn Store.amount(self) -> Int {
-  opaque
-
-  @families.values().sum(members => members.amount())
-}
-
-pub spec fn Store.measure(self, figure: Figure) -> Int {
-  opaque
-
-  @families.values().sum(members => members.measure(figure))
-}
-
-pub spec fn Store.is_faithful(self) -> Bool {
-  opaque
-
-  every _, members in @families { members.is_faithful(@places) }
-}
-
-pub spec fn Store.lacks(self, label: Label, listings: Size) -> Bool {
-  any _, members in @families { members.lacks(label, listings) }
-}
-
-// Whether the label is folded, dropped or trimmed from any amount that has it, as things stand.
-pub spec fn Store.gives_up(self, label: Label) -> Bool {
-  @folded.has(label.name)
-    or @places.free == 0 and not @places.holders.has(label.name)
-    or @caps.turns_away(label)
-}
-
-// No amount has lost any other label, unless its value was listed after that amount was recorded.
-// So none has been trimmed of a value that was kept at the time.
-pub spec fn Store.spares_the_rest(self) -> Bool {
-  opaque
-
-  every label: Label, listings: Size {
-    if @lacks(label, listings) {
-      @folded.has(label.name)
-        or listings <= @caps.listings
-          and (@gives_up(label) or @caps.lists_after(label.name, label.value, listings))
-    }
-  }
-}
-
-pub spec fn Store.holds(self, label: Label) -> Bool {
-  any _, members in @families { members.holds(label) }
-}
-
-// The series show only the values that a label's cap keeps, for as long as it has one.
-pub spec fn Store.is_within_caps(self) -> Bool {
-  opaque
-
-  every label: Label {
-    if @holds(label) { @folded.has(label.name) or @caps.allows(label) }
-  }
-}
-
-pub spec fn Store.has_lost(self, name: Str) -> Bool {
-  any _, members in @families { members.has_lost(name) }
-}
-
-// Whether some series treats the label as one that can be folded.
-pub spec fn Store.puts_at_risk(self, name: Str) -> Bool {
-  opaque
-
-  any _, members in @families { members.shows(name) or members.has_lost(name) }
-}
-
-// These names have places, and no series has lost one or holds one where folding could reach it.
-pub spec fn Store.protects(self, names: Set<Text>) -> Bool {
-  every name in names { @places.holders.has(name) and not @puts_at_risk(name) }
-}
-
-pub spec fn Store.is_folded(self, name: Str) -> Bool { @folded.has(name) }
-
-pub fn Store.is_only_trimmed(self, name: Str) -> Bool {
-  @trimmed.has(name) and not @folded.has(name)
-}
-
-// This is broken between folding a label and noting it, so it can't be a claim of the type.
-pub spec fn Store.history_is_whole(self) -> Bool {
-  opaque
-
-  every name, _ in @folded {
-    any past in @history { past.names.has(name) }
-  }
-}
-
-// The total for one combination of protected labels.
-pub spec fn Store.amount_under(self, protected: Labels) -> Int {
-  opaque
-
-  if @families.get(protected) is some(members) { members.amount() } else { 0 }
-}
-
-// The labels and the tally are those of a record that's being made now.
-spec fn Store.is_arriving(
-  self,
-  record: Record,
-  protected: Labels,
-  others: Labels,
-  tally: Tally,
-) -> Bool {
-  tally.amount == record.amount
-    and tally.count == 1
-    and (every label in protected { @places.holders.has(label.name) })
-    and record.listings == @caps.listings
-    and labels.in_order(record.labels)
-    and every label: Label {
-      record.labels.has(label) == (protected.has(label) or others.has(label))
-    }
-}
-
-// The amount is counted, once, just if one of its labels found no place.
-pub spec fn Store.counts_drops(self, before: Store, tally: Tally, given: Labels) -> Bool {
-  if every label in given { @places.holders.has(label.name) } { return @dropped == before.dropped }
-
-  @places.free == 0
-    and @dropped.amount == before.dropped.amount + tally.amount
-    and @dropped.count == before.dropped.count + tally.count
-}
-
-// Whether the label with this name is neither folded nor dropped, and its value finds no place.
-spec fn Store.trims(self, before: Store, given: [Label], name: Str) -> Bool {
-  not before.folded.has(name)
-    and @places.holders.has(name)
-    and any label in given { label.name == name and before.caps.turns_away(label) }
-}
-
-// The amount is counted, once, for each label that's trimmed from it, and for no other.
-pub spec fn Store.counts_trims(self, before: Store, tally: Tally, given: [Label]) -> Bool {
-  opaque
-
-  every name: Text {
-    if @trims(before, given, name) {
-      is_counted(@trimmed, before.trimmed, name, tally)
-    } else {
-      @trimmed.get(name) == before.trimmed.get(name)
-    }
-  }
-}
-
-spec fn is_counted(
-  after: Map<Text, TrimmedLabel>,
-  before: Map<Text, TrimmedLabel>,
-  name: Str,
-  tally: Tally,
-) -> Bool {
-  earlier = before.get(name)?.lost_by else Tally {}
-  after.get(name) is some(label)
-    and label.lost_by.amount == earlier.amount + tally.amount
-    and label.lost_by.count == earlier.count + tally.count
-}
-
 // Adds to the series with these protected and other labels, less any that have been folded or
 // whose names or values find no place.
 pub fn Store.add(
@@ -343,13 +190,6 @@ fn Store.file(edit self, protected: Labels, shown: Labels, take entry: Entry) {
   @size += members.series.size - size_before
 }
 
-// Nothing differs but the caps, and the counts of their values.
-pub spec fn Store.has_amounts_of(self, before: Store) -> Bool {
-  identical(self, Store { ..before, caps: @caps, trimmed: @trimmed }) and every name: Text {
-    @trimmed.get(name)?.lost_by == before.trimmed.get(name)?.lost_by
-  }
-}
-
 // Has a label keep one more value, and leaves the series as they are.
 pub fn Store.list_value(edit self, name: Str, value: Str) fails NoOwnCap {
   claim fails == not (old @caps).added.has(name)
@@ -471,6 +311,10 @@ fn Store.cost_of_folding(self, name: Str) -> FoldedLabel {
   FoldedLabel { name, values: values.size, lost_by }
 }
 
+pub fn Store.is_only_trimmed(self, name: Str) -> Bool {
+  @trimmed.has(name) and not @folded.has(name)
+}
+
 pub fn Store.folds(self) -> List<Fold> {
   claim if @history_is_whole() {
     every name: Text {
@@ -498,4 +342,162 @@ pub fn Store.series(self) -> List<Series> {
 
   all.sort_with((a, b) => a.key is :labels(left) and b.key is :labels(right) and left < right)
   all
+}
+
+// --- Terms for claims ---
+
+pub spec fn Store.amount(self) -> Int {
+  opaque
+
+  @families.values().sum(members => members.amount())
+}
+
+pub spec fn Store.measure(self, figure: Figure) -> Int {
+  opaque
+
+  @families.values().sum(members => members.measure(figure))
+}
+
+pub spec fn Store.is_faithful(self) -> Bool {
+  opaque
+
+  every _, members in @families { members.is_faithful(@places) }
+}
+
+pub spec fn Store.lacks(self, label: Label, listings: Size) -> Bool {
+  any _, members in @families { members.lacks(label, listings) }
+}
+
+// Whether the label is folded, dropped or trimmed from any amount that has it, as things stand.
+pub spec fn Store.gives_up(self, label: Label) -> Bool {
+  @folded.has(label.name)
+    or @places.free == 0 and not @places.holders.has(label.name)
+    or @caps.turns_away(label)
+}
+
+// No amount has lost any other label, unless its value was listed after that amount was recorded.
+// So none has been trimmed of a value that was kept at the time.
+pub spec fn Store.spares_the_rest(self) -> Bool {
+  opaque
+
+  every label: Label, listings: Size {
+    if @lacks(label, listings) {
+      @folded.has(label.name)
+        or listings <= @caps.listings
+          and (@gives_up(label) or @caps.lists_after(label.name, label.value, listings))
+    }
+  }
+}
+
+pub spec fn Store.holds(self, label: Label) -> Bool {
+  any _, members in @families { members.holds(label) }
+}
+
+// The series show only the values that a label's cap keeps, for as long as it has one.
+pub spec fn Store.is_within_caps(self) -> Bool {
+  opaque
+
+  every label: Label {
+    if @holds(label) { @folded.has(label.name) or @caps.allows(label) }
+  }
+}
+
+pub spec fn Store.has_lost(self, name: Str) -> Bool {
+  any _, members in @families { members.has_lost(name) }
+}
+
+// Whether some series treats the label as one that can be folded.
+pub spec fn Store.puts_at_risk(self, name: Str) -> Bool {
+  opaque
+
+  any _, members in @families { members.shows(name) or members.has_lost(name) }
+}
+
+// These names have places, and no series has lost one or holds one where folding could reach it.
+pub spec fn Store.protects(self, names: Set<Text>) -> Bool {
+  every name in names { @places.holders.has(name) and not @puts_at_risk(name) }
+}
+
+pub spec fn Store.is_folded(self, name: Str) -> Bool { @folded.has(name) }
+
+// This is broken between folding a label and noting it, so it can't be a claim of the type.
+pub spec fn Store.history_is_whole(self) -> Bool {
+  opaque
+
+  every name, _ in @folded {
+    any past in @history { past.names.has(name) }
+  }
+}
+
+// The total for one combination of protected labels.
+pub spec fn Store.amount_under(self, protected: Labels) -> Int {
+  opaque
+
+  if @families.get(protected) is some(members) { members.amount() } else { 0 }
+}
+
+// The labels and the tally are those of a record that's being made now.
+spec fn Store.is_arriving(
+  self,
+  record: Record,
+  protected: Labels,
+  others: Labels,
+  tally: Tally,
+) -> Bool {
+  tally.amount == record.amount
+    and tally.count == 1
+    and (every label in protected { @places.holders.has(label.name) })
+    and record.listings == @caps.listings
+    and labels.in_order(record.labels)
+    and every label: Label {
+      record.labels.has(label) == (protected.has(label) or others.has(label))
+    }
+}
+
+// The amount is counted, once, just if one of its labels found no place.
+pub spec fn Store.counts_drops(self, before: Store, tally: Tally, given: Labels) -> Bool {
+  if every label in given { @places.holders.has(label.name) } { return @dropped == before.dropped }
+
+  @places.free == 0
+    and @dropped.amount == before.dropped.amount + tally.amount
+    and @dropped.count == before.dropped.count + tally.count
+}
+
+// Whether the label with this name is neither folded nor dropped, and its value finds no place.
+spec fn Store.trims(self, before: Store, given: [Label], name: Str) -> Bool {
+  not before.folded.has(name)
+    and @places.holders.has(name)
+    and any label in given { label.name == name and before.caps.turns_away(label) }
+}
+
+// The amount is counted, once, for each label that's trimmed from it, and for no other.
+pub spec fn Store.counts_trims(self, before: Store, tally: Tally, given: [Label]) -> Bool {
+  opaque
+
+  every name: Text {
+    if @trims(before, given, name) {
+      is_counted(@trimmed, before.trimmed, name, tally)
+    } else {
+      @trimmed.get(name) == before.trimmed.get(name)
+    }
+  }
+}
+
+spec fn is_counted(
+  after: Map<Text, TrimmedLabel>,
+  before: Map<Text, TrimmedLabel>,
+  name: Str,
+  tally: Tally,
+) -> Bool {
+  earlier = before.get(name)?.lost_by else Tally {}
+  after.get(name) is some(label)
+    and label.lost_by.amount == earlier.amount + tally.amount
+    and label.lost_by.count == earlier.count + tally.count
+}
+
+// Nothing differs but the caps, and the counts of their values.
+pub spec fn Store.has_amounts_of(self, before: Store) -> Bool {
+  identical(self, Store { ..before, caps: @caps, trimmed: @trimmed }) and every name: Text {
+    @trimmed.get(name)?.lost_by == before.trimmed.get(name)?.lost_by
+  }
 }
