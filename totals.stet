@@ -216,7 +216,7 @@ pub fn Totals.query(self, conditions: [Condition] = [], group_by: [Str] = []) ->
 
   // The gaps name just the lost labels that it needed, in order, and no mark is without a cause.
   claim every name: Text {
-    result.names_lost(name) == any protected, members in @store.families {
+    query.names_lost(result, name) == any protected, members in @store.families {
       judge.misses(conditions, group_by, @store.caps, @store.places, protected, members, name)
     }
   }
@@ -277,8 +277,7 @@ pub fn Totals.report(self) -> Report {
   claim is_permutation(result.trimmed, @store.trimmed.values())
 
   protected = @protected_names.keys().sorted().map(name => {
-    values =
-      @store.families.filter_map((protected, _) => Text(try labels.value_of(protected, name)))
+    values = @store.families.filter_map((key, _) => Text(try labels.value_of(key, name)))
     ProtectedLabel { name, values: Set.of(values).size }
   })
 

@@ -48,7 +48,3 @@ Gaps is Shown {
 pub type Answer = complete(Breakdown) | incomplete(Breakdown, Gaps)
 
 pub fn Answer.is_complete(self) -> Bool { self is :complete(_) }
-
-pub spec fn Answer.names_lost(self, name: Str) -> Bool {
-  self is :incomplete(_, gaps) and gaps.folded.has(name)
-}

@@ -177,7 +177,7 @@ pub fn Query.add_overflow(edit self, tally: Tally, records: ProofOnly<List<Recor
 
 // The store says how each label that was needed was lost.
 pub fn Query.answer(self, store: Store) -> Answer {
-  claim every name: Text { result.names_lost(name) == @lost.has(name) }
+  claim every name: Text { names_lost(result, name) == @lost.has(name) }
   claim if result is :incomplete(_, gaps) {
     gaps.needs_overflow == @needs_overflow and (gaps.needs_overflow or gaps.folded.size > 0)
   }
@@ -200,6 +200,12 @@ pub fn Query.answer(self, store: Store) -> Answer {
     needs_overflow: @needs_overflow,
     undecided: @sums.undecided,
   })
+}
+
+// --- Terms for claims ---
+
+pub spec fn names_lost(answer: Answer, name: Str) -> Bool {
+  answer is :incomplete(_, gaps) and gaps.folded.has(name)
 }
 
 // What the figure comes to, for the records that have been added.
