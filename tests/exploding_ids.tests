@@ -1,7 +1,7 @@
 // Ids that explode together are weighed against the best single label.
 import random
 import totals { Cap, Tally, Totals }
-import ./helpers { ordinary, pairs, recorded, series_lines, with_360_ordinary }
+import ./helpers { complete, ordinary, pairs, recorded, series_lines, with_360_ordinary }
 
 // Each fold's labels, the record that caused it, and the series that it saved.
 fn folds(table: Totals) -> List<(List<Text>, Int, Int)> {
@@ -65,53 +65,54 @@ test "an ordinary label still goes first if the limit leaves the ids little room
   expect folds(table) == [(["route"], 500, 342)]
 }
 
-// This doesn't look at the rule for choosing. Any label may be missing from an ordinary series, and
-// the ids come before or after the ordinary labels by name.
-test "with room for twice the ordinary series, only the ids are folded" (seed: Int) {
-  var rng = random.new(seed)
-  names: List<Str> = ["b", "d", "f", "h"]
+// The next two tests check README.md's advice on room, and don't look at the rule for choosing.
+// The ids come before or after the ordinary labels by name.
+const usual_names: List<Str> = ["b", "d", "f", "h"]
+
+// A table with room for more than twice the ordinary series, whose labels are in `usual`.
+data Roomy { table: Totals, usual: List<Text>, ids: List<Text> }
+
+// `spreads` says how many values each ordinary label has. Any of them may be missing from a series,
+// and all but the last two may be protected.
+fn any_roomy(edit rng: random.Rng, spreads: [Int], spare: Size) -> Roomy {
   usual = List.filled_by(1 + rng.below(30), _ => {
-    names
-      .filter_map(name => if rng.below(5) > 0 { "{name}={rng.below(4)}" } else { none })
-      .join(" ")
+    labels = List.filled_by(spreads.size, at => "{usual_names[at]}={rng.below(spreads[at])}")
+    labels.filter(_ => rng.below(5) > 0).join(" ")
   })
 
-  ids = ["a", "e", "z"][rng.below(3)..].map(name => Text(name))
-  limit = 2 * Set.of(usual).size + 1 + rng.below(10)
-  var table = Totals.new(limit, protect: names[..rng.below(3)])
-  for labels in usual { table.record(1, pairs(labels)) }
-  for n in 0..2 * limit {
-    identifiers = ids.map(id => "{id}={n}").join(" ")
-    table.record(1, pairs("{usual[rng.below(usual.size)]} {identifiers}"))
-  }
-
-  expect folds(table).map(fold => fold.0) == [ids]
-  expect table.query(group_by: names) is :complete(found) and found.rows.size == Set.of(usual).size
+  limit = 2 * Set.of(usual).size + 1 + spare
+  table = Totals.new(limit, protect: usual_names[..rng.below(spreads.size - 1)])
+  Roomy { table, usual, ids: ["a", "e", "z"][rng.below(3)..].map(name => Text(name)) }
 }
 
-// README.md's advice, at the least room that it allows. Records with all of the ids are mixed with
-// records that have none, and an ordinary series may first come at any time.
+// Records in one of the ordinary series, with this value for every id, or else with no ids.
+fn Roomy.record_any(edit self, edit rng: random.Rng, id: Int?) {
+  ids = @ids.filter_map(name => "{name}={try id}").join(" ")
+  @table.record(1, pairs("{@usual[rng.below(@usual.size)]} {ids}"))
+}
+
+test "with room for twice the ordinary series, only the ids are folded" (seed: Int) {
+  var rng = random.new(seed)
+  spare = rng.below(10)
+  var run = any_roomy(edit rng, [4, 4, 4, 4], spare)
+  for labels in run.usual { run.table.record(1, pairs(labels)) }
+  for n in 0..2 * run.table.limit { run.record_any(edit rng, n) }
+  expect folds(run.table).map(fold => fold.0) == [run.ids]
+  expect complete(run.table.query(group_by: usual_names)).rows.size == Set.of(run.usual).size
+}
+
+// This has the least room that's allowed, and an ordinary series may first come at any time.
 test "twice the room is enough if every record has all of the ids or none" {
   var rng = random.new(each(0..300))
-  names: List<Str> = ["b", "d", "f"]
-  spreads = names.map(_ => [1, 2, 5, 40][rng.below(4)])
-  usual = List.filled_by(1 + rng.below(25), _ => {
-    List
-      .filled_by(3, at => "{names[at]}={rng.below(spreads[at])}")
-      .filter(_ => rng.below(5) > 0)
-      .join(" ")
-  })
-
-  ids = ["a", "e", "z"][rng.below(3)..].map(name => Text(name))
-  limit = 2 * Set.of(usual).size + 1
-  var table = Totals.new(limit, protect: names[..rng.below(2)])
+  spreads = List.filled_by(3, _ => [1, 2, 5, 40][rng.below(4)])
+  var run = any_roomy(edit rng, spreads, spare: 0)
   most_without = 1 + rng.below(6)
-  for n in 0..limit {
-    for _ in 0..rng.below(most_without) { table.record(1, pairs(usual[rng.below(usual.size)])) }
-    table.record(1, pairs("{usual[rng.below(usual.size)]} {ids.map(id => "{id}={n}").join(" ")}"))
+  for n in 0..run.table.limit {
+    for _ in 0..rng.below(most_without) { run.record_any(edit rng, none) }
+    run.record_any(edit rng, n)
   }
 
-  expect folds(table).map(fold => fold.0) == [ids]
+  expect folds(run.table).map(fold => fold.0) == [run.ids]
 }
 
 // Records each of 300 routes, and then goes through them in turn with the ids that `ids_of` gives.
