@@ -31,6 +31,8 @@ fn is_proportional(
 
 fn customer(n: Int) -> Text { "customer-{n.zero_pad(7)}" }
 
+fn label_names(width: Int) -> List<Text> { List.filled_by(width, at => "label_{at}") }
+
 // The table is full, and one more customer has overflowed.
 fn with_customers(count: Int) -> Totals {
   var table = Totals.new(count + 1, protect: ["customer"])
@@ -84,7 +86,7 @@ type Fate = protected | kept | trimmed | dropped
 
 // Groups 20 series by all of their labels, and then has a condition on each.
 fn ask_about_every_label(width: Int, fate: Fate) {
-  names = List.filled_by(width, at => "label_{at}")
+  names = label_names(width)
   all = names.map(name => name[..])
   var table = Totals.with_caps(
     100,
@@ -113,28 +115,27 @@ fn list_and_report(count: Int) {
   if table.report().protected[0].values != count { panic("the report is wrong") }
 }
 
-// Fills a table until it folds. The first `ids` of each record's labels are identifiers.
-fn fold_ids(series: Int, width: Int, ids: Int) {
-  names = List.filled_by(width, at => "label_{at}")
-  var table = Totals.new(series + 1, name_limit: width)
-  for n in 0..=series {
-    values = List.filled_by(width, at => "{if at < ids { n } else { 0 }}")
-    table.record(1, List.filled_by(width, at => (names[at][..], values[at][..])))
+// Each record has all of the names. The first `ids` are identifiers, and the rest never change.
+fn record_ids(edit table: Totals, count: Int, names: [Text], ids: Int) {
+  for n in 0..count {
+    values = List.filled_by(names.size, at => "{if at < ids { n } else { 0 }}")
+    table.record(1, List.filled_by(names.size, at => (names[at][..], values[at][..])))
   }
+}
 
+// Fills a table until it folds.
+fn fold_ids(series: Int, width: Int, ids: Int) {
+  names = label_names(width)
+  var table = Totals.new(series + 1, name_limit: width)
+  record_ids(edit table, series + 1, names, ids)
   if table.series().map(each => each.folded) != [names[..ids]] { panic("the fold is wrong") }
 }
 
 // Two series differ only in their region, so two ids have to be weighed against that label.
 fn weigh_ids(series: Int, width: Int) {
-  names = List.filled_by(width, at => "label_{at}")
   var table = Totals.new(series + 2, name_limit: width + 1)
   for region in ["east", "west"] { table.record(1, [("region", region)]) }
-  for n in 0..series {
-    values = List.filled_by(width, at => "{if at < 2 { n } else { 0 }}")
-    table.record(1, List.filled_by(width, at => (names[at][..], values[at][..])))
-  }
-
+  record_ids(edit table, series, label_names(width), ids: 2)
   if table.series_count() != 3 { panic("the fold is wrong") }
 }
 

@@ -1,7 +1,7 @@
 // Runs the package at the size that it's for: ten million request ids, a large table that's full,
 // a million names, a million values under a cap, 100,000 values that are listed one by one, and
 // a query for each of 200,000 customers.
-import totals { Cap, Tally, Totals }
+import totals { Cap, ConflictingCap, ConflictingLabel, NoOwnCap, Tally, Totals }
 
 const routes = ["/", "/a", "/b", "/c", "/d", "/e", "/f", "/g", "/h", "/i"]
 
@@ -76,21 +76,17 @@ fn ask_about_each_customer() {
   }
 }
 
-fn main() {
+fn timed(title: Str, work: fn() fails ConflictingCap | ConflictingLabel | NoOwnCap) {
   start = Clock.monotonic()
-  ten_million_request_ids()
-  middle = Clock.monotonic()
-  overflow_from_a_large_table()
-  last = Clock.monotonic()
-  a_million_names()
-  Console.print("request ids: {middle - start}, overflow: {last - middle}")
-  after_names = Clock.monotonic()
-  a_million_capped_values()
-  after_caps = Clock.monotonic()
-  Console.print("names: {after_names - last}, capped values: {after_caps - after_names}")
-  many_listed_values()
-  after_listing = Clock.monotonic()
-  Console.print("listed values: {after_listing - after_caps}")
-  ask_about_each_customer()
-  Console.print("each customer: {Clock.monotonic() - after_listing}")
+  work()
+  Console.print("{title}: {Clock.monotonic() - start}")
+}
+
+fn main() {
+  timed("request ids", ten_million_request_ids)
+  timed("overflow", overflow_from_a_large_table)
+  timed("names", a_million_names)
+  timed("capped values", a_million_capped_values)
+  timed("listed values", many_listed_values)
+  timed("each customer", ask_about_each_customer)
 }
