@@ -115,6 +115,9 @@ inline fn Store.sift(
     invariant @has_admitted(old self, (old others)[..at], tally)
     invariant @accounts_for((old others)[..at], shown, entry)
 
+    // This step saves a long search.
+    invariant every name, _ in @caps.values { @places.holders.has(name) and not @folded.has(name) }
+
     match @admit(label, tally) {
       :folded | :trimmed =>
         _ = entry.losses.put(label.name, Loss { listings: @caps.listings, tally })
