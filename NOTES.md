@@ -28,7 +28,6 @@ None.
 - The record that doesn't fit is trimmed first, and is then counted when the label to fold is chosen. So it may still take a place for a value of that label, or be counted as trimmed.
 - If single labels would combine as many series, the one with more values is folded, and then the first by name. Only the values that are in series count, both here and in the report's line on the fold.
 - When several labels are folded together, each is spared if the rest would still combine more series than the best single label. Labels whose values repeat most are spared first, then those with fewer values, and then the first by name.
-- Labels are folded to make room for a new combination of protected labels, so a protected label that explodes costs the unprotected detail before anything overflows.
 - When a fold combines series, a label counts as trimmed from the new one since it was first trimmed from any of them.
 
 **Answers**
