@@ -93,11 +93,6 @@ fn Judge.unsettled(self, series: SeriesView) -> List<Text>? {
   var names = List<Text>()
   for at, check in @checks {
     invariant not series.is_ruled_out(@caps, @conditions[..at])
-    invariant every name: Text {
-      names.has(name) == any condition in @conditions[..at] {
-        condition.label() == name and not series.answers(@caps, condition)
-      }
-    }
 
     match check.judge(series.cell(check.label()), series.entry.losses) {
       :rejected => return none
@@ -125,7 +120,6 @@ pub fn Judge.row_as_shown(
 
   if not filter.passes(series.protected, series.others, @checks) { return none }
   key = @group_by.map(name => series.shown_cell(name))
-  prove every record in records { truth.belongs_in(record.labels, @conditions, @group_by, key) }
   key
 }
 

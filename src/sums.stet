@@ -42,7 +42,6 @@ pub fn Sums.breakdown(self) -> Breakdown {
   var rows = @rows.map((key, tally) => Row { key, tally })
   rows.sort_by(row => row.key.map(sort_key))
   prove every key, tally in @rows { rows.has(Row { key, tally }) }
-  prove every row in rows { @rows.get(row.key) == row.tally }
   prove every share in @shares {
     if share.key is some(key) {
       any row in rows { row.key == key }

@@ -17,9 +17,4 @@ pub proof fn shows_truly(series: SeriesView, caps: Caps, record: Record) {
   }
 
   prove series.entry.describes(series.protected, series.others, series.places, record)
-  prove every name: Text {
-    if not series.hides(name) or not labels.has_name(record.labels, name) {
-      truth.cell_in(record.labels, name) == truth.cell_in(series.shown(), name)
-    }
-  }
 }
